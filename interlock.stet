@@ -1,0 +1,66 @@
+// Protects the compressor, whatever the thermostat or the schedule asks for.
+
+must not panic
+
+import ./board { Outputs }
+
+// How long the compressor or the heater has to be off before the other starts, so that a slow relay
+// can't overlap them.
+pub const changeover = 10s
+
+// A write takes effect some time after its tick has read the clock. So a relay is `just_off` until
+// the next tick, whose uptime is the first that's sure to be later than the write.
+//
+// It starts as `unknown`, since a reset can leave a relay closed, and an outage can be brief.
+pub type Relay = unknown | on | just_off | off_since(Duration)
+
+fn Relay.seen_at(self, uptime: Duration) -> Relay {
+  match self {
+    :unknown | :on => self
+    :just_off => :off_since(uptime)
+    // If the uptime counter has wrapped, the rest starts again.
+    :off_since(since) => :off_since(min(since, uptime))
+  }
+}
+
+fn Relay.switched(self, is_on: Bool) -> Relay {
+  if is_on { return :on }
+  match self {
+    :unknown | :on => :just_off
+    :just_off | :off_since(_) => self
+  }
+}
+
+fn Relay.has_rested(self, length: Duration, uptime: Duration) -> Bool {
+  self is :off_since(since) and uptime - since >= length
+}
+
+pub type Interlock {
+  pub readonly minimum_rest: Duration,
+  pub readonly compressor: Relay = :unknown,
+  pub readonly heater: Relay = :unknown,
+}
+  claim not (@compressor is :on and @heater is :on)
+
+pub fn Interlock.new(minimum_rest: Duration) -> Interlock { Interlock { minimum_rest } }
+
+// Returns as much of `wanted` as is safe now, which the caller then has to write. If both the
+// heater and the compressor are wanted, the heater wins.
+pub fn Interlock.allow(edit self, wanted: Outputs, uptime: Duration) -> Outputs {
+  claim not (result.compressor and result.heater)
+
+  compressor = @compressor.seen_at(uptime)
+  heater = @heater.seen_at(uptime)
+  may_cool = compressor is :on
+    or (compressor.has_rested(@minimum_rest, uptime) and heater.has_rested(changeover, uptime))
+  may_heat = heater is :on or compressor.has_rested(changeover, uptime)
+  allowed = Outputs {
+    ..wanted,
+    compressor: wanted.compressor and not wanted.heater and may_cool,
+    heater: wanted.heater and may_heat,
+  }
+
+  @compressor = compressor.switched(allowed.compressor)
+  @heater = heater.switched(allowed.heater)
+  allowed
+}
