@@ -1,0 +1,45 @@
+// A timed pattern of cooling and defrosting, which needs no sensor.
+//
+// It repeats in rounds of 12 hours. A round is 23 half-hour cycles that each begin with cooling,
+// and then one that begins with the heater and ends with the meltwater draining.
+
+must not panic
+
+import ./board { Outputs }
+
+pub const cycle_seconds = 30 * 60
+pub const cycles_per_round = 24
+pub const round_seconds = cycles_per_round * cycle_seconds
+
+// This leaves ten minutes to drain, or the meltwater would freeze again on the coil.
+pub const max_defrost_seconds = 20 * 60
+
+// How long each output is on, from the start of its cycle.
+pub data Schedule { compressor_seconds: u16, damper_seconds: u16, defrost_seconds: u16 }
+  where damper_seconds <= compressor_seconds <= cycle_seconds
+    and defrost_seconds <= max_defrost_seconds
+
+// How far the current round has gone.
+pub type Position { offset: Duration } where 0s <= offset < 12h
+
+// Rounds begin at midnight and noon in UTC, so that after an outage the schedule is where it would
+// have been.
+pub fn Position.at(now: Moment) -> Position { Position { offset: 0s }.after(now - Moment.epoch()) }
+
+pub fn Position.after(self, elapsed: Duration) -> Position {
+  micros = (@offset.micros() + elapsed.micros()).floor_mod(round_seconds * 1_000_000)
+  Position { offset: micros * 1us }
+}
+
+pub fn Position.is_defrost_cycle(self) -> Bool {
+  @offset.seconds() >= round_seconds - cycle_seconds
+}
+
+// The lamp is always off.
+pub fn Schedule.outputs(self, position: Position) -> Outputs {
+  claim not result.lamp and not (result.compressor and result.heater)
+
+  second = position.offset.seconds() % cycle_seconds
+  if position.is_defrost_cycle() { return Outputs { heater: second < Int(@defrost_seconds) } }
+  Outputs { compressor: second < Int(@compressor_seconds), damper: second < Int(@damper_seconds) }
+}
