@@ -15,3 +15,17 @@ pub port Relays {
   // Sets all four outputs, which stay that way until the next write or an outage.
   write(outputs: Outputs)
 }
+
+// The size of a 24C16 EEPROM.
+pub const memory_size = 2048
+
+// Memory that keeps its contents without power. It doesn't have to report errors, since the driver
+// checks all that it reads and reads back all that it writes.
+pub port Memory {
+  read(address: Size, edit bytes: [u8])
+    require address + bytes.size <= memory_size
+
+  // An outage may leave anything in the pages being written, which may be up to 32 bytes long.
+  write(address: Size, bytes: [u8]) keeps
+    require address + bytes.size <= memory_size
+}

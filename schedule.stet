@@ -19,6 +19,17 @@ pub data Schedule { compressor_seconds: u16, damper_seconds: u16, defrost_second
   where damper_seconds <= compressor_seconds <= cycle_seconds
     and defrost_seconds <= max_defrost_seconds
 
+// Returns none if the times don't make a schedule.
+pub fn Schedule.of(
+  compressor_seconds: u16,
+  damper_seconds: u16,
+  defrost_seconds: u16,
+) -> Schedule? {
+  if not (damper_seconds <= compressor_seconds <= cycle_seconds) { return none }
+  if defrost_seconds > max_defrost_seconds { return none }
+  Schedule { compressor_seconds, damper_seconds, defrost_seconds }
+}
+
 // How far the current round has gone.
 pub type Position { offset: Duration } where 0s <= offset < 12h
 
