@@ -16,6 +16,18 @@ pub port Relays {
   write(outputs: Outputs)
 }
 
+// In degrees Celsius.
+pub data Temperatures { fridge: F64, freezer: F64 }
+
+// Everything that a door opening can change. An open door warms the thermometers too, so during a
+// period the driver doesn't use this port at all.
+pub port Sensors {
+  is_door_open() -> Bool
+
+  // Returns none if either thermometer has failed.
+  temperatures() -> Temperatures?
+}
+
 // The size of a 24C16 EEPROM.
 pub const memory_size = 2048
 
