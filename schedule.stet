@@ -47,7 +47,7 @@ pub fn Position.is_defrost_cycle(self) -> Bool {
 }
 
 // The lamp is always off.
-pub fn Schedule.outputs(self, position: Position) -> Outputs {
+internal fn Schedule.outputs(self, position: Position) -> Outputs {
   claim not result.lamp and not (result.compressor and result.heater)
 
   second = position.offset.seconds() % cycle_seconds

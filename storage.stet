@@ -9,7 +9,7 @@
 // Both copies get each save, instead of taking turns, so that one damaged byte can't bring back
 // last year's dates.
 
-must not panic
+must only panic explicitly
 
 import crc
 

@@ -1,0 +1,62 @@
+import ../board { Memory, Relays, Sensors, Temperatures }
+import ../sabbath { Settings }
+import ../simulator { Refrigerator }
+import ./helpers { bench_before_period, run, tick }
+
+const week = 7 * 24h
+
+test "the lamp follows the door" {
+  var bench = bench_before_period(week)
+  for is_open in [true, false, true] {
+    bench.refrigerator.is_open = is_open
+    status = bench.step()
+    expect status.mode == :ordinary and status.outputs.lamp == is_open
+  }
+}
+
+test "the thermostat cools warm food to its targets, and holds it there" {
+  targets = each(Settings {}.targets, Temperatures { fridge: 2.0, freezer: -22.0 })
+  warm = Temperatures { fridge: 22.0, freezer: 22.0 }
+  refrigerator = Refrigerator { air: warm, food: warm }
+  var bench = bench_before_period(week, refrigerator: refrigerator, settings: Settings { targets })
+  _ = run(edit bench, 24h)
+  for _ in 0..24 {
+    _ = run(edit bench, 1h)
+    expect (bench.refrigerator.food.fridge - targets.fridge).abs() < 1.0
+    expect (bench.refrigerator.food.freezer - targets.freezer).abs() < 2.0
+  }
+}
+
+test "it defrosts twice a day" {
+  var bench = bench_before_period(week)
+  statuses = run(edit bench, 24h)
+  expect statuses.chunks_by(status => status.outputs.heater).count(run => run[0].outputs.heater)
+    == 2
+}
+
+test "with a failed thermometer, the schedule cools and the lamp still works" {
+  var bench = bench_before_period(week, refrigerator: Refrigerator { has_thermometers: false })
+  _ = run(edit bench, 48h)
+  expect 1.0 < bench.refrigerator.food.fridge < 6.0 and bench.refrigerator.food.freezer < -15.0
+  bench.refrigerator.is_open = true
+  expect bench.step().outputs.lamp
+}
+
+data Stuck { reading: F64 }
+
+Stuck is Sensors {
+  fn is_door_open(self) -> Bool { false }
+
+  fn temperatures(self) -> Temperatures? { Temperatures { fridge: @reading, freezer: -18.0 } }
+}
+
+test "an impossible reading counts as a failed thermometer" {
+  var failed = bench_before_period(week, refrigerator: Refrigerator { has_thermometers: false })
+  var stuck = bench_before_period(week)
+  sensors = Stuck { reading: each(85.0, -127.0, 0.0 / 0.0) }
+  for index, expected in run(edit failed, 2h) {
+    with Sensors = sensors, Memory = edit stuck.memory {
+      expect stuck.driver.tick(index * tick, stuck.now + index * tick) == expected
+    }
+  }
+}

@@ -1,0 +1,107 @@
+import ../bench { Bench }
+import ../board { Memory, Outputs, Relays, Sensors, memory_size }
+import ../sabbath { Mode, NotSaved, Status, lead_time }
+import ./helpers { bench_before_period, calendar_of, candle_lighting, nightfall, run, tick }
+
+test "the door is ignored from ten minutes before a period until its end" {
+  driver = bench_before_period(1h).driver
+  expect driver.mode_at(candle_lighting - 10m - 1us) == :ordinary
+  expect driver.mode_at(candle_lighting - 10m) == :period
+  expect driver.mode_at(nightfall - 1us) == :period
+  expect driver.mode_at(nightfall) == :ordinary
+}
+
+test "the lamp stays off between periods that adjoin, or nearly do" {
+  gap = each(0m, 1m, 10m)
+  join = candle_lighting + 1h
+  var bench = Bench(candle_lighting)
+  bench.set_calendar(calendar_of([(join + gap, join + 1h), (candle_lighting, join)]))
+  bench.refrigerator.is_open = true
+  expect run(edit bench, 2h).all(status => status.mode == :period and not status.outputs.lamp)
+  expect bench.step().outputs.lamp
+}
+
+// Something that happens to both refrigerators, and then a stretch in which their doors may differ.
+type Event = nothing | outage(u16) | clock_lost | clock_set
+data Stretch { event: Event, ticks: u8, is_open: [Bool; 2] }
+type Stretches = List<Stretch> where it.size <= 24
+
+// Returns each write that the relays got.
+fn live_through(edit bench: Bench, stretches: [Stretch], door: Size) -> List<Outputs> {
+  var writes = List<Outputs>()
+  for stretch in stretches {
+    match stretch.event {
+      :nothing => {}
+      :outage(seconds) => bench.outage(Int(seconds) * 1s)
+      :clock_lost => bench.is_clock_set = false
+      :clock_set => bench.is_clock_set = true
+    }
+
+    bench.refrigerator.is_open = stretch.is_open[door]
+    for _ in 0..stretch.ticks {
+      _ = bench.step(tick)
+      writes.push(bench.refrigerator.outputs)
+    }
+  }
+
+  writes
+}
+
+test "runs that differ only in the door make the same writes" (stretches: Stretches) {
+  var first = bench_before_period(1h, length: 30 * 24h)
+  _ = run(edit first, 1h - lead_time)
+  var second = copy first
+  expect live_through(edit first, stretches, 0) == live_through(edit second, stretches, 1)
+  expect first.memory == second.memory
+}
+
+test "after an outage in a period, the compressor rests and the schedule is where it would be" {
+  var steady = bench_before_period(1h)
+  _ = run(edit steady, 2h + 5m)
+  expect steady.refrigerator.outputs.compressor
+  var cut = copy steady
+  cut.refrigerator.is_open = true
+
+  length = each(0s, 10s, 2h)
+  cut.outage(length)
+  _ = run(edit steady, length)
+  expect run(edit cut, 5m).all(status => status.mode == :period and not status.outputs.compressor)
+  _ = run(edit steady, 5m)
+  _ = run(edit cut, 30m)
+  _ = run(edit steady, 30m)
+  expect run(edit cut, 13h) == run(edit steady, 13h)
+}
+
+test "without the time or the dates, it cools and ignores the door" {
+  mode = each(Mode.needs_time, :needs_calendar)
+  var bench = bench_before_period(7 * 24h)
+  if mode is :needs_time { bench.is_clock_set = false } else { bench.memory.bytes.fill(0xff) }
+  bench.outage(1m)
+  bench.refrigerator.is_open = true
+  statuses = run(edit bench, 1h)
+  expect statuses.all(status => status.mode == mode and not status.outputs.lamp)
+  expect statuses.any(status => status.outputs.compressor)
+
+  bench.is_clock_set = true
+  bench.set_calendar(calendar_of([]))
+  expect bench.step().outputs.lamp
+}
+
+test "a clock that stops or jumps in a period doesn't disturb the schedule" {
+  var steady = bench_before_period(0s)
+  _ = run(edit steady, 2h + 5m)
+  expect steady.refrigerator.outputs.heater
+  var faulty = copy steady
+  stopped_at = faulty.now + each(0s, -1h, 7h)
+  for expected in run(edit steady, 3h) {
+    faulty.now = stopped_at
+    expect faulty.step(tick) == expected
+  }
+}
+
+test "dates that can't be saved are reported, and still take effect" {
+  var bench = bench_before_period(7 * 24h)
+  bench.memory.fails_at = bench.memory.bytes_written
+  expect bench.set_calendar(calendar_of([(bench.now, nightfall)])) fails NotSaved {}
+  expect bench.step().mode == :period
+}
