@@ -1,4 +1,4 @@
-// A running least-squares fit of a linear function of n terms, in constant memory.
+// A weighted least-squares fit of a linear function of n terms, in constant memory.
 
 must only panic explicitly
 
@@ -12,12 +12,11 @@ pub fn Regression.new<n>() -> Regression<n> {
   Regression { products: [[0.0; n]; n], moments: [0.0; n] }
 }
 
-// Adds a sample, after multiplying the weight of all the earlier ones by `retention`.
-pub fn Regression.add<n>(edit self, terms: [F64; n], value: F64, retention: F64) {
+pub fn Regression.add<n>(edit self, terms: [F64; n], value: F64, weight: F64) {
   for row in 0..n {
-    @moments[row] = @moments[row] * retention + terms[row] * value
+    @moments[row] += weight * terms[row] * value
     for column in 0..=row {
-      @products[row][column] = @products[row][column] * retention + terms[row] * terms[column]
+      @products[row][column] += weight * terms[row] * terms[column]
     }
   }
 }

@@ -4,7 +4,7 @@ fn is_near(found: [F64; 3], expected: [F64; 3]) -> Bool {
   [0, 1, 2].all(i => (found[i] - expected[i]).abs() < 0.01)
 }
 
-fn Regression.add_samples<n>(edit self, truth: [F64; n], retention: F64, seed: Int) {
+fn Regression.add_samples<n>(edit self, truth: [F64; n], weight: F64, seed: Int) {
   var rng = random.new(seed)
   for _ in 0..200 {
     var terms = [0.0; n], value = 0.0
@@ -13,7 +13,7 @@ fn Regression.add_samples<n>(edit self, truth: [F64; n], retention: F64, seed: I
       value += terms[i] * truth[i]
     }
 
-    @add(terms, value, retention)
+    @add(terms, value, weight)
   }
 }
 
@@ -24,11 +24,11 @@ test "it recovers a linear function" (a: i8, b: i8, c: i8, seed: Int) {
   expect is_near(fit.solve(), truth)
 }
 
-test "it forgets old samples" {
+test "samples count according to their weights" {
   var fit = Regression<3>()
-  fit.add_samples([9.0, 9.0, 9.0], 0.9, 1)
-  fit.add_samples([1.0, -2.0, 3.0], 0.9, 2)
-  expect is_near(fit.solve(), [1.0, -2.0, 3.0])
+  fit.add_samples([9.0, 9.0, 9.0], 1.0, 1)
+  fit.add_samples([1.0, -3.0, 5.0], 3.0, 1)
+  expect is_near(fit.solve(), [3.0, 0.0, 6.0])
 }
 
 test "it finds the best line through scattered points, and ignores a term that's always 0" {

@@ -7,6 +7,7 @@ must only panic explicitly
 import ./board { Memory, Outputs, Relays, Sensors, Temperatures }
 import ./calendar
 import ./interlock { Interlock }
+import ./model { Model, Observation }
 import ./schedule
 import ./storage
 import ./thermostat { Thermostat }
@@ -23,13 +24,13 @@ pub type NotSaved = storage.NotSaved
 pub const lead_time = 10m
 
 pub data Settings {
-  targets: Temperatures = Temperatures { fridge: 4.0, freezer: -18.0 },
+  targets: Temperatures = Temperatures { fridge: 3.0, freezer: -18.0 },
   minimum_rest: MinimumRest = 5m,
   // Used until the driver has learned a schedule.
   first_schedule: Schedule = Schedule {
     compressor_seconds: 12 * 60,
-    damper_seconds: 6 * 60,
-    defrost_seconds: 15 * 60,
+    damper_seconds: 8 * 60,
+    defrost_seconds: 10 * 60,
   },
 } where is_plausible(targets)
 
@@ -40,28 +41,40 @@ pub type MinimumRest = Duration where 0s < it <= 15m
 // whether a period is under way.
 pub type Mode = ordinary | period | needs_time | needs_calendar
 
-pub data Status { mode: Mode, outputs: Outputs }
+// `has_learned` is false while the schedule is the one from Settings. `has_memory_fault` is true if
+// the latest save of the schedule failed, so that an outage would bring back an earlier one.
+pub data Status { mode: Mode, outputs: Outputs, has_learned: Bool, has_memory_fault: Bool }
 
-type Progress { uptime: Duration, position: schedule.Position }
+type Tick { uptime: Duration, position: schedule.Position }
+
+// `excess` is none if a thermometer has failed.
+type Reading { is_door_open: Bool, excess: Temperatures? }
 
 pub type Driver {
   pub readonly settings: Settings,
   pub readonly calendar: Calendar?,
   pub readonly schedule: Schedule,
-  last_tick: Progress?,
+  has_learned: Bool,
+  has_memory_fault: Bool,
+  last_tick: Tick?,
   interlock: Interlock,
   thermostat: Thermostat,
+  model: Model,
 }
 
 // Call this each time that the power comes on. It loads what was saved.
 pub fn Driver.start(settings: Settings = Settings {}) -> Driver uses Memory {
+  saved = storage.load_schedule()
   Driver {
     settings,
     calendar: storage.load_calendar(),
-    schedule: storage.load_schedule() else settings.first_schedule,
+    schedule: saved else settings.first_schedule,
+    has_learned: saved is not none,
+    has_memory_fault: false,
     last_tick: none,
     interlock: Interlock(settings.minimum_rest),
     thermostat: Thermostat(),
+    model: Model(),
   }
 }
 
@@ -85,31 +98,66 @@ pub fn Driver.mode_at(self, now: Moment?) -> Mode {
 // `now` comes from a clock that keeps going through an outage, and is none if that has lost the
 // time.
 pub fn Driver.tick(edit self, uptime: Duration, now: Moment?) -> Status
-    uses board.Relays, board.Sensors {
+    uses board.Memory, board.Relays, board.Sensors {
   mode = @mode_at(now)
-  position = @position_at(uptime, now)
-  var wanted = @schedule.outputs(position)
-  if mode is :ordinary {
-    // Defrosting keeps to the schedule, so that a change of mode can't skip or repeat it.
-    if @read_excess() is some(excess) and not position.is_defrost_cycle() {
-      wanted = @thermostat.outputs(excess)
-    }
+  elapsed = @time_since_last_tick(uptime)
+  position = @position_after(elapsed, now)
 
-    wanted.lamp = Sensors.is_door_open()
-  }
-
-  outputs = @interlock.allow(wanted, uptime)
+  // In any other mode, nothing that the door could have touched comes in.
+  reading = if mode is :ordinary { some(@read_sensors()) } else { none }
+  outputs = @interlock.allow(@wanted_outputs(position, reading), uptime)
   Relays.write(outputs)
-  @last_tick = Progress { uptime, position }
-  Status { mode, outputs }
+
+  @last_tick = Tick { uptime, position }
+  @learn(reading, outputs, elapsed)
+  Status { mode, outputs, has_learned: @has_learned, has_memory_fault: @has_memory_fault }
+}
+
+// This is 0 on the first tick, and when the uptime counter wraps.
+fn Driver.time_since_last_tick(self, uptime: Duration) -> Duration {
+  last = @last_tick else return 0s
+  max(uptime - last.uptime, 0s)
 }
 
 // Only the first tick places the schedule by the time of day. If later ones did, a clock that
 // stopped could hold the heater on.
-fn Driver.position_at(self, uptime: Duration, now: Moment?) -> schedule.Position {
+fn Driver.position_after(self, elapsed: Duration, now: Moment?) -> schedule.Position {
   last = @last_tick else return schedule.Position.at(now else Moment.epoch())
-  has_wrapped = uptime < last.uptime
-  if has_wrapped { last.position } else { last.position.after(uptime - last.uptime) }
+  last.position.after(elapsed)
+}
+
+fn Driver.read_sensors(self) -> Reading {
+  Reading { is_door_open: Sensors.is_door_open(), excess: @read_excess() }
+}
+
+fn Driver.wanted_outputs(edit self, position: schedule.Position, reading: Reading?) -> Outputs {
+  var wanted = @schedule.outputs(position)
+  sensed = reading else return wanted
+
+  // Defrosting keeps to the schedule, so that a change of mode can't skip or repeat it.
+  if sensed.excess is some(excess) and not position.is_defrost_cycle() {
+    wanted = @thermostat.outputs(excess)
+  }
+
+  Outputs { ..wanted, lamp: sensed.is_door_open }
+}
+
+// Each new plan is saved at once, so the schedule for a period is ready even if the power is off
+// when it starts. With no reading there's no new plan, which is what freezes the schedule.
+fn Driver.learn(edit self, reading: Reading?, outputs: Outputs, elapsed: Duration) {
+  some(Reading { is_door_open, excess: some(excess) }) = reading else {
+    @model.skip()
+    return
+  }
+
+  if not @model.observe(Observation { excess, is_door_open, outputs }, elapsed) { return }
+  @schedule = @model.plan() else return
+  @has_learned = true
+
+  // A failure isn't passed up, since a caller that stopped ticking would leave the relays as they
+  // are.
+  @has_memory_fault = false
+  storage.save_schedule(@schedule) catch _ { @has_memory_fault = true }
 }
 
 // Returns how much warmer than its target each compartment is, or none if a thermometer has failed.

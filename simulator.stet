@@ -14,8 +14,8 @@ pub data Refrigerator {
   minimum_rest: Duration = 5m,
   is_open: Bool = false,
   has_thermometers: Bool = true,
-  air: Temperatures = Temperatures { fridge: 4.0, freezer: -18.0 },
-  food: Temperatures = Temperatures { fridge: 4.0, freezer: -18.0 },
+  air: Temperatures = Temperatures { fridge: 3.0, freezer: -18.0 },
+  food: Temperatures = Temperatures { fridge: 3.0, freezer: -18.0 },
   frost_grams: F64 = 0.0,
   outputs: Outputs = Outputs {},
   rested: Duration = 0s,  // How long the compressor has been off.
@@ -63,7 +63,7 @@ pub fn Refrigerator.wait(edit self, length: Duration) {
 // Conductances are in watts per degree.
 const fridge_wall = 1.0
 const freezer_wall = 0.7
-const open_door = 40.0
+const open_door = 25.0
 const open_damper = 3.5
 const air_to_food = 12.0
 
@@ -73,12 +73,12 @@ const fridge_food_capacity = 50_000.0
 const freezer_food_capacity = 30_000.0
 
 const lamp_watts = 3.0
-const heater_watts = 100.0
+const heater_watts = 200.0
 const melting_joules_per_gram = 334.0
 
 // The coil gathers frost as it runs, and from the damp air that the door lets in.
 const running_grams_per_second = 0.001
-const door_grams_per_second = 0.2
+const door_grams_per_second = 0.1
 const grams_that_halve_cooling = 1000.0
 
 fn Refrigerator.flow_heat(edit self, seconds: F64) {

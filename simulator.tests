@@ -15,7 +15,7 @@ test "the compressor cools the freezer, and the fridge only through the damper" 
   closed = after_an_hour_of(Outputs { compressor: true })
   open = after_an_hour_of(Outputs { compressor: true, damper: true })
   expect closed.air.freezer < open.air.freezer < -18.0
-  expect open.air.fridge < 4.0 < closed.air.fridge
+  expect open.air.fridge < 3.0 < closed.air.fridge
 }
 
 test "the heater clears the frost and warms the freezer" {
@@ -26,9 +26,9 @@ test "the heater clears the frost and warms the freezer" {
 
 test "an open door shows on both the switch and the thermometer" {
   var refrigerator = Refrigerator { is_open: true }
-  refrigerator.wait(30s)
+  refrigerator.wait(1m)
   with Sensors = refrigerator {
     expect Sensors.is_door_open()
-    expect Sensors.temperatures() is some(air) and air.fridge > 5.0
+    expect Sensors.temperatures() is some(air) and air.fridge > 4.0
   }
 }

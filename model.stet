@@ -1,0 +1,194 @@
+// Learns how much cooling the refrigerator needs, and plans a schedule that supplies it.
+//
+// The model is a heat balance. Over a few hours, the cooling that was delivered equals the heat
+// that came through the walls, plus the heat that came through the door, less what the contents
+// kept:
+//
+//   share of the time = walls + a * door minutes + b * fridge's warming + c * freezer's warming
+//
+// That's fitted to the past week, once for the compressor and once for the damper. A plan is the
+// share that leaves no warming when the door gets its usual use.
+//
+// The windows are long because a thermometer reads the air, which swings by the minute while the
+// food barely moves. A fit to short ones mistakes the food for a leak, and plans to freeze the
+// milk.
+
+must only panic explicitly
+
+import ./board { Outputs, Temperatures }
+import ./regression { Regression }
+import ./schedule { Schedule, cycle_seconds, cycles_per_round, max_defrost_seconds }
+
+const window_length = 3h
+const windows_per_day = 8
+const windows_kept = 7 * windows_per_day
+
+// One day isn't enough to tell a habit from a warm start or a big shop.
+const windows_needed = 2 * windows_per_day
+
+// Nothing is known about what happened between observations that are further apart than this.
+const longest_gap = 1m
+
+// A door that's open for more minutes an hour than this was left ajar, which isn't a habit to
+// learn.
+const most_door_minutes = 10.0
+
+// A window whose share is further than this from the fit gets less weight. Otherwise Friday's pot
+// of hot soup would be planned for again on Saturday.
+const usual_error = 0.02
+const fitting_passes = 10
+
+// `excess` is how much warmer than its target each compartment is.
+pub data Observation { excess: Temperatures, is_door_open: Bool, outputs: Outputs }
+
+// What one window showed. The door's minutes and the degrees of warming are per hour.
+type Sample { compressor_share: F64, damper_share: F64, door_minutes: F64, warming: Temperatures }
+
+const term_count = 4
+
+type Terms = [F64; term_count]
+
+fn terms(door_minutes: F64, warming: Temperatures) -> Terms {
+  [1.0, door_minutes, warming.fridge, warming.freezer]
+}
+
+const steady = Temperatures { fridge: 0.0, freezer: 0.0 }
+
+// A window that's under way, and how long each thing has been on or open in it.
+type Window {
+  first: Observation,
+  latest: Observation,
+  length: Duration = 0s,
+  compressor: Duration = 0s,
+  damper: Duration = 0s,
+  door: Duration = 0s,
+}
+
+fn Window.extend(edit self, observation: Observation, elapsed: Duration) {
+  outputs = @latest.outputs
+  if outputs.compressor { @compressor += elapsed }
+  if outputs.compressor and outputs.damper { @damper += elapsed }
+  if @latest.is_door_open { @door += elapsed }
+  @length += elapsed
+  @latest = observation
+}
+
+fn Window.sample(self) -> Sample {
+  seconds = @length.float_seconds()
+  hours = seconds / 3600.0
+  Sample {
+    compressor_share: @compressor.float_seconds() / seconds,
+    damper_share: @damper.float_seconds() / seconds,
+    door_minutes: @door.float_seconds() / 60.0 / hours,
+    warming: Temperatures {
+      fridge: (@latest.excess.fridge - @first.excess.fridge) / hours,
+      freezer: (@latest.excess.freezer - @first.excess.freezer) / hours,
+    },
+  }
+}
+
+// The first `count` samples are in use, and the newest comes first.
+pub type Model { samples: [Sample; windows_kept], count: Size, window: Window? }
+  where count <= windows_kept
+
+pub fn Model.new() -> Model {
+  blank = Sample { compressor_share: 0.0, damper_share: 0.0, door_minutes: 0.0, warming: steady }
+  Model { samples: [blank; windows_kept], count: 0, window: none }
+}
+
+// `elapsed` is the time since the previous observation. Returns true if this one finished a window.
+pub fn Model.observe(edit self, observation: Observation, elapsed: Duration) -> Bool {
+  var is_finished = false
+  if edit @window is some(window) and elapsed <= longest_gap {
+    window.extend(observation, elapsed)
+    if window.length < window_length { return false }
+    @add(window.sample())
+    is_finished = true
+  }
+
+  @window = Window { first: observation, latest: observation }
+  is_finished
+}
+
+// Call this in place of `observe` when there's no reading. It drops the unfinished window.
+pub fn Model.skip(edit self) { @window = none }
+
+fn Model.add(edit self, sample: Sample) {
+  @samples.copy_items(0, 1, windows_kept - 1)
+  @samples[0] = sample
+  if @count < windows_kept { @count += 1 }
+}
+
+// Returns none until it has seen enough.
+pub fn Model.plan(self) -> Schedule? {
+  var usual = copy @samples, usual_count = 0
+  for sample in @samples[..@count] {
+    if sample.door_minutes > most_door_minutes { continue }
+    usual[usual_count] = sample
+    usual_count += 1
+  }
+
+  if usual_count < windows_needed { return none }
+  samples = usual[..usual_count]
+  door_minutes = mean_door_minutes(samples)
+  goal = terms(door_minutes, steady)
+  compressor_share = predict(fit(samples, sample => sample.compressor_share), goal)
+  damper_share = predict(fit(samples, sample => sample.damper_share), goal)
+
+  // A door that was left ajar isn't a habit, but its frost is there to be melted.
+  damp_minutes = max(door_minutes, mean_door_minutes(@samples[..windows_per_day]))
+
+  // The defrost cycle does no cooling, so the others make up for it.
+  stretched_cycle = F64(cycle_seconds * cycles_per_round) / F64(cycles_per_round - 1)
+  compressor_seconds = to_seconds(compressor_share * stretched_cycle, cycle_seconds)
+  Schedule {
+    compressor_seconds,
+    damper_seconds: to_seconds(damper_share * stretched_cycle, compressor_seconds),
+    defrost_seconds: to_seconds(
+      60.0 * defrost_minutes(compressor_share, damp_minutes),
+      max_defrost_seconds,
+    ),
+  }
+}
+
+fn mean_door_minutes(samples: [Sample]) -> F64 {
+  samples.sum(sample => sample.door_minutes) / F64(samples.size)
+}
+
+// No sensor sees the frost. This is a rule of thumb: it gathers while the coil is cold, and its
+// water comes in by the door.
+fn defrost_minutes(compressor_share: F64, door_minutes: F64) -> F64 {
+  6.0 + 6.0 * compressor_share + 6.0 * door_minutes
+}
+
+// A refrigerator that needs more than the limit gets all that there is.
+fn to_seconds(seconds: F64, limit: u16) -> u16 {
+  claim result <= limit
+
+  u16(seconds.round().to_int_clamped(0, limit))
+}
+
+// Huber's robust regression, by least squares with the weights revised on each pass.
+fn fit(samples: [Sample], share_of: fn(Sample) -> F64) -> Terms {
+  var coefficients = [0.0; term_count]
+  for pass in 0..fitting_passes {
+    var regression = Regression<term_count>()
+    for sample in samples {
+      row = terms(sample.door_minutes, sample.warming)
+      share = share_of(sample)
+      error = (share - predict(coefficients, row)).abs()
+      weight = if pass == 0 or error <= usual_error { 1.0 } else { usual_error / error }
+      regression.add(row, share, weight)
+    }
+
+    coefficients = regression.solve()
+  }
+
+  coefficients
+}
+
+fn predict(coefficients: Terms, row: Terms) -> F64 {
+  var sum = 0.0
+  for i, term in row { sum += coefficients[i] * term }
+  sum
+}

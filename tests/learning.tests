@@ -1,0 +1,111 @@
+import random
+
+import ../bench { Bench }
+import ../board { Temperatures }
+import ../sabbath { Settings, lead_time }
+import ../simulator { Refrigerator }
+import ./helpers { bench_before_period, candle_lighting, run, tick }
+
+const long_holiday = 73h
+
+// Lets time pass, with the door open for about eight minutes a day.
+fn live(edit bench: Bench, length: Duration) {
+  var rng = random.new(bench.now.seconds())
+  for _ in 0..length / tick {
+    bench.refrigerator.is_open = rng.below(180) == 0
+    _ = bench.step(tick)
+  }
+
+  bench.refrigerator.is_open = false
+}
+
+fn expect_fresh_food_through_holiday(edit bench: Bench, warmest_freezer: F64 = -14.0) {
+  live(edit bench, candle_lighting - bench.now)
+  for hour in 0..long_holiday / 1h {
+    expect bench.driver.mode_at(bench.now) == :period
+    live(edit bench, 1h)
+    expect 1.0 < bench.refrigerator.food.fridge < 5.0
+    expect bench.refrigerator.food.freezer < warmest_freezer
+
+    // Frost from before the holiday stays until its first defrost.
+    if hour >= 12 { expect bench.refrigerator.frost_grams < 100.0 }
+  }
+}
+
+test "a learned schedule keeps food fresh for three days, in any kitchen" {
+  refrigerator = each(
+    Refrigerator {},
+    Refrigerator { kitchen: 3.0 },
+    Refrigerator { kitchen: 12.0 },
+    Refrigerator { kitchen: 33.0 },
+    Refrigerator { compressor_watts: 70.0 },
+    Refrigerator { compressor_watts: 250.0 },
+  )
+
+  var bench = bench_before_period(3 * 24h, long_holiday, refrigerator)
+  expect_fresh_food_through_holiday(edit bench)
+}
+
+test "a warm start isn't learned as a habit" {
+  warm = Temperatures { fridge: 22.0, freezer: 22.0 }
+  var bench = bench_before_period(49h, long_holiday, Refrigerator { air: warm, food: warm })
+  expect_fresh_food_through_holiday(edit bench)
+}
+
+test "nor is Friday's hot soup" {
+  var bench = bench_before_period(49h, long_holiday)
+  live(edit bench, 41h)
+  bench.refrigerator.food.fridge += 10.0
+  expect_fresh_food_through_holiday(edit bench)
+}
+
+test "nor is a door left ajar, though its frost gets a longer defrost" {
+  var bench = bench_before_period(4 * 24h, long_holiday)
+  live(edit bench, 72h)
+  before = bench.driver.schedule
+  bench.refrigerator.is_open = true
+  _ = run(edit bench, 2h)
+  live(edit bench, 2h)
+  expect before.defrost_seconds < 12 * 60 and bench.driver.schedule.defrost_seconds == 20 * 60
+
+  // Melting all that frost warms the freezer by another degree for an hour.
+  expect_fresh_food_through_holiday(edit bench, warmest_freezer: -13.0)
+}
+
+test "it follows a change of season within a week" {
+  var bench = bench_before_period(15 * 24h, long_holiday, Refrigerator { kitchen: 16.0 })
+  live(edit bench, 8 * 24h)
+  bench.refrigerator.kitchen = 30.0
+  expect_fresh_food_through_holiday(edit bench)
+}
+
+test "it takes two ordinary days to learn, and nothing is learned from a failed thermometer" {
+  var bench = bench_before_period(30 * 24h, refrigerator: Refrigerator { has_thermometers: false })
+  live(edit bench, 72h)
+  bench.refrigerator.has_thermometers = true
+  live(edit bench, 48h - tick)
+  expect not bench.step(tick).has_learned and bench.driver.schedule == Settings {}.first_schedule
+  expect bench.step(tick).has_learned and bench.driver.schedule != Settings {}.first_schedule
+}
+
+test "the schedule is frozen and already saved, even if the power is off as the period starts" {
+  var bench = bench_before_period(72h, long_holiday, Refrigerator { kitchen: 30.0 })
+  live(edit bench, 72h - lead_time)
+  frozen = bench.driver.schedule
+  memory = bench.memory
+  if each(false, true) { bench.outage(1h) }
+  live(edit bench, 70h)
+  expect bench.step().has_learned and bench.driver.schedule == frozen and bench.memory == memory
+}
+
+test "a memory that fails is reported, and the driver carries on" {
+  var bench = bench_before_period(30 * 24h)
+  bench.memory.fails_at = bench.memory.bytes_written
+  live(edit bench, 49h)
+  status = bench.step(tick)
+  expect status.has_learned and status.has_memory_fault
+
+  bench.memory.fails_at = none
+  live(edit bench, 3h)
+  expect not bench.step(tick).has_memory_fault
+}
