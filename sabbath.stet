@@ -17,6 +17,7 @@ pub type InvalidPeriod = calendar.InvalidPeriod
 pub type Calendar = calendar.Calendar
 pub type CalendarFull = calendar.CalendarFull
 pub type Schedule = schedule.Schedule
+pub type MinimumRest = schedule.MinimumRest
 pub type NotSaved = storage.NotSaved
 
 // The schedule takes over this long before a period. So nothing that the door caused is still under
@@ -33,9 +34,6 @@ pub data Settings {
     defrost_seconds: 10 * 60,
   },
 } where is_plausible(targets)
-
-// A rest has to leave time to cool in each half-hour cycle.
-pub type MinimumRest = Duration where 0s < it <= 15m
 
 // The door is ignored in every mode but `ordinary`. The last two mean that the driver can't tell
 // whether a period is under way.
@@ -131,7 +129,7 @@ fn Driver.read_sensors(self) -> Reading {
 }
 
 fn Driver.wanted_outputs(edit self, position: schedule.Position, reading: Reading?) -> Outputs {
-  var wanted = @schedule.outputs(position)
+  var wanted = @schedule.outputs(position, @settings.minimum_rest)
   sensed = reading else return wanted
 
   // Defrosting keeps to the schedule, so that a change of mode can't skip or repeat it.

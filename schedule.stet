@@ -14,7 +14,7 @@ pub const round_seconds = cycles_per_round * cycle_seconds
 // This leaves ten minutes to drain, or the meltwater would freeze again on the coil.
 pub const max_defrost_seconds = 20 * 60
 
-// How long each output is on, from the start of its cycle.
+// How long each output is on in one of its cycles, on average.
 pub data Schedule { compressor_seconds: u16, damper_seconds: u16, defrost_seconds: u16 }
   where damper_seconds <= compressor_seconds <= cycle_seconds
     and defrost_seconds <= max_defrost_seconds
@@ -29,6 +29,9 @@ pub fn Schedule.of(
   if defrost_seconds > max_defrost_seconds { return none }
   Schedule { compressor_seconds, damper_seconds, defrost_seconds }
 }
+
+// A rest has to leave time to cool in each cycle.
+pub type MinimumRest = Duration where 0s < it <= 15m
 
 // How far the current round has gone.
 pub type Position { offset: Duration } where 0s <= offset < 12h
@@ -47,10 +50,34 @@ pub fn Position.is_defrost_cycle(self) -> Bool {
 }
 
 // The lamp is always off.
-internal fn Schedule.outputs(self, position: Position) -> Outputs {
+internal fn Schedule.outputs(self, position: Position, minimum_rest: MinimumRest) -> Outputs {
   claim not result.lamp and not (result.compressor and result.heater)
 
+  cycle = position.offset.seconds() / cycle_seconds
   second = position.offset.seconds() % cycle_seconds
   if position.is_defrost_cycle() { return Outputs { heater: second < Int(@defrost_seconds) } }
-  Outputs { compressor: second < Int(@compressor_seconds), damper: second < Int(@damper_seconds) }
+
+  // The damper only cools while the compressor runs, so it gets the same share of every run.
+  run = @run_seconds(cycle, minimum_rest)
+  Outputs {
+    compressor: second < run,
+    damper: second * Int(@compressor_seconds) < run * Int(@damper_seconds),
+  }
+}
+
+// The interlock starts and ends a rest at ticks, so a pause needs a little more than the rest
+// itself.
+const tick_allowance = 30s
+
+// The interlock would stretch a pause that's too short into the next cycle, which would lose
+// cooling. So short pauses are saved up, and taken once they make a whole rest.
+fn Schedule.run_seconds(self, cycle: Int, minimum_rest: MinimumRest) -> Int {
+  require 0 <= cycle < cycles_per_round
+  claim 0 <= result <= cycle_seconds
+
+  pause = cycle_seconds - Int(@compressor_seconds)
+  rest = (minimum_rest + tick_allowance).seconds()
+  if pause >= rest { return Int(@compressor_seconds) }
+  is_rest_due = cycle * pause % rest + pause >= rest
+  if is_rest_due { cycle_seconds - rest } else { cycle_seconds }
 }

@@ -38,11 +38,19 @@ test "a learned schedule keeps food fresh for three days, in any kitchen" {
     Refrigerator { kitchen: 3.0 },
     Refrigerator { kitchen: 12.0 },
     Refrigerator { kitchen: 33.0 },
+    Refrigerator { compressor_watts: 60.0 },
     Refrigerator { compressor_watts: 70.0 },
     Refrigerator { compressor_watts: 250.0 },
   )
 
   var bench = bench_before_period(3 * 24h, long_holiday, refrigerator)
+  expect_fresh_food_through_holiday(edit bench)
+}
+
+test "a compressor that needs a long rest keeps food fresh too" {
+  refrigerator = Refrigerator { kitchen: 33.0, minimum_rest: 15m }
+  settings = Settings { minimum_rest: 15m }
+  var bench = bench_before_period(3 * 24h, long_holiday, refrigerator, settings)
   expect_fresh_food_through_holiday(edit bench)
 }
 
