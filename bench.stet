@@ -1,4 +1,7 @@
 // A driver wired to simulated hardware and clocks, for tests and demos.
+//
+// The driver's claims to use no heap are here. On its own methods, they would bind its users'
+// providers too.
 
 pub module
 
@@ -27,11 +30,15 @@ pub fn Bench.new(
 }
 
 pub fn Bench.set_calendar(edit self, calendar: Calendar) fails NotSaved {
+  claim never allocates
+
   with Memory = edit @memory { @driver.set_calendar(calendar) }
 }
 
 // Ticks the driver, and then lets `length` pass.
 pub fn Bench.step(edit self, length: Duration = 1s) -> Status {
+  claim never allocates
+
   now = if @is_clock_set { some(@now) } else { none }
   status = with Relays, Sensors = edit @refrigerator, Memory = edit @memory {
     @driver.tick(@uptime, now)
@@ -45,6 +52,8 @@ pub fn Bench.step(edit self, length: Duration = 1s) -> Status {
 
 // Cuts the power, and starts a new driver once `length` has passed.
 pub fn Bench.outage(edit self, length: Duration) {
+  claim never allocates
+
   @refrigerator.lose_power()
   @refrigerator.wait(length)
   @now += length

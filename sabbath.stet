@@ -55,13 +55,15 @@ pub type Driver {
   has_learned: Bool,
   has_memory_fault: Bool,
   last_tick: Tick?,
-  interlock: Interlock,
+  internal readonly interlock: Interlock,
   thermostat: Thermostat,
   model: Model,
 }
 
 // Call this each time that the power comes on. It loads what was saved.
 pub fn Driver.start(settings: Settings = Settings {}) -> Driver uses Memory {
+  claim result.interlock == Interlock(settings.minimum_rest)
+
   saved = storage.load_schedule()
   Driver {
     settings,
@@ -79,11 +81,22 @@ pub fn Driver.start(settings: Settings = Settings {}) -> Driver uses Memory {
 // Replaces all of the family's periods, and saves them. If the save fails they still take effect,
 // but an outage may bring back the earlier ones.
 pub fn Driver.set_calendar(edit self, chosen: Calendar) fails NotSaved uses Memory {
+  claim @calendar == chosen
+
   @calendar = chosen
   storage.save_calendar(chosen)
 }
 
+// The driver knows the time and the dates, and no period is under way or about to start.
+pub spec fn Driver.is_ordinary(self, now: Moment?) -> Bool {
+  @calendar is some(chosen)
+    and now is some(moment)
+    and every period in chosen.periods() { not (period.start() - 10m <= moment < period.end()) }
+}
+
 pub fn Driver.mode_at(self, now: Moment?) -> Mode {
+  claim (result is :ordinary) == @is_ordinary(now)
+
   chosen = @calendar else return :needs_calendar
   moment = now else return :needs_time
   period = chosen.current_or_next(moment) else return :ordinary
@@ -97,6 +110,27 @@ pub fn Driver.mode_at(self, now: Moment?) -> Mode {
 // time.
 pub fn Driver.tick(edit self, uptime: Duration, now: Moment?) -> Status
     uses board.Memory, board.Relays, board.Sensors {
+  // There's exactly one write, and it's the one that's reported.
+  claim Relays.write.calls.size == 1 and Relays.write(result.outputs) called
+  claim before Relays.write(written) { not (written.compressor and written.heater) }
+
+  // The door has no way in, and the schedule is frozen.
+  claim if not (old self).is_ordinary(now) {
+    Sensors.is_door_open never called
+      and Sensors.temperatures never called
+      and Memory.write never called
+      and @schedule == old @schedule
+      and not result.outputs.lamp
+  }
+
+  // At all other times, the lamp follows the door.
+  claim if (old self).is_ordinary(now) {
+    last Sensors.is_door_open() returned is_open and result.outputs.lamp == is_open
+  }
+
+  claim @calendar == old @calendar
+  claim terminates
+
   mode = @mode_at(now)
   elapsed = @time_since_last_tick(uptime)
   position = @position_after(elapsed, now)
