@@ -24,6 +24,8 @@ pub type NotSaved = storage.NotSaved
 // way when the period starts, and the family can see that the lamp has stopped responding.
 pub const lead_time = 10m
 
+pub const max_periods = calendar.max_periods
+
 pub data Settings {
   targets: Temperatures = Temperatures { fridge: 3.0, freezer: -18.0 },
   minimum_rest: MinimumRest = 5m,

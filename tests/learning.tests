@@ -1,10 +1,11 @@
+import math { tau }
 import random
 
 import ../bench { Bench }
 import ../board { Temperatures }
-import ../sabbath { Settings, lead_time }
+import ../sabbath { Settings, lead_time, max_periods }
 import ../simulator { Refrigerator }
-import ./helpers { bench_before_period, candle_lighting, run, tick }
+import ./helpers { bench_before_period, calendar_of, candle_lighting, run, tick }
 
 const long_holiday = 73h
 
@@ -116,4 +117,20 @@ test "a memory that fails is reported, and the driver carries on" {
   bench.memory.fails_at = none
   live(edit bench, 3h)
   expect not bench.step(tick).has_memory_fault
+}
+
+test "a full calendar goes by, with its seasons and an outage every few weeks" {
+  set_time_limit(120s)
+  week = 7 * 24h
+  var bench = Bench(candle_lighting - 3 * 24h)
+  starts = List.filled_by(max_periods, index => candle_lighting + index * week)
+  bench.set_calendar(calendar_of(starts.map(start => (start, start + 25h))))
+  for index, start in starts {
+    bench.refrigerator.kitchen = 22.0 + 6.0 * (F64(index) / 52.0 * tau).sin()
+    live(edit bench, start - bench.now + 5h)
+    if index % 3 == 0 { bench.outage(15m) }
+    live(edit bench, 19h)
+    expect bench.step(tick).mode == :period
+    expect 1.0 < bench.refrigerator.food.fridge < 5.0 and bench.refrigerator.food.freezer < -14.0
+  }
 }
