@@ -12,3 +12,17 @@
 4. Periods that touch or overlap become one, with no gap, and no chosen minute is lost.
 5. An outage, even in the middle of a save, loses neither our dates nor the schedule.
 6. Our food stays cold through a period, and the milk doesn't freeze.
+
+## Other rules
+- A period includes its start and not its end, and lies between 1970 and 10136. Ended periods stay in the calendar until the family replaces it.
+- If a period starts within ten minutes of another's end, the door is ignored between them too.
+- New dates take effect at the next tick, even if that starts or ends a period, and even if they can't be saved.
+- The minimum rest may be up to 15 minutes. The heater and the compressor each wait ten seconds after the other stops.
+- Cooling runs in half-hour cycles. Where a cycle's pause would be shorter than the rest, the compressor runs on, and rests in only some cycles.
+- Defrosting is timed in every mode. It starts at 11:30 and 23:30 UTC and heats for up to 20 minutes, longer when the door has been open more. If the time was unknown when the power came on, it starts 11½ hours later, and every 12 hours from then.
+- Setting the clock changes whether a period is under way, but doesn't move the cycles until the next outage.
+- The thermostat lets the fridge stray 1 °C from its target, and the freezer 1.5 °C.
+- If a thermometer fails on an ordinary day, or reads outside -50 to 60 °C, the schedule does the cooling and the lamp still works.
+- The first schedule is learned after two ordinary days, and until then the one in the settings is used. It's revised and saved every three hours, from the last seven ordinary days.
+- An outage loses the model's history, but not its schedule, which stays as it is for two more ordinary days. That holds even if the targets were changed.
+- Learning leaves out three-hour stretches in which the door was open for over 30 minutes, a thermometer failed, or ticks were over a minute apart.
