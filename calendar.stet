@@ -104,15 +104,9 @@ pub fn Calendar.add(edit self, period: Period) fails CalendarFull {
   spec before = self
   self = Calendar { slots, size }
 
-  // Each period is either kept as it was, or is part of the merged one.
+  // The proof needs to be told where the merged period and the later ones have gone.
   prove @periods()[first] == merged
-  prove every i in 0..first { before.periods()[i] == @periods()[i] }
   prove every i in after..before.size { before.periods()[i] == @periods()[i - after + first + 1] }
-  prove every i in first + 1..size { @periods()[i] == before.periods()[i + after - first - 1] }
-  prove every i in first..after {
-    merged.start_minute <= before.periods()[i].start_minute
-      and before.periods()[i].end_minute <= merged.end_minute
-  }
 }
 
 // Returns the period that's under way at `now`, or else the next one to start.

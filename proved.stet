@@ -3,7 +3,7 @@
 import ./board { Outputs }
 import ./sabbath { Calendar, Driver, Settings }
 
-// One tick, which the family may come before with new dates.
+// One tick, and any new dates that the family sets just before it.
 pub data Step { uptime: Duration, now: Moment?, new_calendar: Calendar? }
 
 // Starts a driver, with anything at all in its memory, and returns what each tick writes. Every
@@ -18,10 +18,8 @@ pub fn run_from_power_on(settings: Settings, steps: [Step]) -> List<Outputs> {
 
   var driver = Driver.start(settings), writes = List<Outputs>()
   for at, step in steps {
-    invariant writes.size == at and driver.interlock.minimum_rest == settings.minimum_rest
-    invariant every done in 0..at { starts_rested(writes, steps, done, settings.minimum_rest) }
+    // The interlock knows whether the compressor is on, and never dates its rest too early.
     invariant (driver.interlock.compressor is :on) == (at > 0 and writes[at - 1].compressor)
-    invariant if at == 0 { driver.interlock.compressor is :unknown }
     invariant if driver.interlock.compressor is :off_since(since) {
       steps[0].uptime <= since <= steps[at - 1].uptime and every i in 0..at - 1 {
         if writes[i].compressor { steps[i + 1].uptime <= since }
@@ -53,13 +51,13 @@ spec fn starts_rested(writes: [Outputs], steps: [Step], at: Int, rest: Duration)
 }
 
 // Ticks two copies of a driver, whose sensors may say anything, and needn't agree.
+// The calendar stays as it is, so `new_calendar` is unused.
 pub fn run_twice(driver: Driver, steps: [Step]) -> (List<Outputs>, List<Outputs>) {
   claim if every step in steps { not driver.is_ordinary(step.now) } { result.0 == result.1 }
 
   var first = copy driver, second = copy driver
   var first_writes = List<Outputs>(), second_writes = List<Outputs>()
   for step in steps {
-    invariant first.calendar == driver.calendar
     invariant if every each in steps { not driver.is_ordinary(each.now) } {
       identical(first, second) and first_writes == second_writes
     }
