@@ -18,6 +18,7 @@
 - If a period starts within ten minutes of another's end, the door is ignored between them too.
 - New dates take effect at the next tick, even if that starts or ends a period, and even if they can't be saved.
 - The minimum rest may be up to 15 minutes. The heater and the compressor each wait ten seconds after the other stops.
+- When the schedule takes over for a period, the compressor stops for one whole rest, and the heater for ten seconds. If the time is unknown then, that waits until the clock is set.
 - Cooling runs in half-hour cycles. Where a cycle's pause would be shorter than the rest, the compressor runs on, and rests in only some cycles.
 - Defrosting is timed in every mode. It starts at 11:30 and 23:30 UTC and heats for up to 20 minutes, longer when the door has been open more. If the time was unknown when the power came on, it starts 11½ hours later, and every 12 hours from then.
 - Setting the clock changes whether a period is under way, but doesn't move the cycles until the next outage.

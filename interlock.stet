@@ -35,6 +35,24 @@ fn Relay.has_rested(self, length: Duration, uptime: Duration) -> Bool {
   self is :off_since(since) and uptime - since >= length
 }
 
+// This is a true record of a relay that was `before`, and has just been written as `is_on`.
+pub spec fn Relay.follows(self, before: Relay, is_on: Bool, uptime: Duration) -> Bool {
+  match self {
+    :unknown => false
+    :on => is_on
+    :just_off => not is_on
+    :off_since(since) => not is_on and match before {
+      :unknown | :on => false
+      :just_off => since == uptime
+      :off_since(earlier) => since == min(earlier, uptime)
+    }
+  }
+}
+
+pub spec fn Relay.is_off_for(self, length: Duration, uptime: Duration) -> Bool {
+  self is :off_since(since) and uptime - since >= length
+}
+
 pub type Interlock {
   pub readonly minimum_rest: Duration,
   pub readonly compressor: Relay = :unknown,

@@ -20,8 +20,8 @@ pub type Schedule = schedule.Schedule
 pub type MinimumRest = schedule.MinimumRest
 pub type NotSaved = storage.NotSaved
 
-// The schedule takes over this long before a period. So nothing that the door caused is still under
-// way when the period starts, and the family can see that the lamp has stopped responding.
+// The schedule takes over this long before a period, so that the family can see that the lamp has
+// stopped responding.
 pub const lead_time = 10m
 
 pub const max_periods = calendar.max_periods
@@ -58,12 +58,16 @@ pub type Driver {
   has_memory_fault: Bool,
   last_tick: Tick?,
   internal readonly interlock: Interlock,
+  // True if the door may have affected the interlock's timers, through the thermostat.
+  internal readonly is_handover_due: Bool,
   thermostat: Thermostat,
   model: Model,
 }
+  claim @interlock.minimum_rest == @settings.minimum_rest
 
 // Call this each time that the power comes on. It loads what was saved.
 pub fn Driver.start(settings: Settings = Settings {}) -> Driver uses Memory {
+  claim identical(result.settings, settings)
   claim result.interlock == Interlock(settings.minimum_rest)
 
   saved = storage.load_schedule()
@@ -75,6 +79,7 @@ pub fn Driver.start(settings: Settings = Settings {}) -> Driver uses Memory {
     has_memory_fault: false,
     last_tick: none,
     interlock: Interlock(settings.minimum_rest),
+    is_handover_due: false,
     thermostat: Thermostat(),
     model: Model(),
   }
@@ -130,12 +135,20 @@ pub fn Driver.tick(edit self, uptime: Duration, now: Moment?) -> Status
     last Sensors.is_door_open() returned is_open and result.outputs.lamp == is_open
   }
 
-  claim @calendar == old @calendar
+  // The interlock sees every write, and the compressor only starts when it has seen a whole rest.
+  spec was = old @interlock
+  claim @interlock.compressor.follows(was.compressor, result.outputs.compressor, uptime)
+  claim if result.outputs.compressor {
+    was.compressor is :on or was.compressor.is_off_for(@settings.minimum_rest, uptime)
+  }
+
+  claim @calendar == old @calendar and identical(@settings, old @settings)
   claim terminates
 
   mode = @mode_at(now)
   elapsed = @time_since_last_tick(uptime)
   position = @position_after(elapsed, now)
+  @hand_over(mode)
 
   // In any other mode, nothing that the door could have touched comes in.
   reading = if mode is :ordinary { some(@read_sensors()) } else { none }
@@ -158,6 +171,17 @@ fn Driver.time_since_last_tick(self, uptime: Duration) -> Duration {
 fn Driver.position_after(self, elapsed: Duration, now: Moment?) -> schedule.Position {
   last = @last_tick else return schedule.Position.at(now else Moment.epoch())
   last.position.after(elapsed)
+}
+
+// The door decides when the thermostat last stopped the compressor, and so when its rest ends. To
+// keep that out of a period, the interlock starts afresh, as it does when the power comes on. That
+// costs one rest, so it's not done each time that a faulty clock drops out.
+fn Driver.hand_over(edit self, mode: Mode) {
+  if mode is :ordinary { @is_handover_due = true }
+  if mode is :period and @is_handover_due {
+    @interlock = Interlock(@settings.minimum_rest)
+    @is_handover_due = false
+  }
 }
 
 fn Driver.read_sensors(self) -> Reading {

@@ -1,6 +1,7 @@
 import ../bench { Bench }
 import ../board { Memory, Outputs, Relays, Sensors, memory_size }
-import ../sabbath { Mode, NotSaved, Status, lead_time }
+import ../sabbath { Mode, NotSaved, Settings, Status, lead_time }
+import ../simulator { Refrigerator }
 import ./helpers { bench_before_period, calendar_of, candle_lighting, nightfall, run, tick }
 
 test "the door is ignored from ten minutes before a period until its end" {
@@ -53,6 +54,65 @@ test "runs that differ only in the door make the same writes" (stretches: Stretc
   var second = copy first
   expect live_through(edit first, stretches, 0) == live_through(edit second, stretches, 1)
   expect first.memory == second.memory
+}
+
+// Two homes with the same schedule, whose thermostats disagree. One has had its door open, so its
+// compressor is running. The other is cold, so its compressor has had a long rest.
+fn warm_and_cold_homes(until: Moment, period_start: Moment, minimum_rest: Duration) -> [Bench; 2] {
+  var warm = Bench(until - 20m, Refrigerator { minimum_rest }, Settings { minimum_rest })
+  warm.set_calendar(calendar_of([(period_start, period_start + 25h)]))
+  var cold = copy warm
+  warm.refrigerator.is_open = true
+  cold.refrigerator.kitchen = -18.0
+  _ = run(edit warm, 20m)
+  _ = run(edit cold, 20m)
+  expect warm.refrigerator.outputs.compressor and not cold.refrigerator.outputs.compressor
+  [warm, cold]
+}
+
+fn expect_same_writes_each_second(edit homes: [Bench; 2], length: Duration) {
+  for _ in 0..length / 1s {
+    expected = homes[0].step()
+    expect expected.mode == :period and homes[1].step() == expected
+  }
+}
+
+test "a door that was open just before the freeze changes no later write, however long the rest" {
+  // The period starts at each minute of a cycle.
+  start = candle_lighting + each(0..30) * 1m
+  var homes = warm_and_cold_homes(start - lead_time, start, each(1m, 5m, 10m, 15m))
+  expect_same_writes_each_second(edit homes, 1h)
+}
+
+test "nor does it when a period starts with no warning" {
+  now = candle_lighting + each(0..30) * 1m
+  var homes = warm_and_cold_homes(now, now + 24h, 15m)
+  cause = each("new dates", "clock set", "clock lost and set")
+  for edit home in homes {
+    if cause == "clock lost and set" {
+      home.is_clock_set = false
+      _ = home.step()
+      home.is_clock_set = true
+    }
+
+    if cause == "new dates" {
+      home.set_calendar(calendar_of([(now, now + 25h)]))
+    } else {
+      home.now += 24h
+    }
+  }
+
+  expect_same_writes_each_second(edit homes, 1h)
+}
+
+test "a clock that keeps dropping out doesn't keep the compressor resting" {
+  var bench = bench_before_period(each(0s, 7 * 24h))
+  for _ in 0..24h / 1m {
+    bench.is_clock_set = not bench.is_clock_set
+    _ = run(edit bench, 1m)
+  }
+
+  expect bench.refrigerator.food.fridge < 8.0
 }
 
 test "after an outage in a period, the compressor rests and the schedule is where it would be" {
