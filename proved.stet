@@ -1,7 +1,8 @@
 // Laws about whole runs of the driver. This file is only here for its proofs.
 
-import ./board { Outputs }
+import ./board { Memory, Outputs }
 import ./sabbath { Calendar, Driver, Settings }
+import ./simulator { Eeprom }
 
 // One tick, and any new dates that the family sets just before it.
 pub data Step { uptime: Duration, now: Moment?, new_calendar: Calendar? }
@@ -67,4 +68,81 @@ pub fn run_twice(driver: Driver, steps: [Step]) -> (List<Outputs>, List<Outputs>
   }
 
   (first_writes, second_writes)
+}
+
+pub data Home { driver: Driver, memory: Eeprom }
+
+// New dates come with the count of bytes at which the memory stops working, if it does.
+pub type Event = tick(Duration, Moment?) | new_dates(Calendar, Int?) | outage
+
+// What two homes wrote at the same tick. `is_frozen` is true from ten minutes before a period until
+// the next ordinary tick, even if the time is lost meanwhile.
+pub data Comparison { is_frozen: Bool, first: Outputs, second: Outputs }
+
+// Takes two homes through the same ticks, outages and changes of dates, on ordinary days and in
+// periods. Their sensors may say anything, and needn't agree. It stops if they learn different
+// schedules, which is the one way in which a door may affect a later period.
+pub fn run_two_homes(first_home: Home, second_home: Home, events: [Event]) -> List<Comparison> {
+  proved require are_alike(first_home, second_home)
+  claim every tick in result { not tick.is_frozen or tick.first == tick.second }
+
+  var first = copy first_home, second = copy second_home
+  var ticks = List<Comparison>(), is_frozen = false
+  for event in events {
+    invariant are_alike(first, second) and not (is_frozen and first.driver.is_handover_due)
+
+    match event {
+      :tick(uptime, now) => {
+        mode = first.driver.mode_at(now)
+        is_frozen = mode is :period or (is_frozen and mode is not :ordinary)
+        (first_write, second_write) = (first.tick(uptime, now), second.tick(uptime, now))
+        ticks.push(Comparison { is_frozen, first: first_write, second: second_write })
+        if mode is :ordinary and have_learned_differently(first, second) { break }
+      }
+      :new_dates(calendar, fails_at) => {
+        first = first.after_new_dates(calendar, fails_at)
+        second = second.after_new_dates(calendar, fails_at)
+      }
+      :outage => {
+        first.driver = restarted(first.driver.settings, first.memory)
+        second.driver = restarted(second.driver.settings, second.memory)
+      }
+    }
+  }
+
+  ticks
+}
+
+fn have_learned_differently(first: Home, second: Home) -> Bool {
+  first.driver.schedule != second.driver.schedule or first.memory != second.memory
+}
+
+// They have the same settings, dates, schedule and memory, and were last ticked at the same time.
+// Their thermostats and models may differ, and so may their interlocks after an ordinary tick.
+spec fn are_alike(first: Home, second: Home) -> Bool {
+  first.memory == second.memory
+    and identical(first.driver.settings, second.driver.settings)
+    and first.driver.calendar == second.driver.calendar
+    and first.driver.schedule == second.driver.schedule
+    and first.driver.last_tick == second.driver.last_tick
+    and first.driver.is_handover_due == second.driver.is_handover_due
+    and (first.driver.is_handover_due or first.driver.interlock == second.driver.interlock)
+}
+
+fn Home.tick(edit self, uptime: Duration, now: Moment?) -> Outputs {
+  with Memory = edit @memory { @driver.tick(uptime, now).outputs }
+}
+
+fn Home.after_new_dates(self, calendar: Calendar, fails_at: Int?) -> Home {
+  var home = Home { driver: @driver, memory: Eeprom { ..@memory, fails_at } }
+  with Memory = edit home.memory {
+    home.driver.set_calendar(calendar) catch _ {}
+  }
+
+  home
+}
+
+fn restarted(settings: Settings, memory: Eeprom) -> Driver {
+  var chip = copy memory
+  with Memory = edit chip { Driver.start(settings) }
 }

@@ -45,7 +45,7 @@ pub type Mode = ordinary | period | needs_time | needs_calendar
 // the latest save of the schedule failed, so that an outage would bring back an earlier one.
 pub data Status { mode: Mode, outputs: Outputs, has_learned: Bool, has_memory_fault: Bool }
 
-type Tick { uptime: Duration, position: schedule.Position }
+internal data Tick { uptime: Duration, position: schedule.Position }
 
 // `excess` is none if a thermometer has failed.
 type Reading { is_door_open: Bool, excess: Temperatures? }
@@ -56,7 +56,7 @@ pub type Driver {
   pub readonly schedule: Schedule,
   has_learned: Bool,
   has_memory_fault: Bool,
-  last_tick: Tick?,
+  internal readonly last_tick: Tick?,
   internal readonly interlock: Interlock,
   // True if the door may have affected the interlock's timers, through the thermostat.
   internal readonly is_handover_due: Bool,

@@ -23,7 +23,7 @@ test "the lamp stays off between periods that adjoin, or nearly do" {
 }
 
 // Something that happens to both refrigerators, and then a stretch in which their doors may differ.
-type Event = nothing | outage(u16) | clock_lost | clock_set
+type Event = nothing | outage(u16) | clock_lost | clock_set | new_dates(u8)
 data Stretch { event: Event, ticks: u8, is_open: [Bool; 2] }
 type Stretches = List<Stretch> where it.size <= 24
 
@@ -36,6 +36,8 @@ fn live_through(edit bench: Bench, stretches: [Stretch], door: Size) -> List<Out
       :outage(seconds) => bench.outage(Int(seconds) * 1s)
       :clock_lost => bench.is_clock_set = false
       :clock_set => bench.is_clock_set = true
+      :new_dates(days) =>
+        bench.set_calendar(calendar_of([(bench.now, nightfall + (30 + Int(days)) * 24h)]))
     }
 
     bench.refrigerator.is_open = stretch.is_open[door]
