@@ -40,7 +40,7 @@ pub spec fn Relay.follows(self, before: Relay, is_on: Bool, uptime: Duration) ->
   match self {
     :unknown => false
     :on => is_on
-    :just_off => not is_on
+    :just_off => not is_on and before is :unknown | :on
     :off_since(since) => not is_on and match before {
       :unknown | :on => false
       :just_off => since == uptime
@@ -61,6 +61,16 @@ pub type Interlock {
   claim not (@compressor is :on and @heater is :on)
 
 pub fn Interlock.new(minimum_rest: Duration) -> Interlock { Interlock { minimum_rest } }
+
+// The compressor is already on, or else has had its rest, and the heater has been off for a while.
+pub spec fn Interlock.is_ready_to_cool(self, uptime: Duration) -> Bool {
+  @compressor is :on
+    or (@compressor.is_off_for(@minimum_rest, uptime) and @heater.is_off_for(10s, uptime))
+}
+
+pub spec fn Interlock.is_ready_to_heat(self, uptime: Duration) -> Bool {
+  @heater is :on or @compressor.is_off_for(10s, uptime)
+}
 
 // Returns as much of `wanted` as is safe now, which the caller then has to write. If both the
 // heater and the compressor are wanted, the heater wins.

@@ -1,7 +1,8 @@
 // Laws about whole runs of the driver. This file is only here for its proofs.
 
 import ./board { Memory, Outputs }
-import ./sabbath { Calendar, Driver, Settings }
+import ./interlock { Interlock, Relay }
+import ./sabbath { Calendar, Driver, MinimumRest, Schedule, Settings }
 import ./simulator { Eeprom }
 
 // One tick, and any new dates that the family sets just before it.

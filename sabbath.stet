@@ -68,7 +68,7 @@ pub type Driver {
 // Call this each time that the power comes on. It loads what was saved.
 pub fn Driver.start(settings: Settings = Settings {}) -> Driver uses Memory {
   claim identical(result.settings, settings)
-  claim result.interlock == Interlock(settings.minimum_rest)
+  claim result.interlock == Interlock(settings.minimum_rest) and result.last_tick is none
 
   saved = storage.load_schedule()
   Driver {
@@ -101,8 +101,30 @@ pub spec fn Driver.is_ordinary(self, now: Moment?) -> Bool {
     and every period in chosen.periods() { not (period.start() - 10m <= moment < period.end()) }
 }
 
+// It knows them, and one is.
+pub spec fn Driver.is_period(self, now: Moment?) -> Bool {
+  @calendar is not none and now is not none and not @is_ordinary(now)
+}
+
+// The interlock that a tick starts with.
+internal spec fn Driver.interlock_at(self, now: Moment?) -> Interlock {
+  if @is_handover_due and @is_period(now) { Interlock(@settings.minimum_rest) } else { @interlock }
+}
+
+// Where a tick falls in the schedule's 12 hours. The first goes by the time of day in UTC, and the
+// rest count on from it.
+internal spec fn Driver.micros_into_round(self, uptime: Duration, now: Moment?) -> Int {
+  micros = match @last_tick {
+    some(last) => last.position.offset.micros() + max(uptime - last.uptime, 0s).micros()
+    none => (now else Moment.epoch()).micros()
+  }
+
+  micros.floor_mod(12h.micros())
+}
+
 pub fn Driver.mode_at(self, now: Moment?) -> Mode {
   claim (result is :ordinary) == @is_ordinary(now)
+  claim (result is :period) == @is_period(now)
 
   chosen = @calendar else return :needs_calendar
   moment = now else return :needs_time
@@ -135,13 +157,29 @@ pub fn Driver.tick(edit self, uptime: Duration, now: Moment?) -> Status
     last Sensors.is_door_open() returned is_open and result.outputs.lamp == is_open
   }
 
-  // The interlock sees every write, and the compressor only starts when it has seen a whole rest.
-  spec was = old @interlock
+  // The interlock sees every write, and nothing is switched on until it's ready.
+  spec was = (old self).interlock_at(now)
   claim @interlock.compressor.follows(was.compressor, result.outputs.compressor, uptime)
-  claim if result.outputs.compressor {
-    was.compressor is :on or was.compressor.is_off_for(@settings.minimum_rest, uptime)
+  claim @interlock.heater.follows(was.heater, result.outputs.heater, uptime)
+  claim if result.outputs.compressor { was.is_ready_to_cool(uptime) }
+  claim if result.outputs.heater { was.is_ready_to_heat(uptime) }
+
+  // While the door is ignored, it writes all that the schedule asks for and that's ready.
+  spec micros = (old self).micros_into_round(uptime, now)
+  spec planned = (old @schedule).planned(micros, old @settings.minimum_rest)
+  claim if not (old self).is_ordinary(now) {
+    result.outputs.compressor == (planned.compressor and was.is_ready_to_cool(uptime))
+      and result.outputs.heater == (planned.heater and was.is_ready_to_heat(uptime))
+      and result.outputs.damper == planned.damper
   }
 
+  claim @last_tick is some(last)
+    and last.uptime == uptime
+    and last.position.offset.micros() == micros
+  claim @is_handover_due
+    == ((old self).is_ordinary(now) or (old @is_handover_due and not (old self).is_period(now)))
+
+  claim result.mode == (old self).mode_at(now)
   claim @calendar == old @calendar and identical(@settings, old @settings)
   claim terminates
 

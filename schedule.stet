@@ -34,7 +34,7 @@ pub fn Schedule.of(
 pub type MinimumRest = Duration where 0s < it <= 15m
 
 // How far the current round has gone.
-pub type Position { offset: Duration } where 0s <= offset < 12h
+pub type Position { pub readonly offset: Duration } where 0s <= offset < 12h
 
 // Rounds begin at midnight and noon in UTC, so that after an outage the schedule is where it would
 // have been.
@@ -49,9 +49,49 @@ pub fn Position.is_defrost_cycle(self) -> Bool {
   @offset.seconds() >= round_seconds - cycle_seconds
 }
 
+// What a schedule asks for, `micros` into a round. This is the rule that claims go by, so it shares
+// nothing with the code below.
+pub spec fn Schedule.planned(self, micros: Int, minimum_rest: Duration) -> Outputs {
+  cycle = micros / 1_800_000_000
+  second = micros % 1_800_000_000 / 1_000_000
+  run = @planned_run(cycle, minimum_rest)
+  Outputs {
+    compressor: second < run,
+    damper: second * @compressor_seconds < run * @damper_seconds,
+    heater: cycle == 23 and second < @defrost_seconds,
+  }
+}
+
+// The seconds of cooling that begin a cycle. If the pauses are short, it takes as many rests as its
+// own pause brings due.
+pub spec fn Schedule.planned_run(self, cycle: Int, minimum_rest: Duration) -> Int {
+  pause = 1800 - @compressor_seconds
+  rest = max(minimum_rest.seconds(), 0) + 30
+  if cycle == 23 { return 0 }
+  if pause >= rest { return @compressor_seconds }
+  1800 - rest * ((cycle + 1) * pause / rest - cycle * pause / rest)
+}
+
+// Saving up the pauses never costs any cooling, and adds less than one rest's worth.
+pub proof fn cooling_adds_up(schedule: Schedule, minimum_rest: MinimumRest, cycles: Int) {
+  require 0 <= cycles <= 23
+
+  spec total = range_list(0, cycles).sum(cycle => schedule.planned_run(cycle, minimum_rest))
+  spec pause = 1800 - schedule.compressor_seconds
+  spec rest = minimum_rest.seconds() + 30
+  claim 0 <= total - cycles * schedule.compressor_seconds < rest
+
+  // What it adds is the pause that's still being saved up.
+  claim total
+    == cycles * schedule.compressor_seconds + if pause < rest { cycles * pause % rest } else { 0 }
+
+  if cycles > 0 { cooling_adds_up(schedule, minimum_rest, cycles - 1) }
+}
+
 // The lamp is always off.
 internal fn Schedule.outputs(self, position: Position, minimum_rest: MinimumRest) -> Outputs {
   claim not result.lamp and not (result.compressor and result.heater)
+  claim result == @planned(position.offset.micros(), minimum_rest)
 
   cycle = position.offset.seconds() / cycle_seconds
   second = position.offset.seconds() % cycle_seconds
@@ -74,6 +114,7 @@ const tick_allowance = 30s
 fn Schedule.run_seconds(self, cycle: Int, minimum_rest: MinimumRest) -> Int {
   require 0 <= cycle < cycles_per_round
   claim 0 <= result <= cycle_seconds
+  claim cycle == 23 or result == @planned_run(cycle, minimum_rest)
 
   pause = cycle_seconds - Int(@compressor_seconds)
   rest = (minimum_rest + tick_allowance).seconds()
