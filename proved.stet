@@ -1,5 +1,7 @@
 // Laws about whole runs of the driver. This file is only here for its proofs.
 
+part laws/on_time
+
 import ./board { Memory, Outputs }
 import ./interlock { Interlock, Relay }
 import ./sabbath { Calendar, Driver, MinimumRest, Schedule, Settings }

@@ -51,7 +51,7 @@ pub fn Position.is_defrost_cycle(self) -> Bool {
 
 // What a schedule asks for, `micros` into a round. This is the rule that claims go by, so it shares
 // nothing with the code below.
-pub spec fn Schedule.planned(self, micros: Int, minimum_rest: Duration) -> Outputs {
+pub spec fn Schedule.planned(self, micros: Int, minimum_rest: MinimumRest) -> Outputs {
   cycle = micros / 1_800_000_000
   second = micros % 1_800_000_000 / 1_000_000
   run = @planned_run(cycle, minimum_rest)
@@ -64,9 +64,12 @@ pub spec fn Schedule.planned(self, micros: Int, minimum_rest: Duration) -> Outpu
 
 // The seconds of cooling that begin a cycle. If the pauses are short, it takes as many rests as its
 // own pause brings due.
-pub spec fn Schedule.planned_run(self, cycle: Int, minimum_rest: Duration) -> Int {
+pub spec fn Schedule.planned_run(self, cycle: Int, minimum_rest: MinimumRest) -> Int {
+  // A cycle has no pause, or one that's long enough for a rest.
+  claim result == 1800 or 0 <= result <= 1800 - minimum_rest.seconds() - 30
+
   pause = 1800 - @compressor_seconds
-  rest = max(minimum_rest.seconds(), 0) + 30
+  rest = minimum_rest.seconds() + 30
   if cycle == 23 { return 0 }
   if pause >= rest { return @compressor_seconds }
   1800 - rest * ((cycle + 1) * pause / rest - cycle * pause / rest)

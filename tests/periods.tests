@@ -117,6 +117,16 @@ test "a clock that keeps dropping out doesn't keep the compressor resting" {
   expect bench.refrigerator.food.fridge < 8.0
 }
 
+test "a day of a period gets all the cooling and defrosting in its schedule" {
+  minimum_rest = each(1s, 5m, 15m)
+  var bench = bench_before_period(1h, 30h, Refrigerator { minimum_rest }, Settings { minimum_rest })
+  _ = run(edit bench, 2h)
+  writes = run(edit bench, 24h).map(status => status.outputs)
+  expect writes.count(outputs => outputs.compressor) * tick == 46 * 12m
+  expect writes.count(outputs => outputs.compressor and outputs.damper) * tick == 46 * 8m
+  expect writes.count(outputs => outputs.heater) * tick == 2 * 10m
+}
+
 test "after an outage in a period, the compressor rests and the schedule is where it would be" {
   var steady = bench_before_period(1h)
   _ = run(edit steady, 2h + 5m)

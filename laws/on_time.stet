@@ -1,0 +1,192 @@
+// The interlock doesn't get in the schedule's way, so a period gets the cooling that was planned.
+
+part of proved
+
+// Ticks any driver through a period, or while the time or the dates are unknown, with ticks at most
+// ten seconds apart. The calendar stays as it is, so `new_calendar` is unused.
+pub fn run_frozen(frozen: Driver, steps: [Step]) -> List<Outputs> {
+  proved require every step in steps {
+    not frozen.is_ordinary(step.now)
+      and frozen.is_period(step.now) == frozen.is_period(steps[0].now)
+  }
+
+  proved require every at in 1..steps.size { 0s <= steps[at].uptime - steps[at - 1].uptime <= 10s }
+
+  claim result.size == steps.size
+  claim every at in 0..steps.size {
+    Progress.at(frozen, steps[0], steps[at].uptime).is_on_time(result[at])
+  }
+
+  var driver = copy frozen, writes = List<Outputs>()
+  for at, step in steps {
+    invariant driver.schedule == frozen.schedule and driver.calendar == frozen.calendar
+    invariant driver.settings.minimum_rest == frozen.settings.minimum_rest
+    invariant at > 0 or identical(driver, frozen)
+    invariant if at > 0 {
+      spec uptime = steps[at - 1].uptime
+      spec progress = Progress.at(frozen, steps[0], uptime)
+      not (driver.is_handover_due and frozen.is_period(steps[0].now))
+        and driver.last_tick is some(last)
+        and last.uptime == uptime
+        and last.position.offset.micros() == progress.micros
+        and progress.is_tracked_by(driver.interlock, uptime)
+    }
+
+    invariant writes.size == at
+    invariant every i in 0..at {
+      Progress.at(frozen, steps[0], steps[i].uptime).is_on_time(writes[i])
+    }
+
+    spec was = driver.interlock_at(step.now)
+    spec progress = Progress.at(frozen, steps[0], step.uptime)
+    prove not driver.is_ordinary(step.now)
+      and driver.is_period(step.now) == frozen.is_period(steps[0].now)
+    prove driver.micros_into_round(step.uptime, step.now) == progress.micros
+    written = driver.tick(step.uptime, step.now).outputs
+    prove progress.is_tick(was, driver.interlock, written, step.uptime)
+    proof if at == 0 {
+      first_tick_is_on_time(progress, was, driver.interlock, written, step.uptime)
+    } else {
+      next_tick_is_on_time(
+        Progress.at(frozen, steps[0], steps[at - 1].uptime),
+        steps[at - 1].uptime,
+        progress,
+        was,
+        driver.interlock,
+        written,
+        step.uptime,
+      )
+    }
+
+    writes.push(written)
+  }
+
+  writes
+}
+
+const one_second = 1_000_000
+const one_cycle = 1800 * one_second
+
+// Where a tick falls: `micros` into the schedule's round, and `elapsed` micros after the first
+// tick.
+spec data Progress { schedule: Schedule, rest: MinimumRest, micros: Int, elapsed: Int }
+
+spec fn Progress.at(frozen: Driver, first: Step, uptime: Duration) -> Progress {
+  elapsed = uptime.micros() - first.uptime.micros()
+  Progress {
+    schedule: frozen.schedule,
+    rest: frozen.settings.minimum_rest,
+    micros: (frozen.micros_into_round(first.uptime, first.now) + elapsed).floor_mod(24 * one_cycle),
+    elapsed,
+  }
+}
+
+// Nothing is on unless the schedule says so. Once a rest and 20 seconds have passed, all that it
+// asks for is on, though the heater may be up to 30 seconds late.
+spec fn Progress.is_on_time(self, written: Outputs) -> Bool {
+  planned = @schedule.planned(@micros, @rest)
+  is_settled = @elapsed >= @rest.micros() + 20 * one_second
+  written.damper == planned.damper
+    and not written.lamp
+    and (written.compressor == planned.compressor or (planned.compressor and not is_settled))
+    and (written.heater == planned.heater
+      or (planned.heater and (not is_settled or @micros % one_cycle < 30 * one_second)))
+}
+
+// The rest of this file is the proof.
+
+// What `Driver.tick` claims.
+spec fn Progress.is_tick(
+  self,
+  was: Interlock,
+  now: Interlock,
+  written: Outputs,
+  uptime: Duration,
+) -> Bool {
+  planned = @schedule.planned(@micros, @rest)
+  was.minimum_rest == @rest
+    and now.compressor.follows(was.compressor, written.compressor, uptime)
+    and now.heater.follows(was.heater, written.heater, uptime)
+    and written == Outputs {
+      compressor: planned.compressor and was.is_ready_to_cool(uptime),
+      heater: planned.heater and was.is_ready_to_heat(uptime),
+      damper: planned.damper,
+    }
+}
+
+// The schedule has had the compressor off for at least this long. It's negative while that's on.
+spec fn Progress.compressor_pause(self) -> Int {
+  @micros % one_cycle - @schedule.planned_run(@micros / one_cycle, @rest) * one_second
+}
+
+spec fn Progress.heater_pause(self) -> Int {
+  if @micros / one_cycle == 23 {
+    @micros % one_cycle - @schedule.defrost_seconds * one_second
+  } else {
+    600 * one_second
+  }
+}
+
+spec fn Progress.is_tracked_by(self, interlock: Interlock, uptime: Duration) -> Bool {
+  @elapsed >= 0
+    and 0 <= @micros < 24 * one_cycle
+    and tracks(interlock.compressor, @compressor_pause(), @elapsed, uptime, may_be_late: false)
+    and tracks(interlock.heater, @heater_pause(), @elapsed, uptime, may_be_late: true)
+}
+
+// The interlock's record of a relay is at most a tick behind the start of the run, or two behind
+// the start of the schedule's `pause`. Only a relay that `may_be_late` is held off after a pause.
+spec fn tracks(
+  relay: Relay,
+  pause: Int,
+  elapsed: Int,
+  uptime: Duration,
+  may_be_late: Bool,
+) -> Bool {
+  match relay {
+    :unknown => false
+    :on => pause < 0
+    :just_off => elapsed == 0 or 0 <= pause < 10 * one_second
+    :off_since(since) => {
+      rested = uptime.micros() - since.micros()
+      rested >= 0
+        and (rested >= elapsed - 10 * one_second
+          or ((pause >= 0 or may_be_late) and rested >= pause - 20 * one_second))
+    }
+  }
+}
+
+proof fn first_tick_is_on_time(
+  progress: Progress,
+  was: Interlock,
+  now: Interlock,
+  written: Outputs,
+  uptime: Duration,
+) {
+  require progress.elapsed == 0 and 0 <= progress.micros < 24 * one_cycle
+  require progress.is_tick(was, now, written, uptime)
+  claim progress.is_on_time(written) and progress.is_tracked_by(now, uptime)
+}
+
+proof fn next_tick_is_on_time(
+  earlier: Progress,
+  earlier_uptime: Duration,
+  progress: Progress,
+  was: Interlock,
+  now: Interlock,
+  written: Outputs,
+  uptime: Duration,
+) {
+  spec gap = uptime.micros() - earlier_uptime.micros()
+
+  require 0 <= gap <= 10 * one_second
+  require progress == Progress {
+    ..earlier,
+    micros: (earlier.micros + gap).floor_mod(24 * one_cycle),
+    elapsed: earlier.elapsed + gap,
+  }
+
+  require earlier.is_tracked_by(was, earlier_uptime) and progress.is_tick(was, now, written, uptime)
+
+  claim progress.is_on_time(written) and progress.is_tracked_by(now, uptime)
+}
