@@ -20,6 +20,11 @@ pub fn run_from_power_on(settings: Settings, steps: [Step]) -> List<Outputs> {
   claim result.size == steps.size
   claim every at in 0..result.size { starts_rested(result, steps, at, settings.minimum_rest) }
 
+  // The heater and the compressor each wait ten seconds after the other stops.
+  claim every at in 0..result.size {
+    every earlier in 0..at { is_clear_of(result, steps, at, earlier) }
+  }
+
   var driver = Driver.start(settings), writes = List<Outputs>()
   for at, step in steps {
     // The interlock knows whether the compressor is on, and never dates its rest too early.
@@ -28,6 +33,19 @@ pub fn run_from_power_on(settings: Settings, steps: [Step]) -> List<Outputs> {
       steps[0].uptime <= since <= steps[at - 1].uptime and every i in 0..at - 1 {
         if writes[i].compressor { steps[i + 1].uptime <= since }
       }
+    }
+
+    // The same goes for the heater.
+    invariant (driver.interlock.heater is :on) == (at > 0 and writes[at - 1].heater)
+    invariant if driver.interlock.heater is :off_since(since) {
+      at > 0 and since <= steps[at - 1].uptime and every i in 0..at - 1 {
+        if writes[i].heater { steps[i + 1].uptime <= since }
+      }
+    }
+
+    invariant writes.size == at
+    invariant every later in 0..at {
+      every earlier in 0..later { is_clear_of(writes, steps, later, earlier) }
     }
 
     if step.new_calendar is some(calendar) {
@@ -52,6 +70,16 @@ spec fn starts_rested(writes: [Outputs], steps: [Step], at: Int, rest: Duration)
   } else {
     true
   }
+}
+
+// If one of the heater and the compressor is on at tick `at`, and the other was at an earlier one,
+// ten seconds have passed since the tick after that.
+spec fn is_clear_of(writes: [Outputs], steps: [Step], at: Int, earlier: Int) -> Bool {
+  require 0 <= earlier < at < writes.size <= steps.size
+
+  is_changeover = (writes[at].heater and writes[earlier].compressor)
+    or (writes[at].compressor and writes[earlier].heater)
+  not is_changeover or steps[at].uptime - steps[earlier + 1].uptime >= 10s
 }
 
 // Ticks two copies of a driver, whose sensors may say anything, and needn't agree.
