@@ -46,6 +46,9 @@ pub type Calendar { slots: [Period; max_periods], size: Size } where size <= max
     every earlier in 0..later { @slots[earlier].end_minute < @slots[later].start_minute }
   }
 
+  // So that calendars with the same periods are equal.
+  claim every index in @size..max_periods { @slots[index] == unused }
+
 pub Calendar is Equal
 
 pub data CalendarFull {}
@@ -79,6 +82,13 @@ pub fn Calendar.add(edit self, period: Period) fails CalendarFull {
 
   claim if fails {
     (old self).periods().size == max_periods and self == old self
+  }
+
+  // A period that comes after all the others is put at the end, if there's room.
+  spec earlier = (old self).periods()
+  claim if earlier.size < max_periods
+      and every other in earlier { other.end_minute < period.start_minute } {
+    succeeds and @periods() == earlier + [period]
   }
 
   // The periods in first..after are the ones that the new one meets.

@@ -36,38 +36,66 @@ NotSaved is Shown {
 }
 
 pub fn save_schedule(schedule: Schedule) fails NotSaved {
+  save(:schedule, encode_schedule(schedule))
+}
+
+// Returns none if no schedule has been saved, or both copies are damaged.
+pub fn load_schedule() -> Schedule? { decode_schedule(try load<schedule_size>(:schedule)) }
+
+pub fn save_calendar(calendar: Calendar) fails NotSaved {
+  save(:calendar, encode_calendar(calendar))
+}
+
+// Returns none if no calendar has been saved, or both copies are damaged.
+pub fn load_calendar() -> Calendar? { decode_calendar(try load<calendar_size>(:calendar)) }
+
+fn encode_schedule(schedule: Schedule) -> [u8; schedule_size] {
+  claim is_intact(result, 1) and decode_schedule(result) == schedule
+
   var record = [u8(0); schedule_size]
   record.store_le16(1, schedule.compressor_seconds)
   record.store_le16(3, schedule.damper_seconds)
   record.store_le16(5, schedule.defrost_seconds)
-  save(:schedule, edit record)
+  seal(:schedule, edit record)
+  record
 }
 
-// Returns none if no schedule has been saved, or both copies are damaged.
-pub fn load_schedule() -> Schedule? {
-  record = try load<schedule_size>(:schedule)
+fn decode_schedule(record: [u8; schedule_size]) -> Schedule? {
   Schedule.of(record.load_le16(1), record.load_le16(3), record.load_le16(5))
 }
 
-pub fn save_calendar(calendar: Calendar) fails NotSaved {
+fn encode_calendar(calendar: Calendar) -> [u8; calendar_size] {
+  claim is_intact(result, 2) and lists(result, calendar.periods())
+  claim decode_calendar(result) == calendar
+
   var record = [u8(0); calendar_size]
   record[1] = u8(calendar.periods().size)
   for index, period in calendar.periods() {
+    invariant record[1] == calendar.periods().size
+    invariant every i in 0..index { has_period_at(record, i, calendar.periods()[i]) }
+
     record.store_le32(2 + 8 * index, period.start_minute)
     record.store_le32(6 + 8 * index, period.end_minute)
   }
 
-  save(:calendar, edit record)
+  seal(:calendar, edit record)
+  record
 }
 
-// Returns none if no calendar has been saved, or both copies are damaged.
-pub fn load_calendar() -> Calendar? {
-  record = try load<calendar_size>(:calendar)
+fn decode_calendar(record: [u8; calendar_size]) -> Calendar? {
+  claim every saved: Calendar {
+    if lists(record, saved.periods()) { result == saved }
+  }
+
   count = Int(record[1])
   if count > max_periods { return none }
 
   var calendar = Calendar()
   for index in 0..count {
+    invariant every saved: Calendar {
+      if lists(record, saved.periods()) { calendar.periods() == saved.periods()[..index] }
+    }
+
     start_minute = record.load_le32(2 + 8 * index)
     end_minute = record.load_le32(6 + 8 * index)
     if start_minute >= end_minute { return none }
@@ -77,13 +105,45 @@ pub fn load_calendar() -> Calendar? {
   calendar
 }
 
-// Fills in the record's tag and checksum, and writes both copies. If it fails or is cut short, a
-// load finds either this record or the one that it would have found before.
-fn save<n>(area: Area, edit record: [u8; n]) fails NotSaved {
-  require checksum_size < n <= calendar_size
+// The calendar's layout.
+spec fn lists(record: [u8; calendar_size], periods: [Period]) -> Bool {
+  record[1] == periods.size <= max_periods
+    and every index in 0..periods.size { has_period_at(record, index, periods[index]) }
+}
+
+spec fn has_period_at(record: [u8; calendar_size], index: Int, period: Period) -> Bool {
+  require 0 <= index < max_periods
+
+  record.load_le32(2 + 8 * index) == period.start_minute
+    and record.load_le32(6 + 8 * index) == period.end_minute
+}
+
+// Fills in the record's tag and checksum.
+fn seal(area: Area, edit record: [u8]) {
+  require checksum_size < record.size
+  claim is_intact(record, area.tag)
+  claim every at in 1..record.size - checksum_size { record[at] == (old record)[at] }
 
   record[0] = area.tag
-  record.store_le32(n - checksum_size, checksum(record))
+  record.store_le32(record.size - checksum_size, checksum(record))
+}
+
+fn is_intact(record: [u8], tag: u8) -> Bool {
+  require checksum_size < record.size
+
+  record[0] == tag and record.load_le32(record.size - checksum_size) == checksum(record)
+}
+
+fn checksum(record: [u8]) -> u32 {
+  require checksum_size < record.size
+
+  crc.crc32(0, record[..record.size - checksum_size])
+}
+
+// Writes both copies. If it fails or is cut short, a load finds either this record or the one that
+// it would have found before.
+fn save<n>(area: Area, record: [u8; n]) fails NotSaved {
+  require checksum_size < n <= calendar_size
 
   // The copy that a load would use isn't touched until the other one is known to be good.
   if read_intact<n>(area.primary, area.tag) is none {
@@ -101,18 +161,11 @@ fn load<n>(area: Area) -> [u8; n]? {
   read_intact<n>(area.primary, area.tag) else read_intact<n>(area.backup, area.tag)
 }
 
-fn checksum<n>(record: [u8; n]) -> u32 {
-  require checksum_size < n
-
-  crc.crc32(0, record[..n - checksum_size])
-}
-
 fn read_intact<n>(address: Address, tag: u8) -> [u8; n]? {
   require checksum_size < n <= calendar_size
 
   record = read_copy<n>(address)
-  is_intact = record[0] == tag and record.load_le32(n - checksum_size) == checksum(record)
-  if is_intact { record } else { none }
+  if is_intact(record, tag) { record } else { none }
 }
 
 fn write_verified<n>(address: Address, record: [u8; n]) fails NotSaved {

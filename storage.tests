@@ -95,9 +95,11 @@ test "no single damaged byte loses a save or brings back an older one" {
 test "nonsense with a good checksum is refused" {
   var chip = Eeprom {}, schedule = [u8(0xff); schedule_size], calendar = [u8(0); calendar_size]
   calendar[1] = each(u8(1), u8(max_periods + 1))  // An empty period, or too many.
+  seal(:schedule, edit schedule)
+  seal(:calendar, edit calendar)
   with Memory = edit chip {
-    save(:schedule, edit schedule)
-    save(:calendar, edit calendar)
+    save(:schedule, schedule)
+    save(:calendar, calendar)
     expect load_schedule() is none and load_calendar() is none
   }
 }
