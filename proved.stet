@@ -1,11 +1,12 @@
 // Laws about whole runs of the driver. This file is only here for its proofs.
 
-part laws/on_time
+part laws/on_time, laws/outages
 
-import ./board { Memory, Outputs }
+import ./board { Memory, Outputs, memory_size }
 import ./interlock { Interlock, Relay }
-import ./sabbath { Calendar, Driver, MinimumRest, Schedule, Settings }
+import ./sabbath { Calendar, Driver, MinimumRest, Schedule, Settings, Status }
 import ./simulator { Eeprom }
+import ./storage
 
 // One tick, and any new dates that the family sets just before it.
 pub data Step { uptime: Duration, now: Moment?, new_calendar: Calendar? }

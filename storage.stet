@@ -49,7 +49,7 @@ pub fn save_calendar(calendar: Calendar) fails NotSaved {
 // Returns none if no calendar has been saved, or both copies are damaged.
 pub fn load_calendar() -> Calendar? { decode_calendar(try load<calendar_size>(:calendar)) }
 
-fn encode_schedule(schedule: Schedule) -> [u8; schedule_size] {
+internal fn encode_schedule(schedule: Schedule) -> [u8; schedule_size] {
   claim is_intact(result, 1) and decode_schedule(result) == schedule
 
   var record = [u8(0); schedule_size]
@@ -60,11 +60,13 @@ fn encode_schedule(schedule: Schedule) -> [u8; schedule_size] {
   record
 }
 
-fn decode_schedule(record: [u8; schedule_size]) -> Schedule? {
+internal fn decode_schedule(record: [u8]) -> Schedule? {
+  require record.size == schedule_size
+
   Schedule.of(record.load_le16(1), record.load_le16(3), record.load_le16(5))
 }
 
-fn encode_calendar(calendar: Calendar) -> [u8; calendar_size] {
+internal fn encode_calendar(calendar: Calendar) -> [u8; calendar_size] {
   claim is_intact(result, 2) and lists(result, calendar.periods())
   claim decode_calendar(result) == calendar
 
@@ -82,7 +84,8 @@ fn encode_calendar(calendar: Calendar) -> [u8; calendar_size] {
   record
 }
 
-fn decode_calendar(record: [u8; calendar_size]) -> Calendar? {
+internal fn decode_calendar(record: [u8]) -> Calendar? {
+  require record.size == calendar_size
   claim every saved: Calendar {
     if lists(record, saved.periods()) { result == saved }
   }
@@ -106,13 +109,15 @@ fn decode_calendar(record: [u8; calendar_size]) -> Calendar? {
 }
 
 // The calendar's layout.
-spec fn lists(record: [u8; calendar_size], periods: [Period]) -> Bool {
+spec fn lists(record: [u8], periods: [Period]) -> Bool {
+  require record.size == calendar_size
+
   record[1] == periods.size <= max_periods
     and every index in 0..periods.size { has_period_at(record, index, periods[index]) }
 }
 
-spec fn has_period_at(record: [u8; calendar_size], index: Int, period: Period) -> Bool {
-  require 0 <= index < max_periods
+spec fn has_period_at(record: [u8], index: Int, period: Period) -> Bool {
+  require record.size == calendar_size and 0 <= index < max_periods
 
   record.load_le32(2 + 8 * index) == period.start_minute
     and record.load_le32(6 + 8 * index) == period.end_minute
@@ -128,7 +133,7 @@ fn seal(area: Area, edit record: [u8]) {
   record.store_le32(record.size - checksum_size, checksum(record))
 }
 
-fn is_intact(record: [u8], tag: u8) -> Bool {
+internal fn is_intact(record: [u8], tag: u8) -> Bool {
   require checksum_size < record.size
 
   record[0] == tag and record.load_le32(record.size - checksum_size) == checksum(record)

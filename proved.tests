@@ -1,0 +1,37 @@
+// The laws about outages are only as good as their chip, so these tests show that it does tear a
+// write, and that ordinary debris doesn't fool a load.
+
+import ./sabbath { Period }
+
+fn calendar_on_day(day: Int) -> Calendar {
+  var calendar = Calendar()
+  start = Moment.epoch() + day * 24h
+  calendar.add(Period(start, start + 25h))
+  calendar
+}
+
+fn chip_with(calendar: Calendar) -> Chip {
+  blank = [u8(0xff); memory_size]
+  var chip = Chip { bytes: blank, writes_left: 2, debris: blank, is_cut: false, is_fooled: false }
+  var driver = start_on(edit chip, Settings {})
+  expect set_dates_on(edit chip, edit driver, calendar)
+  chip
+}
+
+test "a cut in the first write keeps the old dates, and one in the second keeps the new" (
+  fill: u8,
+) {
+  (writes_left, day) = each((u8(0), 1), (u8(1), 8))
+  var chip = Chip { ..chip_with(calendar_on_day(1)), writes_left, debris: [fill; memory_size] }
+  var driver = start_on(edit chip, Settings {})
+  expect not set_dates_on(edit chip, edit driver, calendar_on_day(8))
+  expect chip.is_cut and not chip.is_fooled
+  expect start_on(edit chip, Settings {}).calendar == calendar_on_day(day)
+}
+
+test "debris that's a whole record of other dates is what the laws leave out" {
+  debris = chip_with(calendar_on_day(15)).bytes
+  var chip = Chip { ..chip_with(calendar_on_day(1)), writes_left: 1, debris }
+  var driver = start_on(edit chip, Settings {})
+  expect not set_dates_on(edit chip, edit driver, calendar_on_day(8)) and chip.is_fooled
+}
