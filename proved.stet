@@ -2,6 +2,8 @@
 
 part laws/on_time, laws/outages
 
+import crc
+
 import ./board { Memory, Outputs, memory_size }
 import ./interlock { Interlock, Relay }
 import ./sabbath { Calendar, Driver, MinimumRest, Schedule, Settings, Status }

@@ -55,7 +55,10 @@ pub fn start_on(edit chip: Chip, settings: Settings) -> Driver {
 pub fn set_dates_on(edit chip: Chip, edit driver: Driver, chosen: Calendar) -> Bool {
   // They're saved unless the power fails, and then it holds either them or the earlier ones.
   claim result or chip.is_cut
-  claim if result { calendar_in(chip.bytes) == chosen }
+  claim if result {
+    calendar_in(chip.bytes) == chosen and calendar_copies(chip.bytes).are_whole()
+  }
+
   claim chip.is_fooled
     or calendar_in(chip.bytes) == chosen
     or calendar_in(chip.bytes) == calendar_in(old chip.bytes)
@@ -82,7 +85,8 @@ pub fn tick_on(edit chip: Chip, edit driver: Driver, uptime: Duration, now: Mome
   // one.
   claim if driver.schedule != old driver.schedule {
     (chip.is_cut or not result.has_memory_fault)
-      and (result.has_memory_fault or schedule_in(chip.bytes) == driver.schedule)
+      and (result.has_memory_fault
+        or (schedule_in(chip.bytes) == driver.schedule and schedule_copies(chip.bytes).are_whole()))
   }
 
   claim chip.is_fooled
@@ -102,6 +106,40 @@ pub fn tick_on(edit chip: Chip, edit driver: Driver, uptime: Duration, now: Mome
 
   prove chip.is_fooled or schedule_copies(chip.bytes).are_partway(before, record)
   status
+}
+
+// Once a save has finished, no one damaged byte loses it or brings back an earlier one.
+pub proof fn damage_is_survived(bytes: [u8; memory_size], address: Int, byte: u8) {
+  require 0 <= address < memory_size
+
+  spec damaged = bytes[..].with_item_at(address, byte)
+  claim if calendar_copies(bytes).are_whole() { calendar_in(damaged) == calendar_in(bytes) }
+  claim if schedule_copies(bytes).are_whole() { schedule_in(damaged) == schedule_in(bytes) }
+
+  if 64 <= address < 1030 {
+    damage_shows(bytes[64..1030], 2, address - 64, byte)
+    prove damaged[64..1030] == bytes[64..1030].with_item_at(address - 64, byte)
+  }
+
+  if address < 11 {
+    damage_shows(bytes[0..11], 1, address, byte)
+    prove damaged[0..11] == bytes[0..11].with_item_at(address, byte)
+  }
+}
+
+proof fn damage_shows(record: [u8], tag: u8, at: Int, byte: u8) {
+  require 4 < record.size <= memory_size and 0 <= at < record.size
+  claim if storage.is_intact(record, tag) and byte != record[at] {
+    not storage.is_intact(record.with_item_at(at, byte), tag)
+  }
+
+  end = record.size - 4
+  if at < end {
+    crc.crc32_shows_change(0, record[..end], at, byte)
+    prove record.with_item_at(at, byte)[..end] == record[..end].with_item_at(at, byte)
+  } else {
+    prove record.with_item_at(at, byte)[..end] == record[..end]
+  }
 }
 
 spec fn calendar_in(bytes: [u8]) -> Calendar? {
@@ -139,6 +177,8 @@ spec fn Copies.first_intact(self) -> [u8]? {
   if @is_intact(@primary) { return @primary }
   if @is_intact(@backup) { @backup } else { none }
 }
+
+spec fn Copies.are_whole(self) -> Bool { @is_intact(@primary) and @backup == @primary }
 
 spec fn Copies.are_both(self, record: [u8]) -> Bool { @primary == record and @backup == record }
 
