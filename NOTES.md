@@ -1,7 +1,8 @@
 # Notes
 
 ## Open questions about the spec
-- **Do door openings before a period count?** The driver learns from ordinary days, so Thursday's door use has to shape Saturday's schedule. "Two runs differing only in door openings" is taken to mean openings from the moment that the schedule is frozen until the period ends.
+- **Should the schedule change with the time of day, or allow for a quiet period?** Rule 6 isn't met for a family that opens the door a lot. The schedule cools at one rate, for the door's average use, so with 30 minutes of door a day the milk can freeze overnight, and it does freeze if the door then stays shut for the period. README.md has the figures. A rate for each part of the day should mend the first, but needs a new saved layout. No schedule that ignores the door can suit both a shut door and a busy one, so for the second the family would have to say which to expect.
+- **Do door openings before a period count?** The driver learns from ordinary days, so Thursday's door use has to shape Saturday's schedule. "Two runs differing only in door openings" is taken to mean openings from the moment that the schedule is frozen until the period ends. Earlier ones have no effect on the period except through the schedule.
 - **What if the driver can't tell whether it's in a period?** With no time of day or no saved dates, it ignores the door and runs the schedule until it has both. A new refrigerator starts this way, because blank memory looks just like memory that can't be read.
 - **Should it make up for cooling lost in an outage?** It doesn't. A thermometer would let the door in, and the schedule is frozen. So after a long outage in a period, the food cools slowly until the period ends.
 

@@ -52,4 +52,18 @@ These hold for the clocks that you pass in, and for the calendar that the driver
 ## What's only tested
 - That the dates and the schedule survive an outage, a save that's cut short or a damaged byte, and that two homes still get identical writes across outages.
 - The pause between the heater and the compressor, and an uptime counter that wraps.
-- That it cools and defrosts at all, and that what it learns is good. In the simulator, with the door used as on other days, food in the fridge stays between 1 and 5 °C through a three-day period, in kitchens from 3 to 33 °C. The schedule can't respond to anything, so a door left ajar, a long outage or a heat wave during a period does warm the food.
+- That what it learns is good, and how cold the food stays.
+
+## How cold the food stays
+The schedule cools at one rate day and night, and can't respond to anything. So it suits a door that's used lightly, and as on other days. **With a busy door, food can freeze or get too warm.** These are the extremes in the simulated fridge through a 73-hour period, to the next half degree, with the default settings and kitchens at 3, 22 and 33 °C. Each opening lasts 20 seconds.
+
+| The door on ordinary days | In the period | Food, in °C |
+|-|-|-|
+| At meals (8 minutes a day) | The same | 1.5 to 5 |
+| Every half hour from 07:00 to 22:00 (10 minutes a day) | The same | 1 to 5 |
+| Every ten minutes from 07:00 to 22:00 (30 minutes a day) | The same | -1.5 to 6 |
+| At meals | Kept shut | 0 to 4.5 |
+| Every ten minutes | Kept shut | -6 to 4.5 |
+| At meals | Every ten minutes | 1.5 to 10.5 |
+
+With a 15-minute rest, the first row is 1 to 6. A door left ajar, a long outage or a heat wave during a period also warms the food.

@@ -1,0 +1,90 @@
+// How far the food strays in a three-day period, for families that sleep at night. These are the
+// figures in README.md.
+
+import time
+
+import ../bench { Bench }
+import ../sabbath { Settings }
+import ../simulator { Refrigerator }
+import ./helpers { calendar_of, tick }
+
+// These families keep UTC.
+const first_start = time.parse("2027-01-08T16:27:00Z") else panic("a typo")
+
+type Habit = shut | at_meals | every_half_hour | every_ten_minutes
+
+// Each opening lasts 20 seconds.
+fn Habit.is_door_open(self, now: Moment) -> Bool {
+  clock = time.time_of_day(now)
+  is_awake = 7 <= clock.hour < 22
+  clock.second < 20 and match self {
+    :shut => false
+    :at_meals => clock.hour is 7 | 12 | 18 | 19 and clock.minute % 10 == 5
+    :every_half_hour => is_awake and clock.minute % 30 == 0
+    :every_ten_minutes => is_awake and clock.minute % 10 == 0
+  }
+}
+
+data FoodRange { coldest: F64 = F64.infinity(), warmest: F64 = -F64.infinity() }
+
+// Widens the range to what the fridge's food goes through in a period, to the next half degree.
+fn FoodRange.live(edit self, take bench: Bench, start: Moment, ordinary: Habit, in_period: Habit) {
+  end = start + 73h
+  bench.set_calendar(calendar_of([(start, end)]))
+  while bench.now < end {
+    habit = if bench.now < start { ordinary } else { in_period }
+    bench.refrigerator.is_open = habit.is_door_open(bench.now)
+    _ = bench.step(tick)
+    if bench.now < start { continue }
+    half_degrees = bench.refrigerator.food.fridge * 2.0
+    @coldest = min(@coldest, half_degrees.floor() / 2.0)
+    @warmest = max(@warmest, half_degrees.ceil() / 2.0)
+  }
+}
+
+// Tries cold, usual and hot kitchens, periods that start round the clock, and three or seven days
+// of learning.
+fn food_range(ordinary: Habit, in_period: Habit, minimum_rest: Duration = 5m) -> (F64, F64) {
+  var range = FoodRange {}
+  for kitchen in [3.0, 22.0, 33.0] {
+    refrigerator = Refrigerator { kitchen, minimum_rest }
+    for hour in 0..24 {
+      start = first_start + hour * 61m
+      for days in [3, 7] {
+        bench = Bench(start - days * 24h, refrigerator, Settings { minimum_rest })
+        range.live(bench, start, ordinary, in_period)
+      }
+    }
+  }
+
+  (range.coldest, range.warmest)
+}
+
+test "with ten minutes of door a day or less, used as usual, food stays between 1 and 5 °C" {
+  set_time_limit(120s)
+  expect food_range(:at_meals, :at_meals) == (1.5, 5.0)
+  expect food_range(:every_half_hour, :every_half_hour) == (1.0, 5.0)
+}
+
+test "a compressor that needs a long rest lets it get a degree warmer" {
+  set_time_limit(120s)
+  expect food_range(:at_meals, :at_meals, minimum_rest: 15m) == (1.0, 6.0)
+}
+
+// The tests below record where rule 6 in NOTES.md isn't met, so that it can't get worse unnoticed.
+
+test "with a busy door, food is too cold by morning and too warm by evening" {
+  set_time_limit(120s)
+  expect food_range(:every_ten_minutes, :every_ten_minutes) == (-1.5, 6.0)
+}
+
+test "a door that's kept shut in the period leaves food too cold" {
+  set_time_limit(120s)
+  expect food_range(:at_meals, :shut) == (0.0, 4.5)
+  expect food_range(:every_ten_minutes, :shut) == (-6.0, 4.5)
+}
+
+test "a door that's busier in the period leaves food too warm" {
+  set_time_limit(120s)
+  expect food_range(:at_meals, :every_ten_minutes) == (1.5, 10.5)
+}
