@@ -40,6 +40,20 @@ test "a schedule takes 22 bytes, in the documented layout, and isn't written twi
   expect chip.bytes_written == 22
 }
 
+test "a calendar is in the documented layout, and isn't written twice" {
+  var chip = Eeprom {}, calendar = Calendar()
+  calendar.add(Period { start_minute: 0x0102_0304, end_minute: 0x0102_0405 })
+  for _ in 0..2 {
+    with Memory = edit chip { save_calendar(calendar) }
+  }
+
+  var record = [u8(0); 966]
+  record[..10].copy_from([2, 1, 4, 3, 2, 1, 5, 4, 2, 1])
+  record[962..].copy_from([0x7d, 0xe5, 0xe5, 0x56])
+  expect chip.bytes[64..1030] == record and chip.bytes[1056..2022] == record
+  expect chip.bytes_written == 2 * 966
+}
+
 // The second outage matters because the first can leave only one good copy.
 test "two saves in a row can be cut short at any byte" {
   var chip = Eeprom {}, held = schedule_number(0)
@@ -102,4 +116,10 @@ test "nonsense with a good checksum is refused" {
     save(:calendar, calendar)
     expect load_schedule() is none and load_calendar() is none
   }
+}
+
+test "so is a defrost that's too long" {
+  var record = encode_schedule(schedule_number(0))
+  record.store_le16(5, 20 * 60 + 1)
+  expect decode_schedule(record) is none
 }

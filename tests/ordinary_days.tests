@@ -42,18 +42,23 @@ test "with a failed thermometer, the schedule cools and the lamp still works" {
   expect bench.step().outputs.lamp
 }
 
-data Stuck { reading: F64 }
+data Stuck { air: Temperatures }
 
 Stuck is Sensors {
   fn is_door_open(self) -> Bool { false }
 
-  fn temperatures(self) -> Temperatures? { Temperatures { fridge: @reading, freezer: -18.0 } }
+  fn temperatures(self) -> Temperatures? { @air }
 }
 
 test "an impossible reading counts as a failed thermometer" {
   var failed = bench_before_period(week, refrigerator: Refrigerator { has_thermometers: false })
   var stuck = bench_before_period(week)
-  sensors = Stuck { reading: each(85.0, -127.0, 0.0 / 0.0) }
+  reading = each(85.0, -127.0, 60.1, -50.1, 0.0 / 0.0)
+  air = each(
+    Temperatures { fridge: reading, freezer: -18.0 },
+    Temperatures { fridge: 3.0, freezer: reading },
+  )
+  sensors = Stuck { air }
   for index, expected in run(edit failed, 2h) {
     with Sensors = sensors, Memory = edit stuck.memory {
       expect stuck.driver.tick(index * tick, stuck.now + index * tick) == expected
