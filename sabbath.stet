@@ -173,6 +173,7 @@ pub fn Driver.tick(edit self, uptime: Duration, now: Moment?) -> Status
       and result.outputs.damper == planned.damper
   }
 
+  // Nothing that's sensed can move the schedule, or decide whether there's a handover.
   claim @last_tick is some(last)
     and last.uptime == uptime
     and last.position.offset.micros() == micros

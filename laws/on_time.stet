@@ -20,7 +20,6 @@ pub fn run_frozen(frozen: Driver, steps: [Step]) -> List<Outputs> {
   var driver = copy frozen, writes = List<Outputs>()
   for at, step in steps {
     invariant driver.schedule == frozen.schedule and driver.calendar == frozen.calendar
-    invariant driver.settings.minimum_rest == frozen.settings.minimum_rest
     invariant at > 0 or identical(driver, frozen)
     invariant if at > 0 {
       spec uptime = steps[at - 1].uptime
@@ -44,6 +43,8 @@ pub fn run_frozen(frozen: Driver, steps: [Step]) -> List<Outputs> {
     prove driver.micros_into_round(step.uptime, step.now) == progress.micros
     written = driver.tick(step.uptime, step.now).outputs
     prove progress.is_tick(was, driver.interlock, written, step.uptime)
+
+    // Any interlock is tracked from the first tick, and each later tick keeps it so.
     proof if at == 0 {
       first_tick_is_on_time(progress, was, driver.interlock, written, step.uptime)
     } else {
@@ -168,6 +169,8 @@ proof fn first_tick_is_on_time(
   claim progress.is_on_time(written) and progress.is_tracked_by(now, uptime)
 }
 
+// The interlock dates a rest less than 20 seconds into a pause, and a pause is nearly 30 seconds
+// longer than the rest. So the rest is over when the next cycle begins.
 proof fn next_tick_is_on_time(
   earlier: Progress,
   earlier_uptime: Duration,

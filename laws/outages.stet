@@ -53,7 +53,8 @@ pub fn start_on(edit chip: Chip, settings: Settings) -> Driver {
 
 // Sets new dates, with anything at all in the memory. Returns true if they're reported as saved.
 pub fn set_dates_on(edit chip: Chip, edit driver: Driver, chosen: Calendar) -> Bool {
-  // They're saved unless the power fails, and then it holds either them or the earlier ones.
+  // They're saved unless the power fails, and then the memory holds either them or the earlier
+  // ones.
   claim result or chip.is_cut
   claim if result {
     calendar_in(chip.bytes) == chosen and calendar_copies(chip.bytes).are_whole()
@@ -81,8 +82,8 @@ pub fn set_dates_on(edit chip: Chip, edit driver: Driver, chosen: Calendar) -> B
 
 // Ticks a driver, which may learn a new schedule and save it.
 pub fn tick_on(edit chip: Chip, edit driver: Driver, uptime: Duration, now: Moment?) -> Status {
-  // A new schedule is saved unless the power fails, and then it holds either that or the earlier
-  // one.
+  // A new schedule is saved unless the power fails, and then the memory holds either that or the
+  // earlier one.
   claim if driver.schedule != old driver.schedule {
     (chip.is_cut or not result.has_memory_fault)
       and (result.has_memory_fault
@@ -116,15 +117,9 @@ pub proof fn damage_is_survived(bytes: [u8; memory_size], address: Int, byte: u8
   claim if calendar_copies(bytes).are_whole() { calendar_in(damaged) == calendar_in(bytes) }
   claim if schedule_copies(bytes).are_whole() { schedule_in(damaged) == schedule_in(bytes) }
 
-  if 64 <= address < 1030 {
-    damage_shows(bytes[64..1030], 2, address - 64, byte)
-    prove damaged[64..1030] == bytes[64..1030].with_item_at(address - 64, byte)
-  }
-
-  if address < 11 {
-    damage_shows(bytes[0..11], 1, address, byte)
-    prove damaged[0..11] == bytes[0..11].with_item_at(address, byte)
-  }
+  // A damaged primary copy is passed over, and the backup is the same.
+  if 64 <= address < 1030 { damage_shows(bytes[64..1030], 2, address - 64, byte) }
+  if address < 11 { damage_shows(bytes[0..11], 1, address, byte) }
 }
 
 proof fn damage_shows(record: [u8], tag: u8, at: Int, byte: u8) {
@@ -134,14 +129,10 @@ proof fn damage_shows(record: [u8], tag: u8, at: Int, byte: u8) {
   }
 
   end = record.size - 4
-  if at < end {
-    crc.crc32_shows_change(0, record[..end], at, byte)
-    prove record.with_item_at(at, byte)[..end] == record[..end].with_item_at(at, byte)
-  } else {
-    prove record.with_item_at(at, byte)[..end] == record[..end]
-  }
+  if at < end { crc.crc32_shows_change(0, record[..end], at, byte) }
 }
 
+// What the next start would load.
 spec fn calendar_in(bytes: [u8]) -> Calendar? {
   require bytes.size == memory_size
 
@@ -178,6 +169,7 @@ spec fn Copies.first_intact(self) -> [u8]? {
   if @is_intact(@backup) { @backup } else { none }
 }
 
+// As a finished save leaves them.
 spec fn Copies.are_whole(self) -> Bool { @is_intact(@primary) and @backup == @primary }
 
 spec fn Copies.are_both(self, record: [u8]) -> Bool { @primary == record and @backup == record }
