@@ -1,5 +1,5 @@
 # sabbath
-A refrigerator driver for households that want the door to cause no electrical response on the Sabbath and holidays. On ordinary days it's a thermostat, and fits a small thermal model to what it sees. Ten minutes before each period that the family has chosen, it freezes a timed schedule of cooling and defrosting, and stops reading the door switch and the thermometers until the period ends.
+A refrigerator driver for households that want the door to cause no electrical response on the Sabbath and holidays. On ordinary days it's a thermostat, and fits a small thermal model to what it sees. Ten minutes before each period that the family has chosen, it freezes a timed schedule of cooling and defrosting, and stops reading the door switch and the thermometers until the period ends. The compressor takes one rest at the freeze, so that nothing the door caused carries over.
 
 It makes no claim of religious approval, and doesn't work out any dates. It has only driven a simulated refrigerator. A real one still needs its own thermal fuse and watchdog.
 
@@ -42,17 +42,39 @@ For real hardware, provide the three ports in board.stet: four relays, the senso
 Call `tick` from a timer, and never because the door moved. The saved schedule is 22 bytes: two copies of 11, laid out in storage.stet.
 
 ## What's proved
-These hold for the clocks that you pass in, and for the calendar that the driver has.
+These hold for the clocks that you pass in, and for the calendar that the driver has. The laws about whole runs are in proved.stet and laws/.
+
+**The door**
 - From ten minutes before a period until its end, or while the time or the dates are unknown, a tick reads no sensor, writes no memory, keeps its schedule and leaves the lamp off. Two copies of a driver that get the same times then make identical writes, whatever their sensors would say. At all other times, the lamp follows the door.
-- Provided that `uptime` doesn't go backward, the compressor starts only after a whole minimum rest, counted from its last stop and from the first tick after power comes on.
+- Two homes with the same settings, dates, schedule and memory make identical writes from the freeze until the period ends, whatever their doors did before it, and however long the rest. That holds through outages and changes of dates, if both get the same ones and the same ticks. It stops if they learn different schedules. If the time or the dates are unknown when the freeze is due, it only holds from when they're known.
+
+**The schedule**
+- While the door is ignored, nothing is on unless the frozen schedule asks for it. All that it asks for is on, unless that's waiting for the compressor's rest or the pause between the compressor and the heater.
+- With ticks at most ten seconds apart, the compressor is only held back for one rest and 20 seconds after the freeze or an outage, or after the time is lost or found. From then on it keeps to the schedule at every tick, and the heater is at most 30 seconds late. The damper is never held back.
+- Each 12 hours of a schedule ask for all of its compressor time, even if short pauses have to be saved up.
+
+**The compressor**
 - No write has both the compressor and the heater on.
+- Provided that `uptime` doesn't go backward, the compressor starts only after a whole minimum rest, counted from its last stop and from the first tick after power comes on. Between outages, it and the heater each wait ten seconds after the other stops.
+
+**Outages.** These are for a memory that works until the power fails, and may then leave anything in the 32-byte pages that it was writing.
+- New dates and each new schedule are saved unless the power fails, and the next start loads exactly what was saved. Saving one never touches the other.
+- If the power fails in a save, the next start has either the new value or the one that it would have had before. That leaves out debris that happens to have a good CRC-32, which is about one chance in four billion. So if the power fails while you set the dates, check them afterward.
+- Once a save has finished, no one damaged byte loses it or brings back an earlier one. A save that was cut short may leave only one good copy until the next.
+
+**The rest**
 - Adding a period adds exactly its times to a calendar, and no two periods in a calendar touch. Rounding to minutes never shortens a period.
 - Every tick ends if your ports do, and the driver uses no heap.
 
+## What's checked at run time
+- `Driver.start` can't be given a rest of over 15 minutes, a target outside -50 to 60 °C or an impossible schedule, since making those settings panics.
+- Each save is read back, and a failure is reported. Each load checks a CRC-32.
+
 ## What's only tested
-- That the dates and the schedule survive an outage, a save that's cut short or a damaged byte, and that two homes still get identical writes across outages.
-- The pause between the heater and the compressor, and an uptime counter that wraps.
-- That what it learns is good, and how cold the food stays.
+- An uptime counter that wraps, and the saved bytes' exact layout.
+- The thermostat, a failed thermometer, and defrosting on ordinary days.
+- That the damper's time adds up when short pauses are saved up.
+- That it learns at all, that what it learns is good, and how cold the food stays.
 
 ## How cold the food stays
 The schedule cools at one rate day and night, and can't respond to anything. So it suits a door that's used lightly, and as on other days. **With a busy door, food can freeze or get too warm.** These are the extremes in the simulated fridge through a 73-hour period, to the next half degree, with the default settings and kitchens at 3, 22 and 33 °C. Each opening lasts 20 seconds.
