@@ -67,7 +67,7 @@ These hold for the clocks that you pass in, and for the calendar that the driver
 - Every tick ends if your ports do, and the driver uses no heap.
 
 ## What's checked at run time
-- `Driver.start` can't be given a rest of over 15 minutes, a target outside -50 to 60 °C or an impossible schedule, since making those settings panics.
+- Settings with a rest of over 15 minutes, a target outside -50 to 60 °C or an impossible schedule panic as they're made, if the compiler hasn't already refused them.
 - Each save is read back, and a failure is reported. Each load checks a CRC-32.
 
 ## What's only tested
