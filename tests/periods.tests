@@ -107,6 +107,17 @@ test "nor does it when a period starts with no warning" {
   expect_same_writes_each_second(edit homes, 1h)
 }
 
+test "nor when the clock is lost just before the freeze" {
+  start = candle_lighting + each(0..30) * 1m
+  var homes = warm_and_cold_homes(start - lead_time - each(0s, 3m), start, 15m)
+  for edit home in homes {
+    home.is_clock_set = false
+    _ = run(edit home, start - home.now)
+  }
+
+  for _ in 0..1h / 1s { expect homes[0].step() == homes[1].step() }
+}
+
 test "a clock that keeps dropping out doesn't keep the compressor resting" {
   var bench = bench_before_period(each(0s, 7 * 24h))
   for _ in 0..24h / 1m {
