@@ -109,8 +109,8 @@ pub data Home { driver: Driver, memory: Eeprom }
 // New dates come with the count of bytes at which the memory stops working, if it does.
 pub type Event = tick(Duration, Moment?) | new_dates(Calendar, Int?) | outage
 
-// What two homes wrote at the same tick. `is_frozen` is true from ten minutes before a period until
-// the next ordinary tick, even if the time is lost meanwhile.
+// What two homes wrote at the same tick. `is_frozen` is true from ten minutes before a period, or
+// from an outage, until the next ordinary tick. A period comes whether or not the clock is working.
 pub data Comparison { is_frozen: Bool, first: Outputs, second: Outputs }
 
 // Takes two homes through the same ticks, outages and changes of dates, on ordinary days and in
@@ -122,13 +122,17 @@ pub fn run_two_homes(first_home: Home, second_home: Home, events: [Event]) -> Li
 
   var first = copy first_home, second = copy second_home
   var ticks = List<Comparison>(), is_frozen = false
+  var true_time: Moment? = none, last_uptime = 0s
   for event in events {
     invariant are_alike(first, second) and not (is_frozen and first.driver.is_handover_due)
 
     match event {
       :tick(uptime, now) => {
         mode = first.driver.mode_at(now)
-        is_frozen = mode is :period or (is_frozen and mode is not :ordinary)
+        true_time = now else true_time.map(earlier => earlier + max(uptime - last_uptime, 0s))
+        last_uptime = uptime
+        is_frozen =
+          first.driver.mode_at(true_time) is :period or (is_frozen and mode is not :ordinary)
         (first_write, second_write) = (first.tick(uptime, now), second.tick(uptime, now))
         ticks.push(Comparison { is_frozen, first: first_write, second: second_write })
         if mode is :ordinary and have_learned_differently(first, second) { break }
@@ -140,6 +144,7 @@ pub fn run_two_homes(first_home: Home, second_home: Home, events: [Event]) -> Li
       :outage => {
         first.driver = restarted(first.driver.settings, first.memory)
         second.driver = restarted(second.driver.settings, second.memory)
+        (true_time, is_frozen) = (none, true)
       }
     }
   }
