@@ -2,7 +2,7 @@
 
 ## Open questions about the spec
 - **Should the schedule change with the time of day, or allow for a quiet period?** Rule 6 isn't met for a family that opens the door a lot. The schedule cools at one rate, for the door's average use, so with 30 minutes of door a day the milk can freeze overnight, and it does freeze if the door then stays shut for the period. README.md has the figures. A rate for each part of the day should mend the first, but needs a new saved layout. No schedule that ignores the door can suit both a shut door and a busy one, so for the second the family would have to say which to expect.
-- **Do door openings before a period count?** The driver learns from ordinary days, so Thursday's door use has to shape Saturday's schedule. "Two runs differing only in door openings" is taken to mean openings from the moment that the schedule is frozen until the period ends. Earlier ones affect the period only through the schedule, provided that the time is known at the freeze.
+- **Do door openings before a period count?** The driver learns from ordinary days, so Thursday's door use has to shape Saturday's schedule. "Two runs differing only in door openings" is taken to mean openings from the moment that the schedule is frozen until the period ends. Earlier ones affect the period only through the schedule.
 - **What if the driver can't tell whether it's in a period?** With no time of day or no saved dates, it ignores the door and runs the schedule until it has both. A new refrigerator starts this way, because blank memory looks just like memory that can't be read.
 - **Should it make up for cooling lost in an outage?** It doesn't. A thermometer would let the door in, and the schedule is frozen. So after a long outage in a period, the food cools slowly until the period ends.
 
@@ -19,7 +19,7 @@
 - If a period starts within ten minutes of another's end, the door is ignored between them too.
 - New dates take effect at the next tick, even if that starts or ends a period, and even if they can't be saved.
 - The minimum rest may be up to 15 minutes. The heater and the compressor each wait ten seconds after the other stops.
-- The rest at the freeze also stops the heater for ten seconds, and runs into the period if it's over ten minutes long. If the time is unknown at the freeze, it's taken when the clock is set.
+- The rest at the freeze also stops the heater for ten seconds, and runs into the period if it's over ten minutes long. If the clock has lost the time, it's taken when the uptime says that the freeze is due. The uptime never ends a period.
 - Cooling runs in half-hour cycles. Where a cycle's pause would be shorter than the rest, the compressor runs on, and rests in only some cycles.
 - Defrosting is timed in every mode. It starts at 11:30 and 23:30 UTC and heats for up to 20 minutes, longer when the door has been open more. If the time was unknown when the power came on, it starts 11½ hours later, and every 12 hours from then.
 - Setting the clock changes whether a period is under way, but doesn't move the cycles until the next outage.

@@ -46,11 +46,11 @@ These hold for the clocks that you pass in, and for the calendar that the driver
 
 **The door**
 - From ten minutes before a period until its end, or while the time or the dates are unknown, a tick reads no sensor, writes no memory, keeps its schedule and leaves the lamp off. Two copies of a driver that get the same times then make identical writes, whatever their sensors would say. At all other times, the lamp follows the door.
-- Two homes with the same settings, dates, schedule and memory make identical writes from the freeze until the period ends, whatever their doors did before it, and however long the rest. That holds through outages and changes of dates, if both get the same ones and the same ticks. It stops if they learn different schedules. If the time or the dates are unknown when the freeze is due, it only holds from when they're known.
+- Two homes with the same settings, dates, schedule and memory make identical writes from the freeze until the period ends, whatever their doors did before it, and however long the rest. That holds through outages and changes of dates, if both get the same ones and the same ticks. It stops if they learn different schedules. If the clock has lost the time, the freeze is timed by `uptime`.
 
 **The schedule**
 - While the door is ignored, nothing is on unless the frozen schedule asks for it. All that it asks for is on, unless that's waiting for the compressor's rest or the pause between the compressor and the heater.
-- With ticks at most ten seconds apart, the compressor is only held back for one rest and 20 seconds after the freeze or an outage, or after the time is lost or found. From then on it keeps to the schedule at every tick, and the heater is at most 30 seconds late. The damper is never held back.
+- With ticks at most ten seconds apart, the compressor is only held back for one rest and 20 seconds after the freeze or an outage, or after the time is lost. From then on it keeps to the schedule at every tick, and the heater is at most 30 seconds late. The damper is never held back.
 - Each 12 hours of a schedule ask for all of its compressor time, even if short pauses have to be saved up.
 
 **The compressor**

@@ -125,6 +125,10 @@ pub fn run_two_homes(first_home: Home, second_home: Home, events: [Event]) -> Li
   var true_time: Moment? = none, last_uptime = 0s
   for event in events {
     invariant are_alike(first, second) and not (is_frozen and first.driver.is_handover_due)
+    invariant true_time is none
+      or (first.driver.last_tick is some(last)
+        and last.time == true_time
+        and last.uptime == last_uptime)
 
     match event {
       :tick(uptime, now) => {

@@ -45,7 +45,8 @@ pub type Mode = ordinary | period | needs_time | needs_calendar
 // the latest save of the schedule failed, so that an outage would bring back an earlier one.
 pub data Status { mode: Mode, outputs: Outputs, has_learned: Bool, has_memory_fault: Bool }
 
-internal data Tick { uptime: Duration, position: schedule.Position }
+// `time` is reckoned from the uptime if the clock didn't give it.
+internal data Tick { uptime: Duration, time: Moment?, position: schedule.Position }
 
 // `excess` is none if a thermometer has failed.
 type Reading { is_door_open: Bool, excess: Temperatures? }
@@ -107,8 +108,12 @@ pub spec fn Driver.is_period(self, now: Moment?) -> Bool {
 }
 
 // The interlock that a tick starts with.
-internal spec fn Driver.interlock_at(self, now: Moment?) -> Interlock {
-  if @is_handover_due and @is_period(now) { Interlock(@settings.minimum_rest) } else { @interlock }
+internal spec fn Driver.interlock_at(self, uptime: Duration, now: Moment?) -> Interlock {
+  if @is_handover_due and @is_period(@reckoned_time(uptime, now)) {
+    Interlock(@settings.minimum_rest)
+  } else {
+    @interlock
+  }
 }
 
 // Where a tick falls in the schedule's 12 hours. The first goes by the time of day in UTC, and the
@@ -158,7 +163,7 @@ pub fn Driver.tick(edit self, uptime: Duration, now: Moment?) -> Status
   }
 
   // The interlock sees every write, and nothing is switched on until it's ready.
-  spec was = (old self).interlock_at(now)
+  spec was = (old self).interlock_at(uptime, now)
   claim @interlock.compressor.follows(was.compressor, result.outputs.compressor, uptime)
   claim @interlock.heater.follows(was.heater, result.outputs.heater, uptime)
   claim if result.outputs.compressor { was.is_ready_to_cool(uptime) }
@@ -174,11 +179,14 @@ pub fn Driver.tick(edit self, uptime: Duration, now: Moment?) -> Status
   }
 
   // Nothing that's sensed can move the schedule, or decide whether there's a handover.
+  spec reckoned = (old self).reckoned_time(uptime, now)
   claim @last_tick is some(last)
     and last.uptime == uptime
+    and last.time == reckoned
     and last.position.offset.micros() == micros
   claim @is_handover_due
-    == ((old self).is_ordinary(now) or (old @is_handover_due and not (old self).is_period(now)))
+    == ((old self).is_ordinary(now)
+      or (old @is_handover_due and not (old self).is_period(reckoned)))
 
   claim result.mode == (old self).mode_at(now)
   claim @calendar == old @calendar and identical(@settings, old @settings)
@@ -187,14 +195,15 @@ pub fn Driver.tick(edit self, uptime: Duration, now: Moment?) -> Status
   mode = @mode_at(now)
   elapsed = @time_since_last_tick(uptime)
   position = @position_after(elapsed, now)
-  @hand_over(mode)
+  time = @reckoned_time(uptime, now)
+  @hand_over(mode, time)
 
   // In any other mode, nothing that the door could have touched comes in.
   reading = if mode is :ordinary { some(@read_sensors()) } else { none }
   outputs = @interlock.allow(@wanted_outputs(position, reading), uptime)
   Relays.write(outputs)
 
-  @last_tick = Tick { uptime, position }
+  @last_tick = Tick { uptime, time, position }
   @learn(reading, outputs, elapsed)
   Status { mode, outputs, has_learned: @has_learned, has_memory_fault: @has_memory_fault }
 }
@@ -203,6 +212,11 @@ pub fn Driver.tick(edit self, uptime: Duration, now: Moment?) -> Status
 fn Driver.time_since_last_tick(self, uptime: Duration) -> Duration {
   last = @last_tick else return 0s
   max(uptime - last.uptime, 0s)
+}
+
+// Counts on from the clock's last reading. That can drift, so it never decides the mode.
+internal fn Driver.reckoned_time(self, uptime: Duration, now: Moment?) -> Moment? {
+  now else ((try (try @last_tick).time) + @time_since_last_tick(uptime))
 }
 
 // Only the first tick places the schedule by the time of day. If later ones did, a clock that
@@ -214,10 +228,10 @@ fn Driver.position_after(self, elapsed: Duration, now: Moment?) -> schedule.Posi
 
 // The door decides when the thermostat last stopped the compressor, and so when its rest ends. To
 // keep that out of a period, the interlock starts afresh, as it does when the power comes on. That
-// costs one rest, so it's not done each time that a faulty clock drops out.
-fn Driver.hand_over(edit self, mode: Mode) {
+// costs one rest, so it's done when the freeze is due, and not each time that a clock drops out.
+fn Driver.hand_over(edit self, mode: Mode, time: Moment?) {
   if mode is :ordinary { @is_handover_due = true }
-  if mode is :period and @is_handover_due {
+  if @is_handover_due and @mode_at(time) is :period {
     @interlock = Interlock(@settings.minimum_rest)
     @is_handover_due = false
   }

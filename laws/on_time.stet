@@ -5,10 +5,15 @@ part of proved
 // Ticks any driver through a period, or while the time or the dates are unknown, with ticks at most
 // ten seconds apart. The calendar stays as it is, so `new_calendar` is unused.
 pub fn run_frozen(frozen: Driver, steps: [Step]) -> List<Outputs> {
-  proved require every step in steps {
-    not frozen.is_ordinary(step.now)
-      and frozen.is_period(step.now) == frozen.is_period(steps[0].now)
-  }
+  proved require every step in steps { not frozen.is_ordinary(step.now) }
+
+  // The rest at the freeze is taken at the first tick, or not in this run at all.
+  proved require steps.is_empty()
+    or not frozen.is_handover_due
+    or frozen.is_period(frozen.reckoned_time(steps[0].uptime, steps[0].now))
+    or every step in steps {
+      step.now is none and not frozen.is_period(time_after(frozen, steps[0], step.uptime))
+    }
 
   proved require every at in 1..steps.size { 0s <= steps[at].uptime - steps[at - 1].uptime <= 10s }
 
@@ -24,9 +29,12 @@ pub fn run_frozen(frozen: Driver, steps: [Step]) -> List<Outputs> {
     invariant if at > 0 {
       spec uptime = steps[at - 1].uptime
       spec progress = Progress.at(frozen, steps[0], uptime)
-      not (driver.is_handover_due and frozen.is_period(steps[0].now))
-        and driver.last_tick is some(last)
+      driver.last_tick is some(last)
         and last.uptime == uptime
+        and (not driver.is_handover_due
+          or (frozen.is_handover_due
+            and not frozen.is_period(frozen.reckoned_time(steps[0].uptime, steps[0].now))
+            and last.time == time_after(frozen, steps[0], uptime)))
         and last.position.offset.micros() == progress.micros
         and progress.is_tracked_by(driver.interlock, uptime)
     }
@@ -36,10 +44,10 @@ pub fn run_frozen(frozen: Driver, steps: [Step]) -> List<Outputs> {
       Progress.at(frozen, steps[0], steps[i].uptime).is_on_time(writes[i])
     }
 
-    spec was = driver.interlock_at(step.now)
+    spec was = driver.interlock_at(step.uptime, step.now)
     spec progress = Progress.at(frozen, steps[0], step.uptime)
     prove not driver.is_ordinary(step.now)
-      and driver.is_period(step.now) == frozen.is_period(steps[0].now)
+    prove at == 0 or was == driver.interlock
     prove driver.micros_into_round(step.uptime, step.now) == progress.micros
     written = driver.tick(step.uptime, step.now).outputs
     prove progress.is_tick(was, driver.interlock, written, step.uptime)
@@ -63,6 +71,11 @@ pub fn run_frozen(frozen: Driver, steps: [Step]) -> List<Outputs> {
   }
 
   writes
+}
+
+// The time at `uptime`, counting on from the first step.
+spec fn time_after(frozen: Driver, first: Step, uptime: Duration) -> Moment? {
+  (try frozen.reckoned_time(first.uptime, first.now)) + (uptime - first.uptime)
 }
 
 const one_second = 1_000_000
