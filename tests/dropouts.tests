@@ -1,0 +1,39 @@
+// A loose wire makes the clock or a thermometer come and go, so the thermostat and the schedule
+// take turns at the compressor.
+
+import ../bench { Bench }
+import ../sabbath { Settings }
+import ../simulator { Refrigerator }
+import ./helpers { bench_before_period, run, tick }
+
+type Input = clock | thermometers
+
+fn after_learning(kitchen: F64, minimum_rest: Duration) -> Bench {
+  refrigerator = Refrigerator { kitchen, minimum_rest }
+  var bench = bench_before_period(30 * 24h, 25h, refrigerator, Settings { minimum_rest })
+  _ = run(edit bench, 72h)
+  bench
+}
+
+// The warmest that the fridge's food gets in two days, if `input` works for `good` ticks, fails for
+// `bad` ones, and so on.
+fn warmest_food(healthy: Bench, input: Input, good: Int, bad: Int) -> F64 {
+  var bench = copy healthy, warmest = -F64.infinity()
+  for index in 0..48h / tick {
+    works = index % (good + bad) < good
+    match input {
+      :clock => bench.is_clock_set = works
+      :thermometers => bench.refrigerator.has_thermometers = works
+    }
+
+    _ = bench.step(tick)
+    warmest = max(warmest, bench.refrigerator.food.fridge)
+  }
+
+  warmest
+}
+
+test "food stays cold if the clock or a thermometer comes and goes" {
+  (minimum_rest, good, bad) = each((5m, 1, 29), (15m, 1, 1), (15m, 2, 1))
+  expect warmest_food(after_learning(22.0, minimum_rest), each(Input.all), good, bad) < 5.0
+}
