@@ -37,3 +37,27 @@ test "food stays cold if the clock or a thermometer comes and goes" {
   (minimum_rest, good, bad) = each((5m, 1, 29), (15m, 1, 1), (15m, 2, 1))
   expect warmest_food(after_learning(22.0, minimum_rest), each(Input.all), good, bad) < 5.0
 }
+
+type Kitchen = Int where 3 <= it <= 33
+type RestMinutes = Int where 1 <= it <= 15
+
+// From one tick to over six hours, with short stretches as likely as long ones.
+data Stretch { count: Count, doublings: Doublings }
+type Count = Int where 1 <= it <= 40
+type Doublings = Int where 0 <= it <= 6
+
+fn Stretch.ticks(self) -> Int { @count << @doublings }
+
+// The margin is the thermostat's band, since that may stop the cooling at either end of it.
+test "in any rhythm, that's at most 2 °C worse than an input that always works or never does" (
+  input: Input,
+  good: Stretch,
+  bad: Stretch,
+  kitchen: Kitchen,
+  rest_minutes: RestMinutes,
+) {
+  set_time_limit(120s)
+  bench = after_learning(F64(kitchen), rest_minutes * 1m)
+  steady = max(warmest_food(bench, input, 1, 0), warmest_food(bench, input, 0, 1))
+  expect warmest_food(bench, input, good.ticks(), bad.ticks()) <= steady + 2.0
+}
