@@ -25,6 +25,7 @@
 - Setting the clock changes whether a period is under way, but doesn't move the cycles until the next outage.
 - The thermostat lets the fridge stray 1 °C from its target, and the freezer 1.5 °C.
 - If a thermometer fails on an ordinary day, or reads outside -50 to 60 °C, the schedule does the cooling and the lamp still works.
+- For three hours after a thermometer fails or the clock loses the time, the thermostat doesn't start the compressor in a cycle's last rest and 30 seconds, unless the schedule would have it on.
 - The first schedule is learned after two ordinary days, and until then the one in the settings is used. It's revised and saved every three hours, from the last seven ordinary days.
 - An outage loses the model's history, but not its schedule, which stays as it is for two more ordinary days. That holds even if the targets were changed.
 - Learning leaves out three-hour stretches in which the door was open for over 30 minutes, a thermometer failed, or ticks were over a minute apart.

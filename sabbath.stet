@@ -24,6 +24,9 @@ pub type NotSaved = storage.NotSaved
 // stopped responding.
 pub const lead_time = 10m
 
+// After the clock or a thermometer has dropped out, the driver expects it to again for this long.
+const dropout_memory = 3h
+
 pub const max_periods = calendar.max_periods
 
 pub data Settings {
@@ -61,6 +64,7 @@ pub type Driver {
   internal readonly interlock: Interlock,
   // True if the door may have affected the interlock's timers, through the thermostat.
   internal readonly is_handover_due: Bool,
+  since_dropout: Duration,
   thermostat: Thermostat,
   model: Model,
 }
@@ -81,6 +85,7 @@ pub fn Driver.start(settings: Settings = Settings {}) -> Driver uses Memory {
     last_tick: none,
     interlock: Interlock(settings.minimum_rest),
     is_handover_due: false,
+    since_dropout: dropout_memory,
     thermostat: Thermostat(),
     model: Model(),
   }
@@ -200,6 +205,8 @@ pub fn Driver.tick(edit self, uptime: Duration, now: Moment?) -> Status
 
   // In any other mode, nothing that the door could have touched comes in.
   reading = if mode is :ordinary { some(@read_sensors()) } else { none }
+  is_dropout = mode is :needs_time or reading is some(Reading { excess: none, .. })
+  @since_dropout = if is_dropout { 0s } else { @since_dropout + elapsed }
   outputs = @interlock.allow(@wanted_outputs(position, reading), uptime)
   Relays.write(outputs)
 
@@ -247,10 +254,20 @@ fn Driver.wanted_outputs(edit self, position: schedule.Position, reading: Readin
 
   // Defrosting keeps to the schedule, so that a change of mode can't skip or repeat it.
   if sensed.excess is some(excess) and not position.is_defrost_cycle() {
-    wanted = @thermostat.outputs(excess)
+    may_cool = wanted.compressor or @may_cool_off_schedule(position)
+    asked = @thermostat.outputs(excess)
+    if may_cool { wanted = asked }
   }
 
   Outputs { ..wanted, lamp: sensed.is_door_open }
+}
+
+// A dropout hands the compressor to the schedule, which may stop it at once. Its rest would then
+// take more from the schedule's next run than the thermostat had gained, if it began too late.
+fn Driver.may_cool_off_schedule(self, position: schedule.Position) -> Bool {
+  @since_dropout >= dropout_memory
+    or @interlock.compressor is :on
+    or position.leaves_time_to_rest(@settings.minimum_rest)
 }
 
 // Each new plan is saved at once, so the schedule for a period is ready even if the power is off

@@ -112,6 +112,11 @@ internal fn Schedule.outputs(self, position: Position, minimum_rest: MinimumRest
 // itself.
 const tick_allowance = 30s
 
+// A compressor that stopped here would be rested when the next cycle begins.
+pub fn Position.leaves_time_to_rest(self, minimum_rest: MinimumRest) -> Bool {
+  @offset % (cycle_seconds * 1s) + minimum_rest + tick_allowance <= cycle_seconds * 1s
+}
+
 // The interlock would stretch a pause that's too short into the next cycle, which would lose
 // cooling. So short pauses are saved up, and taken once they make a whole rest.
 fn Schedule.run_seconds(self, cycle: Int, minimum_rest: MinimumRest) -> Int {

@@ -61,3 +61,16 @@ test "in any rhythm, that's at most 2 °C worse than an input that always works 
   steady = max(warmest_food(bench, input, 1, 0), warmest_food(bench, input, 0, 1))
   expect warmest_food(bench, input, good.ticks(), bad.ticks()) <= steady + 2.0
 }
+
+test "three hours after a dropout, the thermostat may start late in a cycle again" {
+  // The compressor is idle in this kitchen, until the fridge is warmed at 28 minutes into a cycle.
+  var bench = bench_before_period(30 * 24h + 29m, 25h, Refrigerator { kitchen: -18.0 })
+  _ = run(edit bench, 6h)
+  bench.refrigerator.has_thermometers = false
+  _ = bench.step(tick)
+  bench.refrigerator.has_thermometers = true
+  wait = each(150m, 180m)
+  _ = run(edit bench, wait)
+  bench.refrigerator.air.fridge = 10.0
+  expect bench.step(tick).outputs.compressor == (wait == 180m)
+}
