@@ -4,7 +4,7 @@
 import time
 
 import ../bench { Bench }
-import ../sabbath { Settings }
+import ../sabbath { Calendar, Settings }
 import ../simulator { Refrigerator }
 import ./helpers { calendar_of, tick }
 
@@ -69,6 +69,32 @@ test "with ten minutes of door a day or less, used as usual, food stays between 
 test "a compressor that needs a long rest lets it get a degree warmer" {
   set_time_limit(120s)
   expect food_range(:at_meals, :at_meals, minimum_rest: 15m) == (1.0, 6.0)
+}
+
+// A family that opens the door at meals has it learn for `history`, and leaves it ajar just once,
+// `after` it's plugged in.
+fn food_after_ajar(
+  kitchen: F64,
+  hour: Int,
+  history: Duration,
+  after: Duration,
+  length: Duration,
+) -> FoodRange {
+  start = first_start + hour * 61m
+  var bench = Bench(start - history, Refrigerator { kitchen }), range = FoodRange {}
+  bench.set_calendar(Calendar())
+  while bench.uptime < after + length {
+    bench.refrigerator.is_open = bench.uptime >= after or Habit.at_meals.is_door_open(bench.now)
+    _ = bench.step(tick)
+  }
+
+  range.live(bench, start, :at_meals, :at_meals)
+  range
+}
+
+test "a door that was once left ajar doesn't freeze the milk in the next period" {
+  expect food_after_ajar(33.0, hour: 5, history: 59h, after: 886m, length: 59m).coldest >= 1.0
+  expect food_after_ajar(32.0, hour: 6, history: 59h, after: 932m, length: 30m).coldest >= 1.0
 }
 
 // The tests below record where rule 6 in NOTES.md isn't met, so that it can't get worse unnoticed.
