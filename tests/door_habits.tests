@@ -97,6 +97,28 @@ test "a door that was once left ajar doesn't freeze the milk in the next period"
   expect food_after_ajar(32.0, hour: 6, history: 59h, after: 932m, length: 30m).coldest >= 1.0
 }
 
+type Kitchen = Int where 3 <= it <= 33
+type Hour = Int where 0 <= it < 24
+type AjarMinutes = Int where 1 <= it <= 60
+
+// From just enough to learn from, with the door ajar, to the whole week that's remembered.
+type HistoryHours = Int where 58 <= it <= 168
+
+test "nor does any one opening of up to an hour, whenever it was" (
+  kitchen: Kitchen,
+  hour: Hour,
+  hours: HistoryHours,
+  when: u8,
+  minutes: AjarMinutes,
+) {
+  set_time_limit(120s)
+  length = minutes * 1m
+  for history in [58h, hours * 1h] {
+    after = (history - 10m - length) * Int(when) / 255
+    expect food_after_ajar(F64(kitchen), hour, history, after, length).coldest >= 0.5
+  }
+}
+
 // The tests below record where rule 6 in NOTES.md isn't met, so that it can't get worse unnoticed.
 
 test "with a busy door, food is too cold by morning and too warm by evening" {
