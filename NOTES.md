@@ -29,3 +29,4 @@
 - The first schedule is learned after two ordinary days, and until then the one in the settings is used. It's revised and saved every three hours, from the last seven ordinary days.
 - An outage loses the model's history, but not its schedule, which stays as it is for two more ordinary days. That holds even if the targets were changed.
 - Learning leaves out three-hour stretches in which the door was open for over 30 minutes, a thermometer failed, or ticks were over a minute apart.
+- If the door is open for over five minutes at a time, learning also leaves out that stretch and the next seven, unless that would leave less than a day to learn from. They still count toward the first two days.

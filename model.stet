@@ -33,6 +33,10 @@ const longest_gap = 1m
 // learn.
 const most_door_minutes = 10.0
 
+// So was one that's open for longer than this at a time. The food's warmth and the coil's frost
+// then keep the compressor busy for about a day, which isn't a habit either.
+const longest_opening = 5m
+
 // A window whose share is further than this from the fit gets less weight. Otherwise Friday's pot
 // of hot soup would be planned for again on Saturday.
 const usual_error = 0.02
@@ -42,7 +46,13 @@ const fitting_passes = 10
 pub data Observation { excess: Temperatures, is_door_open: Bool, outputs: Outputs }
 
 // What one window showed. The door's minutes and the degrees of warming are per hour.
-type Sample { compressor_share: F64, damper_share: F64, door_minutes: F64, warming: Temperatures }
+type Sample {
+  compressor_share: F64,
+  damper_share: F64,
+  door_minutes: F64,
+  warming: Temperatures,
+  is_recovering: Bool = false,  // It's in the day that began with the door left ajar.
+}
 
 const term_count = 4
 
@@ -88,8 +98,13 @@ fn Window.sample(self) -> Sample {
 }
 
 // The first `count` samples are in use, and the newest comes first.
-pub type Model { samples: [Sample; windows_kept], count: Size, window: Window? }
-  where count <= windows_kept
+pub type Model {
+  samples: [Sample; windows_kept],
+  count: Size,
+  window: Window?,
+  opening: Duration = 0s,  // How long the door has stood open.
+  windows_to_recover: Size = 0,
+} where count <= windows_kept
 
 pub fn Model.new() -> Model {
   blank = Sample { compressor_share: 0.0, damper_share: 0.0, door_minutes: 0.0, warming: steady }
@@ -98,6 +113,10 @@ pub fn Model.new() -> Model {
 
 // `elapsed` is the time since the previous observation. Returns true if this one finished a window.
 pub fn Model.observe(edit self, observation: Observation, elapsed: Duration) -> Bool {
+  opening = if observation.is_door_open { @opening + elapsed } else { 0s }
+  if @opening <= longest_opening < opening { @windows_to_recover = windows_per_day }
+  @opening = opening
+
   var is_finished = false
   if edit @window is some(window) and elapsed <= longest_gap {
     window.extend(observation, elapsed)
@@ -115,20 +134,22 @@ pub fn Model.skip(edit self) { @window = none }
 
 fn Model.add(edit self, sample: Sample) {
   @samples.copy_items(0, 1, windows_kept - 1)
-  @samples[0] = sample
+  @samples[0] = Sample { ..sample, is_recovering: @windows_to_recover > 0 }
+  if @windows_to_recover > 0 { @windows_to_recover -= 1 }
   if @count < windows_kept { @count += 1 }
 }
 
 // Returns none until it has seen enough.
 pub fn Model.plan(self) -> Schedule? {
-  var usual = copy @samples, usual_count = 0
-  for sample in @samples[..@count] {
-    if sample.door_minutes > most_door_minutes { continue }
-    usual[usual_count] = sample
-    usual_count += 1
+  var usual = copy @samples
+  var usual_count = keep(edit usual[..@count], sample => sample.door_minutes <= most_door_minutes)
+  if usual_count < windows_needed { return none }
+
+  // If that would leave less than a day, long openings are this family's habit.
+  if usual[..usual_count].count(sample => not sample.is_recovering) >= windows_per_day {
+    usual_count = keep(edit usual[..usual_count], sample => not sample.is_recovering)
   }
 
-  if usual_count < windows_needed { return none }
   samples = usual[..usual_count]
   door_minutes = mean_door_minutes(samples)
   goal = terms(door_minutes, steady)
@@ -149,6 +170,20 @@ pub fn Model.plan(self) -> Schedule? {
       max_defrost_seconds,
     ),
   }
+}
+
+// Moves the samples that are wanted to the front, and returns how many there are.
+fn keep(edit samples: [Sample], is_wanted: fn(Sample) -> Bool) -> Size {
+  claim result <= samples.size
+
+  var count = 0
+  for index in 0..samples.size {
+    if not is_wanted(samples[index]) { continue }
+    samples[count] = samples[index]
+    count += 1
+  }
+
+  count
 }
 
 fn mean_door_minutes(samples: [Sample]) -> F64 {

@@ -40,6 +40,22 @@ test "a stretch is left out if the door was open for over 30 minutes" {
   expect (model.plan() is not none) == (door_minutes == 10)
 }
 
+test "an opening of over five minutes leaves out a day, unless they're all like that" {
+  (door_minutes, hours, is_left_out) = each((5, 24, false), (6, 3, true), (6, 48, false))
+  var model = started()
+  model.watch(48h - hours * 1h, cooling_minutes: 23)
+  model.watch(hours * 1h, cooling_minutes: 46, door_minutes: door_minutes)
+  expect model.plan() is some(plan) and (plan.compressor_seconds == 12 * 60) == is_left_out
+}
+
+test "learning goes on after that day" {
+  var model = started()
+  model.watch(3h, door_minutes: 6)
+  model.watch(21h, cooling_minutes: 46)
+  model.watch(24h, cooling_minutes: 23)
+  expect model.plan()?.compressor_seconds == 12 * 60
+}
+
 test "it remembers seven ordinary days" {
   var model = started()
   model.watch(48h)
