@@ -37,7 +37,7 @@ For real hardware, provide the three ports in board.stet: four relays, the senso
 | `Calendar.add(period)` | Adds a period, and merges it with any that it meets. A calendar holds 120, which is what fits in the memory. |
 | `Driver.start(settings)` | Loads the saved dates and schedule. The defaults are 3 °C, -18 °C and a five-minute rest. |
 | `driver.set_calendar(calendar)` | Replaces the dates, and saves them. The driver ignores the door until it has a calendar, which may be empty. |
-| `driver.tick(uptime, now)` | Writes the outputs once, and returns the mode and any memory fault. `uptime` is from a counter that's never adjusted. `now` is from a battery-backed clock, or is none if that has lost the time. |
+| `driver.tick(uptime, now)` | Writes the outputs once, and returns the mode and whether the schedule's last save failed. `uptime` is from a counter that's never adjusted. `now` is from a battery-backed clock, or is none if that has lost the time. |
 
 Call `tick` from a timer, and never because the door moved. The saved schedule is 22 bytes: two copies of 11, laid out in storage.stet.
 
@@ -50,6 +50,7 @@ These hold for the clocks that you pass in, and for the calendar that the driver
 
 **The schedule**
 - While the door is ignored, nothing is on unless the frozen schedule asks for it. All that it asks for is on, unless that's waiting for the compressor's rest or the pause between the compressor and the heater.
+- In every mode, the heater is on exactly when the schedule asks for it and it isn't waiting out the pause after the compressor.
 - With ticks at most ten seconds apart, the compressor is only held back for one rest and 20 seconds after the freeze or an outage, or after the time is lost. From then on it keeps to the schedule at every tick, and the heater is at most 30 seconds late. The damper is never held back.
 - Each 12 hours of a schedule ask for all of its compressor time, even if short pauses have to be saved up.
 
@@ -63,7 +64,7 @@ These hold for the clocks that you pass in, and for the calendar that the driver
 - Once a save has finished, no one damaged byte loses it or brings back an earlier one. A save that was cut short may leave only one good copy until the next.
 
 **The rest**
-- Adding a period adds exactly its times to a calendar, and no two periods in a calendar touch. Rounding to minutes never shortens a period.
+- Adding a period adds exactly its times to a calendar, and no two periods in a calendar touch. It's refused only if the calendar is full and it meets none of them. Rounding to minutes never shortens a period.
 - Every tick ends if your ports do, and the driver uses no heap.
 
 ## What's checked at run time
@@ -72,7 +73,7 @@ These hold for the clocks that you pass in, and for the calendar that the driver
 
 ## What's only tested
 - An uptime counter that wraps, and the saved bytes' exact layout.
-- The thermostat, a failed thermometer, and defrosting on ordinary days.
+- The thermostat, and a failed thermometer.
 - That a clock or a thermometer that comes and goes leaves the food at most 2 °C warmer than one that always works or never does.
 - That the damper's time adds up when short pauses are saved up.
 - That it learns at all, that what it learns is good, and how cold the food stays.

@@ -80,12 +80,15 @@ pub fn Calendar.add(edit self, period: Period) fails CalendarFull {
     }
   }
 
+  // It's refused only if the calendar is full, and there's nothing to merge it with.
+  spec earlier = (old self).periods()
   claim if fails {
-    (old self).periods().size == max_periods and self == old self
+    earlier.size == max_periods and self == old self and every other in earlier {
+      other.end_minute < period.start_minute or period.end_minute < other.start_minute
+    }
   }
 
   // A period that comes after all the others is put at the end, if there's room.
-  spec earlier = (old self).periods()
   claim if earlier.size < max_periods
       and every other in earlier { other.end_minute < period.start_minute } {
     succeeds and @periods() == earlier + [period]

@@ -88,6 +88,7 @@ spec fn is_clear_of(writes: [Outputs], steps: [Step], at: Int, earlier: Int) -> 
 // Ticks two copies of a driver, whose sensors may say anything, and needn't agree.
 // The calendar stays as it is, so `new_calendar` is unused.
 pub fn run_twice(driver: Driver, steps: [Step]) -> (List<Outputs>, List<Outputs>) {
+  claim result.0.size == steps.size
   claim if every step in steps { not driver.is_ordinary(step.now) } { result.0 == result.1 }
 
   var first = copy driver, second = copy driver

@@ -1,7 +1,9 @@
-// The laws about outages are only as good as their chip, so these tests show that it does tear a
-// write, and that ordinary debris doesn't fool a load.
+// A law is only as good as its model. These tests show that the chip does tear a write, that
+// ordinary debris doesn't fool a load, and that two homes really are compared in a period.
 
+import ./board { Relays, Sensors }
 import ./sabbath { Period }
+import ./simulator { Refrigerator }
 
 fn calendar_on_day(day: Int) -> Calendar {
   var calendar = Calendar()
@@ -34,4 +36,21 @@ test "debris that's a whole record of other dates is what the laws leave out" {
   var chip = Chip { ..chip_with(calendar_on_day(1)), writes_left: 1, debris }
   var driver = start_on(edit chip, Settings {})
   expect not set_dates_on(edit chip, edit driver, calendar_on_day(8)) and chip.is_fooled
+}
+
+test "two homes are compared from the freeze until the period ends, with or without a clock" {
+  memory = Eeprom { bytes: chip_with(calendar_on_day(1)).bytes }
+  home = Home { driver: restarted(Settings {}, memory), memory }
+  before = Moment.epoch() + 23h
+  events: List<Event> = [
+    :tick(0s, before),
+    :tick(49m, none),
+    :tick(50m, none),
+    :tick(2h, before + 2h),
+    :tick(26h, before + 26h),
+  ]
+
+  var refrigerator = Refrigerator { rested: 1h, minimum_rest: 0s }
+  ticks = with Relays, Sensors = edit refrigerator { run_two_homes(home, home, events) }
+  expect ticks.map(tick => tick.is_frozen) == [false, false, true, true, false]
 }

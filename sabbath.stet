@@ -174,14 +174,16 @@ pub fn Driver.tick(edit self, uptime: Duration, now: Moment?) -> Status
   claim if result.outputs.compressor { was.is_ready_to_cool(uptime) }
   claim if result.outputs.heater { was.is_ready_to_heat(uptime) }
 
-  // While the door is ignored, it writes all that the schedule asks for and that's ready.
+  // While the door is ignored, it does all the cooling that the schedule asks for and that's ready.
   spec micros = (old self).micros_into_round(uptime, now)
   spec planned = (old @schedule).planned(micros, old @settings.minimum_rest)
   claim if not (old self).is_ordinary(now) {
     result.outputs.compressor == (planned.compressor and was.is_ready_to_cool(uptime))
-      and result.outputs.heater == (planned.heater and was.is_ready_to_heat(uptime))
       and result.outputs.damper == planned.damper
   }
+
+  // The heater keeps to the schedule in every mode, so no sensor can hold it on or off.
+  claim result.outputs.heater == (planned.heater and was.is_ready_to_heat(uptime))
 
   // Nothing that's sensed can move the schedule, or decide whether there's a handover.
   spec reckoned = (old self).reckoned_time(uptime, now)
