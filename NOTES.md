@@ -2,9 +2,13 @@
 
 ## Open questions about the spec
 - **Should the schedule change with the time of day, or allow for a quiet period?** Rule 6 isn't met for a family that opens the door a lot. The schedule cools at one rate, for the door's average use, so with 30 minutes of door a day the milk can freeze overnight, and it does freeze if the door then stays shut for the period. README.md has the figures. A rate for each part of the day should mend the first, but needs a new saved layout. No schedule that ignores the door can suit both a shut door and a busy one, so for the second the family would have to say which to expect.
-- **Do door openings before a period count?** The driver learns from ordinary days, so Thursday's door use has to shape Saturday's schedule. "Two runs differing only in door openings" is taken to mean openings from the moment that the schedule is frozen until the period ends. Earlier ones affect the period only through the schedule.
+- **Should it recover faster from a door that was ajar for hours?** Rule 6 isn't met then either, and README.md has the figures. The longer defrost lasts a day, but the ice lasts several, so the driver learns to cool for a coil that then clears. The alternative is to estimate the frost, and defrost hard and learn nothing until it's gone. That needs figures from a real coil.
+- **Do door openings before a period count?** The driver learns from ordinary days, so Thursday's door use has to shape Saturday's schedule. "Two runs differing only in door openings" is taken to mean openings from the moment that the schedule is frozen until the period ends. Earlier ones affect the period only through the schedule. That includes openings in an earlier period, whose warmth is still there when learning resumes.
 - **What if the driver can't tell whether it's in a period?** With no time of day or no saved dates, it ignores the door and runs the schedule until it has both. A new refrigerator starts this way, because blank memory looks just like memory that can't be read.
-- **Should it make up for cooling lost in an outage?** It doesn't. A thermometer would let the door in, and the schedule is frozen. So after a long outage in a period, the food cools slowly until the period ends.
+- **Should it make up for cooling lost in an outage?** It doesn't. A thermometer would let the door in, and the schedule is frozen. So after a long outage in a period, the food cools slowly until the period ends. After four hours off, it's over 5 °C for most of a day.
+- **Does it have to cope with daily outages?** Only the schedule is saved, so with under two days between outages it never learns. If the clock is dead too, and they're under 11½ hours apart, it never defrosts. The alternative is to save the model's history and the place in the round, which is more than a few dozen bytes.
+- **Should a start repair a save that was cut short?** It only reads, so one copy of the dates may stand alone until the family next sets them. If that's then damaged, the driver asks for dates and ignores the door. Repairing would mean writing to the memory as the power returns, even in a period.
+- **Should it doubt a clock that jumps?** It believes any time that it's given. A clock that resets to 2000 in a period, instead of saying that it has lost the time, brings the lamp back. So does running out of dates, with no warning. Treating those as unknown would be safer, but would stop the lamp for a family that has set no more periods, or has corrected the clock.
 
 ## Rules that must always hold
 1. During a period that we chose, opening the door changes nothing that the driver does.

@@ -91,3 +91,7 @@ The schedule cools at one rate day and night, and can't respond to anything. So 
 | At meals | Every ten minutes | 1.5 to 10.5 |
 
 With a 15-minute rest, the first row is 1 to 6. A door left ajar, a long outage or a heat wave during a period also warms the food.
+
+With the door used at meals, leaving it ajar once for up to an hour before a period doesn't freeze the food, so long as there are still two days to learn from. **Longer than that ices the coil, and can spoil the schedule for days.** In a 33 °C kitchen, food has reached -3 °C after two hours ajar, and -10.5 or 10 °C after four.
+
+**Until it has learned, the default schedule suits only a usual kitchen.** Food ranges from 3 to 6 °C in one at 22 °C, but reaches -4 °C in one at 12, and 14.5 °C in one at 33. So give it a calendar, and two ordinary days with no outage, before the first period.

@@ -136,3 +136,17 @@ test "a door that's busier in the period leaves food too warm" {
   set_time_limit(120s)
   expect food_range(:at_meals, :every_ten_minutes) == (1.5, 10.5)
 }
+
+test "a door that's ajar for hours ices the coil, and upsets the schedule for days" {
+  expect food_after_ajar(33.0, hour: 0, history: 58h, after: 604m, length: 2h).coldest == -3.0
+  expect food_after_ajar(33.0, hour: 19, history: 60h, after: 715m, length: 4h).coldest == -10.5
+  expect food_after_ajar(33.0, hour: 0, history: 168h, after: 144h, length: 4h).warmest == 10.0
+}
+
+test "until a schedule is learned, the default one suits only a usual kitchen" {
+  (kitchen, coldest, warmest) = each((12.0, -4.0, 4.0), (22.0, 3.0, 6.0), (33.0, 3.0, 14.5))
+  var range = FoodRange {}
+  bench = Bench(first_start - 24h, Refrigerator { kitchen })
+  range.live(bench, first_start, :at_meals, :at_meals)
+  expect range == FoodRange { coldest, warmest }
+}
