@@ -74,7 +74,7 @@ These hold for the clocks that you pass in, and for the calendar that the driver
 ## What's only tested
 - An uptime counter that wraps, and the saved bytes' exact layout.
 - The thermostat, and a failed thermometer.
-- That a clock or a thermometer that comes and goes leaves the food at most 2 °C warmer than one that always works or never does.
+- That once it has learned, a clock or a thermometer that comes and goes leaves the food at most 2 °C warmer than one that always works or never does.
 - That the damper's time adds up when short pauses are saved up.
 - That it learns at all, that what it learns is good, and how cold the food stays.
 
