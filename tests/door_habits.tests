@@ -1,46 +1,11 @@
 // How far the food strays in a three-day period, for families that sleep at night. These are the
 // figures in README.md.
 
-import time
-
 import ../bench { Bench }
 import ../sabbath { Calendar, Settings }
 import ../simulator { Refrigerator }
-import ./helpers { calendar_of, tick }
-
-// These families keep UTC.
-const first_start = time.parse("2027-01-08T16:27:00Z") else panic("a typo")
-
-type Habit = shut | at_meals | every_half_hour | every_ten_minutes
-
-// Each opening lasts 20 seconds.
-fn Habit.is_door_open(self, now: Moment) -> Bool {
-  clock = time.time_of_day(now)
-  is_awake = 7 <= clock.hour < 22
-  clock.second < 20 and match self {
-    :shut => false
-    :at_meals => clock.hour is 7 | 12 | 18 | 19 and clock.minute % 10 == 5
-    :every_half_hour => is_awake and clock.minute % 30 == 0
-    :every_ten_minutes => is_awake and clock.minute % 10 == 0
-  }
-}
-
-data FoodRange { coldest: F64 = F64.infinity(), warmest: F64 = -F64.infinity() }
-
-// Widens the range to what the fridge's food goes through in a period, to the next half degree.
-fn FoodRange.live(edit self, take bench: Bench, start: Moment, ordinary: Habit, in_period: Habit) {
-  end = start + 73h
-  bench.set_calendar(calendar_of([(start, end)]))
-  while bench.now < end {
-    habit = if bench.now < start { ordinary } else { in_period }
-    bench.refrigerator.is_open = habit.is_door_open(bench.now)
-    _ = bench.step(tick)
-    if bench.now < start { continue }
-    half_degrees = bench.refrigerator.food.fridge * 2.0
-    @coldest = min(@coldest, half_degrees.floor() / 2.0)
-    @warmest = max(@warmest, half_degrees.ceil() / 2.0)
-  }
-}
+import ./families { FoodRange, Habit, first_start }
+import ./helpers { tick }
 
 // Tries cold, usual and hot kitchens, periods that start round the clock, and three or seven days
 // of learning.

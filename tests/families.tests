@@ -1,0 +1,48 @@
+// How families use the door, and what their food goes through.
+
+import time
+
+import ../bench { Bench }
+import ./helpers { calendar_of, tick }
+
+// These families keep UTC.
+pub fn utc(text: Str) -> Moment { time.parse("{text}Z") else panic("{text} isn't a time") }
+
+pub const first_start = utc("2027-01-08T16:27:00")
+
+pub type Habit = shut | at_meals | every_half_hour | every_ten_minutes
+
+// Each opening lasts 20 seconds.
+pub fn Habit.is_door_open(self, now: Moment) -> Bool {
+  clock = time.time_of_day(now)
+  is_awake = 7 <= clock.hour < 22
+  clock.second < 20 and match self {
+    :shut => false
+    :at_meals => clock.hour is 7 | 12 | 18 | 19 and clock.minute % 10 == 5
+    :every_half_hour => is_awake and clock.minute % 30 == 0
+    :every_ten_minutes => is_awake and clock.minute % 10 == 0
+  }
+}
+
+pub data FoodRange { coldest: F64 = F64.infinity(), warmest: F64 = -F64.infinity() }
+
+// Widens the range to what the fridge's food goes through in a period, to the next half degree.
+pub fn FoodRange.live(
+  edit self,
+  take bench: Bench,
+  start: Moment,
+  ordinary: Habit,
+  in_period: Habit,
+) {
+  end = start + 73h
+  bench.set_calendar(calendar_of([(start, end)]))
+  while bench.now < end {
+    habit = if bench.now < start { ordinary } else { in_period }
+    bench.refrigerator.is_open = habit.is_door_open(bench.now)
+    _ = bench.step(tick)
+    if bench.now < start { continue }
+    half_degrees = bench.refrigerator.food.fridge * 2.0
+    @coldest = min(@coldest, half_degrees.floor() / 2.0)
+    @warmest = max(@warmest, half_degrees.ceil() / 2.0)
+  }
+}
