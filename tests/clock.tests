@@ -1,0 +1,41 @@
+// A clock that has been reset, or has no time at all.
+
+import ../bench { Bench }
+import ../board { Memory, Relays, Sensors }
+import ../sabbath { Calendar }
+import ./families { first_start, utc }
+import ./helpers { calendar_of, run }
+
+const reset_time = utc("2000-01-01T00:00:00")
+
+fn plugged_in_at(now: Moment) -> Bench {
+  var bench = Bench(now)
+  bench.set_calendar(calendar_of([(first_start, first_start + 73h)]))
+  bench
+}
+
+test "a clock that comes back from an outage at 2000 doesn't bring the lamp back" {
+  var bench = plugged_in_at(first_start - 1h)
+  _ = run(edit bench, 2h)
+  bench.outage(1m)
+  bench.now = reset_time
+  bench.refrigerator.is_open = true
+  with Relays, Sensors = edit bench.refrigerator, Memory = edit bench.memory {
+    status = bench.driver.tick(bench.uptime, bench.now)
+    expect status.mode == :needs_time and not status.outputs.lamp
+    expect Sensors.is_door_open never called and Sensors.temperatures never called
+  }
+
+  expect run(edit bench, 30m).all(status => status.mode == :needs_time and not status.outputs.lamp)
+  bench.now = utc("2027-01-08T18:00:00")
+  expect bench.step().mode == :period
+}
+
+test "a time is believed from 1,000 days before the first period, or if there's none" {
+  var bench = plugged_in_at(first_start)
+  expect bench.driver.mode_at(utc("2024-04-13T16:27:00")) == :ordinary
+  expect bench.driver.mode_at(utc("2024-04-13T16:26:59")) == :needs_time
+  expect bench.driver.mode_at(utc("2099-01-01T00:00:00")) == :ordinary
+  bench.set_calendar(Calendar())
+  expect bench.driver.mode_at(reset_time) == :ordinary
+}
