@@ -105,6 +105,21 @@ pub fn run_twice(driver: Driver, steps: [Step]) -> (List<Outputs>, List<Outputs>
   (first_writes, second_writes)
 }
 
+// Ticks two copies of a driver. One's clock has been reset, and the other's has lost the time.
+// Nothing tells them apart, then or later.
+pub fn tick_with_reset_clock(
+  driver: Driver,
+  uptime: Duration,
+  now: Moment,
+) -> [(Status, Driver); 2] {
+  proved require driver.known_time(now) is none
+  claim result[0].0 == result[1].0 and identical(result[0].1, result[1].1)
+
+  var reset = copy driver, lost = copy driver
+  (reset_status, lost_status) = (reset.tick(uptime, now), lost.tick(uptime, none))
+  [(reset_status, reset), (lost_status, lost)]
+}
+
 pub data Home { driver: Driver, memory: Eeprom }
 
 // New dates come with the count of bytes at which the memory stops working, if it does.

@@ -100,16 +100,25 @@ pub fn Driver.set_calendar(edit self, chosen: Calendar) fails NotSaved uses Memo
   storage.save_calendar(chosen)
 }
 
+// What the clock said, or none if that's over 1,000 days before the calendar's first period.
+pub spec fn Driver.known_time(self, now: Moment?) -> Moment? {
+  is_reset = @calendar is some(chosen)
+    and chosen.periods().size > 0
+    and now is some(moment)
+    and chosen.periods()[0].start() - moment > 24_000h
+  if is_reset { none } else { now }
+}
+
 // The driver knows the time and the dates, and no period is under way or about to start.
 pub spec fn Driver.is_ordinary(self, now: Moment?) -> Bool {
   @calendar is some(chosen)
-    and now is some(moment)
+    and @known_time(now) is some(moment)
     and every period in chosen.periods() { not (period.start() - 10m <= moment < period.end()) }
 }
 
 // It knows them, and one is.
 pub spec fn Driver.is_period(self, now: Moment?) -> Bool {
-  @calendar is not none and now is not none and not @is_ordinary(now)
+  @calendar is not none and @known_time(now) is not none and not @is_ordinary(now)
 }
 
 // The interlock that a tick starts with.
@@ -126,7 +135,7 @@ internal spec fn Driver.interlock_at(self, uptime: Duration, now: Moment?) -> In
 internal spec fn Driver.micros_into_round(self, uptime: Duration, now: Moment?) -> Int {
   micros = match @last_tick {
     some(last) => last.position.offset.micros() + max(uptime - last.uptime, 0s).micros()
-    none => (now else Moment.epoch()).micros()
+    none => (@known_time(now) else Moment.epoch()).micros()
   }
 
   micros.floor_mod(12h.micros())

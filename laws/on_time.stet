@@ -12,7 +12,8 @@ pub fn run_frozen(frozen: Driver, steps: [Step]) -> List<Outputs> {
     or not frozen.is_handover_due
     or frozen.is_period(frozen.reckoned_time(steps[0].uptime, steps[0].now))
     or every step in steps {
-      step.now is none and not frozen.is_period(time_after(frozen, steps[0], step.uptime))
+      frozen.known_time(step.now) is none
+        and not frozen.is_period(time_after(frozen, steps[0], step.uptime))
     }
 
   proved require every at in 1..steps.size { 0s <= steps[at].uptime - steps[at - 1].uptime <= 10s }
