@@ -8,7 +8,6 @@
 - **Should it make up for cooling lost in an outage?** It doesn't. A thermometer would let the door in, and the schedule is frozen. So after a long outage in a period, the food cools slowly until the period ends. After four hours off, it's over 5 °C for most of a day.
 - **Does it have to cope with daily outages?** Only the schedule is saved, so with under two days between outages it never learns. If the clock is dead too, and they're under 11½ hours apart, it never defrosts. The alternative is to save the model's history and the place in the round, which is more than a few dozen bytes.
 - **Should a start repair a save that was cut short?** It only reads, so one copy of the dates may stand alone until the family next sets them. If that's then damaged, the driver asks for dates and ignores the door. Repairing would mean writing to the memory as the power returns, even in a period.
-- **Should it doubt a clock that jumps?** It believes any time that it's given. A clock that resets to 2000 in a period, instead of saying that it has lost the time, brings the lamp back. So does running out of dates, with no warning. Treating those as unknown would be safer, but would stop the lamp for a family that has set no more periods, or has corrected the clock.
 
 ## Rules that must always hold
 1. During a period that we chose, opening the door changes nothing that the driver does.
@@ -26,6 +25,7 @@
 - The rest at the freeze also stops the heater for ten seconds, and runs into the period if it's over ten minutes long. If the clock has lost the time, it's taken when the uptime says that the freeze is due. The uptime never ends a period.
 - Cooling runs in half-hour cycles. Where a cycle's pause would be shorter than the rest, the compressor runs on, and rests in only some cycles.
 - Defrosting is timed in every mode. It starts at 11:30 and 23:30 UTC and heats for up to 20 minutes, longer when the door has been open more. If the time was unknown when the power came on, it starts 11½ hours later, and every 12 hours from then.
+- A time more than 1,000 days before the start of the calendar's first period counts as lost, in every way. Any other time is believed, and so is every time if the calendar is empty or unknown.
 - Setting the clock changes whether a period is under way, but doesn't move the cycles until the next outage.
 - The thermostat lets the fridge stray 1 °C from its target, and the freezer 1.5 °C.
 - If a thermometer fails on an ordinary day, or reads outside -50 to 60 °C, the schedule does the cooling and the lamp still works.

@@ -37,7 +37,7 @@ For real hardware, provide the three ports in board.stet: four relays, the senso
 | `Calendar.add(period)` | Adds a period, and merges it with any that it meets. A calendar holds 120, which is what fits in the memory. |
 | `Driver.start(settings)` | Loads the saved dates and schedule. The defaults are 3 °C, -18 °C and a five-minute rest. |
 | `driver.set_calendar(calendar)` | Replaces the dates, and saves them. The driver ignores the door until it has a calendar, which may be empty. |
-| `driver.tick(uptime, now)` | Writes the outputs once, and returns the mode and whether the schedule's last save failed. `uptime` is from a counter that's never adjusted. `now` is from a battery-backed clock, or is none if that has lost the time. |
+| `driver.tick(uptime, now)` | Writes the outputs once, and returns the mode and whether the schedule's last save failed. `uptime` is from a counter that's never adjusted. `now` is from a battery-backed clock, or is none if that has lost the time. A time over 1,000 days before the calendar's first period counts as lost too. |
 
 Call `tick` from a timer, and never because the door moved. The saved schedule is 22 bytes: two copies of 11, laid out in storage.stet.
 
@@ -46,6 +46,7 @@ These hold for the clocks that you pass in, and for the calendar that the driver
 
 **The door**
 - From ten minutes before a period until its end, or while the time or the dates are unknown, a tick reads no sensor, writes no memory, keeps its schedule and leaves the lamp off. Two copies of a driver that get the same times then make identical writes, whatever their sensors would say. At all other times, the lamp follows the door.
+- A tick whose time is over 1,000 days before the calendar's first period returns the same status, and leaves the driver in the same state, as one with no time.
 - Two homes with the same settings, dates, schedule and memory make identical writes from the freeze until the period ends, whatever their doors did before it, and however long the rest. That holds through outages and changes of dates, if both get the same ones and the same ticks. It stops if they learn different schedules. If the clock has lost the time, the freeze is timed by `uptime`.
 
 **The schedule**
@@ -77,6 +78,9 @@ These hold for the clocks that you pass in, and for the calendar that the driver
 - That once it has learned, a clock or a thermometer that comes and goes leaves the food at most 2 °C warmer than one that always works or never does.
 - That the damper's time adds up when short pauses are saved up.
 - That it learns at all, that what it learns is good, and how cold the food stays.
+
+## Limits
+**A wrong clock.** Any time from 1,000 days before the calendar's first period onward is believed, and so is every time if the calendar is empty. So a clock that resets to a recent date, or jumps ahead, still brings the lamp back in a period. And if the first period really is over 1,000 days away, the door is ignored until it's nearer.
 
 ## How cold the food stays
 The schedule cools at one rate day and night, and can't respond to anything. So it suits a door that's used lightly, and as on other days. **With a busy door, food can freeze or get too warm.** These are the extremes in the simulated fridge through a 73-hour period, to the next half degree, with the default settings and kitchens at 3, 22 and 33 °C. Each opening lasts 20 seconds.

@@ -149,7 +149,8 @@ pub fn run_two_homes(first_home: Home, second_home: Home, events: [Event]) -> Li
     match event {
       :tick(uptime, now) => {
         mode = first.driver.mode_at(now)
-        true_time = now else true_time.map(earlier => earlier + max(uptime - last_uptime, 0s))
+        true_time = first.driver.believed_time(now)
+          else true_time.map(earlier => earlier + max(uptime - last_uptime, 0s))
         last_uptime = uptime
         is_frozen =
           first.driver.mode_at(true_time) is :period or (is_frozen and mode is not :ordinary)

@@ -24,6 +24,9 @@ pub type NotSaved = storage.NotSaved
 // stopped responding.
 pub const lead_time = 10m
 
+// A clock that's further than this before the calendar's first period has been reset.
+const longest_wait = 1000 * 24h
+
 // After the clock or a thermometer has dropped out, the driver expects it to again for this long.
 const dropout_memory = 3h
 
@@ -146,16 +149,26 @@ pub fn Driver.mode_at(self, now: Moment?) -> Mode {
   claim (result is :period) == @is_period(now)
 
   chosen = @calendar else return :needs_calendar
-  moment = now else return :needs_time
+  moment = @believed_time(now) else return :needs_time
   period = chosen.current_or_next(moment) else return :ordinary
   if moment >= period.start() - lead_time { :period } else { :ordinary }
+}
+
+// Some clocks don't say that they've lost the time, and start again from a date such as 2000-01-01.
+// So every use of the clock has to go through this.
+internal fn Driver.believed_time(self, now: Moment?) -> Moment? {
+  claim result == @known_time(now)
+
+  chosen = @calendar else return now
+  first = chosen.periods().first() else return now
+  if (try now) < first.start() - longest_wait { none } else { now }
 }
 
 // Writes the outputs once. Call it about every second, from a timer that the door can't affect.
 //
 // `uptime` comes from a counter that's never set or adjusted, and times the compressor's rest.
 // `now` comes from a clock that keeps going through an outage, and is none if that has lost the
-// time.
+// time. A time over 1,000 days before the calendar's first period counts as lost.
 pub fn Driver.tick(edit self, uptime: Duration, now: Moment?) -> Status
     uses board.Memory, board.Relays, board.Sensors {
   // There's exactly one write, and it's the one that's reported.
@@ -234,13 +247,13 @@ fn Driver.time_since_last_tick(self, uptime: Duration) -> Duration {
 
 // Counts on from the clock's last reading. That can drift, so it never decides the mode.
 internal fn Driver.reckoned_time(self, uptime: Duration, now: Moment?) -> Moment? {
-  now else ((try (try @last_tick).time) + @time_since_last_tick(uptime))
+  @believed_time(now) else ((try (try @last_tick).time) + @time_since_last_tick(uptime))
 }
 
 // Only the first tick places the schedule by the time of day. If later ones did, a clock that
 // stopped could hold the heater on.
 fn Driver.position_after(self, elapsed: Duration, now: Moment?) -> schedule.Position {
-  last = @last_tick else return schedule.Position.at(now else Moment.epoch())
+  last = @last_tick else return schedule.Position.at(@believed_time(now) else Moment.epoch())
   last.position.after(elapsed)
 }
 

@@ -1,7 +1,7 @@
 // A clock that has been reset, or has no time at all.
 
 import ../bench { Bench }
-import ../board { Memory, Relays, Sensors }
+import ../board { Sensors }
 import ../sabbath { Calendar }
 import ./families { first_start, utc }
 import ./helpers { calendar_of, run }
@@ -14,19 +14,19 @@ fn plugged_in_at(now: Moment) -> Bench {
   bench
 }
 
+fn sensor_reads() -> Int {
+  Sensors.is_door_open.calls.size + Sensors.temperatures.calls.size
+}
+
 test "a clock that comes back from an outage at 2000 doesn't bring the lamp back" {
   var bench = plugged_in_at(first_start - 1h)
   _ = run(edit bench, 2h)
   bench.outage(1m)
   bench.now = reset_time
   bench.refrigerator.is_open = true
-  with Relays, Sensors = edit bench.refrigerator, Memory = edit bench.memory {
-    status = bench.driver.tick(bench.uptime, bench.now)
-    expect status.mode == :needs_time and not status.outputs.lamp
-    expect Sensors.is_door_open never called and Sensors.temperatures never called
-  }
-
+  reads = sensor_reads()
   expect run(edit bench, 30m).all(status => status.mode == :needs_time and not status.outputs.lamp)
+  expect sensor_reads() == reads > 0
   bench.now = utc("2027-01-08T18:00:00")
   expect bench.step().mode == :period
 }
