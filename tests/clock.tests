@@ -3,8 +3,8 @@
 import ../bench { Bench }
 import ../board { Sensors }
 import ../sabbath { Calendar }
-import ./families { first_start, utc }
-import ./helpers { calendar_of, run }
+import ./families { first_start, have_meals, utc }
+import ./helpers { calendar_of, heater_starts, run }
 
 const reset_time = utc("2000-01-01T00:00:00")
 
@@ -38,4 +38,18 @@ test "a time is believed from 1,000 days before the first period, or if there's 
   expect bench.driver.mode_at(utc("2099-01-01T00:00:00")) == :ordinary
   bench.set_calendar(Calendar())
   expect bench.driver.mode_at(reset_time) == :ordinary
+}
+
+test "with a dead clock and an outage every eight hours, it still defrosts" {
+  var bench = plugged_in_at(first_start - 14 * 24h)
+  bench.is_clock_set = false
+  for _ in 0..14 * 3 {
+    expect heater_starts(have_meals(edit bench, 8h - 1m)) == [3h + 30m]
+    bench.outage(1m)
+  }
+
+  for _ in 0..8 {
+    _ = have_meals(edit bench, 1h)
+    expect bench.refrigerator.food.fridge < 7.5
+  }
 }

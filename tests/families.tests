@@ -3,6 +3,7 @@
 import time
 
 import ../bench { Bench }
+import ../sabbath { Status }
 import ./helpers { calendar_of, tick }
 
 // These families keep UTC.
@@ -22,6 +23,17 @@ pub fn Habit.is_door_open(self, now: Moment) -> Bool {
     :every_half_hour => is_awake and clock.minute % 30 == 0
     :every_ten_minutes => is_awake and clock.minute % 10 == 0
   }
+}
+
+// Lets time pass with the door used at meals, and returns what each tick did.
+pub fn have_meals(edit bench: Bench, length: Duration) -> List<Status> {
+  var statuses = List<Status>()
+  for _ in 0..length / tick {
+    bench.refrigerator.is_open = Habit.at_meals.is_door_open(bench.now)
+    statuses.push(bench.step(tick))
+  }
+
+  statuses
 }
 
 pub data FoodRange { coldest: F64 = F64.infinity(), warmest: F64 = -F64.infinity() }

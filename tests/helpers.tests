@@ -34,3 +34,14 @@ pub fn run(edit bench: Bench, length: Duration) -> List<Status> {
   for _ in 0..length / tick { statuses.push(bench.step(tick)) }
   statuses
 }
+
+// How long after the first of these ticks the heater came on, each time that it did.
+pub fn heater_starts(statuses: [Status]) -> List<Duration> {
+  var starts = List<Duration>(), was_on = false
+  for index, status in statuses {
+    if status.outputs.heater and not was_on { starts.push(index * tick) }
+    was_on = status.outputs.heater
+  }
+
+  starts
+}
