@@ -133,12 +133,12 @@ internal spec fn Driver.interlock_at(self, uptime: Duration, now: Moment?) -> In
   }
 }
 
-// Where a tick falls in the schedule's 12 hours. The first goes by the time of day in UTC, and the
-// rest count on from it.
+// Where a tick falls in the schedule's 12 hours. The first goes by the time of day in UTC, or is
+// 3½ hours before the defrost if that's unknown. The rest count on from it.
 internal spec fn Driver.micros_into_round(self, uptime: Duration, now: Moment?) -> Int {
   micros = match @last_tick {
     some(last) => last.position.offset.micros() + max(uptime - last.uptime, 0s).micros()
-    none => (@known_time(now) else Moment.epoch()).micros()
+    none => @known_time(now)?.micros() else (11h + 30m - 3h - 30m).micros()
   }
 
   micros.floor_mod(12h.micros())

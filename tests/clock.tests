@@ -53,3 +53,29 @@ test "with a dead clock and an outage every eight hours, it still defrosts" {
     expect bench.refrigerator.food.fridge < 7.5
   }
 }
+
+type Fault = dead | reset
+
+// Each is how long the power lasts, in quarter hours, and then how many minutes it's off.
+type Outages = List<(u8, u8)> where it.size <= 6
+
+test "with no time at power-on, it defrosts 3½ hours later and every 12 hours from then" (
+  fault: Fault,
+  outages: Outages,
+  is_set_later: Bool,
+) {
+  var bench = plugged_in_at(first_start)
+  for (quarters, minutes) in outages {
+    match fault {
+      :dead => bench.is_clock_set = false
+      :reset => bench.now = reset_time + Int(minutes) * 1m
+    }
+
+    var statuses = run(edit bench, 15m)
+    if is_set_later { (bench.is_clock_set, bench.now) = (true, first_start) }
+    statuses.extend(run(edit bench, Int(quarters) * 15m))
+    due = List.filled_by(6, round => 3h + 30m + round * 12h).filter(time => time < bench.uptime)
+    expect heater_starts(statuses) == due
+    bench.outage(Int(minutes) * 1m)
+  }
+}
