@@ -6,7 +6,7 @@
 - **Do door openings before a period count?** The driver learns from ordinary days, so Thursday's door use has to shape Saturday's schedule. "Two runs differing only in door openings" is taken to mean openings from the moment that the schedule is frozen until the period ends. Earlier ones affect the period only through the schedule. That includes openings in an earlier period, whose warmth is still there when learning resumes.
 - **What if the driver can't tell whether it's in a period?** With no time of day or no saved dates, it ignores the door and runs the schedule until it has both. A new refrigerator starts this way, because blank memory looks just like memory that can't be read.
 - **Should it make up for cooling lost in an outage?** It doesn't. A thermometer would let the door in, and the schedule is frozen. So after a long outage in a period, the food cools slowly until the period ends. After four hours off, it's over 5 °C for most of a day.
-- **Does it have to cope with daily outages?** Only the schedule is saved, so with under two days between outages it never learns. If the clock is dead too, and they're under 11½ hours apart, it never defrosts. The alternative is to save the model's history and the place in the round, which is more than a few dozen bytes.
+- **Does it have to cope with daily outages?** Only the schedule is saved, so with under two days between outages it never learns. The alternative is to save the model's history, which is more than a few dozen bytes.
 - **Should a start repair a save that was cut short?** It only reads, so one copy of the dates may stand alone until the family next sets them. If that's then damaged, the driver asks for dates and ignores the door. Repairing would mean writing to the memory as the power returns, even in a period.
 
 ## Rules that must always hold
@@ -24,7 +24,7 @@
 - The minimum rest may be up to 15 minutes. The heater and the compressor each wait ten seconds after the other stops.
 - The rest at the freeze also stops the heater for ten seconds, and runs into the period if it's over ten minutes long. If the clock has lost the time, it's taken when the uptime says that the freeze is due. The uptime never ends a period.
 - Cooling runs in half-hour cycles. Where a cycle's pause would be shorter than the rest, the compressor runs on, and rests in only some cycles.
-- Defrosting is timed in every mode. It starts at 11:30 and 23:30 UTC and heats for up to 20 minutes, longer when the door has been open more. If the time was unknown when the power came on, it starts 11½ hours later, and every 12 hours from then.
+- Defrosting is timed in every mode. It starts at 11:30 and 23:30 UTC and heats for up to 20 minutes, longer when the door has been open more. If the time was unknown when the power came on, it starts 3½ hours later, and every 12 hours from then.
 - A time more than 1,000 days before the start of the calendar's first period counts as lost, in every way. Any other time is believed, and so is every time if the calendar is empty or unknown.
 - Setting the clock changes whether a period is under way, but doesn't move the cycles until the next outage.
 - The thermostat lets the fridge stray 1 °C from its target, and the freezer 1.5 °C.

@@ -253,8 +253,9 @@ internal fn Driver.reckoned_time(self, uptime: Duration, now: Moment?) -> Moment
 // Only the first tick places the schedule by the time of day. If later ones did, a clock that
 // stopped could hold the heater on.
 fn Driver.position_after(self, elapsed: Duration, now: Moment?) -> schedule.Position {
-  last = @last_tick else return schedule.Position.at(@believed_time(now) else Moment.epoch())
-  last.position.after(elapsed)
+  if @last_tick is some(last) { return last.position.after(elapsed) }
+  moment = @believed_time(now) else return schedule.Position.at_unknown_time()
+  schedule.Position.at(moment)
 }
 
 // The door decides when the thermostat last stopped the compressor, and so when its rest ends. To

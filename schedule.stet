@@ -40,6 +40,9 @@ pub type Position { pub readonly offset: Duration } where 0s <= offset < 12h
 // have been.
 pub fn Position.at(now: Moment) -> Position { Position { offset: 0s }.after(now - Moment.epoch()) }
 
+// This is 3½ hours before the defrost, so that frequent outages can't put that off for ever.
+pub fn Position.at_unknown_time() -> Position { Position { offset: 8h } }
+
 pub fn Position.after(self, elapsed: Duration) -> Position {
   micros = (@offset.micros() + elapsed.micros()).floor_mod(round_seconds * 1_000_000)
   Position { offset: micros * 1us }
