@@ -2,6 +2,7 @@
 
 import ../bench { Bench }
 import ../sabbath { Status }
+import ../simulator { Refrigerator }
 import ./families { FoodRange, first_start, have_meals, utc }
 import ./helpers { calendar_of, heater_starts, run, tick }
 
@@ -64,4 +65,108 @@ test "the freeze stops an extra defrost, and the rest wait until the period ends
 
   due = ["09T17:30", "09T19:30", "09T21:30"]
   expect extra_starts(end, have_meals(edit bench, 72h)) == due.map(time => january(time))
+}
+
+// The ticket's rule, a minute at a time.
+data Ledger {
+  a_regular_defrost: Moment = january("01T11:30"),
+  open_minutes: Int = 0,
+  owed: Int = 0,
+  under_way_since: Moment? = none,
+}
+
+fn Ledger.since_regular_defrost(self, now: Moment) -> Duration {
+  (now - @a_regular_defrost).seconds().floor_mod(12 * 3600) * 1s
+}
+
+// `is_open` is none unless the mode is ordinary.
+fn Ledger.begin_minute(edit self, now: Moment, is_open: Bool?) {
+  if @under_way_since is some(since) and (now == since + 30m or is_open is none) {
+    (@owed, @under_way_since) = (@owed - 1, none)
+  }
+
+  if is_open == true { @open_minutes += 1 }
+  if is_open == false {
+    if @open_minutes > 60 { @owed = min(@owed + @open_minutes / 60, 12) }
+    @open_minutes = 0
+  }
+
+  is_slot = [2h, 4h, 6h, 8h, 10h].has(@since_regular_defrost(now))
+  if is_open is not none and @owed > 0 and is_slot { @under_way_since = now }
+}
+
+type Change = nothing | period(u8) | clock_dropout(u8) | break_or_mend_thermometers | outage
+data Stretch { change: Change, is_open: Bool, minutes: u8, hours: Hours }
+type Hours = Int where 0 <= it <= 13
+type Stretches = List<Stretch> where it.size <= 10
+
+test "whatever happens, each defrost that's owed comes when it's due, and no other does" (
+  stretches: Stretches,
+) {
+  set_time_limit(120s)
+  var bench = Bench(first_start), ledger = Ledger {}, clock_back_at = first_start
+  bench.set_calendar(calendar_of([]))
+  for stretch in stretches + [Stretch { change: :nothing, is_open: false, minutes: 0, hours: 13 }] {
+    match stretch.change {
+      :nothing => {}
+      :period(minutes) => {
+        start = bench.now + Int(minutes) * 1m
+        bench.set_calendar(calendar_of([(start, start + Int(minutes) * 2m + 1m)]))
+      }
+      :clock_dropout(minutes) => clock_back_at = bench.now + Int(minutes) * 1m
+      :break_or_mend_thermometers =>
+        bench.refrigerator.has_thermometers = not bench.refrigerator.has_thermometers
+      :outage => {
+        bench.outage(1m)
+        ledger = Ledger {}
+      }
+    }
+
+    bench.refrigerator.is_open = stretch.is_open
+    for _ in 0..stretch.hours * 60 + Int(stretch.minutes) {
+      bench.is_clock_set = bench.now >= clock_back_at
+      if bench.uptime == 0s and not bench.is_clock_set {
+        ledger.a_regular_defrost = bench.now + 3h + 30m
+      }
+
+      is_ordinary = bench.is_clock_set and bench.driver.mode_at(bench.now) is :ordinary
+      ledger.begin_minute(bench.now, if is_ordinary { some(stretch.is_open) } else { none })
+      expect_heater_for_a_minute(edit bench, ledger)
+    }
+  }
+}
+
+fn expect_heater_for_a_minute(edit bench: Bench, ledger: Ledger) {
+  for _ in 0..1m / tick {
+    now = bench.now
+    outputs = bench.step(tick).outputs
+    if ledger.under_way_since is some(since) {
+      expect not outputs.compressor and not outputs.damper
+      if now >= since + 20s { expect outputs.heater == (now < since + 20m) }
+    } else if ledger.since_regular_defrost(now) >= 20m {
+      expect not outputs.heater
+    }
+  }
+}
+
+type Kitchen = Int where 3 <= it <= 33
+type OpenMinutes = Int where 61 <= it <= 12 * 60
+type HoursBefore = Int where 36 <= it <= 7 * 24
+
+test "a door that was open for up to 12 hours, and shut 36 hours before, doesn't harm the food" (
+  kitchen: Kitchen,
+  minutes: OpenMinutes,
+  hours_before: HoursBefore,
+  later: u8,
+) {
+  set_time_limit(120s)
+  start = first_start + Int(later) * 7m
+  opens = start - hours_before * 1h - minutes * 1m
+  var bench = Bench(opens - 48h, Refrigerator { kitchen: F64(kitchen) }), range = FoodRange {}
+  bench.set_calendar(calendar_of([]))
+  _ = have_meals(edit bench, 48h)
+  bench.refrigerator.is_open = true
+  _ = run(edit bench, minutes * 1m)
+  range.live(bench, start, :at_meals, :at_meals)
+  expect 1.0 <= range.coldest and range.warmest <= 5.5
 }
