@@ -2,7 +2,6 @@
 
 ## Open questions about the spec
 - **Should the schedule change with the time of day, or allow for a quiet period?** Rule 6 isn't met for a family that opens the door a lot. The schedule cools at one rate, for the door's average use, so with 30 minutes of door a day the milk can freeze overnight, and it does freeze if the door then stays shut for the period. README.md has the figures. A rate for each part of the day should mend the first, but needs a new saved layout. No schedule that ignores the door can suit both a shut door and a busy one, so for the second the family would have to say which to expect.
-- **Should it recover faster from a door that was ajar for hours?** Rule 6 isn't met then either, and README.md has the figures. The longer defrost lasts a day, but the ice lasts several, so the driver learns to cool for a coil that then clears. The alternative is to estimate the frost, and defrost hard and learn nothing until it's gone. That needs figures from a real coil.
 - **Do door openings before a period count?** The driver learns from ordinary days, so Thursday's door use has to shape Saturday's schedule. "Two runs differing only in door openings" is taken to mean openings from the moment that the schedule is frozen until the period ends. Earlier ones affect the period only through the schedule. That includes openings in an earlier period, whose warmth is still there when learning resumes.
 - **What if the driver can't tell whether it's in a period?** With no time of day or no saved dates, it ignores the door and runs the schedule until it has both. A new refrigerator starts this way, because blank memory looks just like memory that can't be read.
 - **Should it make up for cooling lost in an outage?** It doesn't. A thermometer would let the door in, and the schedule is frozen. So after a long outage in a period, the food cools slowly until the period ends. After four hours off, it's over 5 °C for most of a day.
@@ -12,7 +11,7 @@
 ## Rules that must always hold
 1. During a period that we chose, opening the door changes nothing that the driver does.
 2. The compressor always gets its minimum rest, even after an outage.
-3. The compressor never runs with the defrost heater.
+3. The heater runs only in a regular defrost or one that's owed, and never with the compressor.
 4. Periods that touch or overlap become one, with no gap, and no chosen minute is lost.
 5. An outage, even in the middle of a save, loses neither our dates nor the schedule.
 6. Our food stays cold through a period, and the milk doesn't freeze.
@@ -24,7 +23,11 @@
 - The minimum rest may be up to 15 minutes. The heater and the compressor each wait ten seconds after the other stops.
 - The rest at the freeze also stops the heater for ten seconds, and runs into the period if it's over ten minutes long. If the clock has lost the time, it's taken when the uptime says that the freeze is due. The uptime never ends a period.
 - Cooling runs in half-hour cycles. Where a cycle's pause would be shorter than the rest, the compressor runs on, and rests in only some cycles.
-- Defrosting is timed in every mode. It starts at 11:30 and 23:30 UTC and heats for up to 20 minutes, longer when the door has been open more. If the time was unknown when the power came on, it starts 3½ hours later, and every 12 hours from then.
+- The regular defrost is timed in every mode. It starts at 11:30 and 23:30 UTC and heats for up to 20 minutes, longer when the door has been open more. If the time was unknown when the power came on, it starts 3½ hours later, and every 12 hours from then.
+- When the door shuts after standing open for over an hour, one extra defrost is owed for each whole hour. At most 12 are owed, counting one that's under way. An outage forgets them.
+- Time in which the door isn't read doesn't count toward an opening, and doesn't end one. So if the door is open at the freeze, its hours are owed once it's seen shut after the period.
+- Extra defrosts take the next cycles that start 2, 4, 6, 8 or 10 hours after a regular defrost starts. Each heats for 20 minutes, and its cycle does no cooling, even if the door is open again or a thermometer has failed.
+- They happen only in ordinary mode, and only in a cycle that starts in it. One that's under way when that mode ends stops, and counts as done, even if the clock was lost for just a tick. The rest wait.
 - A time more than 1,000 days before the start of the calendar's first period counts as lost, in every way. Any other time is believed, and so is every time if the calendar is empty or unknown.
 - Setting the clock changes whether a period is under way, but doesn't move the cycles until the next outage.
 - The thermostat lets the fridge stray 1 °C from its target, and the freezer 1.5 °C.
@@ -33,4 +36,4 @@
 - The first schedule is learned after two ordinary days, and until then the one in the settings is used. It's revised and saved every three hours, from the last seven ordinary days.
 - An outage loses the model's history, but not its schedule, which stays as it is for two more ordinary days. That holds even if the targets were changed.
 - Learning leaves out three-hour stretches in which the door was open for over 30 minutes, a thermometer failed, or ticks were over a minute apart.
-- If the door is open for over five minutes at a time, learning also leaves out that stretch and the next seven, unless that would leave less than a day to learn from. They still count toward the first two days.
+- If the door is open for over five minutes at a time, learning also leaves out that stretch and the next seven. If extra defrosts are owed, it leaves out every stretch until the seventh after the last of them. Neither applies if it would leave less than a day to learn from. Those stretches still count toward the first two days.

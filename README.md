@@ -51,7 +51,8 @@ These hold for the clocks that you pass in, and for the calendar that the driver
 
 **The schedule**
 - While the door is ignored, nothing is on unless the frozen schedule asks for it. All that it asks for is on, unless that's waiting for the compressor's rest or the pause between the compressor and the heater.
-- In every mode, the heater is on exactly when the schedule asks for it and it isn't waiting out the pause after the compressor.
+- In every mode, the heater is on exactly when the schedule or an extra defrost asks for it and it isn't waiting out the pause after the compressor.
+- An extra defrost runs only in ordinary mode, while one is owed, and does no cooling. No more than 12 are owed. That they're owed and taken as NOTES.md says is only tested.
 - With ticks at most ten seconds apart, the compressor is only held back for one rest and 20 seconds after the freeze or an outage, or after the time is lost. From then on it keeps to the schedule at every tick, and the heater is at most 30 seconds late. The damper is never held back.
 - Each 12 hours of a schedule ask for all of its compressor time, even if short pauses have to be saved up.
 
@@ -82,6 +83,15 @@ These hold for the clocks that you pass in, and for the calendar that the driver
 ## Limits
 **A wrong clock.** Any time from 1,000 days before the calendar's first period onward is believed, and so is every time if the calendar is empty. So a clock that resets to a recent date, or jumps ahead, still brings the lamp back in a period. And if the first period really is over 1,000 days away, the door is ignored until it's nearer.
 
+**A door left open for hours.** It's owed an extra defrost for each hour, and there's room for ten a day. With two ordinary days before the opening and the door used at meals, food stays between 1 and 5.5 °C in the period, if the door was open for at most 12 hours and shut at least 36 hours before. Otherwise there may still be ice, since the extra defrosts stop at the freeze, an outage forgets them, and no more than 12 are owed.
+
+| The door was open for | And shut before the period by | Kitchen | Food reached, in °C |
+|-|-|-|-|
+| 8 hours | 10 hours | 22 °C | 12.5 |
+| 8 hours | 10 hours | 33 °C | 21.5 |
+| 18 hours | 48 hours | 33 °C | 11.5 |
+| 12 hours, on its first day | 39 hours | 33 °C | -5.5, since it had too little else to learn from |
+
 ## How cold the food stays
 The schedule cools at one rate day and night, and can't respond to anything. So it suits a door that's used lightly, and as on other days. **With a busy door, food can freeze or get too warm.** These are the extremes in the simulated fridge through a 73-hour period, to the next half degree, with the default settings and kitchens at 3, 22 and 33 °C. Each opening lasts 20 seconds.
 
@@ -96,6 +106,6 @@ The schedule cools at one rate day and night, and can't respond to anything. So 
 
 With a 15-minute rest, the first row is 1 to 6. A door left ajar, a long outage or a heat wave during a period also warms the food.
 
-With the door used at meals, leaving it ajar once for up to an hour before a period doesn't freeze the food, so long as there are still two days to learn from. **Longer than that ices the coil, and can spoil the schedule for days.** In a 33 °C kitchen, food has reached -3 °C after two hours ajar, and -10.5 or 10 °C after four.
+With the door used at meals, leaving it ajar once for up to an hour before a period doesn't freeze the food, so long as there are still two days to learn from.
 
 **Until it has learned, the default schedule suits only a usual kitchen.** Food ranges from 3 to 6 °C in one at 22 °C, but reaches -4 °C in one at 12, and 14.5 °C in one at 33. So give it a calendar, and two ordinary days with no outage, before the first period.

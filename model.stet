@@ -51,7 +51,7 @@ type Sample {
   damper_share: F64,
   door_minutes: F64,
   warming: Temperatures,
-  is_recovering: Bool = false,  // It's in the day that began with the door left ajar.
+  is_recovering: Bool = false,  // The door was left ajar, and that isn't yet worked off.
 }
 
 const term_count = 4
@@ -114,7 +114,7 @@ pub fn Model.new() -> Model {
 // `elapsed` is the time since the previous observation. Returns true if this one finished a window.
 pub fn Model.observe(edit self, observation: Observation, elapsed: Duration) -> Bool {
   opening = if observation.is_door_open { @opening + elapsed } else { 0s }
-  if @opening <= longest_opening < opening { @windows_to_recover = windows_per_day }
+  if @opening <= longest_opening < opening { @start_recovery() }
   @opening = opening
 
   var is_finished = false
@@ -128,6 +128,9 @@ pub fn Model.observe(edit self, observation: Observation, elapsed: Duration) -> 
   @window = Window { first: observation, latest: observation }
   is_finished
 }
+
+// Leaves the next day out of what's learned, from the window that's under way.
+pub fn Model.start_recovery(edit self) { @windows_to_recover = windows_per_day }
 
 // Call this in place of `observe` when there's no reading. It drops the unfinished window.
 pub fn Model.skip(edit self) { @window = none }

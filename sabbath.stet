@@ -6,6 +6,7 @@ must only panic explicitly
 
 import ./board { Memory, Outputs, Relays, Sensors, Temperatures }
 import ./calendar
+import ./frost { Frost }
 import ./interlock { Interlock }
 import ./model { Model, Observation }
 import ./schedule
@@ -68,6 +69,7 @@ pub type Driver {
   // True if the door may have affected the interlock's timers, through the thermostat.
   internal readonly is_handover_due: Bool,
   since_dropout: Duration,
+  internal readonly frost: Frost,
   thermostat: Thermostat,
   model: Model,
 }
@@ -89,6 +91,7 @@ pub fn Driver.start(settings: Settings = Settings {}) -> Driver uses Memory {
     interlock: Interlock(settings.minimum_rest),
     is_handover_due: false,
     since_dropout: dropout_memory,
+    frost: Frost(),
     thermostat: Thermostat(),
     model: Model(),
   }
@@ -204,8 +207,19 @@ pub fn Driver.tick(edit self, uptime: Duration, now: Moment?) -> Status
       and result.outputs.damper == planned.damper
   }
 
-  // The heater keeps to the schedule in every mode, so no sensor can hold it on or off.
-  claim result.outputs.heater == (planned.heater and was.is_ready_to_heat(uptime))
+  // The heater keeps to the schedule in every mode, and otherwise runs only in an extra defrost.
+  spec is_early_in_cycle = micros % 30m.micros() < 20m.micros()
+  claim result.outputs.heater
+    == ((planned.heater or (@frost.is_defrosting and is_early_in_cycle))
+      and was.is_ready_to_heat(uptime))
+
+  // That has to be owed, comes only on an ordinary day, and does no cooling.
+  claim if @frost.is_defrosting {
+    @frost.owed > 0
+      and (old self).is_ordinary(now)
+      and not result.outputs.compressor
+      and not result.outputs.damper
+  }
 
   // Nothing that's sensed can move the schedule, or decide whether there's a handover.
   spec reckoned = (old self).reckoned_time(uptime, now)
@@ -231,6 +245,7 @@ pub fn Driver.tick(edit self, uptime: Duration, now: Moment?) -> Status
   reading = if mode is :ordinary { some(@read_sensors()) } else { none }
   is_dropout = mode is :needs_time or reading is some(Reading { excess: none, .. })
   @since_dropout = if is_dropout { 0s } else { @since_dropout + elapsed }
+  @frost.advance(reading?.is_door_open, position, elapsed)
   outputs = @interlock.allow(@wanted_outputs(position, reading), uptime)
   Relays.write(outputs)
 
@@ -277,8 +292,10 @@ fn Driver.wanted_outputs(edit self, position: schedule.Position, reading: Readin
   var wanted = @schedule.outputs(position, @settings.minimum_rest)
   sensed = reading else return wanted
 
-  // Defrosting keeps to the schedule, so that a change of mode can't skip or repeat it.
-  if sensed.excess is some(excess) and not position.is_defrost_cycle() {
+  // The regular defrost keeps to the schedule, so that a change of mode can't skip or repeat it.
+  if @frost.outputs(position) is some(extra_defrost) {
+    wanted = extra_defrost
+  } else if sensed.excess is some(excess) and not position.is_defrost_cycle() {
     may_cool = wanted.compressor or @may_cool_off_schedule(position)
     asked = @thermostat.outputs(excess)
     if may_cool { wanted = asked }
@@ -298,6 +315,8 @@ fn Driver.may_cool_off_schedule(self, position: schedule.Position) -> Bool {
 // Each new plan is saved at once, so the schedule for a period is ready even if the power is off
 // when it starts. With no reading there's no new plan, which is what freezes the schedule.
 fn Driver.learn(edit self, reading: Reading?, outputs: Outputs, elapsed: Duration) {
+  if @frost.owed > 0 { @model.start_recovery() }
+
   some(Reading { is_door_open, excess: some(excess) }) = reading else {
     @model.skip()
     return

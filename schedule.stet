@@ -52,6 +52,13 @@ pub fn Position.is_defrost_cycle(self) -> Bool {
   @offset.seconds() >= round_seconds - cycle_seconds
 }
 
+// The cycles that start 2, 4, 6, 8 and 10 hours after the defrost cycle does.
+pub fn Position.is_extra_defrost_cycle(self) -> Bool {
+  @offset.seconds() / cycle_seconds is 3 | 7 | 11 | 15 | 19
+}
+
+pub fn Position.into_cycle(self) -> Duration { @offset % (cycle_seconds * 1s) }
+
 // What a schedule asks for, `micros` into a round. This is the rule that claims go by, so it shares
 // nothing with the code below.
 pub spec fn Schedule.planned(self, micros: Int, minimum_rest: MinimumRest) -> Outputs {
@@ -117,7 +124,7 @@ const tick_allowance = 30s
 
 // A compressor that stopped here would be rested when the next cycle begins.
 pub fn Position.leaves_time_to_rest(self, minimum_rest: MinimumRest) -> Bool {
-  @offset % (cycle_seconds * 1s) + minimum_rest + tick_allowance <= cycle_seconds * 1s
+  @into_cycle() + minimum_rest + tick_allowance <= cycle_seconds * 1s
 }
 
 // The interlock would stretch a pause that's too short into the next cycle, which would lose

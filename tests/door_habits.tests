@@ -84,6 +84,13 @@ test "nor does any one opening of up to an hour, whenever it was" (
   }
 }
 
+test "nor do two or four hours, once the extra defrosts have cleared the ice" {
+  (hour, history, after, length, coldest) =
+    each((0, 58h, 604m, 2h, 2.0), (19, 60h, 715m, 4h, 1.0), (0, 168h, 144h, 4h, 2.0))
+
+  expect food_after_ajar(33.0, hour, history, after, length) == FoodRange { coldest, warmest: 5.0 }
+}
+
 // The tests below record where rule 6 in NOTES.md isn't met, so that it can't get worse unnoticed.
 
 test "with a busy door, food is too cold by morning and too warm by evening" {
@@ -102,10 +109,15 @@ test "a door that's busier in the period leaves food too warm" {
   expect food_range(:at_meals, :every_ten_minutes) == (1.5, 10.5)
 }
 
-test "a door that's ajar for hours ices the coil, and upsets the schedule for days" {
-  expect food_after_ajar(33.0, hour: 0, history: 58h, after: 604m, length: 2h).coldest == -3.0
-  expect food_after_ajar(33.0, hour: 19, history: 60h, after: 715m, length: 4h).coldest == -10.5
-  expect food_after_ajar(33.0, hour: 0, history: 168h, after: 144h, length: 4h).warmest == 10.0
+test "a door that was open for hours does harm if there's no time to clear the ice, or to learn" {
+  (kitchen, hour, history, after, length, coldest, warmest) = each(
+    (22.0, 0, 168h, 150h, 8h, 3.0, 12.5),
+    (33.0, 0, 168h, 150h, 8h, 2.5, 21.5),
+    (33.0, 0, 168h, 102h, 18h, 4.0, 11.5),
+    (33.0, 8, 63h, 12h, 12h, -5.5, 4.0),
+  )
+
+  expect food_after_ajar(kitchen, hour, history, after, length) == FoodRange { coldest, warmest }
 }
 
 test "until a schedule is learned, the default one suits only a usual kitchen" {
