@@ -1,10 +1,10 @@
 // The power blinks too often for two days of learning to fit between outages.
 
 import ../bench { Bench }
-import ../sabbath { Schedule }
+import ../sabbath { Schedule, lead_time }
 import ../simulator { Refrigerator }
 import ./families { FoodRange, first_start, have_meals }
-import ./helpers { calendar_of }
+import ./helpers { calendar_of, tick }
 
 fn plugged_in_before(start: Moment, lead: Duration, kitchen: F64) -> Bench {
   var bench = Bench(start - lead, Refrigerator { kitchen })
@@ -44,6 +44,69 @@ test "and follows a change of season" {
   bench.refrigerator.kitchen = 33.0
   blink_until(edit bench, first_start, 24h, [24h])
   expect_food_between(bench, first_start, 0.5, 6.0)
+}
+
+type Kitchen = Int where 3 <= it <= 33
+
+// Each is how many minutes over 12 hours there are between two outages. They repeat.
+type Rhythm = List<ExtraMinutes> where 1 <= it.size <= 3
+type ExtraMinutes = Int where 0 <= it <= 3 * 24 * 60
+
+test "with any outages at least 12 hours apart, it learns in four days, and a season in fourteen" (
+  kitchen: Kitchen,
+  next_kitchen: Kitchen,
+  rhythm: Rhythm,
+  first: u8,
+  later: u8,
+) {
+  set_time_limit(120s)
+  gaps = rhythm.map(minutes => 12h + minutes * 1m)
+  start = first_start + Int(later) * 7m
+  var bench = plugged_in_before(start, 4 * 24h + lead_time, F64(kitchen))
+  blink_until(edit bench, start, Int(first) * 7m, gaps)
+  expect bench.step(tick).has_learned
+  expect_food_between(bench, start, 0.5, 6.0)
+
+  next_start = start + 73h + 14 * 24h
+  _ = have_meals(edit bench, 73h)
+  bench.set_calendar(calendar_of([(next_start, next_start + 73h)]))
+  bench.refrigerator.kitchen = F64(next_kitchen)
+  blink_until(edit bench, next_start, Int(first) * 7m, gaps)
+  expect_food_between(bench, next_start, 0.5, 6.0)
+}
+
+// These are the worst, since what an outage loses is always at the same time of day.
+test "that holds if they keep step with meals and defrosts, at any hour" {
+  set_time_limit(120s)
+  var bench = plugged_in_before(first_start, each(4, 7) * 24h + lead_time, 33.0)
+  blink_until(edit bench, first_start, each(0..48) * 30m, [each(12h, 24h)])
+  expect_food_between(bench, first_start, 0.5, 6.0)
+}
+
+type Event = nothing | outage | lose_or_set_clock | move_door | choose_period(u8)
+type Events = List<(Event, u8)> where it.size <= 12
+
+test "learning saves at most once in three hours, and only in ordinary mode" (events: Events) {
+  var bench = plugged_in_before(first_start, 30 * 24h, 22.0), saved_at = Moment.epoch()
+  _ = have_meals(edit bench, 46h)
+  for (event, length) in events {
+    match event {
+      :nothing => {}
+      :outage => bench.outage(0s)
+      :lose_or_set_clock => bench.is_clock_set = not bench.is_clock_set
+      :move_door => bench.refrigerator.is_open = not bench.refrigerator.is_open
+      :choose_period(minutes) =>
+        bench.set_calendar(calendar_of([(bench.now, bench.now + Int(minutes) * 1m + 1m)]))
+    }
+
+    for _ in 0..Int(length) * 3m / tick {
+      (now, written) = (bench.now, bench.memory.bytes_written)
+      mode = bench.step(tick).mode
+      if bench.memory.bytes_written == written { continue }
+      expect mode == :ordinary and now - saved_at >= 3h
+      saved_at = now
+    }
+  }
 }
 
 // Written by a driver that saved no history, after three days in a 30 °C kitchen.
