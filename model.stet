@@ -16,11 +16,11 @@
 must only panic explicitly
 
 import ./board { Outputs, Temperatures }
+import ./history { History, windows_per_day }
 import ./regression { Regression }
 import ./schedule { Schedule, cycle_seconds, cycles_per_round, max_defrost_seconds }
 
 const window_length = 3h
-const windows_per_day = 8
 const windows_kept = 7 * windows_per_day
 
 // One day isn't enough to tell a habit from a warm start or a big shop.
@@ -103,12 +103,13 @@ pub type Model {
   count: Size,
   window: Window?,
   opening: Duration = 0s,  // How long the door has stood open.
-  windows_to_recover: Size = 0,
+  pub readonly history: History,
 } where count <= windows_kept
 
-pub fn Model.new() -> Model {
+// `saved` is the history from before an outage.
+pub fn Model.new(saved: History? = none) -> Model {
   blank = Sample { compressor_share: 0.0, damper_share: 0.0, door_minutes: 0.0, warming: steady }
-  Model { samples: [blank; windows_kept], count: 0, window: none }
+  Model { samples: [blank; windows_kept], count: 0, window: none, history: saved else History {} }
 }
 
 // `elapsed` is the time since the previous observation. Returns true if this one finished a window.
@@ -130,16 +131,22 @@ pub fn Model.observe(edit self, observation: Observation, elapsed: Duration) -> 
 }
 
 // Leaves the next day out of what's learned, from the window that's under way.
-pub fn Model.start_recovery(edit self) { @windows_to_recover = windows_per_day }
+pub fn Model.start_recovery(edit self) { @history.windows_to_recover = windows_per_day }
 
 // Call this in place of `observe` when there's no reading. It drops the unfinished window.
 pub fn Model.skip(edit self) { @window = none }
 
 fn Model.add(edit self, sample: Sample) {
   @samples.copy_items(0, 1, windows_kept - 1)
-  @samples[0] = Sample { ..sample, is_recovering: @windows_to_recover > 0 }
-  if @windows_to_recover > 0 { @windows_to_recover -= 1 }
+  @samples[0] = Sample { ..sample, is_recovering: @history.windows_to_recover > 0 }
   if @count < windows_kept { @count += 1 }
+
+  @history.add_door(sample.door_minutes)
+  if sample.door_minutes <= most_door_minutes {
+    @history.add(sample.compressor_share, sample.damper_share)
+  }
+
+  if @history.windows_to_recover > 0 { @history.windows_to_recover -= 1 }
 }
 
 // Returns none until it has seen enough.

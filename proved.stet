@@ -7,7 +7,6 @@ import crc
 import ./board { Memory, Outputs, memory_size }
 import ./interlock { Interlock, Relay }
 import ./sabbath { Calendar, Driver, MinimumRest, Schedule, Settings, Status }
-import ./simulator { Eeprom }
 import ./storage
 
 // One tick, and any new dates that the family sets just before it.
@@ -120,10 +119,10 @@ pub fn tick_with_reset_clock(
   [(reset_status, reset), (lost_status, lost)]
 }
 
-pub data Home { driver: Driver, memory: Eeprom }
+pub data Home { driver: Driver, memory: Chip }
 
-// New dates come with the count of bytes at which the memory stops working, if it does.
-pub type Event = tick(Duration, Moment?) | new_dates(Calendar, Int?) | outage
+// New dates come with how many more writes the power lasts for, and the debris that it then leaves.
+pub type Event = tick(Duration, Moment?) | new_dates(Calendar, u8, [u8; memory_size]) | outage
 
 // What two homes wrote at the same tick. `is_frozen` is true from ten minutes before a period, or
 // from an outage, until the next ordinary tick. A period comes whether or not the clock is working.
@@ -158,9 +157,9 @@ pub fn run_two_homes(first_home: Home, second_home: Home, events: [Event]) -> Li
         ticks.push(Comparison { is_frozen, first: first_write, second: second_write })
         if mode is :ordinary and have_learned_differently(first, second) { break }
       }
-      :new_dates(calendar, fails_at) => {
-        first = first.after_new_dates(calendar, fails_at)
-        second = second.after_new_dates(calendar, fails_at)
+      :new_dates(calendar, writes_left, debris) => {
+        first = first.after_new_dates(calendar, writes_left, debris)
+        second = second.after_new_dates(calendar, writes_left, debris)
       }
       :outage => {
         first.driver = restarted(first.driver.settings, first.memory)
@@ -174,13 +173,23 @@ pub fn run_two_homes(first_home: Home, second_home: Home, events: [Event]) -> Li
 }
 
 fn have_learned_differently(first: Home, second: Home) -> Bool {
-  first.driver.schedule != second.driver.schedule or first.memory != second.memory
+  first.driver.schedule != second.driver.schedule
+    or saved_schedule(first.memory) != saved_schedule(second.memory)
 }
 
-// They have the same settings, dates, schedule and memory, and were last ticked at the same time.
-// Their thermostats and models may differ, and so may their interlocks after an ordinary tick.
+fn saved_schedule(memory: Chip) -> Schedule? {
+  claim result == schedule_in(memory.bytes)
+
+  var chip = copy memory
+  with Memory = edit chip { storage.load_schedule() }
+}
+
+// They have the same settings, dates and schedule, in use and saved, and were last ticked at the
+// same time. Their thermostats, frost, models and saved histories may differ, and so may their
+// interlocks after an ordinary tick.
 spec fn are_alike(first: Home, second: Home) -> Bool {
-  first.memory == second.memory
+  first.memory.bytes[64..] == second.memory.bytes[64..]
+    and schedule_in(first.memory.bytes) == schedule_in(second.memory.bytes)
     and identical(first.driver.settings, second.driver.settings)
     and first.driver.calendar == second.driver.calendar
     and first.driver.schedule == second.driver.schedule
@@ -190,19 +199,22 @@ spec fn are_alike(first: Home, second: Home) -> Bool {
 }
 
 fn Home.tick(edit self, uptime: Duration, now: Moment?) -> Outputs {
-  with Memory = edit @memory { @driver.tick(uptime, now).outputs }
+  tick_on(edit @memory, edit @driver, uptime, now).outputs
 }
 
-fn Home.after_new_dates(self, calendar: Calendar, fails_at: Int?) -> Home {
-  var home = Home { driver: @driver, memory: Eeprom { ..@memory, fails_at } }
-  with Memory = edit home.memory {
-    home.driver.set_calendar(calendar) catch _ {}
-  }
-
+fn Home.after_new_dates(
+  self,
+  calendar: Calendar,
+  writes_left: u8,
+  debris: [u8; memory_size],
+) -> Home {
+  memory = Chip { ..@memory, writes_left, debris, is_cut: false }
+  var home = Home { driver: @driver, memory }
+  _ = set_dates_on(edit home.memory, edit home.driver, calendar)
   home
 }
 
-fn restarted(settings: Settings, memory: Eeprom) -> Driver {
+fn restarted(settings: Settings, memory: Chip) -> Driver {
   var chip = copy memory
-  with Memory = edit chip { Driver.start(settings) }
+  start_on(edit chip, settings)
 }

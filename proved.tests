@@ -2,6 +2,7 @@
 // ordinary debris doesn't fool a load, and that two homes really are compared in a period.
 
 import ./board { Relays, Sensors }
+import ./history { History }
 import ./sabbath { Period }
 import ./simulator { Refrigerator }
 
@@ -38,9 +39,10 @@ test "debris that's a whole record of other dates is what the laws leave out" {
   expect not set_dates_on(edit chip, edit driver, calendar_on_day(8)) and chip.is_fooled
 }
 
+fn home_with(memory: Chip) -> Home { Home { driver: restarted(Settings {}, memory), memory } }
+
 test "two homes are compared from the freeze until the period ends, with or without a clock" {
-  memory = Eeprom { bytes: chip_with(calendar_on_day(1)).bytes }
-  home = Home { driver: restarted(Settings {}, memory), memory }
+  home = home_with(chip_with(calendar_on_day(1)))
   before = Moment.epoch() + 23h
   events: List<Event> = [
     :tick(0s, before),
@@ -53,4 +55,19 @@ test "two homes are compared from the freeze until the period ends, with or with
   var refrigerator = Refrigerator { rested: 1h, minimum_rest: 0s }
   ticks = with Relays, Sensors = edit refrigerator { run_two_homes(home, home, events) }
   expect ticks.map(tick => tick.is_frozen) == [false, false, true, true, false]
+}
+
+test "and they still are once their saved histories differ" {
+  var first = chip_with(calendar_on_day(1))
+  first.writes_left = 2
+  var second = copy first
+  with Memory = edit second { storage.save_learning(none, History { windows: 1 }) }
+  before = Moment.epoch() + 23h
+  events: List<Event> = [:tick(0s, before), :tick(1h, before + 1h)]
+  var refrigerator = Refrigerator { rested: 1h, minimum_rest: 0s }
+  ticks = with Relays, Sensors = edit refrigerator {
+    run_two_homes(home_with(first), home_with(second), events)
+  }
+
+  expect first.bytes != second.bytes and ticks.map(tick => tick.is_frozen) == [false, true]
 }

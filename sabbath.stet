@@ -49,7 +49,7 @@ pub data Settings {
 pub type Mode = ordinary | period | needs_time | needs_calendar
 
 // `has_learned` is false while the schedule is the one from Settings. `has_memory_fault` is true if
-// the latest save of the schedule failed, so that an outage would bring back an earlier one.
+// the latest save of what's been learned failed, so that an outage would bring back an earlier one.
 pub data Status { mode: Mode, outputs: Outputs, has_learned: Bool, has_memory_fault: Bool }
 
 // `time` is reckoned from the uptime if the clock didn't give it.
@@ -62,7 +62,7 @@ pub type Driver {
   pub readonly settings: Settings,
   pub readonly calendar: Calendar?,
   pub readonly schedule: Schedule,
-  has_learned: Bool,
+  internal readonly has_learned: Bool,
   has_memory_fault: Bool,
   internal readonly last_tick: Tick?,
   internal readonly interlock: Interlock,
@@ -93,7 +93,7 @@ pub fn Driver.start(settings: Settings = Settings {}) -> Driver uses Memory {
     since_dropout: dropout_memory,
     frost: Frost(),
     thermostat: Thermostat(),
-    model: Model(),
+    model: Model(storage.load_history()),
   }
 }
 
@@ -313,7 +313,8 @@ fn Driver.may_cool_off_schedule(self, position: schedule.Position) -> Bool {
 }
 
 // Each new plan is saved at once, so the schedule for a period is ready even if the power is off
-// when it starts. With no reading there's no new plan, which is what freezes the schedule.
+// when it starts. So is the history, so that learning can go on after an outage. With no reading
+// there's no new plan, which is what freezes the schedule.
 fn Driver.learn(edit self, reading: Reading?, outputs: Outputs, elapsed: Duration) {
   if @frost.owed > 0 { @model.start_recovery() }
 
@@ -323,13 +324,15 @@ fn Driver.learn(edit self, reading: Reading?, outputs: Outputs, elapsed: Duratio
   }
 
   if not @model.observe(Observation { excess, is_door_open, outputs }, elapsed) { return }
-  @schedule = @model.plan() else return
-  @has_learned = true
+  if @model.plan() is some(plan) { (@schedule, @has_learned) = (plan, true) }
+
+  // A schedule that couldn't be read at the start mustn't be wiped.
+  learned = if @has_learned { some(@schedule) } else { storage.load_schedule() }
 
   // A failure isn't passed up, since a caller that stopped ticking would leave the relays as they
   // are.
   @has_memory_fault = false
-  storage.save_schedule(@schedule) catch _ { @has_memory_fault = true }
+  storage.save_learning(learned, @model.history) catch _ { @has_memory_fault = true }
 }
 
 // Returns how much warmer than its target each compartment is, or none if a thermometer has failed.

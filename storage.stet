@@ -1,10 +1,15 @@
-// Saves the schedule and the calendar so that they survive an outage at any moment.
+// Saves the schedule, the history and the calendar so that they survive an outage at any moment.
 //
-// Each is kept as two identical records, on pages of their own. Numbers are little-endian.
+// Each is kept as two identical records, on different pages. Numbers are little-endian.
 //
 //   Addresses  Size  Record
 //   0, 32      11    1, then the compressor's, damper's and heater's seconds (u16), then a CRC-32
+//   11, 43     21    3, the history's windows, windows to recover and door (u8), a bit for each day
+//                    that's recovering, 6 days' compressor and damper (u8), then a CRC-32
 //   64, 1056   966   2, a count (u8), 120 pairs of start and end minutes (u32), then a CRC-32
+//
+// The history fills the rest of the schedule's pages. Nothing can go after the calendar, since an
+// outage could ruin the page that they'd share.
 //
 // Both copies get each save, instead of taking turns, so that one damaged byte can't bring back
 // last year's dates.
@@ -15,18 +20,21 @@ import crc
 
 import ./board { Memory, memory_size }
 import ./calendar { Calendar, Period, max_periods }
+import ./history { Day, History, days_kept, windows_per_day }
 import ./schedule { Schedule }
 
 const checksum_size = 4
 const schedule_size = 1 + 6 + checksum_size
+const history_size = 5 + 2 * (days_kept + 1) + checksum_size
 const calendar_size = 2 + 8 * max_periods + checksum_size
 
 type Address = Int where 0 <= it <= memory_size - calendar_size
 
 // The tag is a record's first byte. A new layout needs a new tag.
-table Area | tag: u8 | primary: Address | backup: Address {
-  schedule | 1       | 0                | 32
-  calendar | 2       | 64               | 1056
+table Area | tag: u8 | size: Size    | primary: Address | backup: Address {
+  schedule | 1       | schedule_size | 0                | 32
+  history  | 3       | history_size  | 11               | 43
+  calendar | 2       | calendar_size | 64               | 1056
 }
 
 pub data NotSaved {}
@@ -35,9 +43,16 @@ NotSaved is Shown {
   fn text(self) -> Text { "the memory didn't keep what was written to it" }
 }
 
-pub fn save_schedule(schedule: Schedule) fails NotSaved {
-  save(:schedule, encode_schedule(schedule))
+// Saves both at once, since they share their pages.
+pub fn save_learning(schedule: Schedule?, history: History) fails NotSaved {
+  var page = [u8(0); schedule_size + history_size]
+  page[..schedule_size].copy_from(encode_schedule_or_blank(schedule))
+  page[schedule_size..].copy_from(encode_history(history))
+  save(:schedule, page)
 }
+
+// Returns none if no history has been saved, or both copies are damaged.
+pub fn load_history() -> History? { decode_history(try load<history_size>(:history)) }
 
 // Returns none if no schedule has been saved, or both copies are damaged.
 pub fn load_schedule() -> Schedule? { decode_schedule(try load<schedule_size>(:schedule)) }
@@ -48,6 +63,10 @@ pub fn save_calendar(calendar: Calendar) fails NotSaved {
 
 // Returns none if no calendar has been saved, or both copies are damaged.
 pub fn load_calendar() -> Calendar? { decode_calendar(try load<calendar_size>(:calendar)) }
+
+internal fn encode_schedule_or_blank(schedule: Schedule?) -> [u8; schedule_size] {
+  encode_schedule(schedule else return [0xff; schedule_size])
+}
 
 internal fn encode_schedule(schedule: Schedule) -> [u8; schedule_size] {
   claim is_intact(result, 1) and decode_schedule(result) == schedule
@@ -64,6 +83,37 @@ internal fn decode_schedule(record: [u8]) -> Schedule? {
   require record.size == schedule_size
 
   Schedule.of(record.load_le16(1), record.load_le16(3), record.load_le16(5))
+}
+
+fn encode_history(history: History) -> [u8; history_size] {
+  var record = [u8(0); history_size]
+  record[1] = history.windows
+  record[2] = history.windows_to_recover
+  record[3] = history.door
+  for index, day in history.days {
+    if day.is_recovering { record[4] |= u8(1) << index }
+    record[5 + 2 * index] = day.compressor
+    record[6 + 2 * index] = day.damper
+  }
+
+  seal(:history, edit record)
+  record
+}
+
+fn decode_history(record: [u8]) -> History? {
+  require record.size == history_size
+
+  if record[1] >= (days_kept + 1) * windows_per_day { return none }
+  var history = History { windows: record[1], windows_to_recover: record[2], door: record[3] }
+  for index in 0..=days_kept {
+    history.days[index] = Day {
+      compressor: record[5 + 2 * index],
+      damper: record[6 + 2 * index],
+      is_recovering: (record[4] >> index & 1) == 1,
+    }
+  }
+
+  history
 }
 
 internal fn encode_calendar(calendar: Calendar) -> [u8; calendar_size] {
@@ -145,18 +195,18 @@ fn checksum(record: [u8]) -> u32 {
   crc.crc32(0, record[..record.size - checksum_size])
 }
 
-// Writes both copies. If it fails or is cut short, a load finds either this record or the one that
-// it would have found before.
-fn save<n>(area: Area, record: [u8; n]) fails NotSaved {
-  require checksum_size < n <= calendar_size
+// Writes both copies of the area's record, and of whatever follows it in `bytes`. If it fails or is
+// cut short, a load finds either this record or the one that it would have found before.
+fn save<n>(area: Area, bytes: [u8; n]) fails NotSaved {
+  require area.size <= n <= calendar_size
 
   // The copy that a load would use isn't touched until the other one is known to be good.
-  if read_intact<n>(area.primary, area.tag) is none {
-    write_verified(area.primary, record)
-    write_verified(area.backup, record)
+  if not is_intact(read_copy<n>(area.primary)[..area.size], area.tag) {
+    write_verified(area.primary, bytes)
+    write_verified(area.backup, bytes)
   } else {
-    write_verified(area.backup, record)
-    write_verified(area.primary, record)
+    write_verified(area.backup, bytes)
+    write_verified(area.primary, bytes)
   }
 }
 

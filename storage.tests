@@ -4,6 +4,8 @@ fn schedule_number(n: Int) -> Schedule {
   Schedule { compressor_seconds: u16(700 + n), damper_seconds: u16(200 + n), defrost_seconds: 900 }
 }
 
+fn history_number(n: Int) -> History { History { windows: u8(n) } }
+
 fn weekly(first_week: Int, count: Int) -> Calendar {
   var calendar = Calendar()
   for week in first_week..first_week + count {
@@ -16,28 +18,35 @@ fn weekly(first_week: Int, count: Int) -> Calendar {
 
 test "blank or zeroed memory holds nothing" {
   var chip = Eeprom { bytes: [each(u8(0xff), u8(0)); memory_size] }
-  with Memory = edit chip { expect load_schedule() is none and load_calendar() is none }
+  with Memory = edit chip {
+    expect load_schedule() is none and load_history() is none and load_calendar() is none
+  }
 }
 
-test "what's saved is read back" (schedule: Schedule, periods: [Period]) {
+test "what's saved is read back" (schedule: Schedule?, history: History, periods: [Period]) {
   var chip = Eeprom {}, calendar = Calendar()
   for period in periods.first_items(max_periods) { calendar.add(period) }
   with Memory = edit chip {
     save_calendar(calendar)
-    save_schedule(schedule)
-    expect load_schedule() == schedule and load_calendar() == calendar
+    save_learning(schedule, history)
+    expect load_schedule() == schedule and load_history() == history and load_calendar() == calendar
   }
 }
 
-test "a schedule takes 22 bytes, in the documented layout, and isn't written twice" {
-  var chip = Eeprom {}
+test "a schedule and a history take two pages, in the documented layout, and aren't written twice" {
+  var chip = Eeprom {}, history = History { windows: 9, windows_to_recover: 2, door: 33 }
+  history.days[0] = Day { compressor: 10, damper: 5 }
+  history.days[1] = Day { compressor: 120, damper: 60, is_recovering: true }
   for _ in 0..2 {
-    with Memory = edit chip { save_schedule(schedule_number(0)) }
+    with Memory = edit chip { save_learning(schedule_number(0), history) }
   }
 
-  record: [u8; 11] = [1, 0xbc, 0x02, 0xc8, 0x00, 0x84, 0x03, 0xb8, 0x9e, 0xcc, 0x59]
-  expect chip.bytes[0..11] == record and chip.bytes[32..43] == record
-  expect chip.bytes_written == 22
+  var page = [u8(0); 32]
+  page[..11].copy_from([1, 0xbc, 0x02, 0xc8, 0x00, 0x84, 0x03, 0xb8, 0x9e, 0xcc, 0x59])
+  page[11..20].copy_from([3, 9, 2, 33, 0b10, 10, 5, 120, 60])
+  page[28..].copy_from([0x1a, 0x8b, 0x44, 0x69])
+  expect chip.bytes[0..32] == page and chip.bytes[32..64] == page
+  expect chip.bytes_written == 64
 }
 
 test "a calendar is in the documented layout, and isn't written twice" {
@@ -56,15 +65,32 @@ test "a calendar is in the documented layout, and isn't written twice" {
 
 // The second outage matters because the first can leave only one good copy.
 test "two saves in a row can be cut short at any byte" {
-  var chip = Eeprom {}, held = schedule_number(0)
-  with Memory = edit chip { save_schedule(held) }
-  for attempt, cut in [each(0..=22), each(0..=22)] {
-    next = schedule_number(attempt + 1)
-    chip.fails_at = chip.bytes_written + cut
-    with Memory = edit chip {
-      if cut < 22 { expect save_schedule(next) fails NotSaved {} } else { save_schedule(next) }
-      held = if cut < 11 { held } else { next }
-      expect load_schedule() == held
+  var first = Eeprom {}
+  with Memory = edit first { save_learning(schedule_number(0), history_number(0)) }
+
+  // An earlier driver left the rest of the schedule's pages blank.
+  has_history = each(true, false)
+  if not has_history {
+    for page in [0, 32] { first.bytes[page + 11..page + 32].fill(0xff) }
+  }
+
+  for cuts in 0..65 * 65 {
+    var chip = copy first, held = 0
+    for attempt, cut in [cuts / 65, cuts % 65] {
+      (schedule, history) = (schedule_number(attempt + 1), history_number(attempt + 1))
+      chip.fails_at = chip.bytes_written + cut
+      with Memory = edit chip {
+        if cut < 64 {
+          expect save_learning(schedule, history) fails NotSaved {}
+        } else {
+          save_learning(schedule, history)
+        }
+
+        if cut >= 32 { held = attempt + 1 }
+        expect load_schedule() == schedule_number(held)
+        expect load_history()
+          == if held > 0 or has_history { some(history_number(held)) } else { none }
+      }
     }
   }
 }
@@ -75,7 +101,7 @@ test "a full calendar's save can be cut short anywhere, and spares the schedule"
   var saved = Eeprom {}
   with Memory = edit saved {
     save_calendar(before)
-    save_schedule(schedule_number(0))
+    save_learning(schedule_number(0), History {})
   }
 
   for cut in 0..2 * calendar_size by 7 {
@@ -93,7 +119,7 @@ test "no single damaged byte loses a save or brings back an older one" {
   for version in 0..2 {
     with Memory = edit saved {
       save_calendar(weekly(version, 3))
-      save_schedule(schedule_number(version))
+      save_learning(schedule_number(version), history_number(version))
     }
   }
 
@@ -102,6 +128,7 @@ test "no single damaged byte loses a save or brings back an older one" {
     chip.bytes[address] ^= 0x10
     with Memory = edit chip {
       expect load_calendar() == weekly(1, 3) and load_schedule() == schedule_number(1)
+      expect load_history() == history_number(1)
     }
   }
 }
@@ -122,4 +149,10 @@ test "so is a defrost that's too long" {
   var record = encode_schedule(schedule_number(0))
   record.store_le16(5, 20 * 60 + 1)
   expect decode_schedule(record) is none
+}
+
+test "and a history with more windows than its days hold" {
+  var record = encode_history(History {})
+  record[1] = 48
+  expect decode_history(record) is none
 }

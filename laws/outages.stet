@@ -28,11 +28,13 @@ Chip is Memory {
       return
     }
 
-    torn = @debris[address..end]
-    if bytes.size > 4
-        and storage.is_intact(torn, bytes[0])
-        and torn != bytes
-        and torn != @bytes[address..end] {
+    // These laws aren't about the history, which follows the schedule's 11 bytes.
+    (size, tag) = if address < 64 { (min(bytes.size, 11), u8(1)) } else { (bytes.size, u8(2)) }
+    torn = @debris[address..address + size]
+    if size > 4
+        and storage.is_intact(torn, tag)
+        and torn != bytes[..size]
+        and torn != @bytes[address..address + size] {
       @is_fooled = true
     }
 
@@ -99,8 +101,11 @@ pub fn tick_on(edit chip: Chip, edit driver: Driver, uptime: Duration, now: Mome
   claim calendar_in(chip.bytes) == calendar_in(old chip.bytes)
 
   spec before = schedule_copies(chip.bytes)
+  spec loaded = schedule_in(chip.bytes)
   status = with Memory = edit chip { driver.tick(uptime, now) }
-  spec record = storage.encode_schedule(driver.schedule)
+  spec record = storage.encode_schedule_or_blank(
+    if driver.has_learned { some(driver.schedule) } else { loaded }
+  )
   prove if driver.schedule != old driver.schedule and not status.has_memory_fault {
     schedule_copies(chip.bytes).are_both(record)
   }

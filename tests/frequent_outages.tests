@@ -130,3 +130,23 @@ test "a memory with no history in it gives the same schedule and dates" {
   bench.memory.bytes[..].copy_from(earlier_memory)
   expect_earlier_schedule_and_dates(edit bench)
 }
+
+test "and keeps them if its first save is cut short, even with only one good copy" {
+  var bench = Bench(first_start - 72h)
+  bench.memory.bytes[..].copy_from(earlier_memory)
+  bench.memory.bytes[each(1, 33)] ^= 1
+  bench.outage(1m)
+  bench.memory.fails_at = each(0..=64)
+  _ = have_meals(edit bench, 3h + 1m)
+  expect bench.memory.bytes_written > 0
+  expect_earlier_schedule_and_dates(edit bench)
+}
+
+test "a schedule that couldn't be read at one start isn't wiped by saving the history" {
+  var bench = Bench(first_start - 72h)
+  bench.set_calendar(calendar_of([]))
+  bench.memory.bytes[..].copy_from(earlier_memory)
+  expect not have_meals(edit bench, 4h).any(status => status.has_learned)
+  expect bench.memory.bytes[..64] != earlier_memory[..64]
+  expect_earlier_schedule_and_dates(edit bench)
+}
