@@ -5,7 +5,6 @@
 - **Do door openings before a period count?** The driver learns from ordinary days, so Thursday's door use has to shape Saturday's schedule. "Two runs differing only in door openings" is taken to mean openings from the moment that the schedule is frozen until the period ends. Earlier ones affect the period only through the schedule. That includes openings in an earlier period, whose warmth is still there when learning resumes.
 - **What if the driver can't tell whether it's in a period?** With no time of day or no saved dates, it ignores the door and runs the schedule until it has both. A new refrigerator starts this way, because blank memory looks just like memory that can't be read.
 - **Should it make up for cooling lost in an outage?** It doesn't. A thermometer would let the door in, and the schedule is frozen. So after a long outage in a period, the food cools slowly until the period ends. After four hours off, it's over 5 °C for most of a day.
-- **Does it have to cope with daily outages?** Only the schedule is saved, so with under two days between outages it never learns. The alternative is to save the model's history, which is more than a few dozen bytes.
 - **Should a start repair a save that was cut short?** It only reads, so one copy of the dates may stand alone until the family next sets them. If that's then damaged, the driver asks for dates and ignores the door. Repairing would mean writing to the memory as the power returns, even in a period.
 
 ## Rules that must always hold
@@ -34,6 +33,8 @@
 - If a thermometer fails on an ordinary day, or reads outside -50 to 60 °C, the schedule does the cooling and the lamp still works.
 - For three hours after a thermometer fails or the clock loses the time, the thermostat doesn't start the compressor in a cycle's last rest and 30 seconds, unless the schedule would have it on.
 - The first schedule is learned after two ordinary days, and until then the one in the settings is used. It's revised and saved every three hours, from the last seven ordinary days.
-- An outage loses the model's history, but not its schedule, which stays as it is for two more ordinary days. That holds even if the targets were changed.
+- Learning saves at most once in three hours, and only in ordinary mode. An outage loses the stretch that's under way, and the time on both sides of it counts, even if the targets were changed. With one-minute outages at least 12 hours apart, it has learned within four ordinary days, and follows a change of season within fourteen.
+- Once it has saved anything, the first three stretches after an outage last 3 hours 58 minutes each. For up to six ordinary days, the schedule then comes from the averages of the last five days of eight stretches. Those leave out a day with any stretch that followed a long opening, unless they all have one.
+- Once there are two days to learn from, those averages also leave out the first stretch after an outage if it starts with the fridge over 3 °C too warm, or the freezer over 9 °C.
 - Learning leaves out three-hour stretches in which the door was open for over 30 minutes, a thermometer failed, or ticks were over a minute apart.
 - If the door is open for over five minutes at a time, learning also leaves out that stretch and the next seven. If extra defrosts are owed, it leaves out every stretch until the seventh after the last of them. Neither applies if it would leave less than a day to learn from. Those stretches still count toward the first two days.

@@ -37,9 +37,9 @@ For real hardware, provide the three ports in board.stet: four relays, the senso
 | `Calendar.add(period)` | Adds a period, and merges it with any that it meets. A calendar holds 120, which is what fits in the memory. |
 | `Driver.start(settings)` | Loads the saved dates and schedule. The defaults are 3 °C, -18 °C and a five-minute rest. |
 | `driver.set_calendar(calendar)` | Replaces the dates, and saves them. The driver ignores the door until it has a calendar, which may be empty. |
-| `driver.tick(uptime, now)` | Writes the outputs once, and returns the mode and whether the schedule's last save failed. `uptime` is from a counter that's never adjusted. `now` is from a battery-backed clock, or is none if that has lost the time. A time over 1,000 days before the calendar's first period counts as lost too. |
+| `driver.tick(uptime, now)` | Writes the outputs once, and returns the mode and whether learning's last save failed. `uptime` is from a counter that's never adjusted. `now` is from a battery-backed clock, or is none if that has lost the time. A time over 1,000 days before the calendar's first period counts as lost too. |
 
-Call `tick` from a timer, and never because the door moved. The saved schedule is 22 bytes: two copies of 11, laid out in storage.stet.
+Call `tick` from a timer, and never because the door moved. The saved schedule is 22 bytes, and what it's learned from is 42 more: two copies of each, laid out in storage.stet. Learning writes them at most once in three hours.
 
 ## What's proved
 These hold for the clocks that you pass in, and for the calendar that the driver has. The laws about whole runs are in proved.stet and laws/.
@@ -47,7 +47,7 @@ These hold for the clocks that you pass in, and for the calendar that the driver
 **The door**
 - From ten minutes before a period until its end, or while the time or the dates are unknown, a tick reads no sensor, writes no memory, keeps its schedule and leaves the lamp off. Two copies of a driver that get the same times then make identical writes, whatever their sensors would say. At all other times, the lamp follows the door.
 - A tick whose time is over 1,000 days before the calendar's first period returns the same status, and leaves the driver in the same state, as one with no time.
-- Two homes with the same settings, dates, schedule and memory make identical writes from the freeze until the period ends, whatever their doors did before it, and however long the rest. That holds through outages and changes of dates, if both get the same ones and the same ticks. It stops if they learn different schedules. If the clock has lost the time, the freeze is timed by `uptime`.
+- Two homes with the same settings, dates and schedule, both in use and saved, make identical writes from the freeze until the period ends, whatever their doors did before it, and however long the rest. That holds through outages and changes of dates, if both get the same ones and the same ticks. It stops if they learn or save different schedules. If the clock has lost the time, the freeze is timed by `uptime`.
 
 **The schedule**
 - While the door is ignored, nothing is on unless the frozen schedule asks for it. All that it asks for is on, unless that's waiting for the compressor's rest or the pause between the compressor and the heater.
@@ -78,6 +78,7 @@ These hold for the clocks that you pass in, and for the calendar that the driver
 - The thermostat, and a failed thermometer.
 - That once it has learned, a clock or a thermometer that comes and goes leaves the food at most 2 °C warmer than one that always works or never does.
 - That the damper's time adds up when short pauses are saved up.
+- That learning goes on through outages, and how often it saves. That a memory from before it saved a history still loads.
 - That it learns at all, that what it learns is good, and how cold the food stays.
 
 ## Limits
@@ -91,6 +92,12 @@ These hold for the clocks that you pass in, and for the calendar that the driver
 | 8 hours | 10 hours | 33 °C | 21.5 |
 | 18 hours | 48 hours | 33 °C | 11.5 |
 | 12 hours, on its first day | 39 hours | 33 °C | -5.5, since it had too little else to learn from |
+
+**Frequent outages.** With one-minute outages at least 12 hours apart, it learns within four ordinary days and follows a change of season within fourteen. With the door used at meals, food then stays between 0.5 and 6 °C. Each outage loses up to four hours of learning, so if they're under four hours apart, it learns nothing. Others can skew the schedule: in a 33 °C kitchen, food ranged from 0 to 6.5 °C after a week with a blink every six hours, and from 1 to 7.5 °C after a week with an hour off twice a day.
+
+An outage right after the door was open for eight hours is much worse, since the ice stays and is then learned as a habit. In a 33 °C kitchen, food reached 14.5 °C in a period 60 hours later, and -12.5 °C in one 108 hours later.
+
+**A dead clock.** Each start defrosts 3½ hours later. With an outage every eight hours, food is under 7.5 °C after two weeks in a 22 °C kitchen. If outages are under 3½ hours apart, it still never defrosts, and food reaches 11 °C. It learns nothing until the clock is set.
 
 ## How cold the food stays
 The schedule cools at one rate day and night, and can't respond to anything. So it suits a door that's used lightly, and as on other days. **With a busy door, food can freeze or get too warm.** These are the extremes in the simulated fridge through a 73-hour period, to the next half degree, with the default settings and kitchens at 3, 22 and 33 °C. Each opening lasts 20 seconds.
@@ -108,4 +115,4 @@ With a 15-minute rest, the first row is 1 to 6. A door left ajar, a long outage 
 
 With the door used at meals, leaving it ajar once for up to an hour before a period doesn't freeze the food, so long as there are still two days to learn from.
 
-**Until it has learned, the default schedule suits only a usual kitchen.** Food ranges from 3 to 6 °C in one at 22 °C, but reaches -4 °C in one at 12, and 14.5 °C in one at 33. So give it a calendar, and two ordinary days with no outage, before the first period.
+**Until it has learned, the default schedule suits only a usual kitchen.** Food ranges from 3 to 6 °C in one at 22 °C, but reaches -4 °C in one at 12, and 14.5 °C in one at 33. So give it a calendar, and two ordinary days before the first period, or four if there are outages.

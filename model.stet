@@ -12,6 +12,9 @@
 // The windows are long because a thermometer reads the air, which swings by the minute while the
 // food barely moves. A fit to short ones mistakes the food for a leak, and plans to freeze the
 // milk.
+//
+// An outage loses the samples. Until there are enough again, a plan comes from the saved history's
+// daily averages, over which the warming is too small to matter.
 
 must only panic explicitly
 
@@ -22,6 +25,15 @@ import ./schedule { Schedule, cycle_seconds, cycles_per_round, max_defrost_secon
 
 const window_length = 3h
 const windows_kept = 7 * windows_per_day
+
+// An outage loses the window that's under way. One that came every 12 or 24 hours would always lose
+// the same three hours, which might have dinner in them. So the first windows after an outage are
+// longer, and end just before 12 hours are up.
+const long_windows = 3
+const long_window_length = 4h - 2m
+
+// About as much too warm as a defrost or a meal leaves each compartment.
+const usual_excess = Temperatures { fridge: 3.0, freezer: 9.0 }
 
 // One day isn't enough to tell a habit from a warm start or a big shop.
 const windows_needed = 2 * windows_per_day
@@ -104,12 +116,19 @@ pub type Model {
   window: Window?,
   opening: Duration = 0s,  // How long the door has stood open.
   pub readonly history: History,
+  is_after_outage: Bool,
 } where count <= windows_kept
 
 // `saved` is the history from before an outage.
 pub fn Model.new(saved: History? = none) -> Model {
   blank = Sample { compressor_share: 0.0, damper_share: 0.0, door_minutes: 0.0, warming: steady }
-  Model { samples: [blank; windows_kept], count: 0, window: none, history: saved else History {} }
+  Model {
+    samples: [blank; windows_kept],
+    count: 0,
+    window: none,
+    history: saved else History {},
+    is_after_outage: saved is not none,
+  }
 }
 
 // `elapsed` is the time since the previous observation. Returns true if this one finished a window.
@@ -118,11 +137,17 @@ pub fn Model.observe(edit self, observation: Observation, elapsed: Duration) -> 
   if @opening <= longest_opening < opening { @start_recovery() }
   @opening = opening
 
+  length = if @is_after_outage and @count < long_windows {
+    long_window_length
+  } else {
+    window_length
+  }
+
   var is_finished = false
   if edit @window is some(window) and elapsed <= longest_gap {
     window.extend(observation, elapsed)
-    if window.length < window_length { return false }
-    @add(window.sample())
+    if window.length < length { return false }
+    @add(window.sample(), window.first.excess)
     is_finished = true
   }
 
@@ -136,21 +161,44 @@ pub fn Model.start_recovery(edit self) { @history.windows_to_recover = windows_p
 // Call this in place of `observe` when there's no reading. It drops the unfinished window.
 pub fn Model.skip(edit self) { @window = none }
 
-fn Model.add(edit self, sample: Sample) {
+// `excess` is from the start of the sample's window.
+fn Model.add(edit self, sample: Sample, excess: Temperatures) {
+  is_catching_up = @is_catching_up(excess)
   @samples.copy_items(0, 1, windows_kept - 1)
   @samples[0] = Sample { ..sample, is_recovering: @history.windows_to_recover > 0 }
   if @count < windows_kept { @count += 1 }
 
   @history.add_door(sample.door_minutes)
-  if sample.door_minutes <= most_door_minutes {
+  if sample.door_minutes <= most_door_minutes and not is_catching_up {
     @history.add(sample.compressor_share, sample.damper_share)
   }
 
   if @history.windows_to_recover > 0 { @history.windows_to_recover -= 1 }
 }
 
+// The first window after a long outage makes up for the cooling that was lost, which the history's
+// averages would take for a habit. That's let in if there's too little else to learn from.
+fn Model.is_catching_up(self, excess: Temperatures) -> Bool {
+  is_warm = excess.fridge > usual_excess.fridge or excess.freezer > usual_excess.freezer
+  @count == 0 and is_warm and @history.windows >= windows_needed
+}
+
 // Returns none until it has seen enough.
 pub fn Model.plan(self) -> Schedule? {
+  // The history only reaches further back than the samples after an outage.
+  if @history.windows > @count { @plan_from_history() } else { @plan_from_samples() }
+}
+
+fn Model.plan_from_history(self) -> Schedule? {
+  if @history.windows < windows_needed { return none }
+  schedule_for(
+    @history.usual_share(day => day.compressor),
+    @history.usual_share(day => day.damper),
+    @history.door_minutes(),
+  )
+}
+
+fn Model.plan_from_samples(self) -> Schedule? {
   var usual = copy @samples
   var usual_count = keep(edit usual[..@count], sample => sample.door_minutes <= most_door_minutes)
   if usual_count < windows_needed { return none }
@@ -168,7 +216,10 @@ pub fn Model.plan(self) -> Schedule? {
 
   // A door that was left ajar isn't a habit, but its frost is there to be melted.
   damp_minutes = max(door_minutes, mean_door_minutes(@samples[..windows_per_day]))
+  schedule_for(compressor_share, damper_share, damp_minutes)
+}
 
+fn schedule_for(compressor_share: F64, damper_share: F64, damp_minutes: F64) -> Schedule {
   // The defrost cycle does no cooling, so the others make up for it.
   stretched_cycle = F64(cycle_seconds * cycles_per_round) / F64(cycles_per_round - 1)
   compressor_seconds = to_seconds(compressor_share * stretched_cycle, cycle_seconds)

@@ -66,3 +66,28 @@ test "it remembers seven ordinary days" {
   model.watch(3h, door_minutes: 60)
   expect model.plan() is none
 }
+
+fn Model.after_outage(self) -> Model {
+  var model = Model(@history)
+  _ = model.observe(idle, 0s)
+  model
+}
+
+test "the time on both sides of an outage counts, and the first three stretches after it are longer" {
+  var model = started()
+  model.watch(36h, cooling_minutes: 23)
+  model = model.after_outage()
+  model.watch(3 * 238m + 3h - 1m, cooling_minutes: 23)
+  expect model.plan() is none
+  _ = model.observe(idle, 1m)
+  expect model.plan() is some(plan) and (Int(plan.compressor_seconds) - 12 * 60).abs() < 10
+}
+
+test "the day after a long opening is left out even if there's an outage in it" {
+  var model = started()
+  model.watch(45h, cooling_minutes: 23)
+  model.watch(3h, cooling_minutes: 46, door_minutes: 6)
+  model = model.after_outage()
+  model.watch(27h, cooling_minutes: 46)
+  expect model.plan() is some(plan) and (Int(plan.compressor_seconds) - 12 * 60).abs() < 10
+}

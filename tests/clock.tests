@@ -79,3 +79,15 @@ test "with no time at power-on, it defrosts 3½ hours later and every 12 hours f
     bench.outage(Int(minutes) * 1m)
   }
 }
+
+// This records where rule 6 in NOTES.md isn't met, so that it can't get worse unnoticed.
+test "with a dead clock, outages under 3½ hours apart still keep it from defrosting" {
+  var bench = plugged_in_at(first_start - 14 * 24h)
+  bench.is_clock_set = false
+  for _ in 0..14 * 8 {
+    expect heater_starts(have_meals(edit bench, 3h - 1m)).is_empty()
+    bench.outage(1m)
+  }
+
+  expect bench.refrigerator.food.fridge.round() == 11.0
+}

@@ -4,7 +4,7 @@ import ../bench { Bench }
 import ../sabbath { Schedule, lead_time }
 import ../simulator { Refrigerator }
 import ./families { FoodRange, first_start, have_meals }
-import ./helpers { calendar_of, tick }
+import ./helpers { calendar_of, run, tick }
 
 fn plugged_in_before(start: Moment, lead: Duration, kitchen: F64) -> Bench {
   var bench = Bench(start - lead, Refrigerator { kitchen })
@@ -12,12 +12,18 @@ fn plugged_in_before(start: Moment, lead: Duration, kitchen: F64) -> Bench {
   bench
 }
 
-// Lives until `end`, with a one-minute outage after `first`, and then after each of `gaps` in turn.
-fn blink_until(edit bench: Bench, end: Moment, first: Duration, gaps: [Duration]) {
+// Lives until `end`, with an outage after `first`, and then after each of `gaps` in turn.
+fn blink_until(
+  edit bench: Bench,
+  end: Moment,
+  first: Duration,
+  gaps: [Duration],
+  length: Duration = 1m,
+) {
   var next = bench.now + first, count = 0
   while next < end {
     _ = have_meals(edit bench, next - bench.now)
-    bench.outage(1m)
+    bench.outage(length)
     next += gaps[count % gaps.size]
     count += 1
   }
@@ -80,6 +86,14 @@ test "that holds if they keep step with meals and defrosts, at any hour" {
   set_time_limit(120s)
   var bench = plugged_in_before(first_start, each(4, 7) * 24h + lead_time, 33.0)
   blink_until(edit bench, first_start, each(0..48) * 30m, [each(12h, 24h)])
+  expect_food_between(bench, first_start, 0.5, 6.0)
+}
+
+test "catching up after a long outage every day isn't learned as a habit" {
+  set_time_limit(120s)
+  var bench = plugged_in_before(first_start, 14 * 24h, each(12.0, 22.0, 33.0))
+  _ = have_meals(edit bench, 7 * 24h)
+  blink_until(edit bench, first_start - 14h, each(0..8) * 3h, [24h], length: each(1h, 2h, 4h))
   expect_food_between(bench, first_start, 0.5, 6.0)
 }
 
@@ -149,4 +163,36 @@ test "a schedule that couldn't be read at one start isn't wiped by saving the hi
   expect not have_meals(edit bench, 4h).any(status => status.has_learned)
   expect bench.memory.bytes[..64] != earlier_memory[..64]
   expect_earlier_schedule_and_dates(edit bench)
+}
+
+// The tests below record where rule 6 in NOTES.md isn't met, so that it can't get worse unnoticed.
+
+// Learns for a week in a hot kitchen, and then has a week of outages that stop before the period.
+fn food_after_outages(gap: Duration, length: Duration) -> FoodRange {
+  var learned = plugged_in_before(first_start, 14 * 24h, 33.0), range = FoodRange {}
+  _ = have_meals(edit learned, 7 * 24h)
+  for step in 0..12 {
+    var bench = copy learned
+    blink_until(edit bench, first_start - 10h - length, gap * step / 12, [gap], length)
+    range.live(bench, first_start, :at_meals, :at_meals)
+  }
+
+  range
+}
+
+test "outages that are closer together, or long and twice a day, skew what's learned" {
+  set_time_limit(120s)
+  expect food_after_outages(gap: 6h, length: 1m) == FoodRange { coldest: 0.0, warmest: 6.5 }
+  expect food_after_outages(gap: 12h, length: 1h) == FoodRange { coldest: 1.0, warmest: 7.5 }
+}
+
+test "an outage forgets the defrosts that are owed, so the ice stays and is learned as a habit" {
+  (shut_for, coldest, warmest) = each((60h, 5.5, 14.5), (108h, -12.5, 3.5))
+  var bench = plugged_in_before(first_start, 14 * 24h, 33.0), range = FoodRange {}
+  _ = have_meals(edit bench, 14 * 24h - shut_for - 8h)
+  bench.refrigerator.is_open = true
+  _ = run(edit bench, 8h)
+  bench.outage(1m)
+  range.live(bench, first_start, :at_meals, :at_meals)
+  expect range == FoodRange { coldest, warmest }
 }
