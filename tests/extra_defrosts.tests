@@ -158,13 +158,21 @@ test "a door that was open for up to 12 hours, and shut 36 hours before, doesn't
   minutes: OpenMinutes,
   hours_before: HoursBefore,
   later: u8,
+  outage_after: u8?,
 ) {
   set_time_limit(120s)
   start = first_start + Int(later) * 7m
   opens = start - hours_before * 1h - minutes * 1m
   var bench = Bench(opens - 48h, Refrigerator { kitchen: F64(kitchen) }), range = FoodRange {}
   bench.set_calendar(calendar_of([]))
-  _ = have_meals(edit bench, 48h)
+
+  // After an outage, the schedule comes from the saved history.
+  if outage_after is some(steps) {
+    _ = have_meals(edit bench, Int(steps) * 11m)
+    bench.outage(1m)
+  }
+
+  _ = have_meals(edit bench, opens - bench.now)
   bench.refrigerator.is_open = true
   _ = run(edit bench, minutes * 1m)
   range.live(bench, start, :at_meals, :at_meals)
