@@ -1,21 +1,22 @@
 # Notes
 
 ## Open questions about the spec
-- **Should the schedule change with the time of day, or allow for a quiet period?** Rule 6 isn't met for a family that opens the door a lot. The schedule cools at one rate, for the door's average use, so with 30 minutes of door a day the milk can freeze overnight, and it does freeze if the door then stays shut for the period. README.md has the figures. A rate for each part of the day should mend the first, but needs a new saved layout. No schedule that ignores the door can suit both a shut door and a busy one, so for the second the family would have to say which to expect.
-- **Do door openings before a period count?** The driver learns from ordinary days, so Thursday's door use has to shape Saturday's schedule. "Two runs differing only in door openings" is taken to mean openings from the moment that the schedule is frozen until the period ends. Earlier ones affect the period only through the schedule. That includes openings in an earlier period, whose warmth is still there when learning resumes.
-- **What if the driver can't tell whether it's in a period?** With no time of day or no saved dates, it ignores the door and runs the schedule until it has both. A new refrigerator starts this way, because blank memory looks just like memory that can't be read.
-- **Should it make up for cooling lost in an outage?** It doesn't. A thermometer would let the door in, and the schedule is frozen. So after a long outage in a period, the food cools slowly until the period ends. After four hours off, it's over 5 °C for most of a day.
-- **Should a start repair a save that was cut short?** It only reads, so one copy of the dates may stand alone until the family next sets them. If that's then damaged, the driver asks for dates and ignores the door. Repairing would mean writing to the memory as the power returns, even in a period.
+README.md has the figures for each of these. In all of them, rule 6 isn't met.
+- **Should the extra defrosts survive an outage?** They may be forgotten, and they are. But the ice then stays for days and is learned as a habit, so a later period's food can spoil or freeze. Saving the count with the history could repeat defrosts that were already done, which rule 3 forbids. It would take a save after each one, and they're only two hours apart.
+- **What about a door that's left open in the last day or so before a period?** The extra defrosts stop at the freeze, so the period runs with an iced coil. They could be frozen into the schedule instead, which needs a new saved layout.
+- **Should it keep a good schedule through outages that are under 12 hours apart, or long?** The time on both sides counts, as asked, even though it may not be typical. So a schedule that was learned earlier can be replaced by a somewhat worse one.
 
 ## Rules that must always hold
-1. During a period that we chose, opening the door changes nothing that the driver does.
+1. From the freeze until a period ends, nothing that the door did reaches the outputs, except through the frozen schedule.
 2. The compressor always gets its minimum rest, even after an outage.
 3. The heater runs only in a regular defrost or one that's owed, and never with the compressor.
 4. Periods that touch or overlap become one, with no gap, and no chosen minute is lost.
 5. An outage, even in the middle of a save, loses neither our dates nor the schedule.
-6. Our food stays cold through a period, and the milk doesn't freeze.
+6. Our food stays cold through a period, and the milk doesn't freeze. That goes for a busy door too, where it isn't met yet. A schedule that follows the time of day is wanted for that.
 
 ## Other rules
+- Openings before the freeze may shape the schedule. That includes those in an earlier period, whose warmth is still there when learning resumes.
+- With no time or no dates, the door is ignored and the schedule runs. A new refrigerator starts this way, because blank memory looks just like memory that can't be read.
 - A period includes its start and not its end, and lies between 1970 and 10136. Ended periods stay in the calendar until the family replaces it.
 - If a period starts within ten minutes of another's end, the door is ignored between them too.
 - New dates take effect at the next tick, even if that starts or ends a period, and even if they can't be saved.

@@ -41,6 +41,16 @@ For real hardware, provide the three ports in board.stet: four relays, the senso
 
 Call `tick` from a timer, and never because the door moved. The saved schedule is 22 bytes, and what it's learned from is 42 more: two copies of each, laid out in storage.stet. Learning writes them at most once in three hours.
 
+When the dates run out, days are ordinary, and the lamp works on the Sabbath. The driver gives no warning, but a program can see that coming, and remind the family:
+
+```stet
+// True if no period will be left in 30 days.
+fn needs_more_dates(driver: Driver, now: Moment) -> Bool {
+  calendar = driver.calendar else return true
+  calendar.current_or_next(now + 30 * 24h) is none
+}
+```
+
 ## What's proved
 These hold for the clocks that you pass in, and for the calendar that the driver has. The laws about whole runs are in proved.stet and laws/.
 
@@ -60,7 +70,7 @@ These hold for the clocks that you pass in, and for the calendar that the driver
 - No write has both the compressor and the heater on.
 - Provided that `uptime` doesn't go backward, the compressor starts only after a whole minimum rest, counted from its last stop and from the first tick after power comes on. Between outages, it and the heater each wait ten seconds after the other stops.
 
-**Outages.** These are for a memory that works until the power fails, and may then leave anything in the 32-byte pages that it was writing.
+**Outages.** These are about the dates and the schedule, in a memory that works until the power fails, and may then leave anything in the 32-byte pages that it was writing.
 - New dates and each new schedule are saved unless the power fails, and the next start loads exactly what was saved. Saving one never touches the other.
 - If the power fails in a save, the next start has either the new value or the one that it would have had before. That leaves out debris that happens to have a good CRC-32, which is about one chance in four billion. So if the power fails while you set the dates, check them afterward.
 - Once a save has finished, no one damaged byte loses it or brings back an earlier one. A save that was cut short may leave only one good copy until the next.
@@ -78,7 +88,7 @@ These hold for the clocks that you pass in, and for the calendar that the driver
 - The thermostat, and a failed thermometer.
 - That once it has learned, a clock or a thermometer that comes and goes leaves the food at most 2 °C warmer than one that always works or never does.
 - That the damper's time adds up when short pauses are saved up.
-- That learning goes on through outages, and how often it saves. That a memory from before it saved a history still loads.
+- That learning goes on through outages, that its history survives a cut save, and how often it saves. That a memory from before it saved a history still loads.
 - That it learns at all, that what it learns is good, and how cold the food stays.
 
 ## Limits
@@ -98,6 +108,10 @@ These hold for the clocks that you pass in, and for the calendar that the driver
 An outage right after the door was open for eight hours is much worse, since the ice stays and is then learned as a habit. In a 33 °C kitchen, food reached 14.5 °C in a period 60 hours later, and -12.5 °C in one 108 hours later.
 
 **A dead clock.** Each start defrosts 3½ hours later. With an outage every eight hours, food is under 7.5 °C after two weeks in a 22 °C kitchen. If outages are under 3½ hours apart, it still never defrosts, and food reaches 11 °C. It learns nothing until the clock is set.
+
+**An outage in a period.** The cooling that was lost isn't made up, since a thermometer would let the door in. After four hours off, food is over 5 °C for most of a day.
+
+**A save that was cut short.** A start doesn't repair it, so one copy of the dates may stand alone until they're next set. If that's then damaged, the driver ignores the door until it's given dates again.
 
 ## How cold the food stays
 The schedule cools at one rate day and night, and can't respond to anything. So it suits a door that's used lightly, and as on other days. **With a busy door, food can freeze or get too warm.** These are the extremes in the simulated fridge through a 73-hour period, to the next half degree, with the default settings and kitchens at 3, 22 and 33 °C. Each opening lasts 20 seconds.
