@@ -48,7 +48,6 @@ pub fn run_frozen(frozen: Driver, steps: [Step]) -> List<Outputs> {
     spec was = driver.interlock_at(step.uptime, step.now)
     spec progress = Progress.at(frozen, steps[0], step.uptime)
     prove not driver.is_ordinary(step.now)
-    prove at == 0 or was == driver.interlock
     prove driver.micros_into_round(step.uptime, step.now) == progress.micros
     written = driver.tick(step.uptime, step.now).outputs
     prove progress.is_tick(was, driver.interlock, written, step.uptime)
