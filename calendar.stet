@@ -1,6 +1,9 @@
-// The periods that the family has chosen, kept in order and merged wherever they meet.
+// The periods that the family has chosen, kept in order and merged wherever they meet, and the
+// marks that say how much the door will be used.
 
 must not panic
+
+import ./marks { DoorUse, Mark, MarkRefused, Marks }
 
 // As many as the saved calendar has room for. That's about two years of Sabbaths and holidays.
 pub const max_periods = 120
@@ -40,7 +43,8 @@ pub fn Period.end(self) -> Moment { Moment.from_seconds(Int(@end_minute) * 60) }
 
 pub spec fn Period.includes(self, moment: Moment) -> Bool { @start() <= moment < @end() }
 
-pub type Calendar { slots: [Period; max_periods], size: Size } where size <= max_periods
+pub type Calendar { slots: [Period; max_periods], size: Size, marked: Marks }
+  where size <= max_periods
   // The periods are in order, and no two of them touch.
   claim every later in 0..@size {
     every earlier in 0..later { @slots[earlier].end_minute < @slots[later].start_minute }
@@ -61,9 +65,9 @@ CalendarFull is Shown {
 const unused = Period { start_minute: 0, end_minute: 1 }
 
 pub fn Calendar.new() -> Calendar {
-  claim result.periods().is_empty()
+  claim result.periods().is_empty() and result.marks().is_empty()
 
-  Calendar { slots: [unused; max_periods], size: 0 }
+  Calendar { slots: [unused; max_periods], size: 0, marked: Marks() }
 }
 
 pub fn Calendar.periods(self) -> [Period] { @slots[..@size] }
@@ -79,6 +83,8 @@ pub fn Calendar.add(edit self, period: Period) fails CalendarFull {
       @includes(moment) == ((old self).includes(moment) or period.includes(moment))
     }
   }
+
+  claim @marks() == (old self).marks()
 
   // It's refused only if the calendar is full, and there's nothing to merge it with.
   spec earlier = (old self).periods()
@@ -115,7 +121,7 @@ pub fn Calendar.add(edit self, period: Period) fails CalendarFull {
   slots[first + 1..size].copy_from(@slots[after..@size])
 
   spec before = self
-  self = Calendar { slots, size }
+  self = Calendar { ..self, slots, size }
 
   // The proof needs to be told where the merged period and the later ones have gone.
   prove @periods()[first] == merged
@@ -132,4 +138,18 @@ pub fn Calendar.current_or_next(self, now: Moment) -> Period? {
   }
 
   @periods().get(@periods().partition_point(period => period.end() <= now))
+}
+
+// In order. Time that isn't listed has use 1.
+pub fn Calendar.marks(self) -> [Mark] { @marked.list() }
+
+pub fn Calendar.use_at(self, moment: Moment) -> DoorUse { @marked.use_at(moment) }
+
+// Says how the door will be used in a stretch of time: 0 for away, or 2 or 3 for that many times
+// its usual use. This replaces any earlier marks there, and 1 just clears them.
+pub fn Calendar.mark(edit self, stretch: Period, door_use: Int) fails MarkRefused {
+  claim @periods() == (old self).periods()
+  claim if fails { self == old self }
+
+  @marked.set(stretch, DoorUse.of(door_use) else fail :no_such_use)
 }

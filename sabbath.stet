@@ -8,6 +8,7 @@ import ./board { Memory, Outputs, Relays, Sensors, Temperatures }
 import ./calendar
 import ./frost { Frost }
 import ./interlock { Interlock }
+import ./marks
 import ./model { Model, Observation }
 import ./schedule
 import ./storage
@@ -17,6 +18,9 @@ pub type Period = calendar.Period
 pub type InvalidPeriod = calendar.InvalidPeriod
 pub type Calendar = calendar.Calendar
 pub type CalendarFull = calendar.CalendarFull
+pub type Mark = marks.Mark
+pub type DoorUse = marks.DoorUse
+pub type MarkRefused = marks.MarkRefused
 pub type Schedule = schedule.Schedule
 pub type MinimumRest = schedule.MinimumRest
 pub type NotSaved = storage.NotSaved
@@ -32,6 +36,7 @@ const longest_wait = 1000 * 24h
 const dropout_memory = 3h
 
 pub const max_periods = calendar.max_periods
+pub const max_marks = marks.max_marks
 
 pub data Settings {
   targets: Temperatures = Temperatures { fridge: 3.0, freezer: -18.0 },
