@@ -28,8 +28,8 @@ pub port Sensors {
   temperatures() -> Temperatures?
 }
 
-// The size of a 24C16 EEPROM.
-pub const memory_size = 2048
+// The size of a 24C32 EEPROM.
+pub const memory_size = 4096
 
 // Memory that keeps its contents without power. It doesn't have to report errors, since the driver
 // checks all that it reads and reads back all that it writes.

@@ -102,8 +102,8 @@ pub fn Driver.start(settings: Settings = Settings {}) -> Driver uses Memory {
   }
 }
 
-// Replaces all of the family's periods, and saves them. If the save fails they still take effect,
-// but an outage may bring back the earlier ones.
+// Replaces all of the family's periods and marks, and saves them. If the save fails they still take
+// effect, but an outage may bring back the earlier ones.
 pub fn Driver.set_calendar(edit self, chosen: Calendar) fails NotSaved uses Memory {
   claim @calendar == chosen
 

@@ -6,13 +6,19 @@
 //   0, 32      11    1, then the compressor's, damper's and heater's seconds (u16), then a CRC-32
 //   11, 43     21    3, the history's windows, windows to recover and door (u8), a bit for each day
 //                    that's recovering, 6 days' compressor and damper (u8), then a CRC-32
-//   64, 1056   966   2, a count (u8), 120 pairs of start and end minutes (u32), then a CRC-32
+//   2816, 64   1255  4, a count (u8), 120 periods' start and end minutes (u32), a count (u8), 32
+//                    marks' start and end minutes (u32) and use (u8), then a CRC-32
 //
 // The history fills the rest of the schedule's pages. Nothing can go after the calendar, since an
 // outage could ruin the page that they'd share.
 //
 // Both copies get each save, instead of taking turns, so that one damaged byte can't bring back
 // last year's dates.
+//
+// An earlier driver had only the first 2 KB. Its calendar is the start of the one above, and is
+// loaded if that isn't there. The first save only overwrites it once the primary copy is good.
+//
+//   64, 1056   966   2, the count and the periods, then a CRC-32
 
 must only panic explicitly
 
@@ -21,20 +27,24 @@ import crc
 import ./board { Memory, memory_size }
 import ./calendar { Calendar, Period, max_periods }
 import ./history { Day, History, days_kept, windows_per_day }
+import ./marks { Mark, max_marks }
 import ./schedule { Schedule }
 
 const checksum_size = 4
 const schedule_size = 1 + 6 + checksum_size
 const history_size = 5 + 2 * (days_kept + 1) + checksum_size
-const calendar_size = 2 + 8 * max_periods + checksum_size
+const marks_at = 2 + 8 * max_periods
+const calendar_size = marks_at + 1 + 9 * max_marks + checksum_size
+const earlier_calendar_size = marks_at + checksum_size
 
 type Address = Int where 0 <= it <= memory_size - calendar_size
 
 // The tag is a record's first byte. A new layout needs a new tag.
-table Area | tag: u8 | size: Size    | primary: Address | backup: Address {
-  schedule | 1       | schedule_size | 0                | 32
-  history  | 3       | history_size  | 11               | 43
-  calendar | 2       | calendar_size | 64               | 1056
+table Area         | tag: u8 | size: Size            | primary: Address | backup: Address {
+  schedule         | 1       | schedule_size         | 0                | 32
+  history          | 3       | history_size          | 11               | 43
+  calendar         | 4       | calendar_size         | 2816             | 64
+  earlier_calendar | 2       | earlier_calendar_size | 64               | 1056
 }
 
 pub data NotSaved {}
@@ -62,7 +72,11 @@ pub fn save_calendar(calendar: Calendar) fails NotSaved {
 }
 
 // Returns none if no calendar has been saved, or both copies are damaged.
-pub fn load_calendar() -> Calendar? { decode_calendar(try load<calendar_size>(:calendar)) }
+pub fn load_calendar() -> Calendar? {
+  decode_calendar(
+    try load_either<calendar_size, earlier_calendar_size>(:calendar, :earlier_calendar)
+  )
+}
 
 internal fn encode_schedule_or_blank(schedule: Schedule?) -> [u8; schedule_size] {
   encode_schedule(schedule else return [0xff; schedule_size])
@@ -117,7 +131,7 @@ fn decode_history(record: [u8]) -> History? {
 }
 
 internal fn encode_calendar(calendar: Calendar) -> [u8; calendar_size] {
-  claim is_intact(result, 2) and lists(result, calendar.periods())
+  claim is_intact(result, 4) and lists(result, calendar.periods())
   claim decode_calendar(result) == calendar
 
   var record = [u8(0); calendar_size]
@@ -128,6 +142,14 @@ internal fn encode_calendar(calendar: Calendar) -> [u8; calendar_size] {
 
     record.store_le32(2 + 8 * index, period.start_minute)
     record.store_le32(6 + 8 * index, period.end_minute)
+  }
+
+  record[marks_at] = u8(calendar.marks().size)
+  for index, mark in calendar.marks() {
+    at = marks_at + 1 + 9 * index
+    record.store_le32(at, mark.stretch.start_minute)
+    record.store_le32(at + 4, mark.stretch.end_minute)
+    record[at + 8] = u8(mark.door_use)
   }
 
   seal(:calendar, edit record)
@@ -149,13 +171,24 @@ internal fn decode_calendar(record: [u8]) -> Calendar? {
       if lists(record, saved.periods()) { calendar.periods() == saved.periods()[..index] }
     }
 
-    start_minute = record.load_le32(2 + 8 * index)
-    end_minute = record.load_le32(6 + 8 * index)
-    if start_minute >= end_minute { return none }
-    calendar.add(Period { start_minute, end_minute }) catch _ { return none }
+    calendar.add(try decode_period(record, 2 + 8 * index)) catch _ { return none }
+  }
+
+  mark_count = Int(record[marks_at])
+  if mark_count > max_marks { return none }
+  for index in 0..mark_count {
+    at = marks_at + 1 + 9 * index
+    calendar.mark(try decode_period(record, at), record[at + 8]) catch _ { return none }
   }
 
   calendar
+}
+
+fn decode_period(record: [u8], at: Size) -> Period? {
+  require at + 8 <= record.size
+
+  (start_minute, end_minute) = (record.load_le32(at), record.load_le32(at + 4))
+  if start_minute < end_minute { Period { start_minute, end_minute } } else { none }
 }
 
 // The calendar's layout.
@@ -208,6 +241,17 @@ fn save<n>(area: Area, bytes: [u8; n]) fails NotSaved {
     write_verified(area.backup, bytes)
     write_verified(area.primary, bytes)
   }
+}
+
+// Falls back on an earlier driver's record, with zeros for all that it lacks.
+fn load_either<n, m>(area: Area, earlier: Area) -> [u8; n]? {
+  require checksum_size < m <= n <= calendar_size
+
+  if load<n>(area) is some(record) { return record }
+  shorter = try load<m>(earlier)
+  var record = [u8(0); n]
+  record[..m - checksum_size].copy_from(shorter[..m - checksum_size])
+  record
 }
 
 fn load<n>(area: Area) -> [u8; n]? {

@@ -11,6 +11,7 @@ fn weekly(first_week: Int, count: Int) -> Calendar {
   for week in first_week..first_week + count {
     start = Moment.from_seconds(1_799_425_620) + week * 7 * 24h
     calendar.add(Period(start, start + 25h))
+    if calendar.marks().size < max_marks { calendar.mark(Period(start, start + 6h), 2 + week % 2) }
   }
 
   calendar
@@ -23,9 +24,15 @@ test "blank or zeroed memory holds nothing" {
   }
 }
 
-test "what's saved is read back" (schedule: Schedule?, history: History, periods: [Period]) {
+test "what's saved is read back" (
+  schedule: Schedule?,
+  history: History,
+  periods: [Period],
+  marks: [Mark],
+) {
   var chip = Eeprom {}, calendar = Calendar()
   for period in periods.first_items(max_periods) { calendar.add(period) }
+  for mark in marks.first_items(max_marks / 2) { calendar.mark(mark.stretch, mark.door_use) }
   with Memory = edit chip {
     save_calendar(calendar)
     save_learning(schedule, history)
@@ -52,15 +59,17 @@ test "a schedule and a history take two pages, in the documented layout, and are
 test "a calendar is in the documented layout, and isn't written twice" {
   var chip = Eeprom {}, calendar = Calendar()
   calendar.add(Period { start_minute: 0x0102_0304, end_minute: 0x0102_0405 })
+  calendar.mark(Period { start_minute: 0x0102_0304, end_minute: 0x0102_0405 }, 3)
   for _ in 0..2 {
     with Memory = edit chip { save_calendar(calendar) }
   }
 
-  var record = [u8(0); 966]
-  record[..10].copy_from([2, 1, 4, 3, 2, 1, 5, 4, 2, 1])
-  record[962..].copy_from([0x7d, 0xe5, 0xe5, 0x56])
-  expect chip.bytes[64..1030] == record and chip.bytes[1056..2022] == record
-  expect chip.bytes_written == 2 * 966
+  var record = [u8(0); 1255]
+  record[..10].copy_from([4, 1, 4, 3, 2, 1, 5, 4, 2, 1])
+  record[962..972].copy_from([1, 4, 3, 2, 1, 5, 4, 2, 1, 3])
+  record[1251..].copy_from([0x91, 0x68, 0x3c, 0xd3])
+  expect chip.bytes[2816..4071] == record and chip.bytes[64..1319] == record
+  expect chip.bytes_written == 2 * 1255
 }
 
 // The second outage matters because the first can leave only one good copy.
@@ -95,7 +104,7 @@ test "two saves in a row can be cut short at any byte" {
   }
 }
 
-test "a full calendar's save can be cut short anywhere, and spares the schedule" {
+test "a save of 120 periods and 32 marks can be cut short at any byte, and spares the schedule" {
   before = weekly(0, max_periods)
   after = weekly(1, max_periods)
   var saved = Eeprom {}
@@ -104,7 +113,7 @@ test "a full calendar's save can be cut short anywhere, and spares the schedule"
     save_learning(schedule_number(0), History {})
   }
 
-  for cut in 0..2 * calendar_size by 7 {
+  for cut in 0..2 * calendar_size {
     var chip = Eeprom { bytes: saved.bytes, fails_at: cut }
     with Memory = edit chip {
       expect save_calendar(after) fails NotSaved {}
@@ -143,6 +152,17 @@ test "nonsense with a good checksum is refused" {
     save(:calendar, calendar)
     expect load_schedule() is none and load_calendar() is none
   }
+}
+
+test "so are too many marks, an empty one, and a use of 4" {
+  var record = encode_calendar(weekly(0, max_marks))
+  match each("too many", "empty", "use") {
+    "too many" => record[marks_at] += 1
+    "empty" => record[marks_at + 5..marks_at + 9].fill(0)
+    else => record[marks_at + 9] = 4
+  }
+
+  expect decode_calendar(record) is none
 }
 
 test "so is a defrost that's too long" {

@@ -29,7 +29,7 @@ Chip is Memory {
     }
 
     // These laws aren't about the history, which follows the schedule's 11 bytes.
-    (size, tag) = if address < 64 { (min(bytes.size, 11), u8(1)) } else { (bytes.size, u8(2)) }
+    (size, tag) = if address < 64 { (min(bytes.size, 11), u8(1)) } else { (bytes.size, u8(4)) }
     torn = @debris[address..address + size]
     if size > 4
         and storage.is_intact(torn, tag)

@@ -132,6 +132,11 @@ const earlier_schedule = Schedule {
   defrost_seconds: 531,
 }
 
+fn put_in_earlier_memory(edit bench: Bench) {
+  bench.memory.bytes[..2048].copy_from(earlier_memory)
+  bench.memory.bytes[2048..].fill(0xff)
+}
+
 fn expect_earlier_schedule_and_dates(edit bench: Bench) {
   bench.outage(1m)
   starts = List.filled_by(120, week => first_start + week * 168h)
@@ -141,13 +146,13 @@ fn expect_earlier_schedule_and_dates(edit bench: Bench) {
 
 test "a memory with no history in it gives the same schedule and dates" {
   var bench = Bench(first_start - 72h)
-  bench.memory.bytes[..].copy_from(earlier_memory)
+  put_in_earlier_memory(edit bench)
   expect_earlier_schedule_and_dates(edit bench)
 }
 
 test "and keeps them if its first save is cut short, even with only one good copy" {
   var bench = Bench(first_start - 72h)
-  bench.memory.bytes[..].copy_from(earlier_memory)
+  put_in_earlier_memory(edit bench)
   bench.memory.bytes[each(1, 33)] ^= 1
   bench.outage(1m)
   bench.memory.fails_at = each(0..=64)
@@ -159,7 +164,7 @@ test "and keeps them if its first save is cut short, even with only one good cop
 test "a schedule that couldn't be read at one start isn't wiped by saving the history" {
   var bench = Bench(first_start - 72h)
   bench.set_calendar(calendar_of([]))
-  bench.memory.bytes[..].copy_from(earlier_memory)
+  put_in_earlier_memory(edit bench)
   expect not have_meals(edit bench, 4h).any(status => status.has_learned)
   expect bench.memory.bytes[..64] != earlier_memory[..64]
   expect_earlier_schedule_and_dates(edit bench)
