@@ -6,6 +6,8 @@ import crc
 
 import ./board { Memory, Outputs, memory_size }
 import ./interlock { Interlock, Relay }
+import ./round { Occasions }
+import ./schedule { Times }
 import ./sabbath { Calendar, Driver, MinimumRest, Schedule, Settings, Status }
 import ./storage
 
@@ -194,6 +196,8 @@ spec fn are_alike(first: Home, second: Home) -> Bool {
     and first.driver.calendar == second.driver.calendar
     and first.driver.schedule == second.driver.schedule
     and first.driver.last_tick == second.driver.last_tick
+    and first.driver.round.occasions == second.driver.round.occasions
+    and first.driver.round.cycle == second.driver.round.cycle
     and first.driver.is_handover_due == second.driver.is_handover_due
     and (first.driver.is_handover_due or first.driver.interlock == second.driver.interlock)
 }

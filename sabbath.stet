@@ -10,6 +10,7 @@ import ./frost { Frost }
 import ./interlock { Interlock }
 import ./marks
 import ./model { Model, Observation }
+import ./round { Round }
 import ./schedule
 import ./storage
 import ./thermostat { Thermostat }
@@ -22,6 +23,7 @@ pub type Mark = marks.Mark
 pub type DoorUse = marks.DoorUse
 pub type MarkRefused = marks.MarkRefused
 pub type Schedule = schedule.Schedule
+pub type DoorPart = schedule.DoorPart
 pub type MinimumRest = schedule.MinimumRest
 pub type NotSaved = storage.NotSaved
 
@@ -41,7 +43,7 @@ pub const max_marks = marks.max_marks
 pub data Settings {
   targets: Temperatures = Temperatures { fridge: 3.0, freezer: -18.0 },
   minimum_rest: MinimumRest = 5m,
-  // Used until the driver has learned a schedule.
+  // Used until the driver has learned a schedule. It cools evenly, so any `door` is ignored.
   first_schedule: Schedule = Schedule {
     compressor_seconds: 12 * 60,
     damper_seconds: 8 * 60,
@@ -70,6 +72,7 @@ pub type Driver {
   internal readonly has_learned: Bool,
   has_memory_fault: Bool,
   internal readonly last_tick: Tick?,
+  internal readonly round: Round,
   internal readonly interlock: Interlock,
   // True if the door may have affected the interlock's timers, through the thermostat.
   internal readonly is_handover_due: Bool,
@@ -79,6 +82,7 @@ pub type Driver {
   model: Model,
 }
   claim @interlock.minimum_rest == @settings.minimum_rest
+  claim @round.minimum_rest == @settings.minimum_rest and @round.schedule == @schedule
 
 // Call this each time that the power comes on. It loads what was saved.
 pub fn Driver.start(settings: Settings = Settings {}) -> Driver uses Memory {
@@ -86,13 +90,15 @@ pub fn Driver.start(settings: Settings = Settings {}) -> Driver uses Memory {
   claim result.interlock == Interlock(settings.minimum_rest) and result.last_tick is none
 
   saved = storage.load_schedule()
+  first = saved else settings.first_schedule.evened()
   Driver {
     settings,
     calendar: storage.load_calendar(),
-    schedule: saved else settings.first_schedule,
+    schedule: first,
     has_learned: saved is not none,
     has_memory_fault: false,
     last_tick: none,
+    round: Round(first, settings.minimum_rest),
     interlock: Interlock(settings.minimum_rest),
     is_handover_due: false,
     since_dropout: dropout_memory,
@@ -206,8 +212,8 @@ pub fn Driver.tick(edit self, uptime: Duration, now: Moment?) -> Status
 
   // While the door is ignored, it does all the cooling that the schedule asks for and that's ready.
   spec micros = (old self).micros_into_round(uptime, now)
-  spec planned = (old @schedule).planned(micros, old @settings.minimum_rest)
   claim if not (old self).is_ordinary(now) {
+    spec planned = @round.planned(old @schedule, micros)
     result.outputs.compressor == (planned.compressor and was.is_ready_to_cool(uptime))
       and result.outputs.damper == planned.damper
   }
@@ -215,7 +221,8 @@ pub fn Driver.tick(edit self, uptime: Duration, now: Moment?) -> Status
   // The heater keeps to the schedule in every mode, and otherwise runs only in an extra defrost.
   spec is_early_in_cycle = micros % 30m.micros() < 20m.micros()
   claim result.outputs.heater
-    == ((planned.heater or (@frost.is_defrosting and is_early_in_cycle))
+    == ((@round.planned(old @schedule, micros).heater
+        or (@frost.is_defrosting and is_early_in_cycle))
       and was.is_ready_to_heat(uptime))
 
   // That has to be owed, comes only on an ordinary day, and does no cooling.
@@ -245,6 +252,9 @@ pub fn Driver.tick(edit self, uptime: Duration, now: Moment?) -> Status
   position = @position_after(elapsed, now)
   time = @reckoned_time(uptime, now)
   @hand_over(mode, time)
+
+  // The first tick has to place the whole round so far, so that an outage doesn't move its rests.
+  @round.advance(position, if @last_tick is none { 12h } else { elapsed }, time, @calendar)
 
   // In any other mode, nothing that the door could have touched comes in.
   reading = if mode is :ordinary { some(@read_sensors()) } else { none }
@@ -294,7 +304,7 @@ fn Driver.read_sensors(self) -> Reading {
 }
 
 fn Driver.wanted_outputs(edit self, position: schedule.Position, reading: Reading?) -> Outputs {
-  var wanted = @schedule.outputs(position, @settings.minimum_rest)
+  var wanted = @round.outputs(position)
   sensed = reading else return wanted
 
   // The regular defrost keeps to the schedule, so that a change of mode can't skip or repeat it.
@@ -329,7 +339,10 @@ fn Driver.learn(edit self, reading: Reading?, outputs: Outputs, elapsed: Duratio
   }
 
   if not @model.observe(Observation { excess, is_door_open, outputs }, elapsed) { return }
-  if @model.plan() is some(plan) { (@schedule, @has_learned) = (plan, true) }
+  if @model.plan() is some(plan) {
+    (@schedule, @has_learned) = (plan, true)
+    @round.follow(plan)
+  }
 
   // A schedule that couldn't be read at the start mustn't be wiped.
   learned = if @has_learned { some(@schedule) } else { storage.load_schedule() }

@@ -5,7 +5,7 @@
 
 must not panic
 
-import ./board { Outputs }
+import ./marks { DoorUse }
 
 pub const cycle_seconds = 30 * 60
 pub const cycles_per_round = 24
@@ -14,10 +14,34 @@ pub const round_seconds = cycles_per_round * cycle_seconds
 // This leaves ten minutes to drain, or the meltwater would freeze again on the coil.
 pub const max_defrost_seconds = 20 * 60
 
-// How long each output is on in one of its cycles, on average.
-pub data Schedule { compressor_seconds: u16, damper_seconds: u16, defrost_seconds: u16 }
+// How long each output is on in one of its cycles, on average, when the door gets its usual use.
+// With no `door`, it's even: every cycle is the same, whatever the time and the marks.
+pub data Schedule {
+  compressor_seconds: u16,
+  damper_seconds: u16,
+  defrost_seconds: u16,
+  door: DoorPart = DoorPart {},
+}
   where damper_seconds <= compressor_seconds <= cycle_seconds
     and defrost_seconds <= max_defrost_seconds
+    and door.compressor_seconds <= compressor_seconds
+    and door.damper_seconds <= damper_seconds
+    and door.defrost_seconds <= defrost_seconds
+
+// How much of a schedule's seconds is for the door, and how that's spread over the hours in UTC.
+pub data DoorPart {
+  compressor_seconds: u16 = 0,
+  damper_seconds: u16 = 0,
+  defrost_seconds: u16 = 0,
+  hours: [u8; 24] = [0; 24],
+}
+
+// A day's `hours` add up to this. It has 23 hours of cooling cycles, so they're in tenths of an
+// average one's part.
+pub const weight_per_day = 230
+const average_weight = 10
+
+pub fn Schedule.evened(self) -> Schedule { Schedule { ..self, door: DoorPart {} } }
 
 // Returns none if the times don't make a schedule.
 pub fn Schedule.of(
@@ -32,6 +56,10 @@ pub fn Schedule.of(
 
 // A rest has to leave time to cool in each cycle.
 pub type MinimumRest = Duration where 0s < it <= 15m
+
+pub type Cycle = Int where 0 <= it < cycles_per_round
+
+const defrost_cycle = cycles_per_round - 1
 
 // How far the current round has gone.
 pub type Position { pub readonly offset: Duration } where 0s <= offset < 12h
@@ -48,95 +76,79 @@ pub fn Position.after(self, elapsed: Duration) -> Position {
   Position { offset: micros * 1us }
 }
 
-pub fn Position.is_defrost_cycle(self) -> Bool {
-  @offset.seconds() >= round_seconds - cycle_seconds
-}
+pub fn Position.cycle(self) -> Cycle { @offset.seconds() / cycle_seconds }
+
+pub fn Position.is_defrost_cycle(self) -> Bool { @cycle() == defrost_cycle }
 
 // The cycles that start 2, 4, 6, 8 and 10 hours after the defrost cycle does.
-pub fn Position.is_extra_defrost_cycle(self) -> Bool {
-  @offset.seconds() / cycle_seconds is 3 | 7 | 11 | 15 | 19
-}
+pub fn Position.is_extra_defrost_cycle(self) -> Bool { @cycle() is 3 | 7 | 11 | 15 | 19 }
 
 pub fn Position.into_cycle(self) -> Duration { @offset % (cycle_seconds * 1s) }
 
-// What a schedule asks for, `micros` into a round. This is the rule that claims go by, so it shares
-// nothing with the code below.
-pub spec fn Schedule.planned(self, micros: Int, minimum_rest: MinimumRest) -> Outputs {
-  cycle = micros / 1_800_000_000
-  second = micros % 1_800_000_000 / 1_000_000
-  run = @planned_run(cycle, minimum_rest)
-  Outputs {
-    compressor: second < run,
-    damper: second * @compressor_seconds < run * @damper_seconds,
-    heater: cycle == 23 and second < @defrost_seconds,
-  }
-}
-
-// The seconds of cooling that begin a cycle. If the pauses are short, it takes as many rests as its
-// own pause brings due.
-pub spec fn Schedule.planned_run(self, cycle: Int, minimum_rest: MinimumRest) -> Int {
-  // A cycle has no pause, or one that's long enough for a rest.
-  claim result == 1800 or 0 <= result <= 1800 - minimum_rest.seconds() - 30
-
-  pause = 1800 - @compressor_seconds
-  rest = minimum_rest.seconds() + 30
-  if cycle == 23 { return 0 }
-  if pause >= rest { return @compressor_seconds }
-  1800 - rest * ((cycle + 1) * pause / rest - cycle * pause / rest)
-}
-
-// Saving up the pauses never costs any cooling, and adds less than one rest's worth.
-pub proof fn cooling_adds_up(schedule: Schedule, minimum_rest: MinimumRest, cycles: Int) {
-  require 0 <= cycles <= 23
-
-  spec total = range_list(0, cycles).sum(cycle => schedule.planned_run(cycle, minimum_rest))
-  spec pause = 1800 - schedule.compressor_seconds
-  spec rest = minimum_rest.seconds() + 30
-  claim 0 <= total - cycles * schedule.compressor_seconds < rest
-
-  // What it adds is the pause that's still being saved up.
-  claim total
-    == cycles * schedule.compressor_seconds + if pause < rest { cycles * pause % rest } else { 0 }
-
-  if cycles > 0 { cooling_adds_up(schedule, minimum_rest, cycles - 1) }
-}
-
-// The lamp is always off.
-internal fn Schedule.outputs(self, position: Position, minimum_rest: MinimumRest) -> Outputs {
-  claim not result.lamp and not (result.compressor and result.heater)
-  claim result == @planned(position.offset.micros(), minimum_rest)
-
-  cycle = position.offset.seconds() / cycle_seconds
-  second = position.offset.seconds() % cycle_seconds
-  if position.is_defrost_cycle() { return Outputs { heater: second < Int(@defrost_seconds) } }
-
-  // The damper only cools while the compressor runs, so it gets the same share of every run.
-  run = @run_seconds(cycle, minimum_rest)
-  Outputs {
-    compressor: second < run,
-    damper: second * Int(@compressor_seconds) < run * Int(@damper_seconds),
-  }
-}
-
 // The interlock starts and ends a rest at ticks, so a pause needs a little more than the rest
 // itself.
-const tick_allowance = 30s
+pub const tick_allowance = 30s
 
 // A compressor that stopped here would be rested when the next cycle begins.
 pub fn Position.leaves_time_to_rest(self, minimum_rest: MinimumRest) -> Bool {
   @into_cycle() + minimum_rest + tick_allowance <= cycle_seconds * 1s
 }
 
-// The interlock would stretch a pause that's too short into the next cycle, which would lose
-// cooling. So short pauses are saved up, and taken once they make a whole rest.
-fn Schedule.run_seconds(self, cycle: Int, minimum_rest: MinimumRest) -> Int {
-  require 0 <= cycle < cycles_per_round
-  claim 0 <= result <= cycle_seconds
-  claim cycle == 23 or result == @planned_run(cycle, minimum_rest)
+const cycles_per_day = 2 * cycles_per_round
 
-  pause = cycle_seconds - Int(@compressor_seconds)
-  rest = (minimum_rest + tick_allowance).seconds()
-  if pause >= rest { return Int(@compressor_seconds) }
-  is_rest_due = cycle * pause % rest + pause >= rest
-  if is_rest_due { cycle_seconds - rest } else { cycle_seconds }
+type HalfHour = Int where 0 <= it < cycles_per_day
+
+// The time of day in UTC and the door use at a cycle's start.
+pub data Occasion { half_hour: HalfHour, door_use: DoorUse }
+
+type Seconds = Int where 0 <= it <= cycle_seconds
+
+// How long each output is on, from the start of a cycle.
+pub data Times { compressor: Seconds = 0, damper: Seconds = 0, heater: Seconds = 0 }
+
+// What a cycle needs, before any pauses are saved up. With no occasion, that's the average.
+internal fn Schedule.plan(self, cycle: Cycle, occasion: Occasion?) -> Times {
+  if cycle == defrost_cycle { return Times { heater: @defrost(occasion) } }
+
+  damper = @cooling(@damper_seconds, @door.damper_seconds, cycle, occasion)
+  compressor = @cooling(@compressor_seconds, @door.compressor_seconds, cycle, occasion)
+  Times { compressor: max(compressor, damper), damper }
+}
+
+// The door's part goes where the door is used. What doesn't fit in a cycle, or falls in a defrost,
+// is made up in the next ones, for up to a day.
+fn Schedule.cooling(
+  self,
+  usual: u16,
+  door_part: u16,
+  cycle: Cycle,
+  occasion: Occasion?,
+) -> Seconds {
+  require door_part <= usual <= cycle_seconds
+
+  some(Occasion { half_hour, door_use }) = occasion else return usual
+  shut = Int(usual - door_part)
+  var owed = 0
+  for ago in reverse 0..cycles_per_day {
+    owed += Int(door_part) * door_use * @weight_at(half_hour - ago)
+    if ago > 0 and (cycle - ago).floor_mod(cycles_per_round) != defrost_cycle {
+      owed = max(owed - (cycle_seconds - shut) * average_weight, 0)
+    }
+  }
+
+  min(shut + owed / average_weight, cycle_seconds)
+}
+
+// The door's part is for the frost that it let in since the last defrost.
+fn Schedule.defrost(self, occasion: Occasion?) -> Seconds {
+  some(Occasion { half_hour, door_use }) = occasion else return @defrost_seconds
+  var weight = 0
+  for ago in 1..=cycles_per_round { weight += @weight_at(half_hour - ago) }
+
+  shut = Int(@defrost_seconds - @door.defrost_seconds)
+  min(shut + Int(@door.defrost_seconds) * door_use * weight / weight_per_day, max_defrost_seconds)
+}
+
+fn Schedule.weight_at(self, half_hour: Int) -> u8 {
+  @door.hours[half_hour.floor_mod(cycles_per_day) / 2]
 }

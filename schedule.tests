@@ -1,55 +1,61 @@
-const sample = Schedule { compressor_seconds: 720, damper_seconds: 240, defrost_seconds: 900 }
-
-fn outputs_at(since_1970: Duration) -> Outputs {
-  sample.outputs(Position.at(Moment.epoch() + since_1970), 5m)
+// Its door is used from 06:00 to 16:00 and four times as much in the next hour, and then lightly.
+fn daytime() -> Schedule {
+  var door = DoorPart { compressor_seconds: 300, damper_seconds: 200, defrost_seconds: 230 }
+  door.hours[6..16].fill(15)
+  door.hours[16] = 60
+  door.hours[17..22].fill(4)
+  Schedule { compressor_seconds: 900, damper_seconds: 500, defrost_seconds: 600, door }
 }
 
-test "each output switches at its time" {
-  expect outputs_at(0s) == Outputs { compressor: true, damper: true }
-  expect outputs_at(4m - 1us) == Outputs { compressor: true, damper: true }
-  expect outputs_at(4m) == Outputs { compressor: true }
-  expect outputs_at(12m) == Outputs {}
-  expect outputs_at(30m) == Outputs { compressor: true, damper: true }
-  expect outputs_at(11h + 30m - 1us) == Outputs {}
-  expect outputs_at(11h + 30m) == Outputs { heater: true }
-  expect outputs_at(11h + 45m) == Outputs {}
-  expect outputs_at(12h) == Outputs { compressor: true, damper: true }
-  expect outputs_at(-20m) == Outputs { heater: true }
+// The cycle that starts so many half hours after midnight.
+fn Schedule.plan_at(self, half_hour: HalfHour, door_use: DoorUse) -> Times {
+  @plan(half_hour % cycles_per_round, Occasion { half_hour, door_use })
 }
 
-test "a round has 23 cycles of cooling and one run of the heater" (schedule: Schedule) {
-  var compressor = 0, damper = 0, heater = 0, position = Position.at(Moment.epoch())
-  for _ in 0..round_seconds {
-    outputs = schedule.outputs(position, 5m)
-    compressor += Int(outputs.compressor)
-    damper += Int(outputs.damper)
-    heater += Int(outputs.heater)
-    position = position.after(1s)
-  }
-
-  // A pause that's still being saved up when the defrost comes isn't taken.
-  pause = 1800 - Int(schedule.compressor_seconds)
-  untaken = if pause >= 330 { 0 } else { 23 * pause % 330 }
-  expect compressor == 23 * Int(schedule.compressor_seconds) + untaken
-  if pause >= 330 {
-    expect damper == 23 * Int(schedule.damper_seconds)
-  } else {
-    // Its share of each run is rounded up to a whole second.
-    expect 0 <= damper - compressor * Int(schedule.damper_seconds) / (1800 - pause) <= 23
-  }
-
-  expect heater == Int(schedule.defrost_seconds)
+test "the door's part of a cycle goes by its hour and its use" {
+  expect daytime().plan_at(4, each(0..=3)) == Times { compressor: 600, damper: 300 }
+  expect daytime().plan_at(14, 0) == Times { compressor: 600, damper: 300 }
+  expect daytime().plan_at(14, 1) == Times { compressor: 1050, damper: 600 }
+  expect daytime().plan_at(14, 2) == Times { compressor: 1500, damper: 900 }
+  expect daytime().plan(14, none) == Times { compressor: 900, damper: 500 }
 }
 
-test "pauses that are too short for a rest are taken together" {
-  busy = Schedule { ..sample, compressor_seconds: 28 * 60 }
-  var idle_minutes = List<Int>()
-  for minute in 0..180 {
-    position = Position.at(Moment.epoch() + minute * 1m)
-    if not busy.outputs(position, 5m).compressor { idle_minutes.push(minute) }
+test "what doesn't fit, or falls in a defrost, is made up in the next cycles" {
+  expect [22, 23, 24, 25].map(at => daytime().plan_at(at, 1).compressor) == [1050, 0, 1500, 1050]
+  expect [32, 33, 34, 35, 36].map(at => daytime().plan_at(at, 1).compressor)
+    == [1800, 1800, 1800, 840, 720]
+}
+
+test "a defrost is for the door's use since the last one" {
+  expect [0, 1, 2, 3].map(door_use => daytime().plan_at(23, door_use).heater)
+    == [370, 535, 700, 865]
+  expect [0, 1, 2, 3].map(door_use => daytime().plan_at(47, door_use).heater)
+    == [370, 665, 960, 1200]
+  expect daytime().plan(23, none) == Times { heater: 600 }
+}
+
+test "at use 1, a day has as much cooling as an even one, however the door's hours fall" (
+  seconds: (u16, u16),
+  openings: [u8; 23],
+  first_cycle: Cycle,
+) {
+  usual = seconds.0 % 1801
+  door_part = seconds.1 % (usual + 1)
+  var door = DoorPart { compressor_seconds: door_part, damper_seconds: door_part }
+  for opening in openings { door.hours[opening % 24] += 10 }
+  schedule = Schedule { compressor_seconds: usual, damper_seconds: usual, defrost_seconds: 0, door }
+  var compressor = 0, damper = 0
+  for half_hour in 0..cycles_per_day {
+    plan = schedule.plan((first_cycle + half_hour) % cycles_per_round, Occasion {
+      half_hour,
+      door_use: 1,
+    })
+
+    compressor += plan.compressor
+    damper += plan.damper
   }
 
-  expect idle_minutes == [85, 86, 87, 88, 89, 175, 176, 177, 178, 179]
+  expect compressor == 46 * Int(usual) and damper == compressor
 }
 
 test "counting on from one time reaches the position of a later one" (start: u32, ms: u32) {

@@ -36,7 +36,9 @@ test "what's saved is read back" (
   with Memory = edit chip {
     save_calendar(calendar)
     save_learning(schedule, history)
-    expect load_schedule() == schedule and load_history() == history and load_calendar() == calendar
+    expect load_schedule() == schedule?.evened()
+      and load_history() == history
+      and load_calendar() == calendar
   }
 }
 

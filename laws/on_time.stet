@@ -2,9 +2,12 @@
 
 part of proved
 
+// What a tick wrote, and what the round's cycles had then been planned for.
+pub data Written { outputs: Outputs, occasions: Occasions }
+
 // Ticks any driver through a period, or while the time or the dates are unknown, with ticks at most
 // ten seconds apart. The calendar stays as it is, so `new_calendar` is unused.
-pub fn run_frozen(frozen: Driver, steps: [Step]) -> List<Outputs> {
+pub fn run_frozen(frozen: Driver, steps: [Step]) -> List<Written> {
   proved require every step in steps { not frozen.is_ordinary(step.now) }
 
   // The rest at the freeze is taken at the first tick, or not in this run at all.
@@ -20,16 +23,17 @@ pub fn run_frozen(frozen: Driver, steps: [Step]) -> List<Outputs> {
 
   claim result.size == steps.size
   claim every at in 0..steps.size {
-    Progress.at(frozen, steps[0], steps[at].uptime).is_on_time(result[at])
+    Progress.at(frozen, steps[0], steps[at].uptime, result[at].occasions)
+      .is_on_time(result[at].outputs)
   }
 
-  var driver = copy frozen, writes = List<Outputs>()
+  var driver = copy frozen, writes = List<Written>()
   for at, step in steps {
     invariant driver.schedule == frozen.schedule and driver.calendar == frozen.calendar
     invariant at > 0 or identical(driver, frozen)
     invariant if at > 0 {
       spec uptime = steps[at - 1].uptime
-      spec progress = Progress.at(frozen, steps[0], uptime)
+      spec progress = Progress.at(frozen, steps[0], uptime, driver.round.occasions)
       driver.last_tick is some(last)
         and last.uptime == uptime
         and (not driver.is_handover_due
@@ -42,14 +46,17 @@ pub fn run_frozen(frozen: Driver, steps: [Step]) -> List<Outputs> {
 
     invariant writes.size == at
     invariant every i in 0..at {
-      Progress.at(frozen, steps[0], steps[i].uptime).is_on_time(writes[i])
+      Progress.at(frozen, steps[0], steps[i].uptime, writes[i].occasions)
+        .is_on_time(writes[i].outputs)
     }
 
     spec was = driver.interlock_at(step.uptime, step.now)
-    spec progress = Progress.at(frozen, steps[0], step.uptime)
+    spec earlier_occasions = driver.round.occasions
+    spec micros = driver.micros_into_round(step.uptime, step.now)
     prove not driver.is_ordinary(step.now)
-    prove driver.micros_into_round(step.uptime, step.now) == progress.micros
     written = driver.tick(step.uptime, step.now).outputs
+    spec progress = Progress.at(frozen, steps[0], step.uptime, driver.round.occasions)
+    prove micros == progress.micros
     prove progress.is_tick(was, driver.interlock, written, step.uptime)
 
     // Any interlock is tracked from the first tick, and each later tick keeps it so.
@@ -57,7 +64,7 @@ pub fn run_frozen(frozen: Driver, steps: [Step]) -> List<Outputs> {
       first_tick_is_on_time(progress, was, driver.interlock, written, step.uptime)
     } else {
       next_tick_is_on_time(
-        Progress.at(frozen, steps[0], steps[at - 1].uptime),
+        Progress.at(frozen, steps[0], steps[at - 1].uptime, earlier_occasions),
         steps[at - 1].uptime,
         progress,
         was,
@@ -67,7 +74,7 @@ pub fn run_frozen(frozen: Driver, steps: [Step]) -> List<Outputs> {
       )
     }
 
-    writes.push(written)
+    writes.push(Written { outputs: written, occasions: driver.round.occasions })
   }
 
   writes
@@ -82,23 +89,39 @@ const one_second = 1_000_000
 const one_cycle = 1800 * one_second
 
 // Where a tick falls: `micros` into the schedule's round, and `elapsed` micros after the first
-// tick.
-spec data Progress { schedule: Schedule, rest: MinimumRest, micros: Int, elapsed: Int }
+// tick. `times` is what the schedule asks for in its cycle.
+spec data Progress { times: Times, rest: MinimumRest, micros: Int, elapsed: Int }
 
-spec fn Progress.at(frozen: Driver, first: Step, uptime: Duration) -> Progress {
+spec fn Progress.at(
+  frozen: Driver,
+  first: Step,
+  uptime: Duration,
+  occasions: Occasions,
+) -> Progress {
   elapsed = uptime.micros() - first.uptime.micros()
+  micros = (frozen.micros_into_round(first.uptime, first.now) + elapsed).floor_mod(24 * one_cycle)
+  rest = frozen.settings.minimum_rest
   Progress {
-    schedule: frozen.schedule,
-    rest: frozen.settings.minimum_rest,
-    micros: (frozen.micros_into_round(first.uptime, first.now) + elapsed).floor_mod(24 * one_cycle),
+    times: round.times_for(frozen.schedule, rest, occasions, micros / one_cycle),
+    rest,
+    micros,
     elapsed,
+  }
+}
+
+spec fn Progress.planned(self) -> Outputs {
+  second = @micros % one_cycle / one_second
+  Outputs {
+    compressor: second < @times.compressor,
+    damper: second < @times.damper,
+    heater: second < @times.heater,
   }
 }
 
 // Nothing is on unless the schedule says so. Once a rest and 20 seconds have passed, all that it
 // asks for is on, though the heater may be up to 30 seconds late.
 spec fn Progress.is_on_time(self, written: Outputs) -> Bool {
-  planned = @schedule.planned(@micros, @rest)
+  planned = @planned()
   is_settled = @elapsed >= @rest.micros() + 20 * one_second
   written.damper == planned.damper
     and not written.lamp
@@ -117,7 +140,7 @@ spec fn Progress.is_tick(
   written: Outputs,
   uptime: Duration,
 ) -> Bool {
-  planned = @schedule.planned(@micros, @rest)
+  planned = @planned()
   was.minimum_rest == @rest
     and now.compressor.follows(was.compressor, written.compressor, uptime)
     and now.heater.follows(was.heater, written.heater, uptime)
@@ -130,12 +153,12 @@ spec fn Progress.is_tick(
 
 // The schedule has had the compressor off for at least this long. It's negative while that's on.
 spec fn Progress.compressor_pause(self) -> Int {
-  @micros % one_cycle - @schedule.planned_run(@micros / one_cycle, @rest) * one_second
+  @micros % one_cycle - @times.compressor * one_second
 }
 
 spec fn Progress.heater_pause(self) -> Int {
   if @micros / one_cycle == 23 {
-    @micros % one_cycle - @schedule.defrost_seconds * one_second
+    @micros % one_cycle - @times.heater * one_second
   } else {
     600 * one_second
   }
@@ -198,6 +221,7 @@ proof fn next_tick_is_on_time(
   require 0 <= gap <= 10 * one_second
   require progress == Progress {
     ..earlier,
+    times: progress.times,
     micros: (earlier.micros + gap).floor_mod(24 * one_cycle),
     elapsed: earlier.elapsed + gap,
   }

@@ -47,7 +47,7 @@ Chip is Memory {
 // When the power comes on, a driver has the dates and the schedule that are in its memory.
 pub fn start_on(edit chip: Chip, settings: Settings) -> Driver {
   claim result.calendar == calendar_in(chip.bytes)
-  claim result.schedule == (schedule_in(chip.bytes) else settings.first_schedule)
+  claim result.schedule == (schedule_in(chip.bytes) else settings.first_schedule.evened())
   claim chip == old chip
 
   with Memory = edit chip { Driver.start(settings) }
