@@ -61,7 +61,7 @@ test "and they still are once their saved histories differ" {
   var first = chip_with(calendar_on_day(1))
   first.writes_left = 2
   var second = copy first
-  with Memory = edit second { storage.save_learning(none, History { windows: 1 }) }
+  with Memory = edit second { storage.save_history(History { windows: 1 }) }
   before = Moment.epoch() + 23h
   events: List<Event> = [:tick(0s, before), :tick(1h, before + 1h)]
   var refrigerator = Refrigerator { rested: 1h, minimum_rest: 0s }

@@ -344,13 +344,14 @@ fn Driver.learn(edit self, reading: Reading?, outputs: Outputs, elapsed: Duratio
     @round.follow(plan)
   }
 
-  // A schedule that couldn't be read at the start mustn't be wiped.
-  learned = if @has_learned { some(@schedule) } else { storage.load_schedule() }
-
   // A failure isn't passed up, since a caller that stopped ticking would leave the relays as they
   // are.
   @has_memory_fault = false
-  storage.save_learning(learned, @model.history) catch _ { @has_memory_fault = true }
+  if @has_learned {
+    storage.save_schedule(@schedule) catch _ { @has_memory_fault = true }
+  }
+
+  storage.save_history(@model.history) catch _ { @has_memory_fault = true }
 }
 
 // Returns how much warmer than its target each compartment is, or none if a thermometer has failed.

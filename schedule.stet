@@ -48,10 +48,17 @@ pub fn Schedule.of(
   compressor_seconds: u16,
   damper_seconds: u16,
   defrost_seconds: u16,
+  door: DoorPart = DoorPart {},
 ) -> Schedule? {
   if not (damper_seconds <= compressor_seconds <= cycle_seconds) { return none }
   if defrost_seconds > max_defrost_seconds { return none }
-  Schedule { compressor_seconds, damper_seconds, defrost_seconds }
+  if door.compressor_seconds > compressor_seconds
+      or door.damper_seconds > damper_seconds
+      or door.defrost_seconds > defrost_seconds {
+    return none
+  }
+
+  Schedule { compressor_seconds, damper_seconds, defrost_seconds, door }
 }
 
 // A rest has to leave time to cool in each cycle.

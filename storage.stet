@@ -2,23 +2,25 @@
 //
 // Each is kept as two identical records, on different pages. Numbers are little-endian.
 //
-//   Addresses  Size  Record
-//   0, 32      11    1, then the compressor's, damper's and heater's seconds (u16), then a CRC-32
-//   11, 43     21    3, the history's windows, windows to recover and door (u8), a bit for each day
-//                    that's recovering, 6 days' compressor and damper (u8), then a CRC-32
-//   2816, 64   1255  4, a count (u8), 120 periods' start and end minutes (u32), a count (u8), 32
-//                    marks' start and end minutes (u32) and use (u8), then a CRC-32
+//   Addresses   Size  Record
+//   2048, 2112  41    5, the compressor's, damper's and heater's seconds (u16), the door's part of
+//                     each (u16), its 24 hours (u8), then a CRC-32
+//   2176, 2304  21    6, the history's windows, windows to recover and door (u8), a bit for each
+//                     day that's recovering, 6 days' compressor and damper (u8), then a CRC-32
+//   2816, 64    1255  4, a count (u8), 120 periods' start and end minutes (u32), a count (u8), 32
+//                     marks' start and end minutes (u32) and use (u8), then a CRC-32
 //
-// The history fills the rest of the schedule's pages. Nothing can go after the calendar, since an
-// outage could ruin the page that they'd share.
+// No two share a page, since an outage can ruin all of one that's being written.
 //
 // Both copies get each save, instead of taking turns, so that one damaged byte can't bring back
 // last year's dates.
 //
-// An earlier driver had only the first 2 KB. Its calendar is the start of the one above, and is
-// loaded if that isn't there. The first save only overwrites it once the primary copy is good.
+// An earlier driver had only the first 2 KB. Each of its records is the start of one above, and is
+// loaded if that isn't there. Its calendar is only overwritten once the new primary copy is good.
 //
-//   64, 1056   966   2, the count and the periods, then a CRC-32
+//   0, 32       11    1, the three seconds, then a CRC-32
+//   11, 43      21    3, the history as far as its days, then a CRC-32
+//   64, 1056    966   2, the count and the periods, then a CRC-32
 
 must only panic explicitly
 
@@ -28,23 +30,28 @@ import ./board { Memory, memory_size }
 import ./calendar { Calendar, Period, max_periods }
 import ./history { Day, History, days_kept, windows_per_day }
 import ./marks { Mark, max_marks }
-import ./schedule { Schedule }
+import ./schedule { DoorPart, Schedule }
 
 const checksum_size = 4
-const schedule_size = 1 + 6 + checksum_size
+const schedule_size = 1 + 12 + 24 + checksum_size
 const history_size = 5 + 2 * (days_kept + 1) + checksum_size
 const marks_at = 2 + 8 * max_periods
 const calendar_size = marks_at + 1 + 9 * max_marks + checksum_size
-const earlier_calendar_size = marks_at + checksum_size
+
+const earlier_schedule_size = 11
+const earlier_history_size = 21
+const earlier_calendar_size = 966
 
 type Address = Int where 0 <= it <= memory_size - calendar_size
 
 // The tag is a record's first byte. A new layout needs a new tag.
-table Area         | tag: u8 | size: Size            | primary: Address | backup: Address {
-  schedule         | 1       | schedule_size         | 0                | 32
-  history          | 3       | history_size          | 11               | 43
-  calendar         | 4       | calendar_size         | 2816             | 64
-  earlier_calendar | 2       | earlier_calendar_size | 64               | 1056
+table Area         | tag: u8 | primary: Address | backup: Address {
+  schedule         | 5       | 2048             | 2112
+  history          | 6       | 2176             | 2304
+  calendar         | 4       | 2816             | 64
+  earlier_schedule | 1       | 0                | 32
+  earlier_history  | 3       | 11               | 43
+  earlier_calendar | 2       | 64               | 1056
 }
 
 pub data NotSaved {}
@@ -53,19 +60,23 @@ NotSaved is Shown {
   fn text(self) -> Text { "the memory didn't keep what was written to it" }
 }
 
-// Saves both at once, since they share their pages.
-pub fn save_learning(schedule: Schedule?, history: History) fails NotSaved {
-  var page = [u8(0); schedule_size + history_size]
-  page[..schedule_size].copy_from(encode_schedule_or_blank(schedule))
-  page[schedule_size..].copy_from(encode_history(history))
-  save(:schedule, page)
+pub fn save_schedule(schedule: Schedule) fails NotSaved {
+  save(:schedule, encode_schedule(schedule))
 }
 
-// Returns none if no history has been saved, or both copies are damaged.
-pub fn load_history() -> History? { decode_history(try load<history_size>(:history)) }
-
 // Returns none if no schedule has been saved, or both copies are damaged.
-pub fn load_schedule() -> Schedule? { decode_schedule(try load<schedule_size>(:schedule)) }
+pub fn load_schedule() -> Schedule? {
+  decode_schedule(
+    try load_either<schedule_size, earlier_schedule_size>(:schedule, :earlier_schedule)
+  )
+}
+
+pub fn save_history(history: History) fails NotSaved { save(:history, encode_history(history)) }
+
+// Returns none if no history has been saved, or both copies are damaged.
+pub fn load_history() -> History? {
+  decode_history(try load_either<history_size, earlier_history_size>(:history, :earlier_history))
+}
 
 pub fn save_calendar(calendar: Calendar) fails NotSaved {
   save(:calendar, encode_calendar(calendar))
@@ -78,17 +89,17 @@ pub fn load_calendar() -> Calendar? {
   )
 }
 
-internal fn encode_schedule_or_blank(schedule: Schedule?) -> [u8; schedule_size] {
-  encode_schedule(schedule else return [0xff; schedule_size])
-}
-
 internal fn encode_schedule(schedule: Schedule) -> [u8; schedule_size] {
-  claim is_intact(result, 1) and decode_schedule(result) == schedule
+  claim is_intact(result, 5) and decode_schedule(result) == schedule
 
   var record = [u8(0); schedule_size]
   record.store_le16(1, schedule.compressor_seconds)
   record.store_le16(3, schedule.damper_seconds)
   record.store_le16(5, schedule.defrost_seconds)
+  record.store_le16(7, schedule.door.compressor_seconds)
+  record.store_le16(9, schedule.door.damper_seconds)
+  record.store_le16(11, schedule.door.defrost_seconds)
+  record[13..37].copy_from(schedule.door.hours)
   seal(:schedule, edit record)
   record
 }
@@ -96,7 +107,14 @@ internal fn encode_schedule(schedule: Schedule) -> [u8; schedule_size] {
 internal fn decode_schedule(record: [u8]) -> Schedule? {
   require record.size == schedule_size
 
-  Schedule.of(record.load_le16(1), record.load_le16(3), record.load_le16(5))
+  var door = DoorPart {
+    compressor_seconds: record.load_le16(7),
+    damper_seconds: record.load_le16(9),
+    defrost_seconds: record.load_le16(11),
+  }
+
+  door.hours[..].copy_from(record[13..37])
+  Schedule.of(record.load_le16(1), record.load_le16(3), record.load_le16(5), door)
 }
 
 fn encode_history(history: History) -> [u8; history_size] {
@@ -228,18 +246,18 @@ fn checksum(record: [u8]) -> u32 {
   crc.crc32(0, record[..record.size - checksum_size])
 }
 
-// Writes both copies of the area's record, and of whatever follows it in `bytes`. If it fails or is
-// cut short, a load finds either this record or the one that it would have found before.
-fn save<n>(area: Area, bytes: [u8; n]) fails NotSaved {
-  require area.size <= n <= calendar_size
+// Writes both copies of a record. If it fails or is cut short, a load finds either this record or
+// the one that it would have found before.
+fn save<n>(area: Area, record: [u8; n]) fails NotSaved {
+  require checksum_size < n <= calendar_size
 
   // The copy that a load would use isn't touched until the other one is known to be good.
-  if not is_intact(read_copy<n>(area.primary)[..area.size], area.tag) {
-    write_verified(area.primary, bytes)
-    write_verified(area.backup, bytes)
+  if not is_intact(read_copy<n>(area.primary), area.tag) {
+    write_verified(area.primary, record)
+    write_verified(area.backup, record)
   } else {
-    write_verified(area.backup, bytes)
-    write_verified(area.primary, bytes)
+    write_verified(area.backup, record)
+    write_verified(area.primary, record)
   }
 }
 

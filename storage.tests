@@ -6,6 +6,12 @@ fn schedule_number(n: Int) -> Schedule {
 
 fn history_number(n: Int) -> History { History { windows: u8(n) } }
 
+// As the driver does.
+fn save_learning(schedule: Schedule, history: History) {
+  save_schedule(schedule)
+  save_history(history)
+}
+
 fn weekly(first_week: Int, count: Int) -> Calendar {
   var calendar = Calendar()
   for week in first_week..first_week + count {
@@ -25,7 +31,7 @@ test "blank or zeroed memory holds nothing" {
 }
 
 test "what's saved is read back" (
-  schedule: Schedule?,
+  schedule: Schedule,
   history: History,
   periods: [Period],
   marks: [Mark],
@@ -36,26 +42,39 @@ test "what's saved is read back" (
   with Memory = edit chip {
     save_calendar(calendar)
     save_learning(schedule, history)
-    expect load_schedule() == schedule?.evened()
-      and load_history() == history
-      and load_calendar() == calendar
+    expect load_schedule() == schedule and load_history() == history and load_calendar() == calendar
   }
 }
 
-test "a schedule and a history take two pages, in the documented layout, and aren't written twice" {
+test "a schedule is 41 bytes, in the documented layout, and isn't written twice" {
+  var chip = Eeprom {}
+  var door = DoorPart { compressor_seconds: 300, damper_seconds: 100, defrost_seconds: 256 }
+  (door.hours[7], door.hours[23]) = (200, 30)
+  for _ in 0..2 {
+    with Memory = edit chip { save_schedule(Schedule { ..schedule_number(0), door }) }
+  }
+
+  var record = [u8(0); 41]
+  record[..13].copy_from([5, 0xbc, 0x02, 0xc8, 0x00, 0x84, 0x03, 0x2c, 0x01, 100, 0, 0, 1])
+  (record[20], record[36]) = (200, 30)
+  record[37..].copy_from([0xa2, 0x4c, 0xc2, 0x06])
+  expect chip.bytes[2048..2089] == record and chip.bytes[2112..2153] == record
+  expect chip.bytes_written == 2 * 41
+}
+
+test "a history is in the documented layout, and isn't written twice" {
   var chip = Eeprom {}, history = History { windows: 9, windows_to_recover: 2, door: 33 }
   history.days[0] = Day { compressor: 10, damper: 5 }
   history.days[1] = Day { compressor: 120, damper: 60, is_recovering: true }
   for _ in 0..2 {
-    with Memory = edit chip { save_learning(schedule_number(0), history) }
+    with Memory = edit chip { save_history(history) }
   }
 
-  var page = [u8(0); 32]
-  page[..11].copy_from([1, 0xbc, 0x02, 0xc8, 0x00, 0x84, 0x03, 0xb8, 0x9e, 0xcc, 0x59])
-  page[11..20].copy_from([3, 9, 2, 33, 0b10, 10, 5, 120, 60])
-  page[28..].copy_from([0x1a, 0x8b, 0x44, 0x69])
-  expect chip.bytes[0..32] == page and chip.bytes[32..64] == page
-  expect chip.bytes_written == 64
+  var record = [u8(0); 21]
+  record[..9].copy_from([6, 9, 2, 33, 0b10, 10, 5, 120, 60])
+  record[17..].copy_from([0x96, 0x67, 0xea, 0x9d])
+  expect chip.bytes[2176..2197] == record and chip.bytes[2304..2325] == record
+  expect chip.bytes_written == 2 * 21
 }
 
 test "a calendar is in the documented layout, and isn't written twice" {
@@ -74,33 +93,49 @@ test "a calendar is in the documented layout, and isn't written twice" {
   expect chip.bytes_written == 2 * 1255
 }
 
+// Leaves a record as an earlier driver would have.
+fn save_as_earlier<n>(earlier: Area, record: [u8]) {
+  var shorter = [u8(0); n]
+  shorter[..].copy_from(record[..n])
+  seal(earlier, edit shorter)
+  save(earlier, shorter)
+}
+
 // The second outage matters because the first can leave only one good copy.
 test "two saves in a row can be cut short at any byte" {
   var first = Eeprom {}
-  with Memory = edit first { save_learning(schedule_number(0), history_number(0)) }
-
-  // An earlier driver left the rest of the schedule's pages blank.
-  has_history = each(true, false)
-  if not has_history {
-    for page in [0, 32] { first.bytes[page + 11..page + 32].fill(0xff) }
+  saved = each("as now", "earlier", "earlier, with no history")
+  has_history = saved != "earlier, with no history"
+  with Memory = edit first {
+    if saved == "as now" {
+      save_learning(schedule_number(0), history_number(0))
+    } else {
+      save_as_earlier<11>(:earlier_schedule, encode_schedule(schedule_number(0)))
+      if has_history {
+        save_as_earlier<21>(:earlier_history, encode_history(history_number(0)))
+      }
+    }
   }
 
-  for cuts in 0..65 * 65 {
-    var chip = copy first, held = 0
-    for attempt, cut in [cuts / 65, cuts % 65] {
+  whole = 2 * (schedule_size + history_size)
+  first_cut = each(0..=whole)
+  for second_cut in 0..=whole {
+    var chip = copy first, schedule_held = 0, history_held = 0
+    for attempt, cut in [first_cut, second_cut] {
       (schedule, history) = (schedule_number(attempt + 1), history_number(attempt + 1))
       chip.fails_at = chip.bytes_written + cut
       with Memory = edit chip {
-        if cut < 64 {
+        if cut < whole {
           expect save_learning(schedule, history) fails NotSaved {}
         } else {
           save_learning(schedule, history)
         }
 
-        if cut >= 32 { held = attempt + 1 }
-        expect load_schedule() == schedule_number(held)
+        if cut >= schedule_size { schedule_held = attempt + 1 }
+        if cut >= whole - history_size { history_held = attempt + 1 }
+        expect load_schedule() == schedule_number(schedule_held)
         expect load_history()
-          == if held > 0 or has_history { some(history_number(held)) } else { none }
+          == if history_held > 0 or has_history { some(history_number(history_held)) } else { none }
       }
     }
   }
@@ -167,9 +202,10 @@ test "so are too many marks, an empty one, and a use of 4" {
   expect decode_calendar(record) is none
 }
 
-test "so is a defrost that's too long" {
+test "so is a defrost that's too long, or a door's part that's more than the whole" {
   var record = encode_schedule(schedule_number(0))
-  record.store_le16(5, 20 * 60 + 1)
+  (at, seconds) = each((5, 20 * 60 + 1), (7, 701), (9, 201), (11, 901))
+  record.store_le16(at, u16(seconds))
   expect decode_schedule(record) is none
 }
 

@@ -101,11 +101,8 @@ pub fn tick_on(edit chip: Chip, edit driver: Driver, uptime: Duration, now: Mome
   claim calendar_in(chip.bytes) == calendar_in(old chip.bytes)
 
   spec before = schedule_copies(chip.bytes)
-  spec loaded = schedule_in(chip.bytes)
   status = with Memory = edit chip { driver.tick(uptime, now) }
-  spec record = storage.encode_schedule_or_blank(
-    if driver.has_learned { some(driver.schedule) } else { loaded }
-  )
+  spec record = storage.encode_schedule(driver.schedule)
   prove if driver.schedule != old driver.schedule and not status.has_memory_fault {
     schedule_copies(chip.bytes).are_both(record)
   }

@@ -155,7 +155,7 @@ test "and keeps them if its first save is cut short, even with only one good cop
   put_in_earlier_memory(edit bench)
   bench.memory.bytes[each(1, 33)] ^= 1
   bench.outage(1m)
-  bench.memory.fails_at = each(0..=64)
+  bench.memory.fails_at = each(0..=2 * 41)
   _ = have_meals(edit bench, 3h + 1m)
   expect bench.memory.bytes_written > 0
   expect_earlier_schedule_and_dates(edit bench)
@@ -166,7 +166,7 @@ test "a schedule that couldn't be read at one start isn't wiped by saving the hi
   bench.set_calendar(calendar_of([]))
   put_in_earlier_memory(edit bench)
   expect not have_meals(edit bench, 4h).any(status => status.has_learned)
-  expect bench.memory.bytes[..64] != earlier_memory[..64]
+  expect bench.memory.bytes[2048..].any(byte => byte != 0xff)
   expect_earlier_schedule_and_dates(edit bench)
 }
 
