@@ -133,10 +133,7 @@ pub fn Model.new(saved: History? = none) -> Model {
 
 // `elapsed` is the time since the previous observation. Returns true if this one finished a window.
 pub fn Model.observe(edit self, observation: Observation, elapsed: Duration) -> Bool {
-  opening = if observation.is_door_open { @opening + elapsed } else { 0s }
-  if @opening <= longest_opening < opening { @start_recovery() }
-  @opening = opening
-
+  @time_opening(observation.is_door_open, elapsed)
   length = if @is_after_outage and @count < long_windows {
     long_window_length
   } else {
@@ -153,6 +150,19 @@ pub fn Model.observe(edit self, observation: Observation, elapsed: Duration) -> 
 
   @window = Window { first: observation, latest: observation }
   is_finished
+}
+
+// Call this in place of `observe` in marked time, which isn't a habit. A door that's left ajar then
+// still has to be worked off afterward.
+pub fn Model.pass_over(edit self, is_door_open: Bool, elapsed: Duration) {
+  @time_opening(is_door_open, elapsed)
+  @skip()
+}
+
+fn Model.time_opening(edit self, is_door_open: Bool, elapsed: Duration) {
+  opening = if is_door_open { @opening + elapsed } else { 0s }
+  if @opening <= longest_opening < opening { @start_recovery() }
+  @opening = opening
 }
 
 // Leaves the next day out of what's learned, from the window that's under way.

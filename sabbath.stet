@@ -265,7 +265,7 @@ pub fn Driver.tick(edit self, uptime: Duration, now: Moment?) -> Status
   Relays.write(outputs)
 
   @last_tick = Tick { uptime, time, position }
-  @learn(reading, outputs, elapsed)
+  @learn(reading, outputs, time, elapsed)
   Status { mode, outputs, has_learned: @has_learned, has_memory_fault: @has_memory_fault }
 }
 
@@ -330,11 +330,16 @@ fn Driver.may_cool_off_schedule(self, position: schedule.Position) -> Bool {
 // Each new plan is saved at once, so the schedule for a period is ready even if the power is off
 // when it starts. So is the history, so that learning can go on after an outage. With no reading
 // there's no new plan, which is what freezes the schedule.
-fn Driver.learn(edit self, reading: Reading?, outputs: Outputs, elapsed: Duration) {
+fn Driver.learn(edit self, reading: Reading?, outputs: Outputs, time: Moment?, elapsed: Duration) {
   if @frost.owed > 0 { @model.start_recovery() }
 
-  some(Reading { is_door_open, excess: some(excess) }) = reading else {
+  (some(Reading { is_door_open, excess: some(excess) }), some(now)) = (reading, time) else {
     @model.skip()
+    return
+  }
+
+  if @calendar is some(chosen) and chosen.use_at(now) != marks.usual_use {
+    @model.pass_over(is_door_open, elapsed)
     return
   }
 

@@ -2,10 +2,10 @@
 
 import ../bench { Bench }
 import ../board { Memory }
-import ../sabbath { DoorPart, Period, Schedule, Settings }
+import ../sabbath { DoorPart, Schedule, Settings }
 import ../simulator { Refrigerator }
 import ../storage
-import ./families { utc }
+import ./families { mark, utc }
 import ./helpers { calendar_of, run, tick }
 
 const midnight = utc("2027-01-09T00:00:00")
@@ -26,12 +26,6 @@ fn started_at(now: Moment, minimum_rest: Duration = 5m) -> Bench {
   with Memory = edit bench.memory { storage.save_schedule(afternoons()) }
   bench.outage(0s)
   bench
-}
-
-fn mark(edit bench: Bench, start: Moment, end: Moment, door_use: Int) {
-  var calendar = copy bench.driver.calendar else panic("it has dates")
-  calendar.mark(Period(start, end), door_use)
-  bench.set_calendar(calendar)
 }
 
 fn cooling_in(edit bench: Bench, length: Duration = 30m) -> Duration {

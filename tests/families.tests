@@ -3,7 +3,7 @@
 import time
 
 import ../bench { Bench }
-import ../sabbath { Status }
+import ../sabbath { Period, Status }
 import ./helpers { calendar_of, tick }
 
 // These families keep UTC.
@@ -25,11 +25,22 @@ pub fn Habit.is_door_open(self, now: Moment) -> Bool {
   }
 }
 
-// Lets time pass with the door used at meals, and returns what each tick did.
+// Adds a mark to the calendar that the driver has.
+pub fn mark(edit bench: Bench, start: Moment, end: Moment, door_use: Int) {
+  var calendar = copy bench.driver.calendar else panic("it has no dates")
+  calendar.mark(Period(start, end), door_use)
+  bench.set_calendar(calendar)
+}
+
 pub fn have_meals(edit bench: Bench, length: Duration) -> List<Status> {
+  use_door(edit bench, :at_meals, length)
+}
+
+// Lets time pass, and returns what each tick did.
+pub fn use_door(edit bench: Bench, habit: Habit, length: Duration) -> List<Status> {
   var statuses = List<Status>()
   for _ in 0..length / tick {
-    bench.refrigerator.is_open = Habit.at_meals.is_door_open(bench.now)
+    bench.refrigerator.is_open = habit.is_door_open(bench.now)
     statuses.push(bench.step(tick))
   }
 
