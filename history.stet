@@ -1,8 +1,10 @@
-// What learning keeps through an outage. There's only room for each day's averages.
+// What learning keeps through an outage. That's each day's averages, and the door's habit.
 //
 // A day is eight of the model's windows, whenever they were.
 
 must only panic explicitly
+
+import ./habit { Habit }
 
 pub const windows_per_day = 8
 pub const days_kept = 5
@@ -25,6 +27,7 @@ pub data History {
   door: u8 = 0,
   // How many more windows it takes to work off a door that was left ajar.
   windows_to_recover: u8 = 0,
+  habit: Habit = Habit {},
 } where windows < (days_kept + 1) * windows_per_day
 
 pub fn History.add(edit self, compressor_share: F64, damper_share: F64) {

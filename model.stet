@@ -7,7 +7,8 @@
 //   share of the time = walls + a * door minutes + b * fridge's warming + c * freezer's warming
 //
 // That's fitted to the past week, once for the compressor and once for the damper. A plan is the
-// share that leaves no warming when the door gets its usual use.
+// share that leaves no warming when the door gets its usual use, with the door's part of that
+// spread over the hours at which it's used.
 //
 // The windows are long because a thermometer reads the air, which swings by the minute while the
 // food barely moves. A fit to short ones mistakes the food for a leak, and plans to freeze the
@@ -19,9 +20,10 @@
 must only panic explicitly
 
 import ./board { Outputs, Temperatures }
+import ./habit { weights_of }
 import ./history { History, windows_per_day }
 import ./regression { Regression }
-import ./schedule { Schedule, cycle_seconds, cycles_per_round, max_defrost_seconds }
+import ./schedule { DoorPart, Schedule, cycle_seconds, cycles_per_round, max_defrost_seconds }
 
 const window_length = 3h
 const windows_kept = 7 * windows_per_day
@@ -54,8 +56,14 @@ const longest_opening = 5m
 const usual_error = 0.02
 const fitting_passes = 10
 
-// `excess` is how much warmer than its target each compartment is.
-pub data Observation { excess: Temperatures, is_door_open: Bool, outputs: Outputs }
+// A rule of thumb for how much a minute of door an hour adds to the time that each output is on.
+const compressor_cost = 0.15
+const damper_cost = 0.4
+
+type HourOfDay = Int where 0 <= it < 24
+
+// `excess` is how much warmer than its target each compartment is. The hour is in UTC.
+pub data Observation { excess: Temperatures, is_door_open: Bool, outputs: Outputs, hour: HourOfDay }
 
 // What one window showed. The door's minutes and the degrees of warming are per hour.
 type Sample {
@@ -84,13 +92,17 @@ type Window {
   compressor: Duration = 0s,
   damper: Duration = 0s,
   door: Duration = 0s,
+  seen_by_hour: [Duration; 24] = [0s; 24],
+  door_by_hour: [Duration; 24] = [0s; 24],  // This leaves out the time that it stood ajar.
 }
 
-fn Window.extend(edit self, observation: Observation, elapsed: Duration) {
+fn Window.extend(edit self, observation: Observation, elapsed: Duration, is_ajar: Bool) {
   outputs = @latest.outputs
   if outputs.compressor { @compressor += elapsed }
   if outputs.compressor and outputs.damper { @damper += elapsed }
   if @latest.is_door_open { @door += elapsed }
+  if @latest.is_door_open and not is_ajar { @door_by_hour[@latest.hour] += elapsed }
+  @seen_by_hour[@latest.hour] += elapsed
   @length += elapsed
   @latest = observation
 }
@@ -133,6 +145,7 @@ pub fn Model.new(saved: History? = none) -> Model {
 
 // `elapsed` is the time since the previous observation. Returns true if this one finished a window.
 pub fn Model.observe(edit self, observation: Observation, elapsed: Duration) -> Bool {
+  is_ajar = @opening > longest_opening
   @time_opening(observation.is_door_open, elapsed)
   length = if @is_after_outage and @count < long_windows {
     long_window_length
@@ -142,9 +155,9 @@ pub fn Model.observe(edit self, observation: Observation, elapsed: Duration) -> 
 
   var is_finished = false
   if edit @window is some(window) and elapsed <= longest_gap {
-    window.extend(observation, elapsed)
+    window.extend(observation, elapsed, is_ajar)
     if window.length < length { return false }
-    @add(window.sample(), window.first.excess)
+    @add(copy window)
     is_finished = true
   }
 
@@ -171,16 +184,19 @@ pub fn Model.start_recovery(edit self) { @history.windows_to_recover = windows_p
 // Call this in place of `observe` when there's no reading. It drops the unfinished window.
 pub fn Model.skip(edit self) { @window = none }
 
-// `excess` is from the start of the sample's window.
-fn Model.add(edit self, sample: Sample, excess: Temperatures) {
-  is_catching_up = @is_catching_up(excess)
+fn Model.add(edit self, window: Window) {
+  sample = window.sample()
+  is_catching_up = @is_catching_up(window.first.excess)
   @samples.copy_items(0, 1, windows_kept - 1)
   @samples[0] = Sample { ..sample, is_recovering: @history.windows_to_recover > 0 }
   if @count < windows_kept { @count += 1 }
 
   @history.add_door(sample.door_minutes)
-  if sample.door_minutes <= most_door_minutes and not is_catching_up {
-    @history.add(sample.compressor_share, sample.damper_share)
+  if sample.door_minutes <= most_door_minutes {
+    if not is_catching_up { @history.add(sample.compressor_share, sample.damper_share) }
+    for hour in 0..24 {
+      @history.habit.hours[hour].add(window.seen_by_hour[hour], window.door_by_hour[hour])
+    }
   }
 
   if @history.windows_to_recover > 0 { @history.windows_to_recover -= 1 }
@@ -201,9 +217,10 @@ pub fn Model.plan(self) -> Schedule? {
 
 fn Model.plan_from_history(self) -> Schedule? {
   if @history.windows < windows_needed { return none }
-  schedule_for(
+  @schedule_for(
     @history.usual_share(day => day.compressor),
     @history.usual_share(day => day.damper),
+    @door_minutes_by_hour().sum() / 24.0,
     @history.door_minutes(),
   )
 }
@@ -226,21 +243,42 @@ fn Model.plan_from_samples(self) -> Schedule? {
 
   // A door that was left ajar isn't a habit, but its frost is there to be melted.
   damp_minutes = max(door_minutes, mean_door_minutes(@samples[..windows_per_day]))
-  schedule_for(compressor_share, damper_share, damp_minutes)
+  @schedule_for(compressor_share, damper_share, door_minutes, damp_minutes)
 }
 
-fn schedule_for(compressor_share: F64, damper_share: F64, damp_minutes: F64) -> Schedule {
+fn Model.door_minutes_by_hour(self) -> [F64; 24] {
+  @history.habit.door_minutes(unseen: @history.door_minutes())
+}
+
+// The shares are what's needed with the door's usual use, which is `door_minutes` an hour.
+fn Model.schedule_for(
+  self,
+  compressor_share: F64,
+  damper_share: F64,
+  door_minutes: F64,
+  damp_minutes: F64,
+) -> Schedule {
   // The defrost cycle does no cooling, so the others make up for it.
   stretched_cycle = F64(cycle_seconds * cycles_per_round) / F64(cycles_per_round - 1)
   compressor_seconds = to_seconds(compressor_share * stretched_cycle, cycle_seconds)
-  Schedule {
-    compressor_seconds,
-    damper_seconds: to_seconds(damper_share * stretched_cycle, compressor_seconds),
-    defrost_seconds: to_seconds(
-      60.0 * defrost_minutes(compressor_share, damp_minutes),
-      max_defrost_seconds,
-    ),
+  damper_seconds = to_seconds(damper_share * stretched_cycle, compressor_seconds)
+  defrost_seconds = to_defrost_seconds(compressor_share, damp_minutes)
+  even = Schedule { compressor_seconds, damper_seconds, defrost_seconds }
+  hours = weights_of(@door_minutes_by_hour()) else return even
+
+  // The door's part is what wouldn't be needed if it stayed shut.
+  shut_compressor = compressor_share / (1.0 + compressor_cost * door_minutes)
+  shut_damper = damper_share / (1.0 + damper_cost * door_minutes)
+  shut_defrost = to_defrost_seconds(shut_compressor, max(damp_minutes - door_minutes, 0.0))
+  door = DoorPart {
+    compressor_seconds: compressor_seconds
+      - to_seconds(shut_compressor * stretched_cycle, compressor_seconds),
+    damper_seconds: damper_seconds - to_seconds(shut_damper * stretched_cycle, damper_seconds),
+    defrost_seconds: defrost_seconds - min(shut_defrost, defrost_seconds),
+    hours,
   }
+
+  Schedule { ..even, door }
 }
 
 // Moves the samples that are wanted to the front, and returns how many there are.
@@ -263,8 +301,10 @@ fn mean_door_minutes(samples: [Sample]) -> F64 {
 
 // No sensor sees the frost. This is a rule of thumb: it gathers while the coil is cold, and its
 // water comes in by the door.
-fn defrost_minutes(compressor_share: F64, door_minutes: F64) -> F64 {
-  6.0 + 6.0 * compressor_share + 6.0 * door_minutes
+fn to_defrost_seconds(compressor_share: F64, door_minutes: F64) -> u16 {
+  claim result <= max_defrost_seconds
+
+  to_seconds(60.0 * (6.0 + 6.0 * compressor_share + 6.0 * door_minutes), max_defrost_seconds)
 }
 
 // A refrigerator that needs more than the limit gets all that there is.

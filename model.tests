@@ -4,11 +4,11 @@ fn Model.watch(edit self, length: Duration, cooling_minutes: Int = 20, door_minu
   for minute in 0..length / 1m {
     outputs = Outputs { compressor: minute % 60 < cooling_minutes }
     is_door_open = minute % 60 < door_minutes
-    _ = @observe(Observation { excess: steady, is_door_open, outputs }, 1m)
+    _ = @observe(Observation { excess: steady, is_door_open, outputs, hour: minute / 60 % 24 }, 1m)
   }
 }
 
-const idle = Observation { excess: steady, is_door_open: false, outputs: Outputs {} }
+const idle = Observation { excess: steady, is_door_open: false, outputs: Outputs {}, hour: 0 }
 
 fn started() -> Model {
   var model = Model()

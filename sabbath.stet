@@ -343,7 +343,8 @@ fn Driver.learn(edit self, reading: Reading?, outputs: Outputs, time: Moment?, e
     return
   }
 
-  if not @model.observe(Observation { excess, is_door_open, outputs }, elapsed) { return }
+  hour = now.seconds().floor_div(3600).floor_mod(24)
+  if not @model.observe(Observation { excess, is_door_open, outputs, hour }, elapsed) { return }
   if @model.plan() is some(plan) {
     (@schedule, @has_learned) = (plan, true)
     @round.follow(plan)

@@ -122,8 +122,12 @@ internal fn Schedule.plan(self, cycle: Cycle, occasion: Occasion?) -> Times {
   Times { compressor: max(compressor, damper), damper }
 }
 
+// Three hours. Food that's too warm loses heat faster by itself, so making up for any longer would
+// freeze it by morning.
+const catch_up_cycles = 6
+
 // The door's part goes where the door is used. What doesn't fit in a cycle, or falls in a defrost,
-// is made up in the next ones, for up to a day.
+// is made up in the next few.
 fn Schedule.cooling(
   self,
   usual: u16,
@@ -136,7 +140,7 @@ fn Schedule.cooling(
   some(Occasion { half_hour, door_use }) = occasion else return usual
   shut = Int(usual - door_part)
   var owed = 0
-  for ago in reverse 0..cycles_per_day {
+  for ago in reverse 0..=catch_up_cycles {
     owed += Int(door_part) * door_use * @weight_at(half_hour - ago)
     if ago > 0 and (cycle - ago).floor_mod(cycles_per_round) != defrost_cycle {
       owed = max(owed - (cycle_seconds - shut) * average_weight, 0)

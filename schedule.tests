@@ -26,6 +26,12 @@ test "what doesn't fit, or falls in a defrost, is made up in the next cycles" {
     == [1800, 1800, 1800, 840, 720]
 }
 
+test "what's still not made up after three hours is dropped" {
+  var schedule = daytime()
+  schedule.door.hours[16] = 230
+  expect [39, 40].map(at => schedule.plan_at(at, 3).compressor) == [1800, 960]
+}
+
 test "a defrost is for the door's use since the last one" {
   expect [0, 1, 2, 3].map(door_use => daytime().plan_at(23, door_use).heater)
     == [370, 535, 700, 865]
@@ -34,13 +40,13 @@ test "a defrost is for the door's use since the last one" {
   expect daytime().plan(23, none) == Times { heater: 600 }
 }
 
-test "at use 1, a day has as much cooling as an even one, however the door's hours fall" (
+test "at use 1, a day has an even one's cooling, unless it would take over three hours to catch up" (
   seconds: (u16, u16),
   openings: [u8; 23],
   first_cycle: Cycle,
 ) {
   usual = seconds.0 % 1801
-  door_part = seconds.1 % (usual + 1)
+  door_part = seconds.1 % (usual + 1) / each(u16(1), u16(8))
   var door = DoorPart { compressor_seconds: door_part, damper_seconds: door_part }
   for opening in openings { door.hours[opening % 24] += 10 }
   schedule = Schedule { compressor_seconds: usual, damper_seconds: usual, defrost_seconds: 0, door }
@@ -55,7 +61,14 @@ test "at use 1, a day has as much cooling as an even one, however the door's hou
     damper += plan.damper
   }
 
-  expect compressor == 46 * Int(usual) and damper == compressor
+  expect compressor <= 46 * Int(usual) and damper == compressor
+
+  // Either all of the door's part fits in three hours, or no hour has more than fits in one cycle.
+  room = 1800 - Int(usual - door_part)
+  if 46 * Int(door_part) <= 6 * room
+      or door.hours.all(weight => 2 * Int(weight) * Int(door_part) <= 10 * room) {
+    expect compressor == 46 * Int(usual)
+  }
 }
 
 test "counting on from one time reaches the position of a later one" (start: u32, ms: u32) {

@@ -5,8 +5,9 @@
 //   Addresses   Size  Record
 //   2048, 2112  41    5, the compressor's, damper's and heater's seconds (u16), the door's part of
 //                     each (u16), its 24 hours (u8), then a CRC-32
-//   2176, 2304  21    6, the history's windows, windows to recover and door (u8), a bit for each
-//                     day that's recovering, 6 days' compressor and damper (u8), then a CRC-32
+//   2176, 2304  93    6, the history's windows, windows to recover and door (u8), a bit for each
+//                     day that's recovering, 6 days' compressor and damper (u8), 24 hours' door
+//                     (u16) and minutes seen (u8), then a CRC-32
 //   2816, 64    1255  4, a count (u8), 120 periods' start and end minutes (u32), a count (u8), 32
 //                     marks' start and end minutes (u32) and use (u8), then a CRC-32
 //
@@ -28,13 +29,15 @@ import crc
 
 import ./board { Memory, memory_size }
 import ./calendar { Calendar, Period, max_periods }
+import ./habit { Hour }
 import ./history { Day, History, days_kept, windows_per_day }
 import ./marks { Mark, max_marks }
 import ./schedule { DoorPart, Schedule }
 
 const checksum_size = 4
 const schedule_size = 1 + 12 + 24 + checksum_size
-const history_size = 5 + 2 * (days_kept + 1) + checksum_size
+const habit_at = 5 + 2 * (days_kept + 1)
+const history_size = habit_at + 3 * 24 + checksum_size
 const marks_at = 2 + 8 * max_periods
 const calendar_size = marks_at + 1 + 9 * max_marks + checksum_size
 
@@ -128,6 +131,11 @@ fn encode_history(history: History) -> [u8; history_size] {
     record[6 + 2 * index] = day.damper
   }
 
+  for index, hour in history.habit.hours {
+    record.store_le16(habit_at + 3 * index, hour.door)
+    record[habit_at + 3 * index + 2] = hour.minutes_seen
+  }
+
   seal(:history, edit record)
   record
 }
@@ -143,6 +151,11 @@ fn decode_history(record: [u8]) -> History? {
       damper: record[6 + 2 * index],
       is_recovering: (record[4] >> index & 1) == 1,
     }
+  }
+
+  for index in 0..24 {
+    at = habit_at + 3 * index
+    history.habit.hours[index] = Hour { door: record.load_le16(at), minutes_seen: record[at + 2] }
   }
 
   history

@@ -66,15 +66,17 @@ test "a history is in the documented layout, and isn't written twice" {
   var chip = Eeprom {}, history = History { windows: 9, windows_to_recover: 2, door: 33 }
   history.days[0] = Day { compressor: 10, damper: 5 }
   history.days[1] = Day { compressor: 120, damper: 60, is_recovering: true }
+  history.habit.hours[1] = Hour { door: 0x0102, minutes_seen: 60 }
   for _ in 0..2 {
     with Memory = edit chip { save_history(history) }
   }
 
-  var record = [u8(0); 21]
+  var record = [u8(0); 93]
   record[..9].copy_from([6, 9, 2, 33, 0b10, 10, 5, 120, 60])
-  record[17..].copy_from([0x96, 0x67, 0xea, 0x9d])
-  expect chip.bytes[2176..2197] == record and chip.bytes[2304..2325] == record
-  expect chip.bytes_written == 2 * 21
+  record[20..23].copy_from([2, 1, 60])
+  record[89..].copy_from([0xed, 0x1e, 0x14, 0x07])
+  expect chip.bytes[2176..2269] == record and chip.bytes[2304..2397] == record
+  expect chip.bytes_written == 2 * 93
 }
 
 test "a calendar is in the documented layout, and isn't written twice" {

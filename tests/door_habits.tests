@@ -25,15 +25,20 @@ fn food_range(ordinary: Habit, in_period: Habit, minimum_rest: Duration = 5m) ->
   (range.coldest, range.warmest)
 }
 
-test "with ten minutes of door a day or less, used as usual, food stays between 1 and 5 °C" {
+test "with ten minutes of door a day or less, used as usual, food stays between 2 and 4.5 °C" {
   set_time_limit(120s)
-  expect food_range(:at_meals, :at_meals) == (1.5, 5.0)
-  expect food_range(:every_half_hour, :every_half_hour) == (1.0, 5.0)
+  expect food_range(:at_meals, :at_meals) == (2.0, 4.5)
+  expect food_range(:every_half_hour, :every_half_hour) == (2.0, 4.5)
+}
+
+test "with a busy door, it stays between 2 and 5 °C" {
+  set_time_limit(120s)
+  expect food_range(:every_ten_minutes, :every_ten_minutes) == (2.0, 5.0)
 }
 
 test "a compressor that needs a long rest lets it get a degree warmer" {
   set_time_limit(120s)
-  expect food_range(:at_meals, :at_meals, minimum_rest: 15m) == (1.0, 6.0)
+  expect food_range(:at_meals, :at_meals, minimum_rest: 15m) == (1.5, 5.5)
 }
 
 // A family that opens the door at meals has it learn for `history`, and leaves it ajar just once,
@@ -86,35 +91,30 @@ test "nor does any one opening of up to an hour, whenever it was" (
 
 test "nor do two or four hours, once the extra defrosts have cleared the ice" {
   (hour, history, after, length, coldest) =
-    each((0, 58h, 604m, 2h, 2.0), (19, 60h, 715m, 4h, 1.0), (0, 168h, 144h, 4h, 2.0))
+    each((0, 58h, 604m, 2h, 2.5), (19, 60h, 715m, 4h, 1.0), (0, 168h, 144h, 4h, 2.5))
 
-  expect food_after_ajar(33.0, hour, history, after, length) == FoodRange { coldest, warmest: 5.0 }
+  expect food_after_ajar(33.0, hour, history, after, length) == FoodRange { coldest, warmest: 4.0 }
 }
 
 // The tests below record where rule 6 in NOTES.md isn't met, so that it can't get worse unnoticed.
 
-test "with a busy door, food is too cold by morning and too warm by evening" {
+test "a door that's kept shut in a period that isn't marked leaves food too cold" {
   set_time_limit(120s)
-  expect food_range(:every_ten_minutes, :every_ten_minutes) == (-1.5, 6.0)
+  expect food_range(:at_meals, :shut) == (-1.5, 4.5)
+  expect food_range(:every_ten_minutes, :shut) == (-8.5, 4.5)
 }
 
-test "a door that's kept shut in the period leaves food too cold" {
+test "a door that's busier in a period that isn't marked leaves food too warm" {
   set_time_limit(120s)
-  expect food_range(:at_meals, :shut) == (0.0, 4.5)
-  expect food_range(:every_ten_minutes, :shut) == (-6.0, 4.5)
-}
-
-test "a door that's busier in the period leaves food too warm" {
-  set_time_limit(120s)
-  expect food_range(:at_meals, :every_ten_minutes) == (1.5, 10.5)
+  expect food_range(:at_meals, :every_ten_minutes) == (2.5, 11.0)
 }
 
 test "a door that was open for hours does harm if there's no time to clear the ice, or to learn" {
   (kitchen, hour, history, after, length, coldest, warmest) = each(
-    (22.0, 0, 168h, 150h, 8h, 3.0, 12.5),
-    (33.0, 0, 168h, 150h, 8h, 2.5, 21.5),
-    (33.0, 0, 168h, 102h, 18h, 4.0, 11.5),
-    (33.0, 8, 63h, 12h, 12h, -5.5, 4.0),
+    (22.0, 0, 168h, 150h, 8h, 3.5, 12.0),
+    (33.0, 0, 168h, 150h, 8h, 3.0, 21.0),
+    (33.0, 0, 168h, 102h, 18h, 3.5, 10.5),
+    (33.0, 8, 63h, 12h, 12h, -6.0, 4.0),
   )
 
   expect food_after_ajar(kitchen, hour, history, after, length) == FoodRange { coldest, warmest }

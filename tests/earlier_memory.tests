@@ -5,7 +5,7 @@ import crc
 import ../bench { Bench }
 import ../sabbath { Calendar, NotSaved, Period, Schedule, Settings }
 import ../simulator { Refrigerator }
-import ./families { first_start }
+import ./families { FoodRange, Habit, first_start, mark, use_door }
 import ./helpers { calendar_of }
 
 // Written after a week in a 33 °C kitchen, with a busy door.
@@ -80,4 +80,20 @@ test "once that's finished, the earlier dates can't come back" {
   for address in [2820, 70] { bench.memory.bytes[address] ^= 1 }
   bench.outage(0s)
   expect bench.driver.calendar is none
+}
+
+test "its history still counts, so the first stretch that's learned gives a schedule that heeds marks" {
+  var bench = started_at(first_start + 168h - 5h), range = FoodRange {}
+  bench.refrigerator.kitchen = 33.0
+  (start, end) = (first_start + 168h, first_start + 168h + 73h)
+  mark(edit bench, start, end, 0)
+  _ = use_door(edit bench, :every_ten_minutes, 3h)
+  expect bench.driver.schedule == earlier_schedule
+  range.watch(
+    edit bench,
+    start,
+    end,
+    now => now < start and Habit.every_ten_minutes.is_door_open(now),
+  )
+  expect 1.0 <= range.coldest and range.warmest <= 5.0
 }

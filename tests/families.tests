@@ -59,9 +59,24 @@ pub fn FoodRange.live(
 ) {
   end = start + 73h
   bench.set_calendar(calendar_of([(start, end)]))
+  @watch(
+    edit bench,
+    start,
+    end,
+    now => (if now < start { ordinary } else { in_period }).is_door_open(now),
+  )
+}
+
+// Lives until `end` with the calendar that it has, and takes in the time from `start`.
+pub fn FoodRange.watch(
+  edit self,
+  edit bench: Bench,
+  start: Moment,
+  end: Moment,
+  is_door_open: fn(Moment) -> Bool,
+) {
   while bench.now < end {
-    habit = if bench.now < start { ordinary } else { in_period }
-    bench.refrigerator.is_open = habit.is_door_open(bench.now)
+    bench.refrigerator.is_open = is_door_open(bench.now)
     _ = bench.step(tick)
     if bench.now < start { continue }
     half_degrees = bench.refrigerator.food.fridge * 2.0

@@ -187,12 +187,12 @@ fn food_after_outages(gap: Duration, length: Duration) -> FoodRange {
 
 test "outages that are closer together, or long and twice a day, skew what's learned" {
   set_time_limit(120s)
-  expect food_after_outages(gap: 6h, length: 1m) == FoodRange { coldest: 0.0, warmest: 6.5 }
-  expect food_after_outages(gap: 12h, length: 1h) == FoodRange { coldest: 1.0, warmest: 7.5 }
+  expect food_after_outages(gap: 6h, length: 1m) == FoodRange { coldest: 0.0, warmest: 6.0 }
+  expect food_after_outages(gap: 12h, length: 1h) == FoodRange { coldest: 1.5, warmest: 7.0 }
 }
 
 test "an outage forgets the defrosts that are owed, so the ice stays and is learned as a habit" {
-  (shut_for, coldest, warmest) = each((60h, 5.5, 14.5), (108h, -12.5, 3.5))
+  (shut_for, coldest, warmest) = each((60h, 5.5, 14.0), (108h, -11.5, 3.5))
   var bench = plugged_in_before(first_start, 14 * 24h, 33.0), range = FoodRange {}
   _ = have_meals(edit bench, 14 * 24h - shut_for - 8h)
   bench.refrigerator.is_open = true

@@ -1,8 +1,9 @@
 // A family marks the time when it has guests or is away.
 
 import ../bench { Bench }
+import ../board { Outputs }
 import ../simulator { Refrigerator }
-import ./families { FoodRange, Habit, first_start, have_meals, mark, use_door }
+import ./families { FoodRange, Habit, first_start, have_meals, mark, use_door, utc }
 import ./helpers { calendar_of, run, tick }
 
 const end = first_start + 73h
@@ -11,6 +12,73 @@ fn plugged_in(lead: Duration, kitchen: F64) -> Bench {
   var bench = Bench(first_start - lead, Refrigerator { kitchen })
   bench.set_calendar(calendar_of([(first_start, end)]))
   bench
+}
+
+fn expect_food_between(
+  edit bench: Bench,
+  coldest: F64,
+  warmest: F64,
+  is_door_open: fn(Moment) -> Bool,
+) {
+  var range = FoodRange {}
+  range.watch(edit bench, first_start, end, is_door_open)
+  expect coldest <= range.coldest and range.warmest <= warmest
+}
+
+test "a busy family that's away for the period finds its food fresh" {
+  var bench = plugged_in(7 * 24h, each(12.0, 22.0, 33.0))
+  mark(edit bench, first_start, end, 0)
+  _ = use_door(edit bench, :every_ten_minutes, 7 * 24h)
+  expect_food_between(edit bench, 1.0, 5.0, _ => false)
+}
+
+const guests_leave = utc("2027-01-10T17:27:00")
+
+// Guests come for one period, and the family is away for the next. It's returned as they arrive.
+fn guests_and_then_a_trip(kitchen: F64) -> Bench {
+  var bench = plugged_in(7 * 24h, kitchen)
+  bench.set_calendar(calendar_of([(first_start, guests_leave), (guests_leave, end)]))
+  mark(edit bench, first_start, guests_leave, 3)
+  mark(edit bench, guests_leave, end, 0)
+  _ = use_door(edit bench, :every_half_hour, 7 * 24h)
+  bench
+}
+
+test "periods that meet keep their own marks, and the food stays fresh through both" {
+  var bench = guests_and_then_a_trip(each(12.0, 22.0, 33.0))
+  calendar = copy bench.driver.calendar else panic("it has dates")
+  expect calendar.periods().size == 1
+  expect calendar.use_at(guests_leave - 1s) == 3 and calendar.use_at(guests_leave) == 0
+  expect_food_between(
+    edit bench,
+    1.0,
+    6.0,
+    now => now < guests_leave and Habit.every_ten_minutes.is_door_open(now),
+  )
+}
+
+fn writes_until(edit bench: Bench, until: Moment) -> List<Outputs> {
+  run(edit bench, until - bench.now).map(status => status.outputs)
+}
+
+test "if the clock loses the time, the uptime carries the hours and the marks forward" {
+  var working = guests_and_then_a_trip(each(12.0, 22.0, 33.0))
+  _ = writes_until(edit working, utc("2027-01-09T18:00:00"))
+  var lost = copy working
+  for (is_clock_set, until) in [(false, utc("2027-01-11T06:00:00")), (true, end)] {
+    lost.is_clock_set = is_clock_set
+    expect writes_until(edit lost, until) == writes_until(edit working, until)
+  }
+}
+
+test "if the power fails and the time stays unknown, the marks change nothing" {
+  var marked = guests_and_then_a_trip(each(12.0, 22.0, 33.0))
+  _ = writes_until(edit marked, utc("2027-01-09T18:00:00"))
+  marked.is_clock_set = false
+  marked.outage(1m)
+  var unmarked = copy marked
+  mark(edit unmarked, first_start, end, 1)
+  expect writes_until(edit marked, end) == writes_until(edit unmarked, end)
 }
 
 test "marked time changes nothing that's been learned, however long it lasts" {
@@ -61,4 +129,5 @@ test "a trip of ten days isn't learned as a habit" {
   before = bench.driver.schedule
   _ = use_door(edit bench, :shut, 10 * 24h)
   expect bench.driver.schedule == before
+  expect_food_between(edit bench, 1.0, 5.5, now => Habit.every_ten_minutes.is_door_open(now))
 }
