@@ -1,4 +1,4 @@
-// At what hours the family uses the door.
+// At what hours the family uses the door, and what that costs.
 
 must only panic explicitly
 
@@ -13,8 +13,26 @@ const door_steps = 1000.0
 // How long the door is open in one hour of the day, and how many minutes that's the average of.
 pub data Hour { door: u16 = 0, minutes_seen: u8 = 0 }
 
+// How much a minute of door an hour adds to the time that each output is on, in thousandths of what
+// it needs with the door shut. Unlike those times, that changes little with the seasons.
+//
+// It starts as a rule of thumb, which stands until enough of the door has been seen.
+pub data DoorCost { compressor: u16 = 150, damper: u16 = 400 }
+
+const cost_steps = 1000.0
+
 // The hours are in UTC.
-pub data Habit { hours: [Hour; 24] = [Hour {}; 24] }
+pub data Habit { hours: [Hour; 24] = [Hour {}; 24], cost: DoorCost = DoorCost {} }
+
+// How much of a share of the time would be left if the door stayed shut.
+pub fn without_door(share: F64, cost: u16, door_minutes: F64) -> F64 {
+  share / (1.0 + F64(cost) / cost_steps * door_minutes)
+}
+
+// Moves a cost toward one that was measured. A `weight` of 1 takes it all the way.
+pub fn revised(cost: u16, measured: F64, weight: F64) -> u16 {
+  u16((F64(cost) + (measured * cost_steps - F64(cost)) * weight).round().to_int_clamped(0, 0xffff))
+}
 
 // Takes in a time `seen`, within one hour of the day, during which the door was `open` this long.
 pub fn Hour.add(edit self, seen: Duration, open: Duration) {

@@ -1,10 +1,11 @@
 // Learns how much cooling the refrigerator needs, and plans a schedule that supplies it.
 //
 // The model is a heat balance. Over a few hours, the cooling that was delivered equals the heat
-// that came through the walls, plus the heat that came through the door, less what the contents
-// kept:
+// that came through the walls, plus the heat that came through the door and from the heater, less
+// what the contents kept:
 //
-//   share of the time = walls + a * door minutes + b * fridge's warming + c * freezer's warming
+//   share of the time = walls + a * door minutes + b * heater's share
+//     + c * fridge's warming + d * freezer's warming
 //
 // That's fitted to the past week, once for the compressor and once for the damper. A plan is the
 // share that leaves no warming when the door gets its usual use, with the door's part of that
@@ -20,7 +21,7 @@
 must only panic explicitly
 
 import ./board { Outputs, Temperatures }
-import ./habit { weights_of }
+import ./habit { revised, weights_of, without_door }
 import ./history { History, windows_per_day }
 import ./regression { Regression }
 import ./schedule { DoorPart, Schedule, cycle_seconds, cycles_per_round, max_defrost_seconds }
@@ -56,9 +57,18 @@ const longest_opening = 5m
 const usual_error = 0.02
 const fitting_passes = 10
 
-// A rule of thumb for how much a minute of door an hour adds to the time that each output is on.
-const compressor_cost = 0.15
-const damper_cost = 0.4
+// The food follows the air about this far behind, and holds most of the heat. Going by the air
+// alone would put the door's cost out by a third, depending on where the windows end.
+const food_lag = 1h
+const food_part = 0.8
+
+// Telling what the door costs takes all the windows that fit between two outages a day apart, and
+// door minutes that vary by at least this much among them, as a standard deviation.
+const windows_for_cost = 7
+const least_door_spread = 0.1
+
+// It's also too small to tell for an output that's on for less of the time than this.
+const least_share = 0.05
 
 type HourOfDay = Int where 0 <= it < 24
 
@@ -70,27 +80,39 @@ type Sample {
   compressor_share: F64,
   damper_share: F64,
   door_minutes: F64,
+  heater_share: F64,
   warming: Temperatures,
   is_recovering: Bool = false,  // The door was left ajar, and that isn't yet worked off.
 }
 
-const term_count = 4
+const term_count = 5
 
 type Terms = [F64; term_count]
 
-fn terms(door_minutes: F64, warming: Temperatures) -> Terms {
-  [1.0, door_minutes, warming.fridge, warming.freezer]
+fn terms(door_minutes: F64, heater_share: F64, warming: Temperatures) -> Terms {
+  [1.0, door_minutes, heater_share, warming.fridge, warming.freezer]
 }
 
 const steady = Temperatures { fridge: 0.0, freezer: 0.0 }
 
-// A window that's under way, and how long each thing has been on or open in it.
+fn moved(from: Temperatures, toward: Temperatures, part: F64) -> Temperatures {
+  Temperatures {
+    fridge: from.fridge + (toward.fridge - from.fridge) * part,
+    freezer: from.freezer + (toward.freezer - from.freezer) * part,
+  }
+}
+
+// A window that's under way, and how long each thing has been on or open in it. The food's excess
+// is an estimate.
 type Window {
   first: Observation,
   latest: Observation,
+  first_food: Temperatures,
+  food: Temperatures,
   length: Duration = 0s,
   compressor: Duration = 0s,
   damper: Duration = 0s,
+  heater: Duration = 0s,
   door: Duration = 0s,
   seen_by_hour: [Duration; 24] = [0s; 24],
   door_by_hour: [Duration; 24] = [0s; 24],  // This leaves out the time that it stood ajar.
@@ -100,23 +122,28 @@ fn Window.extend(edit self, observation: Observation, elapsed: Duration, is_ajar
   outputs = @latest.outputs
   if outputs.compressor { @compressor += elapsed }
   if outputs.compressor and outputs.damper { @damper += elapsed }
+  if outputs.heater { @heater += elapsed }
   if @latest.is_door_open { @door += elapsed }
   if @latest.is_door_open and not is_ajar { @door_by_hour[@latest.hour] += elapsed }
   @seen_by_hour[@latest.hour] += elapsed
   @length += elapsed
   @latest = observation
+  @food = moved(@food, observation.excess, elapsed.float_seconds() / food_lag.float_seconds())
 }
 
 fn Window.sample(self) -> Sample {
   seconds = @length.float_seconds()
   hours = seconds / 3600.0
+  before = moved(@first.excess, @first_food, food_part)
+  after = moved(@latest.excess, @food, food_part)
   Sample {
     compressor_share: @compressor.float_seconds() / seconds,
     damper_share: @damper.float_seconds() / seconds,
     door_minutes: @door.float_seconds() / 60.0 / hours,
+    heater_share: @heater.float_seconds() / seconds,
     warming: Temperatures {
-      fridge: (@latest.excess.fridge - @first.excess.fridge) / hours,
-      freezer: (@latest.excess.freezer - @first.excess.freezer) / hours,
+      fridge: (after.fridge - before.fridge) / hours,
+      freezer: (after.freezer - before.freezer) / hours,
     },
   }
 }
@@ -133,7 +160,14 @@ pub type Model {
 
 // `saved` is the history from before an outage.
 pub fn Model.new(saved: History? = none) -> Model {
-  blank = Sample { compressor_share: 0.0, damper_share: 0.0, door_minutes: 0.0, warming: steady }
+  blank = Sample {
+    compressor_share: 0.0,
+    damper_share: 0.0,
+    door_minutes: 0.0,
+    heater_share: 0.0,
+    warming: steady,
+  }
+
   Model {
     samples: [blank; windows_kept],
     count: 0,
@@ -153,15 +187,17 @@ pub fn Model.observe(edit self, observation: Observation, elapsed: Duration) -> 
     window_length
   }
 
-  var is_finished = false
+  var is_finished = false, food = observation.excess
   if edit @window is some(window) and elapsed <= longest_gap {
     window.extend(observation, elapsed, is_ajar)
     if window.length < length { return false }
+    food = window.food
     @add(copy window)
+    @revise_cost()
     is_finished = true
   }
 
-  @window = Window { first: observation, latest: observation }
+  @window = Window { first: observation, latest: observation, first_food: food, food }
   is_finished
 }
 
@@ -226,24 +262,56 @@ fn Model.plan_from_history(self) -> Schedule? {
 }
 
 fn Model.plan_from_samples(self) -> Schedule? {
-  var usual = copy @samples
-  var usual_count = keep(edit usual[..@count], sample => sample.door_minutes <= most_door_minutes)
-  if usual_count < windows_needed { return none }
-
-  // If that would leave less than a day, long openings are this family's habit.
-  if usual[..usual_count].count(sample => not sample.is_recovering) >= windows_per_day {
-    usual_count = keep(edit usual[..usual_count], sample => not sample.is_recovering)
+  if @samples[..@count].count(sample => sample.door_minutes <= most_door_minutes) < windows_needed {
+    return none
   }
 
+  var usual = copy @samples
+  usual_count = keep_usual(edit usual[..@count])
   samples = usual[..usual_count]
   door_minutes = mean_door_minutes(samples)
-  goal = terms(door_minutes, steady)
+  goal = steady_terms(samples, door_minutes)
   compressor_share = predict(fit(samples, sample => sample.compressor_share), goal)
   damper_share = predict(fit(samples, sample => sample.damper_share), goal)
 
   // A door that was left ajar isn't a habit, but its frost is there to be melted.
   damp_minutes = max(door_minutes, mean_door_minutes(@samples[..windows_per_day]))
   @schedule_for(compressor_share, damper_share, door_minutes, damp_minutes)
+}
+
+// The costs are saved, so an outage doesn't lose them. The fewer samples there have been since, the
+// less they move.
+fn Model.revise_cost(edit self) {
+  var usual = copy @samples
+  usual_count = keep_usual(edit usual[..@count])
+  if usual_count < windows_for_cost { return }
+
+  samples = usual[..usual_count]
+  mean = mean_door_minutes(samples)
+  variance = samples.sum(sample => (sample.door_minutes - mean).powi(2)) / F64(samples.size)
+  if variance.sqrt() < least_door_spread { return }
+
+  weight = F64(samples.size) / F64(windows_kept)
+  edit cost = @history.habit.cost
+  if door_cost(samples, sample => sample.compressor_share) is some(measured) {
+    cost.compressor = revised(cost.compressor, measured, weight)
+  }
+
+  if door_cost(samples, sample => sample.damper_share) is some(measured) {
+    cost.damper = revised(cost.damper, measured, weight)
+  }
+}
+
+fn door_cost(samples: [Sample], share_of: fn(Sample) -> F64) -> F64? {
+  coefficients = fit(samples, share_of)
+  shut = predict(coefficients, steady_terms(samples, 0.0))
+  if shut < least_share { return none }
+  predict(coefficients, steady_terms(samples, 1.0)) / shut - 1.0
+}
+
+// The terms for that much door, with the usual defrosts and no warming.
+fn steady_terms(samples: [Sample], door_minutes: F64) -> Terms {
+  terms(door_minutes, samples.sum(sample => sample.heater_share) / F64(samples.size), steady)
 }
 
 fn Model.door_minutes_by_hour(self) -> [F64; 24] {
@@ -267,8 +335,8 @@ fn Model.schedule_for(
   hours = weights_of(@door_minutes_by_hour()) else return even
 
   // The door's part is what wouldn't be needed if it stayed shut.
-  shut_compressor = compressor_share / (1.0 + compressor_cost * door_minutes)
-  shut_damper = damper_share / (1.0 + damper_cost * door_minutes)
+  shut_compressor = without_door(compressor_share, @history.habit.cost.compressor, door_minutes)
+  shut_damper = without_door(damper_share, @history.habit.cost.damper, door_minutes)
   shut_defrost = to_defrost_seconds(shut_compressor, max(damp_minutes - door_minutes, 0.0))
   door = DoorPart {
     compressor_seconds: compressor_seconds
@@ -279,6 +347,17 @@ fn Model.schedule_for(
   }
 
   Schedule { ..even, door }
+}
+
+// Moves the samples that are to be learned from to the front, and returns how many there are.
+fn keep_usual(edit samples: [Sample]) -> Size {
+  claim result <= samples.size
+
+  count = keep(edit samples, sample => sample.door_minutes <= most_door_minutes)
+
+  // If that would leave less than a day, long openings are this family's habit.
+  if samples[..count].count(sample => not sample.is_recovering) < windows_per_day { return count }
+  keep(edit samples[..count], sample => not sample.is_recovering)
 }
 
 // Moves the samples that are wanted to the front, and returns how many there are.
@@ -320,7 +399,7 @@ fn fit(samples: [Sample], share_of: fn(Sample) -> F64) -> Terms {
   for pass in 0..fitting_passes {
     var regression = Regression<term_count>()
     for sample in samples {
-      row = terms(sample.door_minutes, sample.warming)
+      row = terms(sample.door_minutes, sample.heater_share, sample.warming)
       share = share_of(sample)
       error = (share - predict(coefficients, row)).abs()
       weight = if pass == 0 or error <= usual_error { 1.0 } else { usual_error / error }

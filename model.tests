@@ -1,3 +1,5 @@
+import ./habit { DoorCost }
+
 // Observes `length` more of a steady refrigerator, once a minute. Each hour begins with the given
 // minutes of cooling, and of an open door.
 fn Model.watch(edit self, length: Duration, cooling_minutes: Int = 20, door_minutes: Int = 0) {
@@ -90,4 +92,73 @@ test "the day after a long opening is left out even if there's an outage in it" 
   model = model.after_outage()
   model.watch(27h, cooling_minutes: 46)
   expect model.plan() is some(plan) and (Int(plan.compressor_seconds) - 12 * 60).abs() < 10
+}
+
+// Each hour takes 20 minutes of the compressor and 10 of the damper. From 06:00 to 18:00 the door
+// is open for `door_seconds` an hour, and each second of that adds ten to both.
+fn Model.watch_days(edit self, days: Int, door_seconds: Int) {
+  for second in 0..days * 86_400 by 5 {
+    (hour, into_hour) = (second / 3600 % 24, second % 3600)
+    open = if 6 <= hour < 18 { door_seconds } else { 0 }
+    outputs = Outputs {
+      compressor: into_hour < 1200 + 10 * open,
+      damper: into_hour < 600 + 10 * open,
+    }
+
+    _ = @observe(Observation { excess: steady, is_door_open: into_hour < open, outputs, hour }, 5s)
+  }
+}
+
+fn is_near(cost: DoorCost, compressor: Int, damper: Int, within: Int) -> Bool {
+  (Int(cost.compressor) - compressor).abs() <= within
+    and (Int(cost.damper) - damper).abs() <= within
+}
+
+test "it learns what the door costs, and plans it for the door's hours" {
+  var model = started()
+  model.watch_days(3, door_seconds: 60)
+  expect is_near(model.history.habit.cost, 500, 1000, 10)
+  door = model.plan()?.door else panic("it has had two days")
+
+  // That's 150 s a cycle on average, and a 23rd more for the defrosts.
+  expect 153 <= door.compressor_seconds <= 159 and 153 <= door.damper_seconds <= 159
+  for hour, weight in door.hours {
+    expect if 6 <= hour < 18 { weight is 19 | 20 } else { weight == 0 }
+  }
+}
+
+test "it keeps that through an outage, and gets there with one every day" {
+  var model = started()
+  for _ in 0..28 {
+    model.watch_days(1, door_seconds: 60)
+    model = model.after_outage()
+  }
+
+  expect is_near(model.history.habit.cost, 500, 1000, 30)
+}
+
+test "with too little of the door to tell, it keeps to the rule of thumb" {
+  var model = started()
+  (door_seconds, is_enough) = each((0, false), (10, false), (15, true))
+  model.watch_days(7, door_seconds)
+  expect (model.history.habit.cost == DoorCost { compressor: 150, damper: 400 }) == not is_enough
+}
+
+test "so it does if the door is used the same at every hour" {
+  var model = started()
+  model.watch(7 * 24h, cooling_minutes: 23, door_minutes: 2)
+  expect model.plan()?.door.compressor_seconds == u16(720 - 554)
+}
+
+test "if the door is never opened, the schedule is even" {
+  var model = started()
+  model.watch(48h)
+  expect model.plan()?.door == DoorPart {}
+}
+
+test "only the first five minutes of an opening count toward the door's hours" {
+  var model = started()
+  model.watch(1h, door_minutes: 25)
+  for _ in 0..120 { _ = model.observe(Observation { ..idle, hour: 1 }, 1m) }
+  expect model.history.habit.hours[0].door is 4900..=5000
 }

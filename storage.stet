@@ -5,9 +5,9 @@
 //   Addresses   Size  Record
 //   2048, 2112  41    5, the compressor's, damper's and heater's seconds (u16), the door's part of
 //                     each (u16), its 24 hours (u8), then a CRC-32
-//   2176, 2304  93    6, the history's windows, windows to recover and door (u8), a bit for each
+//   2176, 2304  98    6, the history's windows, windows to recover and door (u8), a bit for each
 //                     day that's recovering, 6 days' compressor and damper (u8), 24 hours' door
-//                     (u16) and minutes seen (u8), then a CRC-32
+//                     (u16) and minutes seen (u8), 1, the door's two costs (u16), then a CRC-32
 //   2816, 64    1255  4, a count (u8), 120 periods' start and end minutes (u32), a count (u8), 32
 //                     marks' start and end minutes (u32) and use (u8), then a CRC-32
 //
@@ -29,7 +29,7 @@ import crc
 
 import ./board { Memory, memory_size }
 import ./calendar { Calendar, Period, max_periods }
-import ./habit { Hour }
+import ./habit { DoorCost, Hour }
 import ./history { Day, History, days_kept, windows_per_day }
 import ./marks { Mark, max_marks }
 import ./schedule { DoorPart, Schedule }
@@ -37,7 +37,8 @@ import ./schedule { DoorPart, Schedule }
 const checksum_size = 4
 const schedule_size = 1 + 12 + 24 + checksum_size
 const habit_at = 5 + 2 * (days_kept + 1)
-const history_size = habit_at + 3 * 24 + checksum_size
+const cost_at = habit_at + 3 * 24
+const history_size = cost_at + 5 + checksum_size
 const marks_at = 2 + 8 * max_periods
 const calendar_size = marks_at + 1 + 9 * max_marks + checksum_size
 
@@ -136,6 +137,9 @@ fn encode_history(history: History) -> [u8; history_size] {
     record[habit_at + 3 * index + 2] = hour.minutes_seen
   }
 
+  record[cost_at] = 1
+  record.store_le16(cost_at + 1, history.habit.cost.compressor)
+  record.store_le16(cost_at + 3, history.habit.cost.damper)
   seal(:history, edit record)
   record
 }
@@ -156,6 +160,14 @@ fn decode_history(record: [u8]) -> History? {
   for index in 0..24 {
     at = habit_at + 3 * index
     history.habit.hours[index] = Hour { door: record.load_le16(at), minutes_seen: record[at + 2] }
+  }
+
+  // An earlier driver's record has no costs.
+  if record[cost_at] == 1 {
+    history.habit.cost = DoorCost {
+      compressor: record.load_le16(cost_at + 1),
+      damper: record.load_le16(cost_at + 3),
+    }
   }
 
   history

@@ -71,12 +71,12 @@ test "a history is in the documented layout, and isn't written twice" {
     with Memory = edit chip { save_history(history) }
   }
 
-  var record = [u8(0); 93]
+  var record = [u8(0); 98]
   record[..9].copy_from([6, 9, 2, 33, 0b10, 10, 5, 120, 60])
   record[20..23].copy_from([2, 1, 60])
-  record[89..].copy_from([0xed, 0x1e, 0x14, 0x07])
-  expect chip.bytes[2176..2269] == record and chip.bytes[2304..2397] == record
-  expect chip.bytes_written == 2 * 93
+  record[89..].copy_from([1, 150, 0, 0x90, 0x01, 0xf0, 0x64, 0xc3, 0x51])
+  expect chip.bytes[2176..2274] == record and chip.bytes[2304..2402] == record
+  expect chip.bytes_written == 2 * 98
 }
 
 test "a calendar is in the documented layout, and isn't written twice" {

@@ -32,6 +32,15 @@ test "a busy family that's away for the period finds its food fresh" {
   expect_food_between(edit bench, 1.0, 5.0, _ => false)
 }
 
+// The rule of thumb is too low for this one, since its compressor mostly runs for the damper.
+test "it has learned what the door costs a strong compressor" {
+  var bench = plugged_in(7 * 24h, 33.0)
+  bench.refrigerator.compressor_watts = 250.0
+  mark(edit bench, first_start, end, 3)
+  _ = use_door(edit bench, :every_half_hour, 7 * 24h)
+  expect_food_between(edit bench, 2.0, 5.5, now => Habit.every_ten_minutes.is_door_open(now))
+}
+
 const guests_leave = utc("2027-01-10T17:27:00")
 
 // Guests come for one period, and the family is away for the next. It's returned as they arrive.
