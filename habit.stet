@@ -24,9 +24,10 @@ const cost_steps = 1000.0
 // The hours are in UTC.
 pub data Habit { hours: [Hour; 24] = [Hour {}; 24], cost: DoorCost = DoorCost {} }
 
-// How much of a share of the time would be left if the door stayed shut.
-pub fn without_door(share: F64, cost: u16, door_minutes: F64) -> F64 {
-  share / (1.0 + F64(cost) / cost_steps * door_minutes)
+// What a share of the time becomes if the door's minutes an hour change.
+pub fn rescaled(share: F64, cost: u16, from_minutes: F64, to_minutes: F64) -> F64 {
+  per_minute = F64(cost) / cost_steps
+  share * (1.0 + per_minute * to_minutes) / (1.0 + per_minute * from_minutes)
 }
 
 // Moves a cost toward one that was measured. A `weight` of 1 takes it all the way.
@@ -52,6 +53,21 @@ pub fn Habit.door_minutes(self, unseen: F64) -> [F64; 24] {
   }
 
   minutes
+}
+
+// How many fewer minutes an hour the door usually has in the time that was `seen`, by hour, than in
+// a whole day. It's 0 until every hour is known.
+pub fn Habit.shortfall(self, seen: [Duration; 24]) -> F64 {
+  if @hours.any(hour => hour.minutes_seen == 0) { return 0.0 }
+
+  minutes = @door_minutes(unseen: 0.0)
+  var total = 0.0, seconds = 0.0
+  for hour in 0..24 {
+    total += minutes[hour] * seen[hour].float_seconds()
+    seconds += seen[hour].float_seconds()
+  }
+
+  minutes.sum() / 24.0 - total / seconds
 }
 
 // Shares out a schedule's weights among the hours, or returns none if the door is never used. It's

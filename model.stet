@@ -21,7 +21,7 @@
 must only panic explicitly
 
 import ./board { Outputs, Temperatures }
-import ./habit { revised, weights_of, without_door }
+import ./habit { rescaled, revised, weights_of }
 import ./history { History, windows_per_day }
 import ./regression { Regression }
 import ./schedule { DoorPart, Schedule, cycle_seconds, cycles_per_round, max_defrost_seconds }
@@ -62,13 +62,13 @@ const fitting_passes = 10
 const food_lag = 1h
 const food_part = 0.8
 
-// Telling what the door costs takes all the windows that fit between two outages a day apart, and
-// door minutes that vary by at least this much among them, as a standard deviation.
+// Telling what the door costs takes as many windows as fit between two outages a day apart.
 const windows_for_cost = 7
-const least_door_spread = 0.1
 
-// It's also too small to tell for an output that's on for less of the time than this.
-const least_share = 0.05
+// A cost is only believed if its standard error is at most this. A window's share is never taken
+// to be surer than `least_error`, however well it fits.
+const most_cost_error = 0.05
+const least_error = 0.005
 
 type HourOfDay = Int where 0 <= it < 24
 
@@ -82,6 +82,7 @@ type Sample {
   door_minutes: F64,
   heater_share: F64,
   warming: Temperatures,
+  door_shortfall: F64 = 0.0,    // How much quieter than a whole day its hours usually are.
   is_recovering: Bool = false,  // The door was left ajar, and that isn't yet worked off.
 }
 
@@ -92,6 +93,8 @@ type Terms = [F64; term_count]
 fn terms(door_minutes: F64, heater_share: F64, warming: Temperatures) -> Terms {
   [1.0, door_minutes, heater_share, warming.fridge, warming.freezer]
 }
+
+fn Sample.terms(self) -> Terms { terms(@door_minutes, @heater_share, @warming) }
 
 const steady = Temperatures { fridge: 0.0, freezer: 0.0 }
 
@@ -224,18 +227,50 @@ fn Model.add(edit self, window: Window) {
   sample = window.sample()
   is_catching_up = @is_catching_up(window.first.excess)
   @samples.copy_items(0, 1, windows_kept - 1)
-  @samples[0] = Sample { ..sample, is_recovering: @history.windows_to_recover > 0 }
+  door_shortfall = @history.habit.shortfall(window.seen_by_hour)
+  @samples[0] = Sample { ..sample, door_shortfall, is_recovering: @history.windows_to_recover > 0 }
   if @count < windows_kept { @count += 1 }
 
   @history.add_door(sample.door_minutes)
   if sample.door_minutes <= most_door_minutes {
-    if not is_catching_up { @history.add(sample.compressor_share, sample.damper_share) }
+    if not is_catching_up {
+      need = @for_whole_day(
+        Need {
+          compressor_share: sample.compressor_share,
+          damper_share: sample.damper_share,
+          door_minutes: sample.door_minutes,
+        },
+        door_shortfall,
+      )
+      @history.add(need.compressor_share, need.damper_share)
+    }
+
     for hour in 0..24 {
       @history.habit.hours[hour].add(window.seen_by_hour[hour], window.door_by_hour[hour])
     }
   }
 
   if @history.windows_to_recover > 0 { @history.windows_to_recover -= 1 }
+}
+
+// The shares of the time that go with so many minutes of door an hour.
+type Need { compressor_share: F64, damper_share: F64, door_minutes: F64 }
+
+fn Model.with_door(self, need: Need, door_minutes: F64) -> Need {
+  cost = @history.habit.cost
+  Need {
+    compressor_share: rescaled(
+      need.compressor_share, cost.compressor, need.door_minutes, door_minutes,
+    ),
+    damper_share: rescaled(need.damper_share, cost.damper, need.door_minutes, door_minutes),
+    door_minutes,
+  }
+}
+
+// Marks can leave out the same hours day after day. If only the nights were left, they'd be taken
+// for a family that never opens the door.
+fn Model.for_whole_day(self, need: Need, door_shortfall: F64) -> Need {
+  @with_door(need, max(need.door_minutes + door_shortfall, 0.0))
 }
 
 // The first window after a long outage makes up for the cooling that was lost, which the history's
@@ -253,12 +288,13 @@ pub fn Model.plan(self) -> Schedule? {
 
 fn Model.plan_from_history(self) -> Schedule? {
   if @history.windows < windows_needed { return none }
-  @schedule_for(
-    @history.usual_share(day => day.compressor),
-    @history.usual_share(day => day.damper),
-    @door_minutes_by_hour().sum() / 24.0,
-    @history.door_minutes(),
-  )
+  need = Need {
+    compressor_share: @history.usual_share(day => day.compressor),
+    damper_share: @history.usual_share(day => day.damper),
+    door_minutes: @door_minutes_by_hour().sum() / 24.0,
+  }
+
+  @schedule_for(need, @history.door_minutes())
 }
 
 fn Model.plan_from_samples(self) -> Schedule? {
@@ -271,12 +307,14 @@ fn Model.plan_from_samples(self) -> Schedule? {
   samples = usual[..usual_count]
   door_minutes = mean_door_minutes(samples)
   goal = steady_terms(samples, door_minutes)
-  compressor_share = predict(fit(samples, sample => sample.compressor_share), goal)
-  damper_share = predict(fit(samples, sample => sample.damper_share), goal)
+  need = Need {
+    compressor_share: predict(fit(samples, sample => sample.compressor_share), goal),
+    damper_share: predict(fit(samples, sample => sample.damper_share), goal),
+    door_minutes,
+  }
 
-  // A door that was left ajar isn't a habit, but its frost is there to be melted.
-  damp_minutes = max(door_minutes, mean_door_minutes(@samples[..windows_per_day]))
-  @schedule_for(compressor_share, damper_share, door_minutes, damp_minutes)
+  shortfall = samples.sum(sample => sample.door_shortfall) / F64(samples.size)
+  @schedule_for(@for_whole_day(need, shortfall), mean_door_minutes(@samples[..windows_per_day]))
 }
 
 // The costs are saved, so an outage doesn't lose them. The fewer samples there have been since, the
@@ -287,10 +325,6 @@ fn Model.revise_cost(edit self) {
   if usual_count < windows_for_cost { return }
 
   samples = usual[..usual_count]
-  mean = mean_door_minutes(samples)
-  variance = samples.sum(sample => (sample.door_minutes - mean).powi(2)) / F64(samples.size)
-  if variance.sqrt() < least_door_spread { return }
-
   weight = F64(samples.size) / F64(windows_kept)
   edit cost = @history.habit.cost
   if door_cost(samples, sample => sample.compressor_share) is some(measured) {
@@ -302,10 +336,17 @@ fn Model.revise_cost(edit self) {
   }
 }
 
+// Returns none if it can't tell. The door may be used too little or too evenly, or something else
+// may have changed, such as the season.
 fn door_cost(samples: [Sample], share_of: fn(Sample) -> F64) -> F64? {
   coefficients = fit(samples, share_of)
   shut = predict(coefficients, steady_terms(samples, 0.0))
-  if shut < least_share { return none }
+  mean = mean_door_minutes(samples)
+  door_squares = samples.sum(sample => (sample.door_minutes - mean).powi(2))
+  error_squares =
+    samples.sum(sample => (share_of(sample) - predict(coefficients, sample.terms())).powi(2))
+  error = max((error_squares / F64(samples.size - term_count)).sqrt(), least_error)
+  if not (error <= most_cost_error * shut * door_squares.sqrt()) { return none }
   predict(coefficients, steady_terms(samples, 1.0)) / shut - 1.0
 }
 
@@ -318,35 +359,37 @@ fn Model.door_minutes_by_hour(self) -> [F64; 24] {
   @history.habit.door_minutes(unseen: @history.door_minutes())
 }
 
-// The shares are what's needed with the door's usual use, which is `door_minutes` an hour.
-fn Model.schedule_for(
-  self,
-  compressor_share: F64,
-  damper_share: F64,
-  door_minutes: F64,
-  damp_minutes: F64,
-) -> Schedule {
-  // The defrost cycle does no cooling, so the others make up for it.
-  stretched_cycle = F64(cycle_seconds * cycles_per_round) / F64(cycles_per_round - 1)
-  compressor_seconds = to_seconds(compressor_share * stretched_cycle, cycle_seconds)
-  damper_seconds = to_seconds(damper_share * stretched_cycle, compressor_seconds)
-  defrost_seconds = to_defrost_seconds(compressor_share, damp_minutes)
-  even = Schedule { compressor_seconds, damper_seconds, defrost_seconds }
+// `lately` is the door's minutes an hour over the last day.
+fn Model.schedule_for(self, usual: Need, lately: F64) -> Schedule {
+  // A door that was left ajar isn't a habit, but its frost is there to be melted.
+  ajar_minutes = max(lately - usual.door_minutes, 0.0)
+  even = even_schedule_for(usual, ajar_minutes)
   hours = weights_of(@door_minutes_by_hour()) else return even
 
   // The door's part is what wouldn't be needed if it stayed shut.
-  shut_compressor = without_door(compressor_share, @history.habit.cost.compressor, door_minutes)
-  shut_damper = without_door(damper_share, @history.habit.cost.damper, door_minutes)
-  shut_defrost = to_defrost_seconds(shut_compressor, max(damp_minutes - door_minutes, 0.0))
+  shut = even_schedule_for(@with_door(usual, 0.0), ajar_minutes)
   door = DoorPart {
-    compressor_seconds: compressor_seconds
-      - to_seconds(shut_compressor * stretched_cycle, compressor_seconds),
-    damper_seconds: damper_seconds - to_seconds(shut_damper * stretched_cycle, damper_seconds),
-    defrost_seconds: defrost_seconds - min(shut_defrost, defrost_seconds),
+    compressor_seconds: even.compressor_seconds.saturating_sub(shut.compressor_seconds),
+    damper_seconds: even.damper_seconds.saturating_sub(shut.damper_seconds),
+    defrost_seconds: even.defrost_seconds.saturating_sub(shut.defrost_seconds),
     hours,
   }
 
   Schedule { ..even, door }
+}
+
+fn even_schedule_for(need: Need, ajar_minutes: F64) -> Schedule {
+  // The defrost cycle does no cooling, so the others make up for it.
+  stretched_cycle = F64(cycle_seconds * cycles_per_round) / F64(cycles_per_round - 1)
+  compressor_seconds = to_seconds(need.compressor_share * stretched_cycle, cycle_seconds)
+  Schedule {
+    compressor_seconds,
+    damper_seconds: to_seconds(need.damper_share * stretched_cycle, compressor_seconds),
+    defrost_seconds: to_seconds(
+      60.0 * defrost_minutes(need.compressor_share, need.door_minutes + ajar_minutes),
+      max_defrost_seconds,
+    ),
+  }
 }
 
 // Moves the samples that are to be learned from to the front, and returns how many there are.
@@ -380,10 +423,8 @@ fn mean_door_minutes(samples: [Sample]) -> F64 {
 
 // No sensor sees the frost. This is a rule of thumb: it gathers while the coil is cold, and its
 // water comes in by the door.
-fn to_defrost_seconds(compressor_share: F64, door_minutes: F64) -> u16 {
-  claim result <= max_defrost_seconds
-
-  to_seconds(60.0 * (6.0 + 6.0 * compressor_share + 6.0 * door_minutes), max_defrost_seconds)
+fn defrost_minutes(compressor_share: F64, door_minutes: F64) -> F64 {
+  6.0 + 6.0 * compressor_share + 6.0 * door_minutes
 }
 
 // A refrigerator that needs more than the limit gets all that there is.
@@ -399,7 +440,7 @@ fn fit(samples: [Sample], share_of: fn(Sample) -> F64) -> Terms {
   for pass in 0..fitting_passes {
     var regression = Regression<term_count>()
     for sample in samples {
-      row = terms(sample.door_minutes, sample.heater_share, sample.warming)
+      row = sample.terms()
       share = share_of(sample)
       error = (share - predict(coefficients, row)).abs()
       weight = if pass == 0 or error <= usual_error { 1.0 } else { usual_error / error }

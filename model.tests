@@ -139,12 +139,19 @@ test "it keeps that through an outage, and gets there with one every day" {
 
 test "with too little of the door to tell, it keeps to the rule of thumb" {
   var model = started()
-  (door_seconds, is_enough) = each((0, false), (10, false), (15, true))
-  model.watch_days(7, door_seconds)
+  (days, door_seconds, is_enough) = each((7, 0, false), (3, 5, false), (3, 15, true))
+  model.watch_days(days, door_seconds)
   expect (model.history.habit.cost == DoorCost { compressor: 150, damper: 400 }) == not is_enough
 }
 
-test "so it does if the door is used the same at every hour" {
+test "a change of season isn't taken for the door's cost" {
+  var model = started()
+  model.watch_days(3, door_seconds: 60)
+  model.watch(each(3h, 12h, 24h), cooling_minutes: 50, door_minutes: each(0, 1))
+  expect is_near(model.history.habit.cost, 500, 1000, 20)
+}
+
+test "the rule of thumb stands if the door is used the same at every hour" {
   var model = started()
   model.watch(7 * 24h, cooling_minutes: 23, door_minutes: 2)
   expect model.plan()?.door.compressor_seconds == u16(720 - 554)

@@ -91,7 +91,7 @@ test "nor does any one opening of up to an hour, whenever it was" (
 
 test "nor do two or four hours, once the extra defrosts have cleared the ice" {
   (hour, history, after, length, coldest) =
-    each((0, 58h, 604m, 2h, 2.5), (19, 60h, 715m, 4h, 2.0), (0, 168h, 144h, 4h, 2.5))
+    each((0, 58h, 604m, 2h, 2.0), (19, 60h, 715m, 4h, 2.0), (0, 168h, 144h, 4h, 2.5))
 
   expect food_after_ajar(33.0, hour, history, after, length) == FoodRange { coldest, warmest: 4.0 }
 }
@@ -101,7 +101,7 @@ test "nor do two or four hours, once the extra defrosts have cleared the ice" {
 test "a door that's kept shut in a period that isn't marked leaves food too cold" {
   set_time_limit(120s)
   expect food_range(:at_meals, :shut) == (-1.0, 4.5)
-  expect food_range(:every_ten_minutes, :shut) == (-8.5, 4.5)
+  expect food_range(:every_ten_minutes, :shut) == (-8.0, 4.5)
 }
 
 test "a door that's busier in a period that isn't marked leaves food too warm" {
@@ -113,7 +113,7 @@ test "a door that was open for hours does harm if there's no time to clear the i
   (kitchen, hour, history, after, length, coldest, warmest) = each(
     (22.0, 0, 168h, 150h, 8h, 3.5, 12.0),
     (33.0, 0, 168h, 150h, 8h, 3.0, 21.0),
-    (33.0, 0, 168h, 102h, 18h, 3.5, 10.5),
+    (33.0, 0, 168h, 102h, 18h, 3.5, 11.0),
     (33.0, 8, 63h, 12h, 12h, -2.5, 4.0),
   )
 

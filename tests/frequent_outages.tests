@@ -66,6 +66,15 @@ test "with any outages at least 12 hours apart, it learns in four days, and a se
   later: u8,
 ) {
   set_time_limit(120s)
+  expect_to_learn(kitchen, next_kitchen, rhythm, first, later)
+}
+
+// It once took this change of season for the door's cost, and then had no stretch to correct it in.
+test "that holds if the season changes a day before the outages begin" {
+  expect_to_learn(kitchen: 7, next_kitchen: 25, rhythm: [40], first: 173, later: 128)
+}
+
+fn expect_to_learn(kitchen: Kitchen, next_kitchen: Kitchen, rhythm: Rhythm, first: u8, later: u8) {
   gaps = rhythm.map(minutes => 12h + minutes * 1m)
   start = first_start + Int(later) * 7m
   var bench = plugged_in_before(start, 4 * 24h + lead_time, F64(kitchen))
@@ -185,14 +194,14 @@ fn food_after_outages(gap: Duration, length: Duration) -> FoodRange {
   range
 }
 
-test "outages that are closer together, or long and twice a day, skew what's learned" {
+test "outages that are long and twice a day skew what's learned, though closer blinks needn't" {
   set_time_limit(120s)
-  expect food_after_outages(gap: 6h, length: 1m) == FoodRange { coldest: 0.0, warmest: 6.0 }
-  expect food_after_outages(gap: 12h, length: 1h) == FoodRange { coldest: 1.5, warmest: 7.0 }
+  expect food_after_outages(gap: 6h, length: 1m) == FoodRange { coldest: 1.5, warmest: 4.5 }
+  expect food_after_outages(gap: 12h, length: 1h) == FoodRange { coldest: 1.5, warmest: 7.5 }
 }
 
 test "an outage forgets the defrosts that are owed, so the ice stays and is learned as a habit" {
-  (shut_for, coldest, warmest) = each((60h, 5.5, 14.5), (108h, -12.5, 3.5))
+  (shut_for, coldest, warmest) = each((60h, 5.5, 14.5), (108h, -12.0, 3.5))
   var bench = plugged_in_before(first_start, 14 * 24h, 33.0), range = FoodRange {}
   _ = have_meals(edit bench, 14 * 24h - shut_for - 8h)
   bench.refrigerator.is_open = true

@@ -140,3 +140,22 @@ test "a trip of ten days isn't learned as a habit" {
   expect bench.driver.schedule == before
   expect_food_between(edit bench, 1.0, 5.5, now => Habit.every_ten_minutes.is_door_open(now))
 }
+
+test "nor are days that are marked only while the family is awake" {
+  var bench = plugged_in(27 * 24h + 16h + 27m, each(12.0, 22.0, 33.0))
+  (door_use, habit) = each((0, Habit.shut), (2, Habit.every_ten_minutes))
+  (has_outages, coldest, warmest) = each((false, 1.0, 5.5), (true, 0.5, 6.0))
+  _ = use_door(edit bench, :every_ten_minutes, 7 * 24h)
+  for _ in 0..20 {
+    if has_outages { bench.outage(0s) }
+    mark(edit bench, bench.now + 6h + 30m, bench.now + 22h, door_use)
+    _ = use_door(edit bench, habit, 24h)
+  }
+
+  expect_food_between(
+    edit bench,
+    coldest,
+    warmest,
+    now => Habit.every_ten_minutes.is_door_open(now),
+  )
+}
