@@ -52,12 +52,35 @@ pub fn Marks.new() -> Marks {
 pub fn Marks.list(self) -> [Mark] { @slots[..@size] }
 
 pub fn Marks.use_at(self, moment: Moment) -> DoorUse {
+  claim every mark in @list() {
+    if mark.stretch.includes(moment) { result == mark.door_use }
+  }
+
+  claim result == 1 or any mark in @list() { mark.stretch.includes(moment) }
+
   @list().first_where(mark => mark.stretch.start() <= moment < mark.stretch.end())?.door_use
     else usual_use
 }
 
 // Gives a stretch this use, in place of whatever it had.
 pub fn Marks.set(edit self, stretch: Period, door_use: DoorUse) fails MarkRefused {
+  claim if succeeds {
+    every moment: Moment {
+      @use_at(moment) == if stretch.includes(moment) { door_use } else { (old self).use_at(moment) }
+    }
+  }
+
+  // A change adds at most two marks, so it's never refused with 30 or fewer.
+  spec earlier = (old self).list()
+  claim if fails { earlier.size > 30 and self == old self }
+
+  // A mark that comes after all the others is put at the end, if there's room.
+  claim if door_use != 1
+      and earlier.size < max_marks
+      and every other in earlier { other.comes_before(Mark { stretch, door_use }) } {
+    succeeds and @list() == earlier + [Mark { stretch, door_use }]
+  }
+
   // The marks in first..after are the ones that the stretch touches or overlaps.
   first = @list().partition_point(other => other.stretch.end_minute < stretch.start_minute)
   after = @list().partition_point(other => other.stretch.start_minute <= stretch.end_minute)
@@ -93,5 +116,29 @@ pub fn Marks.set(edit self, stretch: Period, door_use: DoorUse) fails MarkRefuse
   if door_use != usual_use { slots[middle] = Mark { stretch: joined, door_use } }
   if tail is some(mark) { slots[rest - 1] = mark }
   slots[rest..size].copy_from(@slots[after..@size])
+
+  spec before = self
   self = Marks { slots, size }
+
+  // The proof needs to be told where each mark has gone.
+  prove every i in 0..first { before.list()[i] == @list()[i] }
+  prove every i in after..before.size { before.list()[i] == @list()[i - after + rest] }
+  prove if head is some(mark) { @list()[first] == mark }
+  prove if door_use != 1 { @list()[middle] == Mark { stretch: joined, door_use } }
+  prove if tail is some(mark) { @list()[rest - 1] == mark }
+  prove every moment: Moment {
+    if stretch.includes(moment) { @use_at(moment) == door_use }
+  }
+
+  prove every moment: Moment {
+    if not stretch.includes(moment) and before.use_at(moment) != 1 {
+      @use_at(moment) == before.use_at(moment)
+    }
+  }
+
+  prove every moment: Moment {
+    if not stretch.includes(moment) and @use_at(moment) != 1 {
+      @use_at(moment) == before.use_at(moment)
+    }
+  }
 }

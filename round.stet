@@ -47,10 +47,33 @@ pub fn Round.advance(
   time: Moment?,
   calendar: Calendar?,
 ) {
+  claim @cycle == position.cycle()
+    and @schedule == old @schedule
+    and @minimum_rest == old @minimum_rest
+  claim every cycle in 0..24 {
+    spec age = position.offset - cycle * 30m
+    @occasions[cycle]
+      == if 0s <= age < elapsed {
+        occasion_for(time, age, calendar)
+      } else {
+        (old @occasions)[cycle]
+      }
+  }
+
   if position.cycle() == @cycle and position.into_cycle() >= elapsed { return }
 
   var occasions = copy @occasions
-  for cycle in 0..=position.cycle() {
+  for cycle in 0..position.cycle() + 1 {
+    invariant every other in 0..24 {
+      spec ago = position.offset - other * 30m
+      occasions[other]
+        == if other < cycle and ago < elapsed {
+          occasion_for(time, ago, calendar)
+        } else {
+          @occasions[other]
+        }
+    }
+
     age = position.offset - cycle * cycle_seconds * 1s
     if age < elapsed {
       occasions[cycle] = time.map(now => occasion_at(now - age, calendar))
@@ -58,6 +81,15 @@ pub fn Round.advance(
   }
 
   self = Round.of(@schedule, @minimum_rest, occasions, position.cycle())
+}
+
+// The occasion of a cycle that began `age` before `time`.
+pub spec fn occasion_for(time: Moment?, age: Duration, calendar: Calendar?) -> Occasion? {
+  start = (try time) - age
+  Occasion {
+    half_hour: (start.seconds() + 900).floor_div(1800).floor_mod(48),
+    door_use: if calendar is some(chosen) { chosen.use_at(start) } else { 1 },
+  }
 }
 
 // Cycles drift from the clock, so this takes the nearest half hour.
@@ -75,6 +107,8 @@ pub fn Round.follow(edit self, schedule: Schedule) {
 
 // The lamp is always off.
 pub fn Round.outputs(self, position: Position) -> Outputs {
+  claim if position.cycle() == @cycle { result == @planned(@schedule, position.offset.micros()) }
+
   second = position.offset.seconds() % cycle_seconds
   Outputs {
     compressor: second < @times.compressor,
@@ -103,6 +137,13 @@ pub spec fn times_for(
   occasions: Occasions,
   cycle: Cycle,
 ) -> Times {
+  opaque
+
+  // A cycle has no pause, or one that's long enough for a rest. The defrost has its own.
+  claim result.compressor == 1800 or result.compressor <= 1800 - minimum_rest.seconds() - 30
+  claim result.damper <= result.compressor and result.heater <= 1200
+  claim if cycle == 23 { result.compressor == 0 } else { result.heater == 0 }
+
   fitted(
     schedule.plan(cycle, occasions[cycle]),
     lead_after(schedule, minimum_rest, occasions, cycle),
@@ -117,6 +158,7 @@ spec fn lead_after(
   cycles: Int,
 ) -> Lead {
   require 0 <= cycles <= 24
+  claim result.is_within(minimum_rest.seconds() + 30) and result.damper <= 1800 * cycles
 
   if cycles == 0 { return Lead {} }
   lead = lead_after(schedule, minimum_rest, occasions, cycles - 1)
@@ -131,18 +173,26 @@ spec fn lead_after(
 // How many more seconds the compressor and the damper have had in this round than were planned.
 data Lead { compressor: Int = 0, damper: Int = 0 }
 
+spec fn Lead.is_within(self, rest: Int) -> Bool {
+  0 <= @damper <= 24 * 1800 and 0 <= @compressor < 2 * rest and @compressor - @damper < rest
+}
+
 fn times_in(
   schedule: Schedule,
   minimum_rest: MinimumRest,
   occasions: Occasions,
   cycle: Cycle,
 ) -> Times {
+  claim result == times_for(schedule, minimum_rest, occasions, cycle)
+
   rest = (minimum_rest + tick_allowance).seconds()
   wanted = schedule.plan(cycle, occasions[cycle])
   if cycle_seconds - wanted.compressor >= rest { return wanted }
 
   var lead = Lead {}
   for earlier in 0..cycle {
+    invariant lead == lead_after(schedule, minimum_rest, occasions, earlier)
+
     plan = schedule.plan(earlier, occasions[earlier])
     given = fitted(plan, lead, rest)
     lead.compressor += given.compressor - plan.compressor
@@ -155,6 +205,20 @@ fn times_in(
 // The interlock would stretch a pause that's too short into the next cycle, which would lose
 // cooling. So short pauses are saved up, and taken once they make a whole rest.
 fn fitted(plan: Times, lead: Lead, rest: Int) -> Times {
+  proved require 30 <= rest <= 930 and lead.is_within(rest) and plan.damper <= plan.compressor
+  claim result.compressor == 1800 or result.compressor <= 1800 - rest
+  claim result.damper <= result.compressor and result.heater == plan.heater
+  claim plan.compressor > 1800 - rest or result == plan
+
+  // Neither falls behind its plan, and the compressor never gets two rests ahead.
+  claim 0 <= lead.damper + result.damper - plan.damper
+  claim 0 <= lead.compressor + result.compressor - plan.compressor < 2 * rest
+  claim lead.compressor
+      + result.compressor
+      - plan.compressor
+      - (lead.damper + result.damper - plan.damper)
+    < rest
+
   pause = cycle_seconds - plan.compressor
   if pause >= rest { return plan }
 
@@ -170,4 +234,73 @@ fn fitted(plan: Times, lead: Lead, rest: Int) -> Times {
   }
 
   Times { ..plan, compressor: run, damper: max(share, needed) }
+}
+
+// However the cycles differ, saving up the pauses never costs the compressor or the damper any
+// time, and adds less than two rests' worth to the compressor's.
+pub proof fn cooling_adds_up(
+  schedule: Schedule,
+  minimum_rest: MinimumRest,
+  occasions: Occasions,
+  cycles: Int,
+) {
+  require 0 <= cycles <= 24
+
+  spec extra_compressor = range_list(0, cycles).sum(
+    cycle => times_for(schedule, minimum_rest, occasions, cycle).compressor
+      - schedule.plan(cycle, occasions[cycle]).compressor
+  )
+  spec extra_damper = range_list(0, cycles).sum(
+    cycle => times_for(schedule, minimum_rest, occasions, cycle).damper
+      - schedule.plan(cycle, occasions[cycle]).damper
+  )
+  claim 0 <= extra_compressor < 2 * (minimum_rest.seconds() + 30) and 0 <= extra_damper
+
+  // What it adds is the lead that's still being saved up.
+  spec lead = lead_after(schedule, minimum_rest, occasions, cycles)
+  claim extra_compressor == lead.compressor and extra_damper == lead.damper
+
+  if cycles > 0 {
+    cooling_adds_up(schedule, minimum_rest, occasions, cycles - 1)
+  }
+}
+
+// With an even schedule, it adds less than one.
+pub proof fn even_cooling_adds_little(
+  schedule: Schedule,
+  minimum_rest: MinimumRest,
+  occasions: Occasions,
+  cycles: Int,
+) {
+  require 0 <= cycles <= 24 and schedule == schedule.evened()
+
+  spec lead = lead_after(schedule, minimum_rest, occasions, cycles)
+  claim lead.compressor < minimum_rest.seconds() + 30
+
+  // The damper has had its share of that, so a rest never has to wait for it.
+  claim lead.damper * schedule.compressor_seconds >= lead.compressor * schedule.damper_seconds
+
+  if cycles > 0 {
+    even_cooling_adds_little(schedule, minimum_rest, occasions, cycles - 1)
+  }
+}
+
+// A cycle's times don't depend on later cycles, whose occasions aren't settled yet. So the laws
+// above hold for a round as it's really run.
+pub proof fn later_cycles_are_ignored(
+  schedule: Schedule,
+  minimum_rest: MinimumRest,
+  early: Occasions,
+  late: Occasions,
+  cycle: Cycle,
+) {
+  require every earlier in 0..=cycle { early[earlier] == late[earlier] }
+  claim times_for(schedule, minimum_rest, early, cycle)
+    == times_for(schedule, minimum_rest, late, cycle)
+  claim lead_after(schedule, minimum_rest, early, cycle + 1)
+    == lead_after(schedule, minimum_rest, late, cycle + 1)
+
+  if cycle > 0 {
+    later_cycles_are_ignored(schedule, minimum_rest, early, late, cycle - 1)
+  }
 }

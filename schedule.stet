@@ -103,7 +103,7 @@ pub fn Position.leaves_time_to_rest(self, minimum_rest: MinimumRest) -> Bool {
 
 const cycles_per_day = 2 * cycles_per_round
 
-type HalfHour = Int where 0 <= it < cycles_per_day
+pub type HalfHour = Int where 0 <= it < cycles_per_day
 
 // The time of day in UTC and the door use at a cycle's start.
 pub data Occasion { half_hour: HalfHour, door_use: DoorUse }
@@ -115,6 +115,20 @@ pub data Times { compressor: Seconds = 0, damper: Seconds = 0, heater: Seconds =
 
 // What a cycle needs, before any pauses are saved up. With no occasion, that's the average.
 internal fn Schedule.plan(self, cycle: Cycle, occasion: Occasion?) -> Times {
+  // The defrost keeps its cycle, and has it to itself.
+  claim result.damper <= result.compressor and result.heater <= 20 * 60
+  claim if cycle == 23 { result.compressor == 0 } else { result.heater == 0 }
+
+  // An even schedule ignores the occasion.
+  claim if occasion is none or @door == DoorPart {} {
+    result
+      == if cycle == 23 {
+        Times { heater: @defrost_seconds }
+      } else {
+        Times { compressor: @compressor_seconds, damper: @damper_seconds }
+      }
+  }
+
   if cycle == defrost_cycle { return Times { heater: @defrost(occasion) } }
 
   damper = @cooling(@damper_seconds, @door.damper_seconds, cycle, occasion)
@@ -136,30 +150,139 @@ fn Schedule.cooling(
   occasion: Occasion?,
 ) -> Seconds {
   require door_part <= usual <= cycle_seconds
+  claim result == @cooling_for(usual, door_part, cycle, occasion)
 
   some(Occasion { half_hour, door_use }) = occasion else return usual
   shut = Int(usual - door_part)
+  room = (cycle_seconds - shut) * average_weight
+  per_weight = Int(door_part) * door_use
   var owed = 0
-  for ago in reverse 0..=catch_up_cycles {
-    owed += Int(door_part) * door_use * @weight_at(half_hour - ago)
-    if ago > 0 and (cycle - ago).floor_mod(cycles_per_round) != defrost_cycle {
-      owed = max(owed - (cycle_seconds - shut) * average_weight, 0)
-    }
+  for step in 0..catch_up_cycles {
+    invariant owed == @left_over(per_weight, room, cycle, half_hour, step)
+
+    ago = catch_up_cycles - step
+    owed += per_weight * @weight_at(half_hour - ago)
+    if (cycle - ago).floor_mod(cycles_per_round) != defrost_cycle { owed = max(owed - room, 0) }
   }
 
-  min(shut + owed / average_weight, cycle_seconds)
+  min(shut + (owed + per_weight * @weight_at(half_hour)) / average_weight, cycle_seconds)
+}
+
+spec fn Schedule.cooling_for(
+  self,
+  usual: u16,
+  door_part: u16,
+  cycle: Cycle,
+  occasion: Occasion?,
+) -> Int {
+  require door_part <= usual <= cycle_seconds
+
+  some(Occasion { half_hour, door_use }) = occasion else return usual
+  (shut, per_weight) = (usual - door_part, door_part * door_use)
+  owed = @left_over(per_weight, (1800 - shut) * 10, cycle, half_hour, 6)
+  min(shut + (owed + per_weight * @weight_at(half_hour)) / 10, 1800)
+}
+
+// What's still owed after the first `steps` of the six cycles before this one.
+spec fn Schedule.left_over(
+  self,
+  per_weight: Int,
+  room: Int,
+  cycle: Cycle,
+  half_hour: HalfHour,
+  steps: Int,
+) -> Int {
+  require 0 <= steps <= 6 and per_weight >= 0 and room >= 0
+  claim result >= 0 and (per_weight > 0 or result == 0)
+
+  if steps == 0 { return 0 }
+  ago = 7 - steps
+  owed = @left_over(per_weight, room, cycle, half_hour, steps - 1)
+    + per_weight * @weight_at(half_hour - ago)
+  if (cycle - ago).floor_mod(24) == 23 { owed } else { max(owed - room, 0) }
 }
 
 // The door's part is for the frost that it let in since the last defrost.
 fn Schedule.defrost(self, occasion: Occasion?) -> Seconds {
   some(Occasion { half_hour, door_use }) = occasion else return @defrost_seconds
-  var weight = 0
-  for ago in 1..=cycles_per_round { weight += @weight_at(half_hour - ago) }
-
   shut = Int(@defrost_seconds - @door.defrost_seconds)
-  min(shut + Int(@door.defrost_seconds) * door_use * weight / weight_per_day, max_defrost_seconds)
+  min(
+    shut
+      + Int(@door.defrost_seconds) * door_use * @weight_of_round_before(half_hour) / weight_per_day,
+    max_defrost_seconds,
+  )
+}
+
+fn Schedule.weight_of_round_before(self, half_hour: HalfHour) -> u16 {
+  var weight = 0
+  for ago in 0..cycles_per_round { weight += @weight_at(half_hour - 1 - ago) }
+  u16(weight)
 }
 
 fn Schedule.weight_at(self, half_hour: Int) -> u8 {
   @door.hours[half_hour.floor_mod(cycles_per_day) / 2]
+}
+
+// A higher use never plans less cooling or defrosting.
+pub proof fn more_use_never_plans_less(
+  schedule: Schedule,
+  cycle: Cycle,
+  lower: Occasion,
+  higher: Occasion,
+) {
+  require lower.half_hour == higher.half_hour and lower.door_use <= higher.door_use
+
+  spec (less, more) = (schedule.plan(cycle, lower), schedule.plan(cycle, higher))
+  claim less.compressor <= more.compressor
+    and less.damper <= more.damper
+    and less.heater <= more.heater
+
+  more_use_never_cools_less(
+    schedule, schedule.compressor_seconds, schedule.door.compressor_seconds, cycle, lower, higher,
+  )
+  more_use_never_cools_less(
+    schedule, schedule.damper_seconds, schedule.door.damper_seconds, cycle, lower, higher,
+  )
+}
+
+proof fn more_use_never_cools_less(
+  schedule: Schedule,
+  usual: u16,
+  door_part: u16,
+  cycle: Cycle,
+  lower: Occasion,
+  higher: Occasion,
+) {
+  require door_part <= usual <= cycle_seconds
+  require lower.half_hour == higher.half_hour and lower.door_use <= higher.door_use
+  claim schedule.cooling_for(usual, door_part, cycle, lower)
+    <= schedule.cooling_for(usual, door_part, cycle, higher)
+
+  more_is_left_over(
+    schedule,
+    door_part * lower.door_use,
+    door_part * higher.door_use,
+    (1800 - (usual - door_part)) * 10,
+    cycle,
+    lower.half_hour,
+    6,
+  )
+}
+
+proof fn more_is_left_over(
+  schedule: Schedule,
+  less: Int,
+  more: Int,
+  room: Int,
+  cycle: Cycle,
+  half_hour: HalfHour,
+  steps: Int,
+) {
+  require 0 <= steps <= 6 and 0 <= less <= more and room >= 0
+  claim schedule.left_over(less, room, cycle, half_hour, steps)
+    <= schedule.left_over(more, room, cycle, half_hour, steps)
+
+  if steps > 0 {
+    more_is_left_over(schedule, less, more, room, cycle, half_hour, steps - 1)
+  }
 }
