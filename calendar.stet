@@ -149,6 +149,13 @@ pub fn Calendar.use_at(self, moment: Moment) -> DoorUse { @marked.use_at(moment)
 // its usual use. This replaces any earlier marks there, and 1 just clears them.
 pub fn Calendar.mark(edit self, stretch: Period, door_use: Int) fails MarkRefused {
   claim @periods() == (old self).periods()
+  claim if succeeds {
+    every moment: Moment {
+      @use_at(moment) == if stretch.includes(moment) { door_use } else { (old self).use_at(moment) }
+    }
+  }
+
+  claim if 0 <= door_use <= 3 { succeeds or (old self).marks().size > 30 } else { fails }
   claim if fails { self == old self }
 
   @marked.set(stretch, DoorUse.of(door_use) else fail :no_such_use)

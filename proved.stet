@@ -155,23 +155,75 @@ pub fn run_two_homes(first_home: Home, second_home: Home, events: [Event]) -> Li
         last_uptime = uptime
         is_frozen =
           first.driver.mode_at(true_time) is :period or (is_frozen and mode is not :ordinary)
-        (first_write, second_write) = (first.tick(uptime, now), second.tick(uptime, now))
+        (first_write, second_write) = tick_both(edit first, edit second, uptime, now)
         ticks.push(Comparison { is_frozen, first: first_write, second: second_write })
         if mode is :ordinary and have_learned_differently(first, second) { break }
       }
-      :new_dates(calendar, writes_left, debris) => {
-        first = first.after_new_dates(calendar, writes_left, debris)
-        second = second.after_new_dates(calendar, writes_left, debris)
-      }
+      :new_dates(calendar, writes_left, debris) =>
+        set_dates_in_both(edit first, edit second, calendar, writes_left, debris)
       :outage => {
-        first.driver = restarted(first.driver.settings, first.memory)
-        second.driver = restarted(second.driver.settings, second.memory)
+        restart_both(edit first, edit second)
         (true_time, is_frozen) = (none, true)
       }
     }
   }
 
   ticks
+}
+
+fn tick_both(
+  edit first: Home,
+  edit second: Home,
+  uptime: Duration,
+  now: Moment?,
+) -> (Outputs, Outputs) {
+  proved require are_alike(first, second)
+  spec was = old first.driver
+  spec reckoned = was.reckoned_time(uptime, now)
+  claim are_alike(first, second)
+    or (was.is_ordinary(now) and have_learned_differently(first, second))
+  claim was.is_ordinary(now)
+    or (was.is_handover_due and not was.is_period(reckoned))
+    or result.0 == result.1
+  claim first.driver.is_handover_due
+    == (was.is_ordinary(now) or (was.is_handover_due and not was.is_period(reckoned)))
+  claim first.driver.last_tick is some(last) and last.time == reckoned and last.uptime == uptime
+
+  writes = (first.tick(uptime, now), second.tick(uptime, now))
+  prove first.driver.last_tick == second.driver.last_tick
+  prove first.driver.round.occasions == second.driver.round.occasions
+  prove first.driver.round.cycle == second.driver.round.cycle
+  prove first.driver.is_handover_due == second.driver.is_handover_due
+  prove first.driver.is_handover_due or writes.0 == writes.1
+  prove first.driver.is_handover_due or first.driver.interlock == second.driver.interlock
+  prove first.memory.bytes[64..2048] == second.memory.bytes[64..2048]
+  prove first.memory.bytes[2816..] == second.memory.bytes[2816..]
+  prove was.is_ordinary(now) or schedule_in(first.memory.bytes) == schedule_in(second.memory.bytes)
+  writes
+}
+
+fn set_dates_in_both(
+  edit first: Home,
+  edit second: Home,
+  calendar: Calendar,
+  writes_left: u8,
+  debris: [u8; memory_size],
+) {
+  proved require are_alike(first, second)
+  claim are_alike(first, second)
+  claim first.driver.last_tick == old first.driver.last_tick
+    and first.driver.is_handover_due == old first.driver.is_handover_due
+
+  first = first.after_new_dates(calendar, writes_left, debris)
+  second = second.after_new_dates(calendar, writes_left, debris)
+}
+
+fn restart_both(edit first: Home, edit second: Home) {
+  proved require are_alike(first, second)
+  claim are_alike(first, second) and not first.driver.is_handover_due
+
+  first.driver = restarted(first.driver.settings, first.memory)
+  second.driver = restarted(second.driver.settings, second.memory)
 }
 
 fn have_learned_differently(first: Home, second: Home) -> Bool {
@@ -187,10 +239,11 @@ fn saved_schedule(memory: Chip) -> Schedule? {
 }
 
 // They have the same settings, dates and schedule, in use and saved, and were last ticked at the
-// same time. Their thermostats, frost, models and saved histories may differ, and so may their
-// interlocks after an ordinary tick.
+// same time, with their cycles planned for the same occasions. Their thermostats, frost, models and
+// saved histories may differ, and so may their interlocks after an ordinary tick.
 spec fn are_alike(first: Home, second: Home) -> Bool {
-  first.memory.bytes[64..] == second.memory.bytes[64..]
+  first.memory.bytes[64..2048] == second.memory.bytes[64..2048]
+    and first.memory.bytes[2816..] == second.memory.bytes[2816..]
     and schedule_in(first.memory.bytes) == schedule_in(second.memory.bytes)
     and identical(first.driver.settings, second.driver.settings)
     and first.driver.calendar == second.driver.calendar

@@ -50,19 +50,28 @@ pub fn Round.advance(
   claim @cycle == position.cycle()
     and @schedule == old @schedule
     and @minimum_rest == old @minimum_rest
-  claim every cycle in 0..24 {
-    spec age = position.offset - cycle * 30m
-    @occasions[cycle]
-      == if 0s <= age < elapsed {
-        occasion_for(time, age, calendar)
-      } else {
-        (old @occasions)[cycle]
-      }
-  }
+  claim @occasions == occasions_after(old @occasions, position, elapsed, time, calendar)
 
   if position.cycle() == @cycle and position.into_cycle() >= elapsed { return }
+  occasions = occasions_after(@occasions, position, elapsed, time, calendar)
+  self = Round.of(@schedule, @minimum_rest, occasions, position.cycle())
+}
 
-  var occasions = copy @occasions
+pub fn occasions_after(
+  before: Occasions,
+  position: Position,
+  elapsed: Duration,
+  time: Moment?,
+  calendar: Calendar?,
+) -> Occasions {
+  // A cycle is planned for the time and the use at its start, and nothing changes that afterward.
+  claim every cycle in 0..24 {
+    spec age = position.offset - cycle * 30m
+    result[cycle]
+      == if 0s <= age < elapsed { occasion_for(time, age, calendar) } else { before[cycle] }
+  }
+
+  var occasions = copy before
   for cycle in 0..position.cycle() + 1 {
     invariant every other in 0..24 {
       spec ago = position.offset - other * 30m
@@ -70,7 +79,7 @@ pub fn Round.advance(
         == if other < cycle and ago < elapsed {
           occasion_for(time, ago, calendar)
         } else {
-          @occasions[other]
+          before[other]
         }
     }
 
@@ -80,11 +89,13 @@ pub fn Round.advance(
     }
   }
 
-  self = Round.of(@schedule, @minimum_rest, occasions, position.cycle())
+  occasions
 }
 
 // The occasion of a cycle that began `age` before `time`.
-pub spec fn occasion_for(time: Moment?, age: Duration, calendar: Calendar?) -> Occasion? {
+spec fn occasion_for(time: Moment?, age: Duration, calendar: Calendar?) -> Occasion? {
+  opaque
+
   start = (try time) - age
   Occasion {
     half_hour: (start.seconds() + 900).floor_div(1800).floor_mod(48),

@@ -158,6 +158,10 @@ internal spec fn Driver.micros_into_round(self, uptime: Duration, now: Moment?) 
   micros.floor_mod(12h.micros())
 }
 
+pub spec fn Driver.is_marked(self, now: Moment?) -> Bool {
+  @calendar is some(chosen) and now is some(moment) and chosen.use_at(moment) != 1
+}
+
 pub fn Driver.mode_at(self, now: Moment?) -> Mode {
   claim (result is :ordinary) == @is_ordinary(now)
   claim (result is :period) == @is_period(now)
@@ -243,6 +247,16 @@ pub fn Driver.tick(edit self, uptime: Duration, now: Moment?) -> Status
     == ((old self).is_ordinary(now)
       or (old @is_handover_due and not (old self).is_period(reckoned)))
 
+  // Nor can it affect what a cycle is planned for, which is settled by that cycle's first tick.
+  spec since = if old @last_tick is some(before) { max(uptime - before.uptime, 0s) } else { 12h }
+  claim @last_tick is some(last)
+    and @round.cycle == last.position.cycle()
+    and @round.occasions
+      == round.occasions_after(old @round.occasions, last.position, since, reckoned, @calendar)
+
+  // Nothing is learned in marked time.
+  claim if (old self).is_marked(now) { Memory.write never called and @schedule == old @schedule }
+
   claim result.mode == (old self).mode_at(now)
   claim @calendar == old @calendar and identical(@settings, old @settings)
   claim terminates
@@ -265,7 +279,7 @@ pub fn Driver.tick(edit self, uptime: Duration, now: Moment?) -> Status
   Relays.write(outputs)
 
   @last_tick = Tick { uptime, time, position }
-  @learn(reading, outputs, time, elapsed)
+  if @learn(reading, outputs, time, elapsed) { @save_learning() }
   Status { mode, outputs, has_learned: @has_learned, has_memory_fault: @has_memory_fault }
 }
 
@@ -327,31 +341,50 @@ fn Driver.may_cool_off_schedule(self, position: schedule.Position) -> Bool {
     or position.leaves_time_to_rest(@settings.minimum_rest)
 }
 
-// Each new plan is saved at once, so the schedule for a period is ready even if the power is off
-// when it starts. So is the history, so that learning can go on after an outage. With no reading
-// there's no new plan, which is what freezes the schedule.
-fn Driver.learn(edit self, reading: Reading?, outputs: Outputs, time: Moment?, elapsed: Duration) {
+// Returns true if there's something new to save. With no reading there's no new plan, which is what
+// freezes the schedule.
+fn Driver.learn(
+  edit self,
+  reading: Reading?,
+  outputs: Outputs,
+  time: Moment?,
+  elapsed: Duration,
+) -> Bool {
+  claim @schedule == old @schedule or (result and @has_learned)
+  claim if reading is none or (old self).is_marked(time) { not result }
+  claim @round.occasions == old @round.occasions and @round.cycle == old @round.cycle
+
   if @frost.owed > 0 { @model.start_recovery() }
 
   (some(Reading { is_door_open, excess: some(excess) }), some(now)) = (reading, time) else {
     @model.skip()
-    return
+    return false
   }
 
   if @calendar is some(chosen) and chosen.use_at(now) != marks.usual_use {
     @model.pass_over(is_door_open, elapsed)
-    return
+    return false
   }
 
   hour = now.seconds().floor_div(3600).floor_mod(24)
-  if not @model.observe(Observation { excess, is_door_open, outputs, hour }, elapsed) { return }
+  if not @model.observe(Observation { excess, is_door_open, outputs, hour }, elapsed) {
+    return false
+  }
+
   if @model.plan() is some(plan) {
     (@schedule, @has_learned) = (plan, true)
     @round.follow(plan)
   }
 
-  // A failure isn't passed up, since a caller that stopped ticking would leave the relays as they
-  // are.
+  true
+}
+
+// Each new plan is saved at once, so the schedule for a period is ready even if the power is off
+// when it starts. So is the history, so that learning can go on after an outage.
+//
+// A failure isn't passed up, since a caller that stopped ticking would leave the relays as they
+// are.
+fn Driver.save_learning(edit self) {
   @has_memory_fault = false
   if @has_learned {
     storage.save_schedule(@schedule) catch _ { @has_memory_fault = true }

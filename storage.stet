@@ -174,7 +174,9 @@ fn decode_history(record: [u8]) -> History? {
 }
 
 internal fn encode_calendar(calendar: Calendar) -> [u8; calendar_size] {
-  claim is_intact(result, 4) and lists(result, calendar.periods())
+  claim is_intact(result, 4)
+    and lists(result, calendar.periods())
+    and lists_marks(result, calendar.marks())
   claim decode_calendar(result) == calendar
 
   var record = [u8(0); calendar_size]
@@ -189,6 +191,9 @@ internal fn encode_calendar(calendar: Calendar) -> [u8; calendar_size] {
 
   record[marks_at] = u8(calendar.marks().size)
   for index, mark in calendar.marks() {
+    invariant lists(record, calendar.periods()) and record[marks_at] == calendar.marks().size
+    invariant every i in 0..index { has_mark_at(record, i, calendar.marks()[i]) }
+
     at = marks_at + 1 + 9 * index
     record.store_le32(at, mark.stretch.start_minute)
     record.store_le32(at + 4, mark.stretch.end_minute)
@@ -202,7 +207,7 @@ internal fn encode_calendar(calendar: Calendar) -> [u8; calendar_size] {
 internal fn decode_calendar(record: [u8]) -> Calendar? {
   require record.size == calendar_size
   claim every saved: Calendar {
-    if lists(record, saved.periods()) { result == saved }
+    if lists(record, saved.periods()) and lists_marks(record, saved.marks()) { result == saved }
   }
 
   count = Int(record[1])
@@ -210,6 +215,7 @@ internal fn decode_calendar(record: [u8]) -> Calendar? {
 
   var calendar = Calendar()
   for index in 0..count {
+    invariant calendar.marks().is_empty()
     invariant every saved: Calendar {
       if lists(record, saved.periods()) { calendar.periods() == saved.periods()[..index] }
     }
@@ -220,6 +226,12 @@ internal fn decode_calendar(record: [u8]) -> Calendar? {
   mark_count = Int(record[marks_at])
   if mark_count > max_marks { return none }
   for index in 0..mark_count {
+    invariant every saved: Calendar {
+      if lists(record, saved.periods()) and lists_marks(record, saved.marks()) {
+        calendar.periods() == saved.periods() and calendar.marks() == saved.marks()[..index]
+      }
+    }
+
     at = marks_at + 1 + 9 * index
     calendar.mark(try decode_period(record, at), record[at + 8]) catch _ { return none }
   }
@@ -247,6 +259,21 @@ spec fn has_period_at(record: [u8], index: Int, period: Period) -> Bool {
 
   record.load_le32(2 + 8 * index) == period.start_minute
     and record.load_le32(6 + 8 * index) == period.end_minute
+}
+
+spec fn lists_marks(record: [u8], marks: [Mark]) -> Bool {
+  require record.size == calendar_size
+
+  record[marks_at] == marks.size <= max_marks
+    and every index in 0..marks.size { has_mark_at(record, index, marks[index]) }
+}
+
+spec fn has_mark_at(record: [u8], index: Int, mark: Mark) -> Bool {
+  require record.size == calendar_size and 0 <= index < max_marks
+
+  record.load_le32(marks_at + 1 + 9 * index) == mark.stretch.start_minute
+    and record.load_le32(marks_at + 5 + 9 * index) == mark.stretch.end_minute
+    and record[marks_at + 9 + 9 * index] == mark.door_use
 }
 
 // Fills in the record's tag and checksum.
@@ -286,14 +313,20 @@ fn save<n>(area: Area, record: [u8; n]) fails NotSaved {
   }
 }
 
-// Falls back on an earlier driver's record, with zeros for all that it lacks.
+// Falls back on an earlier driver's record.
 fn load_either<n, m>(area: Area, earlier: Area) -> [u8; n]? {
   require checksum_size < m <= n <= calendar_size
 
-  if load<n>(area) is some(record) { return record }
-  shorter = try load<m>(earlier)
+  load<n>(area) else padded<n>(try load<m>(earlier))
+}
+
+// Puts zeros in place of its checksum, and of all that it lacks. Those mean no marks, an even
+// schedule, and no hour seen.
+internal fn padded<n>(earlier: [u8]) -> [u8; n] {
+  require checksum_size < earlier.size <= n
+
   var record = [u8(0); n]
-  record[..m - checksum_size].copy_from(shorter[..m - checksum_size])
+  record[..earlier.size - checksum_size].copy_from(earlier[..earlier.size - checksum_size])
   record
 }
 

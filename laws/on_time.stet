@@ -63,6 +63,18 @@ pub fn run_frozen(frozen: Driver, steps: [Step]) -> List<Written> {
     proof if at == 0 {
       first_tick_is_on_time(progress, was, driver.interlock, written, step.uptime)
     } else {
+      if progress.micros / one_cycle
+          == Progress.at(frozen, steps[0], steps[at - 1].uptime, earlier_occasions).micros
+            / one_cycle {
+        round.later_cycles_are_ignored(
+          frozen.schedule,
+          progress.rest,
+          earlier_occasions,
+          driver.round.occasions,
+          progress.micros / one_cycle,
+        )
+      }
+
       next_tick_is_on_time(
         Progress.at(frozen, steps[0], steps[at - 1].uptime, earlier_occasions),
         steps[at - 1].uptime,
@@ -151,6 +163,13 @@ spec fn Progress.is_tick(
     }
 }
 
+// What `round.times_for` claims.
+spec fn Progress.has_room_to_rest(self) -> Bool {
+  (@times.compressor == 1800 or @times.compressor <= 1800 - @rest.seconds() - 30)
+    and @times.heater <= 1200
+    and if @micros / one_cycle == 23 { @times.compressor == 0 } else { @times.heater == 0 }
+}
+
 // The schedule has had the compressor off for at least this long. It's negative while that's on.
 spec fn Progress.compressor_pause(self) -> Int {
   @micros % one_cycle - @times.compressor * one_second
@@ -201,7 +220,7 @@ proof fn first_tick_is_on_time(
   uptime: Duration,
 ) {
   require progress.elapsed == 0 and 0 <= progress.micros < 24 * one_cycle
-  require progress.is_tick(was, now, written, uptime)
+  require progress.is_tick(was, now, written, uptime) and progress.has_room_to_rest()
   claim progress.is_on_time(written) and progress.is_tracked_by(now, uptime)
 }
 
@@ -226,6 +245,9 @@ proof fn next_tick_is_on_time(
     elapsed: earlier.elapsed + gap,
   }
 
+  require progress.micros / one_cycle != earlier.micros / one_cycle
+    or progress.times == earlier.times
+  require earlier.has_room_to_rest() and progress.has_room_to_rest()
   require earlier.is_tracked_by(was, earlier_uptime) and progress.is_tick(was, now, written, uptime)
 
   claim progress.is_on_time(written) and progress.is_tracked_by(now, uptime)

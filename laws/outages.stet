@@ -20,6 +20,9 @@ Chip is Memory {
   }
 
   fn write(edit self, address: Size, bytes: [u8]) {
+    // The proofs go faster if they're told that a write to the history leaves the schedule alone.
+    claim if address >= 2176 { schedule_copies(@bytes) == schedule_copies(old @bytes) }
+
     if @is_cut { return }
     end = address + bytes.size
     if @writes_left > 0 {
@@ -28,13 +31,15 @@ Chip is Memory {
       return
     }
 
-    // These laws aren't about the history, which follows the schedule's 11 bytes.
-    (size, tag) = if address < 64 { (min(bytes.size, 11), u8(1)) } else { (bytes.size, u8(4)) }
-    torn = @debris[address..address + size]
-    if size > 4
+    // These laws aren't about the history.
+    is_history = 2176 <= address < 2816
+    tag = if 2048 <= address < 2176 { u8(5) } else { u8(4) }
+    torn = @debris[address..end]
+    if not is_history
+        and bytes.size > 4
         and storage.is_intact(torn, tag)
-        and torn != bytes[..size]
-        and torn != @bytes[address..address + size] {
+        and torn != bytes
+        and torn != @bytes[address..end] {
       @is_fooled = true
     }
 
@@ -68,9 +73,10 @@ pub fn set_dates_on(edit chip: Chip, edit driver: Driver, chosen: Calendar) -> B
 
   // The schedule's pages aren't touched.
   claim chip.bytes[..64] == (old chip.bytes)[..64]
+    and chip.bytes[2048..2816] == (old chip.bytes)[2048..2816]
   claim schedule_in(chip.bytes) == schedule_in(old chip.bytes)
 
-  spec before = calendar_copies(chip.bytes)
+  spec (before, earlier) = (calendar_copies(chip.bytes), earlier_calendar_copies(chip.bytes))
   spec record = storage.encode_calendar(chosen)
   var is_saved = true
   with Memory = edit chip {
@@ -79,6 +85,11 @@ pub fn set_dates_on(edit chip: Chip, edit driver: Driver, chosen: Calendar) -> B
 
   prove if is_saved { calendar_copies(chip.bytes).are_both(record) }
   prove chip.is_fooled or calendar_copies(chip.bytes).are_partway(before, record)
+
+  // An earlier driver's dates aren't overwritten while a load would fall back on them.
+  prove chip.is_fooled
+    or calendar_copies(chip.bytes).first_intact() is not none
+    or earlier_calendar_copies(chip.bytes) == earlier
   is_saved
 }
 
@@ -96,8 +107,11 @@ pub fn tick_on(edit chip: Chip, edit driver: Driver, uptime: Duration, now: Mome
     or schedule_in(chip.bytes) == driver.schedule
     or schedule_in(chip.bytes) == schedule_in(old chip.bytes)
 
+  claim (old driver).is_ordinary(now) or chip == old chip
+
   // The calendar's pages aren't touched.
-  claim chip.bytes[64..] == (old chip.bytes)[64..]
+  claim chip.bytes[..2048] == (old chip.bytes)[..2048]
+    and chip.bytes[2816..] == (old chip.bytes)[2816..]
   claim calendar_in(chip.bytes) == calendar_in(old chip.bytes)
 
   spec before = schedule_copies(chip.bytes)
@@ -120,8 +134,8 @@ pub proof fn damage_is_survived(bytes: [u8; memory_size], address: Int, byte: u8
   claim if schedule_copies(bytes).are_whole() { schedule_in(damaged) == schedule_in(bytes) }
 
   // A damaged primary copy is passed over, and the backup is the same.
-  if 64 <= address < 1030 { damage_shows(bytes[64..1030], 2, address - 64, byte) }
-  if address < 11 { damage_shows(bytes[0..11], 1, address, byte) }
+  if 2816 <= address < 4071 { damage_shows(bytes[2816..4071], 4, address - 2816, byte) }
+  if 2048 <= address < 2089 { damage_shows(bytes[2048..2089], 5, address - 2048, byte) }
 }
 
 proof fn damage_shows(record: [u8], tag: u8, at: Int, byte: u8) {
@@ -138,13 +152,21 @@ proof fn damage_shows(record: [u8], tag: u8, at: Int, byte: u8) {
 spec fn calendar_in(bytes: [u8]) -> Calendar? {
   require bytes.size == memory_size
 
-  storage.decode_calendar(try calendar_copies(bytes).first_intact())
+  if calendar_copies(bytes).first_intact() is some(record) {
+    return storage.decode_calendar(record)
+  }
+
+  storage.decode_calendar(storage.padded<1255>(try earlier_calendar_copies(bytes).first_intact()))
 }
 
 spec fn schedule_in(bytes: [u8]) -> Schedule? {
   require bytes.size == memory_size
 
-  storage.decode_schedule(try schedule_copies(bytes).first_intact())
+  if schedule_copies(bytes).first_intact() is some(record) {
+    return storage.decode_schedule(record)
+  }
+
+  storage.decode_schedule(storage.padded<41>(try earlier_schedule_copies(bytes).first_intact()))
 }
 
 // A record's two copies, in the places that storage.stet documents.
@@ -153,10 +175,22 @@ spec data Copies { tag: u8, primary: List<u8>, backup: List<u8> }
 spec fn calendar_copies(bytes: [u8]) -> Copies {
   require bytes.size == memory_size
 
-  Copies { tag: 2, primary: bytes[64..1030], backup: bytes[1056..2022] }
+  Copies { tag: 4, primary: bytes[2816..4071], backup: bytes[64..1319] }
 }
 
 spec fn schedule_copies(bytes: [u8]) -> Copies {
+  require bytes.size == memory_size
+
+  Copies { tag: 5, primary: bytes[2048..2089], backup: bytes[2112..2153] }
+}
+
+spec fn earlier_calendar_copies(bytes: [u8]) -> Copies {
+  require bytes.size == memory_size
+
+  Copies { tag: 2, primary: bytes[64..1030], backup: bytes[1056..2022] }
+}
+
+spec fn earlier_schedule_copies(bytes: [u8]) -> Copies {
   require bytes.size == memory_size
 
   Copies { tag: 1, primary: bytes[0..11], backup: bytes[32..43] }
