@@ -72,7 +72,7 @@ fn main() {
   schedule = usual.driver.schedule
   Console.print(
     "\nLearned: compressor {schedule.compressor_seconds} s and damper {schedule.damper_seconds} s"
-      + " each half hour, heater {schedule.defrost_seconds} s twice a day."
+      + " in an average half hour, heater {schedule.defrost_seconds} s twice a day."
   )
 
   Console.print(

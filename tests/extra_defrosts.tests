@@ -1,9 +1,9 @@
 // A door that stands open for hours ices the coil, and extra defrosts clear it.
 
 import ../bench { Bench }
-import ../sabbath { Status }
+import ../sabbath { DoorUse, Status }
 import ../simulator { Refrigerator }
-import ./families { FoodRange, first_start, have_meals, utc }
+import ./families { FoodRange, first_start, have_meals, mark, utc }
 import ./helpers { calendar_of, heater_starts, run, tick }
 
 // A time in January 2027, such as "05T22:00".
@@ -159,6 +159,7 @@ test "a door that was open for up to 12 hours, and shut 36 hours before, doesn't
   hours_before: HoursBefore,
   later: u8,
   outage_after: u8?,
+  door_use: DoorUse,
 ) {
   set_time_limit(120s)
   start = first_start + Int(later) * 7m
@@ -173,6 +174,7 @@ test "a door that was open for up to 12 hours, and shut 36 hours before, doesn't
   }
 
   _ = have_meals(edit bench, opens - bench.now)
+  mark(edit bench, bench.now, bench.now + minutes * 1m, door_use)
   bench.refrigerator.is_open = true
   _ = run(edit bench, minutes * 1m)
   range.live(bench, start, :at_meals, :at_meals)

@@ -1,8 +1,10 @@
 // A family marks the time when it has guests or is away.
 
 import ../bench { Bench }
-import ../board { Outputs }
+import ../board { Memory, Outputs }
+import ../habit { DoorCost }
 import ../simulator { Refrigerator }
+import ../storage
 import ./families { FoodRange, Habit, first_start, have_meals, mark, use_door, utc }
 import ./helpers { calendar_of, run, tick }
 
@@ -158,4 +160,72 @@ test "nor are days that are marked only while the family is awake" {
     warmest,
     now => Habit.every_ten_minutes.is_door_open(now),
   )
+}
+
+// The rest of these tests are the figures in README.md.
+
+// The period is `marked` with one use, and the door really gets `actual` times as many openings.
+fn food_range(
+  habit: Habit,
+  marked: Int,
+  actual: Int,
+  kitchens: [F64] = [3.0, 22.0, 33.0],
+) -> (F64, F64) {
+  var range = FoodRange {}
+  for kitchen in kitchens {
+    for step in 0..8 {
+      start = first_start + step * 200m
+      var bench = Bench(start - 7 * 24h, Refrigerator { kitchen })
+      bench.set_calendar(calendar_of([(start, start + 73h)]))
+      mark(edit bench, start, start + 73h, marked)
+      range.watch(edit bench, start, start + 73h, now => {
+        times = if now < start { 1 } else { actual }
+        [0s, 200s, 100s][..times].any(later => habit.is_door_open(now - later))
+      })
+    }
+  }
+
+  (range.coldest, range.warmest)
+}
+
+test "with the right mark, food stays fresh or nearly" {
+  set_time_limit(120s)
+  expect food_range(:at_meals, marked: 0, actual: 0) == (2.0, 4.5)
+  expect food_range(:every_ten_minutes, marked: 0, actual: 0) == (1.5, 4.5)
+  expect food_range(:at_meals, marked: 2, actual: 2) == (2.0, 4.5)
+  expect food_range(:at_meals, marked: 3, actual: 3) == (0.5, 5.5)
+  expect food_range(:every_half_hour, marked: 3, actual: 3) == (2.0, 4.5)
+}
+
+test "a wrong mark spoils or freezes it" {
+  set_time_limit(120s)
+  expect food_range(:at_meals, marked: 0, actual: 1) == (2.5, 7.0)
+  expect food_range(:every_ten_minutes, marked: 0, actual: 1) == (2.5, 12.0)
+  expect food_range(:at_meals, marked: 3, actual: 1) == (-4.0, 4.5)
+  expect food_range(:every_ten_minutes, marked: 3, actual: 1) == (-8.5, 4.5)
+  expect food_range(:every_ten_minutes, marked: 3, actual: 0) == (-18.0, 4.5)
+}
+
+test "in a hot kitchen, the compressor can't keep up with a busy family's guests" {
+  expect food_range(:every_ten_minutes, marked: 3, actual: 3, kitchens: [22.0]) == (1.5, 4.5)
+  expect food_range(:every_ten_minutes, marked: 2, actual: 2, kitchens: [33.0]) == (2.5, 6.0)
+  expect food_range(:every_ten_minutes, marked: 3, actual: 3, kitchens: [33.0]) == (2.5, 10.0)
+}
+
+// The door opens this many times a day, ten minutes apart from 18:00.
+fn cost_after_a_week(openings: Int) -> DoorCost? {
+  var bench = plugged_in(8 * 24h, 22.0)
+  for _ in 0..7 * 24h / tick {
+    second = (bench.now.seconds() - 18 * 3600).floor_mod(86_400)
+    bench.refrigerator.is_open = second % 600 < 20 and second / 600 < openings
+    _ = bench.step(tick)
+  }
+
+  with Memory = edit bench.memory { storage.load_history()?.habit.cost }
+}
+
+test "one opening a day for a week is too little to tell the damper's cost, and two are enough" {
+  expect cost_after_a_week(0) == DoorCost {}
+  expect cost_after_a_week(1)?.damper == DoorCost {}.damper
+  expect cost_after_a_week(2) is some(cost) and cost.compressor > 150 and cost.damper > 400
 }
