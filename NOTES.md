@@ -1,7 +1,9 @@
 # Notes
 
 ## Open questions about the spec
-None.
+README.md has the figures for these.
+- **Is it acceptable that a trip that isn't marked now freezes food harder?** The cooling for the door comes all at the door's hours, so if it stays shut, food reaches -1 °C for a family that uses it at meals, and -8 °C for a busy one. An even schedule gave 0 and -6. Rule 6 isn't met there, or with a wrong mark, and the driver can't notice without reading a sensor.
+- **Should a mark on the past undo what was learned then?** It doesn't, so a trip that's only marked afterward stays in the schedule for about a week. Undoing it would take the time of every stretch, and the saved averages don't have that.
 
 ## Rules that must always hold
 1. From the freeze until a period ends, nothing that the door did reaches the outputs, except through the frozen schedule.
@@ -22,11 +24,12 @@ None.
 - Marks are set and saved with the dates. They never change a period or the mode, and merging periods never changes them.
 - The schedule cools more at the hours when the door is used. Wherever it's in charge, a cycle's cooling or defrost is planned for the time of day and the use at that cycle's start. A higher use never plans less of either. New marks take effect by the next cycle, even in a period.
 - If the time hasn't been known since the power came on, it cools evenly, for use 1. If the time is lost later, the uptime carries the time of day and the marks forward.
-- What was saved before there were marks still loads, with none. That schedule, like the one in the settings, is even and ignores marks until a new one is learned.
+- What was saved before there were marks still loads, with none. That schedule, like the one in the settings, is even and ignores marks until a new one is learned. Its history still counts, so that can be after one stretch.
 - The minimum rest may be up to 15 minutes. The heater and the compressor each wait ten seconds after the other stops.
 - The rest at the freeze also stops the heater for ten seconds, and runs into the period if it's over ten minutes long. If the clock has lost the time, it's taken when the uptime says that the freeze is due. The uptime never ends a period.
-- Cooling runs in half-hour cycles. Where a cycle's pause would be shorter than the rest, the compressor runs on, and rests in only some cycles.
-- The regular defrost is timed in every mode. It starts at 11:30 and 23:30 UTC and heats for up to 20 minutes, longer when the door has been open more. If the time was unknown when the power came on, it starts 3½ hours later, and every 12 hours from then.
+- Cooling runs in half-hour cycles. Where a cycle's pause would be shorter than the rest, the compressor runs on, and rests in only some cycles. A rest waits for a later cycle if it would leave the damper short of its planned time.
+- The door's part of the cooling goes by the hour in UTC, at the half hour nearest to a cycle's start. What doesn't fit in a cycle, or falls in a defrost, is made up over the next three hours, and then dropped. The compressor runs for at least as long as the damper needs.
+- The regular defrost is timed in every mode. It starts at 11:30 and 23:30 UTC and heats for up to 20 minutes, longer when the door has been open more, or is usually used more in the 12 hours before it. It follows the marks on ordinary days too, by the use at its own start. If the time was unknown when the power came on, it starts 3½ hours later, and every 12 hours from then.
 - When the door shuts after standing open for over an hour, one extra defrost is owed for each whole hour. At most 12 are owed, counting one that's under way. An outage forgets them.
 - Time in which the door isn't read doesn't count toward an opening, and doesn't end one. So if the door is open at the freeze, its hours are owed once it's seen shut after the period.
 - Extra defrosts take the next cycles that start 2, 4, 6, 8 or 10 hours after a regular defrost starts. Each heats for 20 minutes, and its cycle does no cooling, even if the door is open again or a thermometer has failed.
@@ -40,6 +43,8 @@ None.
 - Learning saves at most once in three hours, and only in ordinary mode. An outage loses the stretch that's under way, and the time on both sides of it counts, even if the targets were changed. With one-minute outages at least 12 hours apart, it has learned within four ordinary days, and follows a change of season within fourteen.
 - Once it has saved anything, the first three stretches after an outage last 3 hours 58 minutes each. For up to six ordinary days, the schedule then comes from the averages of the last five days of eight stretches. Those leave out a day with any stretch that followed a long opening, unless they all have one.
 - Once there are two days to learn from, those averages also leave out the first stretch after an outage if it starts with the fridge over 3 °C too warm, or the freezer over 9 °C.
-- Learning leaves out marked time, and keeps what it had, however long the mark.
+- Learning leaves out marked time, and keeps what it had, however long the mark. It loses only the stretch that's under way as a mark starts. A long opening in marked time still leaves out the day after, as below.
+- The door's use in each hour is an average that takes in each new day as a quarter. Only the first five minutes of an opening count toward it. An hour that has never been seen counts as an average one.
+- If marks or outages leave out the same hours each day, learning allows for the door's usual use in those hours.
 - Learning leaves out three-hour stretches in which the door was open for over 30 minutes, a thermometer failed, or ticks were over a minute apart.
 - If the door is open for over five minutes at a time, learning also leaves out that stretch and the next seven. If extra defrosts are owed, it leaves out every stretch until the seventh after the last of them. Neither applies if it would leave less than a day to learn from. Those stretches still count toward the first two days.

@@ -1,5 +1,5 @@
 # sabbath
-A refrigerator driver for households that want the door to cause no electrical response on the Sabbath and holidays. On ordinary days it's a thermostat, and fits a small thermal model to what it sees. Ten minutes before each period that the family has chosen, it freezes a timed schedule of cooling and defrosting, and stops reading the door switch and the thermometers until the period ends. The compressor takes one rest at the freeze, so that nothing the door caused carries over.
+A refrigerator driver for households that want the door to cause no electrical response on the Sabbath and holidays. On ordinary days it's a thermostat, and fits a small thermal model to what it sees. Ten minutes before each period that the family has chosen, it freezes a timed schedule of cooling and defrosting, and stops reading the door switch and the thermometers until the period ends. The schedule cools more at the hours when the family uses the door, and they can mark when they'll have guests or be away. The compressor takes one rest at the freeze, so that nothing the door caused carries over.
 
 It makes no claim of religious approval, and doesn't work out any dates. It has only driven a simulated refrigerator. A real one still needs its own thermal fuse and watchdog.
 
@@ -30,16 +30,31 @@ fn main() {
 }
 ```
 
-For real hardware, provide the three ports in board.stet: four relays, the sensors, and 2 KB of memory. To let simulated time pass, use `Bench`, as the demo does.
+For real hardware, provide the three ports in board.stet: four relays, the sensors, and 4 KB of memory. What an earlier version saved in the first 2 KB still loads, if the rest is blank. To let simulated time pass, use `Bench`, as the demo does.
 
 | Call | What it does |
 |-|-|
 | `Calendar.add(period)` | Adds a period, and merges it with any that it meets. A calendar holds 120, which is what fits in the memory. |
-| `Driver.start(settings)` | Loads the saved dates and schedule. The defaults are 3 °C, -18 °C and a five-minute rest. |
-| `driver.set_calendar(calendar)` | Replaces the dates, and saves them. The driver ignores the door until it has a calendar, which may be empty. |
+| `Calendar.mark(stretch, use)` | Marks a stretch of time with a door use: 0 for away, or 2 or 3 for that many times the usual use, at the usual hours. It replaces any earlier marks there, and 1 clears them. It fails for any other use, or if it would leave over 32 marks. |
+| `Calendar.marks()`, `Calendar.use_at(moment)` | List the marks, and give the use at any time. |
+| `Driver.start(settings)` | Loads the saved dates, marks and schedule. The defaults are 3 °C, -18 °C and a five-minute rest. |
+| `driver.set_calendar(calendar)` | Replaces the dates and the marks, and saves them together. The driver ignores the door until it has a calendar, which may be empty. |
 | `driver.tick(uptime, now)` | Writes the outputs once, and returns the mode and whether learning's last save failed. `uptime` is from a counter that's never adjusted. `now` is from a battery-backed clock, or is none if that has lost the time. A time over 1,000 days before the calendar's first period counts as lost too. |
 
-Call `tick` from a timer, and never because the door moved. The saved schedule is 22 bytes, and what it's learned from is 42 more: two copies of each, laid out in storage.stet. Learning writes them at most once in three hours.
+Call `tick` from a timer, and never because the door moved. The saved schedule is 41 bytes, and what it's learned from is 98 more. There are two copies of each, laid out in storage.stet. Learning writes them at most once in three hours.
+
+To mark a visit, change the calendar that the driver has, so that its dates and other marks are kept. A mark needn't match a period, and takes effect by the next half-hour cycle, even in one.
+
+```stet
+// The guests will make for three times the usual openings.
+fn expect_guests(edit driver: Driver, arrive: Moment, leave: Moment) {
+  var calendar = copy driver.calendar else panic("set the dates first")
+  calendar.mark(Period(arrive, leave), 3)
+  driver.set_calendar(calendar)
+}
+```
+
+Learning leaves out marked time, so mark a trip before it starts. A mark on the past doesn't undo what was learned. Like periods, marks stay in the calendar after they end, so clear old ones with a use of 1 to make room.
 
 When the dates run out, days are ordinary, and the lamp works on the Sabbath. The driver gives no warning, but a program can see that coming, and remind the family:
 
@@ -57,22 +72,29 @@ These hold for the clocks that you pass in, and for the calendar that the driver
 **The door**
 - From ten minutes before a period until its end, or while the time or the dates are unknown, a tick reads no sensor, writes no memory, keeps its schedule and leaves the lamp off. Two copies of a driver that get the same times then make identical writes, whatever their sensors would say. At all other times, the lamp follows the door.
 - A tick whose time is over 1,000 days before the calendar's first period returns the same status, and leaves the driver in the same state, as one with no time.
-- Two homes with the same settings, dates and schedule, both in use and saved, make identical writes from the freeze until the period ends, whatever their doors did before it, and however long the rest. That holds through outages and changes of dates, if both get the same ones and the same ticks. It stops if they learn or save different schedules. If the clock has lost the time, the freeze is timed by `uptime`.
+- Two homes with the same settings, dates, marks and schedule, both in use and saved, and whose cycles have had the same times and marks, make identical writes from the freeze until the period ends, whatever their doors did before it, and however long the rest. That holds through outages and changes of dates, if both get the same ones and the same ticks. It stops if they learn or save different schedules. If the clock has lost the time, the freeze is timed by `uptime`.
 
 **The schedule**
 - While the door is ignored, nothing is on unless the frozen schedule asks for it. All that it asks for is on, unless that's waiting for the compressor's rest or the pause between the compressor and the heater.
 - In every mode, the heater is on exactly when the schedule or an extra defrost asks for it and it isn't waiting out the pause after the compressor.
 - An extra defrost runs only in ordinary mode, while one is owed, and does no cooling. No more than 12 are owed. That they're owed and taken as NOTES.md says is only tested.
 - With ticks at most ten seconds apart, the compressor is only held back for one rest and 20 seconds after the freeze or an outage, or after the time is lost. From then on it keeps to the schedule at every tick, and the heater is at most 30 seconds late. The damper is never held back.
-- Each 12 hours of a schedule ask for all of its compressor time, even if short pauses have to be saved up.
+- However a schedule's cycles differ, saving up short pauses never leaves the compressor or the damper behind what was planned since the last regular defrost. The compressor gets less than two pauses ahead, or one with an even schedule, where a pause is the rest and 30 seconds.
+- Each cycle is planned for the time of day and the use at its start, by the clock or else the uptime, and later marks or times don't change that. With no time since the power came on, or with an even schedule, every cycle is planned alike.
+- A higher use never plans less time for the compressor, the damper or the heater. Saving up pauses may still move a rest to a different cycle.
+
+**Marks**
+- Marking a stretch gives it that use, and changes no other time and no period. Adding a period changes no mark. Marks are in order, and touch only if their uses differ.
+- A use other than 0 to 3 is refused, and a refusal changes nothing. No other change is refused with 30 marks or fewer. That it's refused exactly when it would leave over 32 is only tested.
+- A tick in marked time keeps the schedule and writes no memory. That learning carries on from where it was is only tested.
 
 **The compressor**
 - No write has both the compressor and the heater on.
 - Provided that `uptime` doesn't go backward, the compressor starts only after a whole minimum rest, counted from its last stop and from the first tick after power comes on. Between outages, it and the heater each wait ten seconds after the other stops.
 
-**Outages.** These are about the dates and the schedule, in a memory that works until the power fails, and may then leave anything in the 32-byte pages that it was writing.
+**Outages.** These are about the dates and the schedule. The marks count as part of the dates, so they're kept or lost together. They assume a memory that works until the power fails, and may then leave anything in the 32-byte pages that it was writing.
 - New dates and each new schedule are saved unless the power fails, and the next start loads exactly what was saved. Saving one never touches the other.
-- If the power fails in a save, the next start has either the new value or the one that it would have had before. That leaves out debris that happens to have a good CRC-32, which is about one chance in four billion. So if the power fails while you set the dates, check them afterward.
+- If the power fails in a save, the next start has either the new value or the one that it would have had before, even if an earlier version saved that. That leaves out debris that happens to have a good CRC-32, which is about one chance in four billion. So if the power fails while you set the dates, check them afterward.
 - Once a save has finished, no one damaged byte loses it or brings back an earlier one. A save that was cut short may leave only one good copy until the next.
 
 **The rest**
@@ -87,8 +109,8 @@ These hold for the clocks that you pass in, and for the calendar that the driver
 - An uptime counter that wraps, and the saved bytes' exact layout.
 - The thermostat, and a failed thermometer.
 - That once it has learned, a clock or a thermometer that comes and goes leaves the food at most 2 °C warmer than one that always works or never does.
-- That the damper's time adds up when short pauses are saved up.
-- That learning goes on through outages, that its history survives a cut save, and how often it saves. That a memory from before it saved a history still loads.
+- How the door's part of the cooling is spread over the hours, and that a day's total adds up.
+- That learning goes on through outages, that its history survives a cut save, and how often it saves. That a memory from an earlier version gives the same dates, schedule and writes.
 - That it learns at all, that what it learns is good, and how cold the food stays.
 
 ## Limits
@@ -98,35 +120,56 @@ These hold for the clocks that you pass in, and for the calendar that the driver
 
 | The door was open for | And shut before the period by | Kitchen | Food reached, in °C |
 |-|-|-|-|
-| 8 hours | 10 hours | 22 °C | 12.5 |
-| 8 hours | 10 hours | 33 °C | 21.5 |
-| 18 hours | 48 hours | 33 °C | 11.5 |
-| 12 hours, on its first day | 39 hours | 33 °C | -5.5, since it had too little else to learn from |
+| 8 hours | 10 hours | 22 °C | 12 |
+| 8 hours | 10 hours | 33 °C | 21 |
+| 18 hours | 48 hours | 33 °C | 11 |
+| 12 hours, on its first day | 39 hours | 33 °C | -2.5, since it had too little else to learn from |
 
-**Frequent outages.** With one-minute outages at least 12 hours apart, it learns within four ordinary days and follows a change of season within fourteen. With the door used at meals, food then stays between 0.5 and 6 °C. Each outage loses up to four hours of learning, so if they're under four hours apart, it learns nothing. Others can skew the schedule: in a 33 °C kitchen, food ranged from 0 to 6.5 °C after a week with a blink every six hours, and from 1 to 7.5 °C after a week with an hour off twice a day.
+**Frequent outages.** With one-minute outages at least 12 hours apart, it learns within four ordinary days and follows a change of season within fourteen. With the door used at meals, food then stays between 0.5 and 6 °C, as it does with a busy door and an outage every day. Each outage loses up to four hours of learning, so if they're under four hours apart, it learns nothing. The time on both sides of any outage counts, so others can skew the schedule: in a 33 °C kitchen, food ranged from 1.5 to 4.5 °C after a week with a blink every six hours, but from 1.5 to 7.5 °C after a week with an hour off twice a day.
 
-An outage right after the door was open for eight hours is much worse, since the ice stays and is then learned as a habit. In a 33 °C kitchen, food reached 14.5 °C in a period 60 hours later, and -12.5 °C in one 108 hours later.
+An outage right after the door was open for eight hours is much worse, since the ice stays and is then learned as a habit. In a 33 °C kitchen, food reached 14.5 °C in a period 60 hours later, and -12 °C in one 108 hours later.
 
-**A dead clock.** Each start defrosts 3½ hours later. With an outage every eight hours, food is under 7.5 °C after two weeks in a 22 °C kitchen. If outages are under 3½ hours apart, it still never defrosts, and food reaches 11 °C. It learns nothing until the clock is set.
+**Too little of the door.** Until it can tell what the door costs, it uses one rule: each minute an hour that the door is open adds 15% to the compressor's time, and 40% to the damper's. That's about right for the simulated refrigerator, and may not be for another.
+
+To tell, it needs about a day of learning with no outage in it, and some hours busier than others by enough to measure a cost to within five points. In a simulated 22 °C kitchen, two openings a day for a week were enough, and one wasn't. What it has measured is saved. If the door is never opened on ordinary days, the schedule is even and marks do nothing, since there's no usual use to multiply.
+
+**A dead clock.** Each start defrosts 3½ hours later. With an outage every eight hours, food is under 7.5 °C after two weeks in a 22 °C kitchen. If outages are under 3½ hours apart, it still never defrosts, and food reaches 11 °C. It learns nothing until the clock is set, and cools evenly, ignoring marks.
 
 **An outage in a period.** The cooling that was lost isn't made up, since a thermometer would let the door in. After four hours off, food is over 5 °C for most of a day.
 
-**A save that was cut short.** A start doesn't repair it, so one copy of the dates may stand alone until they're next set. If that's then damaged, the driver ignores the door until it's given dates again.
+**A save that was cut short.** A start doesn't repair it, so one copy of the dates may stand alone until they're next set. If that's then damaged, the driver ignores the door until it's given dates again. After the first save since an earlier version, it may go back to that version's dates instead.
 
 ## How cold the food stays
-The schedule cools at one rate day and night, and can't respond to anything. So it suits a door that's used lightly, and as on other days. **With a busy door, food can freeze or get too warm.** These are the extremes in the simulated fridge through a 73-hour period, to the next half degree, with the default settings and kitchens at 3, 22 and 33 °C. Each opening lasts 20 seconds.
+The schedule follows the family's usual hours and their marks, and can't respond to anything else. These are the extremes in the simulated fridge through a 73-hour period, to the next half degree, with the default settings and kitchens at 3, 22 and 33 °C. Each opening lasts 20 seconds.
 
-| The door on ordinary days | In the period | Food, in °C |
-|-|-|-|
-| At meals (8 minutes a day) | The same | 1.5 to 5 |
-| Every half hour from 07:00 to 22:00 (10 minutes a day) | The same | 1 to 5 |
-| Every ten minutes from 07:00 to 22:00 (30 minutes a day) | The same | -1.5 to 6 |
-| At meals | Kept shut | 0 to 4.5 |
-| Every ten minutes | Kept shut | -6 to 4.5 |
-| At meals | Every ten minutes | 1.5 to 10.5 |
+| The door on ordinary days | In the period | Marked | Food, in °C |
+|-|-|-|-|
+| At meals (8 minutes a day) | The same | No | 2 to 4.5 |
+| Every half hour from 07:00 to 22:00 (10 minutes a day) | The same | No | 2 to 4.5 |
+| Every ten minutes from 07:00 to 22:00 (30 minutes a day) | The same | No | 2 to 5 |
+| At meals | Kept shut | 0 | 2 to 4.5 |
+| Every ten minutes | Kept shut | 0 | 1.5 to 4.5 |
+| At meals | Twice as often | 2 | 2 to 4.5 |
+| At meals | Three times as often | 3 | 0.5 to 5.5 |
+| Every half hour | Three times as often | 3 | 2 to 4.5 |
 
-With a 15-minute rest, the first row is 1 to 6. A door left ajar, a long outage or a heat wave during a period also warms the food.
+With a 15-minute rest, the first row is 1.5 to 5.5. A door left ajar, a long outage or a heat wave during a period also warms the food.
+
+**A wrong or missing mark can freeze the food or spoil it.** The busier the door usually is, the more it matters. If the guests cancel, change the mark.
+
+| The door on ordinary days | In the period | Marked | Food, in °C |
+|-|-|-|-|
+| At meals | Kept shut | No | -1 to 4.5 |
+| Every ten minutes | Kept shut | No | -8 to 4.5 |
+| At meals | Every ten minutes | No | 2.5 to 10.5 |
+| At meals | The same | 0 | 2.5 to 7 |
+| Every ten minutes | The same | 0 | 2.5 to 12 |
+| At meals | The same | 3 | -4 to 4.5 |
+| Every ten minutes | The same | 3 | -8.5 to 4.5 |
+| Every ten minutes | Kept shut | 3 | -18 to 4.5 |
+
+**The compressor can't always keep up,** even with the right mark. What doesn't fit in a cycle is made up over the next three hours, and then dropped. For a family that opens the door every ten minutes, three times that is fine in a 22 °C kitchen (1.5 to 4.5 °C). In a 33 °C one, food reaches 6 °C with twice the openings, and 10 °C with three times.
 
 With the door used at meals, leaving it ajar once for up to an hour before a period doesn't freeze the food, so long as there are still two days to learn from.
 
-**Until it has learned, the default schedule suits only a usual kitchen.** Food ranges from 3 to 6 °C in one at 22 °C, but reaches -4 °C in one at 12, and 14.5 °C in one at 33. So give it a calendar, and two ordinary days before the first period, or four if there are outages.
+**Until it has learned, the default schedule suits only a usual kitchen.** Food ranges from 3 to 6 °C in one at 22 °C, but reaches -4 °C in one at 12, and 14.5 °C in one at 33. It's even, and ignores marks, as does a schedule that an earlier version saved. So give it a calendar, and two ordinary days before the first period, or four if there are outages.
