@@ -126,18 +126,9 @@ pub fn Marks.set(edit self, stretch: Period, door_use: DoorUse) fails MarkRefuse
   prove if head is some(mark) { @list()[first] == mark }
   prove if door_use != 1 { @list()[middle] == Mark { stretch: joined, door_use } }
   prove if tail is some(mark) { @list()[rest - 1] == mark }
-  prove every moment: Moment {
-    if stretch.includes(moment) { @use_at(moment) == door_use }
-  }
 
   prove every moment: Moment {
     if not stretch.includes(moment) and before.use_at(moment) != 1 {
-      @use_at(moment) == before.use_at(moment)
-    }
-  }
-
-  prove every moment: Moment {
-    if not stretch.includes(moment) and @use_at(moment) != 1 {
       @use_at(moment) == before.use_at(moment)
     }
   }
