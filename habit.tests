@@ -1,5 +1,3 @@
-import arrays
-
 test "an hour is the average of its first four days, and then takes in a quarter of each new one" {
   var hour = Hour {}
   for minutes in [1, 2, 3, 6] { hour.add(1h, minutes * 1m) }
@@ -25,7 +23,9 @@ test "an hour that hasn't been seen is taken to be as given" {
 
 test "the weights add up, and each is within one of its share" (minutes: [u16; 24]) {
   total = minutes.sum(each => Int(each))
-  found = weights_of(arrays.map(minutes, each => F64(each) / 1000.0))
+  var door_minutes = [0.0; 24]
+  for hour, thousandths in minutes { door_minutes[hour] = F64(thousandths) / 1000.0 }
+  found = weights_of(door_minutes)
   expect (found is none) == (total == 0)
   weights = found else return
   expect weights.sum(weight => Int(weight)) == 230
