@@ -1,9 +1,7 @@
 # Notes
 
 ## Open questions about the spec
-README.md has the figures for these.
-- **Is it acceptable that a trip that isn't marked now freezes food harder?** The cooling for the door comes all at the door's hours, so if it stays shut, food reaches -1 °C for a family that uses it at meals, and -8 °C for a busy one. An even schedule gave 0 and -6. Rule 6 isn't met there, or with a wrong mark, and the driver can't notice without reading a sensor.
-- **Should a mark on the past undo what was learned then?** It doesn't, so a trip that's only marked afterward stays in the schedule for about a week. Undoing it would take the time of every stretch, and the saved averages don't have that.
+- **Is it acceptable that the buzzer is silent in a period?** The ticket doesn't mention periods, and a buzzer that answered the door would break rule 1. So a door that's left open then goes unannounced until the delay has passed after the period. It's silent too while the time or the dates are unknown, since a period may be under way.
 
 ## Rules that must always hold
 1. From the freeze until a period ends, nothing that the door did reaches the outputs, except through the frozen schedule.
@@ -12,6 +10,8 @@ README.md has the figures for these.
 4. Periods that touch or overlap become one, with no gap, and no chosen minute is lost.
 5. An outage, even in the middle of a save, leaves our dates and marks both as they were or both as we set them, and doesn't lose the schedule.
 6. Our food stays cold through a period, and the milk doesn't freeze. That goes for a busy door too, and for guests or a trip that we've marked. README.md has the limits.
+7. The buzzer never sounds for a door that's shut, or that has been open for less than the delay.
+8. Neither the buzzer's delay nor a hush changes the cooling, the defrosts, the lamp, or what's learned and saved.
 
 ## Other rules
 - Openings before the freeze may shape the schedule. That includes those in an earlier period, whose warmth is still there when learning resumes.
@@ -31,7 +31,7 @@ README.md has the figures for these.
 - The door's part of the cooling goes by the hour in UTC, at the half hour nearest to a cycle's start. What doesn't fit in a cycle, or falls in a defrost, is made up over the next three hours, and then dropped. The compressor runs for at least as long as the damper needs.
 - The regular defrost is timed in every mode. It starts at 11:30 and 23:30 UTC and heats for up to 20 minutes, longer when the door has been open more, or is usually used more in the 12 hours before it. It follows the marks on ordinary days too, by the use at its own start. If the time was unknown when the power came on, it starts 3½ hours later, and every 12 hours from then.
 - When the door shuts after standing open for over an hour, one extra defrost is owed for each whole hour. At most 12 are owed, counting one that's under way. An outage forgets them.
-- Time in which the door isn't read doesn't count toward an opening, and doesn't end one. So if the door is open at the freeze, its hours are owed once it's seen shut after the period.
+- Time in which the door isn't read doesn't count toward those hours, and doesn't end the opening. So if the door is open at the freeze, its hours are owed once it's seen shut after the period.
 - Extra defrosts take the next cycles that start 2, 4, 6, 8 or 10 hours after a regular defrost starts. Each heats for 20 minutes, and its cycle does no cooling, even if the door is open again or a thermometer has failed.
 - They happen only in ordinary mode, and only in a cycle that starts in it. One that's under way when that mode ends stops, and counts as done, even if the clock was lost for just a tick. The rest wait.
 - A time more than 1,000 days before the start of the calendar's first period counts as lost, in every way. Any other time is believed, and so is every time if the calendar is empty or unknown.
@@ -39,6 +39,10 @@ README.md has the figures for these.
 - The thermostat lets the fridge stray 1 °C from its target, and the freezer 1.5 °C.
 - If a thermometer fails on an ordinary day, or reads outside -50 to 60 °C, the schedule does the cooling and the lamp still works.
 - For three hours after a thermometer fails or the clock loses the time, the thermostat doesn't start the compressor in a cycle's last rest and 30 seconds, unless the schedule would have it on.
+- The buzzer comes on once the door has stood open for the whole delay, counted from the first tick that finds it open, and goes off at the first that finds it shut. The delay is from 30 seconds to 30 minutes, or none for no buzzer. A failed thermometer or a mark doesn't stop it.
+- A hush does nothing unless the buzzer is sounding. It lasts for ten minutes from the next tick, or until the door is found shut.
+- The delay and the hush go by the uptime, and an outage forgets both the opening and the hush.
+- The buzzer is off wherever the door is ignored, even for one tick. The delay then starts again, since the door may have been shut meanwhile. A hush keeps running.
 - The first schedule is learned after two ordinary days, and until then the one in the settings is used. It's revised and saved every three hours, from the last seven ordinary days.
 - Learning saves at most once in three hours, and only in ordinary mode. An outage loses the stretch that's under way, and the time on both sides of it counts, even if the targets were changed. With one-minute outages at least 12 hours apart, it has learned within four ordinary days, and follows a change of season within fourteen.
 - Once it has saved anything, the first three stretches after an outage last 3 hours 58 minutes each. For up to six ordinary days, the schedule then comes from the averages of the last five days of eight stretches. Those leave out a day with any stretch that followed a long opening, unless they all have one.
