@@ -9,10 +9,11 @@ pub data Outputs {
   damper: Bool = false,
   heater: Bool = false,
   lamp: Bool = false,
+  buzzer: Bool = false,
 }
 
 pub port Relays {
-  // Sets all four outputs, which stay that way until the next write or an outage.
+  // Sets all five outputs, which stay that way until the next write or an outage.
   write(outputs: Outputs)
 }
 

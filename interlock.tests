@@ -45,7 +45,8 @@ test "an uptime counter that wraps neither shortens the rest nor stalls the comp
   expect interlock.wait_for(cool, 0s) == 5m
 }
 
-test "the damper and the lamp are never held back" (wanted: Outputs) {
+test "the damper, the lamp and the buzzer are never held back" (wanted: Outputs) {
   var interlock = Interlock(5m)
-  expect interlock.allow(wanted, 0s) == Outputs { damper: wanted.damper, lamp: wanted.lamp }
+  expect interlock.allow(wanted, 0s)
+    == Outputs { damper: wanted.damper, lamp: wanted.lamp, buzzer: wanted.buzzer }
 }

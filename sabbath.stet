@@ -5,6 +5,7 @@ pub module
 must only panic explicitly
 
 import ./board { Memory, Outputs, Relays, Sensors, Temperatures }
+import ./buzzer { Buzzer }
 import ./calendar
 import ./frost { Frost }
 import ./interlock { Interlock }
@@ -25,6 +26,7 @@ pub type MarkRefused = marks.MarkRefused
 pub type Schedule = schedule.Schedule
 pub type DoorPart = schedule.DoorPart
 pub type MinimumRest = schedule.MinimumRest
+pub type BuzzerDelay = buzzer.BuzzerDelay
 pub type NotSaved = storage.NotSaved
 
 // The schedule takes over this long before a period, so that the family can see that the lamp has
@@ -49,6 +51,8 @@ pub data Settings {
     damper_seconds: 8 * 60,
     defrost_seconds: 10 * 60,
   },
+  // How long the door may stand open before the buzzer sounds, or none for no buzzer.
+  buzzer_delay: BuzzerDelay? = 2m,
 } where is_plausible(targets)
 
 // The door is ignored in every mode but `ordinary`. The last two mean that the driver can't tell
@@ -78,6 +82,7 @@ pub type Driver {
   internal readonly is_handover_due: Bool,
   since_dropout: Duration,
   internal readonly frost: Frost,
+  internal readonly buzzer: Buzzer,
   thermostat: Thermostat,
   model: Model,
 }
@@ -103,6 +108,7 @@ pub fn Driver.start(settings: Settings = Settings {}) -> Driver uses Memory {
     is_handover_due: false,
     since_dropout: dropout_memory,
     frost: Frost(),
+    buzzer: Buzzer(),
     thermostat: Thermostat(),
     model: Model(storage.load_history()),
   }
@@ -200,6 +206,7 @@ pub fn Driver.tick(edit self, uptime: Duration, now: Moment?) -> Status
       and Memory.write never called
       and @schedule == old @schedule
       and not result.outputs.lamp
+      and not result.outputs.buzzer
   }
 
   // At all other times, the lamp follows the door.
@@ -275,11 +282,15 @@ pub fn Driver.tick(edit self, uptime: Duration, now: Moment?) -> Status
   is_dropout = mode is :needs_time or reading is some(Reading { excess: none, .. })
   @since_dropout = if is_dropout { 0s } else { @since_dropout + elapsed }
   @frost.advance(reading?.is_door_open, position, elapsed)
-  outputs = @interlock.allow(@wanted_outputs(position, reading), uptime)
+  @buzzer.advance(reading?.is_door_open, elapsed, @settings.buzzer_delay)
+  allowed = @interlock.allow(@wanted_outputs(position, reading), uptime)
+
+  // The buzzer joins only the write, so that nothing else can depend on it.
+  outputs = Outputs { ..allowed, buzzer: @buzzer.is_sounding }
   Relays.write(outputs)
 
   @last_tick = Tick { uptime, time, position }
-  if @learn(reading, outputs, time, elapsed) { @save_learning() }
+  if @learn(reading, allowed, time, elapsed) { @save_learning() }
   Status { mode, outputs, has_learned: @has_learned, has_memory_fault: @has_memory_fault }
 }
 

@@ -24,6 +24,12 @@ test "the heater clears the frost and warms the freezer" {
   expect heated.air.freezer > after_an_hour_of(Outputs {}).air.freezer
 }
 
+test "the buzzer gives off no heat" {
+  buzzing = after_an_hour_of(Outputs { buzzer: true })
+  expect buzzing.outputs.buzzer
+  expect Refrigerator { ..buzzing, outputs: Outputs {} } == after_an_hour_of(Outputs {})
+}
+
 test "an open door shows on both the switch and the thermometer" {
   var refrigerator = Refrigerator { is_open: true }
   refrigerator.wait(1m)
