@@ -123,6 +123,10 @@ pub fn Driver.set_calendar(edit self, chosen: Calendar) fails NotSaved uses Memo
   storage.save_calendar(chosen)
 }
 
+// Turns the buzzer off for ten minutes from the next tick, or until the door is found shut. It does
+// nothing unless the buzzer is sounding.
+pub fn Driver.hush(edit self) uses nothing { @buzzer.hush() }
+
 // What the clock said, or none if that's over 1,000 days before the calendar's first period.
 pub spec fn Driver.known_time(self, now: Moment?) -> Moment? {
   is_reset = @calendar is some(chosen)
@@ -286,7 +290,7 @@ pub fn Driver.tick(edit self, uptime: Duration, now: Moment?) -> Status
   allowed = @interlock.allow(@wanted_outputs(position, reading), uptime)
 
   // The buzzer joins only the write, so that nothing else can depend on it.
-  outputs = Outputs { ..allowed, buzzer: @buzzer.is_sounding }
+  outputs = Outputs { ..allowed, buzzer: @buzzer.sound is :on }
   Relays.write(outputs)
 
   @last_tick = Tick { uptime, time, position }

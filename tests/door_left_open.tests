@@ -119,3 +119,67 @@ test "it's silent until there's a calendar" {
   bench.set_calendar(Calendar())
   expect switches_before(edit bench, "12:20:00") == ["on at 12:12:00"]
 }
+
+// It was hushed just after the tick at 12:03:00.
+fn hushed_at_three_past() -> Bench {
+  var bench = opened_at_noon()
+  expect switches_before(edit bench, "12:03:01") == ["on at 12:02:00"]
+  bench.driver.hush()
+  bench
+}
+
+test "a hush lasts for ten minutes from the next tick" {
+  var bench = hushed_at_three_past()
+  expect switches_before(edit bench, "12:30:00") == ["off at 12:03:01", "on at 12:13:01"]
+}
+
+test "a hush does nothing unless the buzzer is sounding" {
+  var bench = opened_at_noon()
+  expect switches_before(edit bench, "12:01:01") == []
+  bench.driver.hush()
+  expect switches_before(edit bench, "12:03:01") == ["on at 12:02:00"]
+  bench.driver.hush()
+  expect switches_before(edit bench, "12:08:01") == ["off at 12:03:01"]
+  bench.driver.hush()
+  expect switches_before(edit bench, "12:30:00") == ["on at 12:13:01"]
+}
+
+test "shutting the door ends a hush" {
+  var bench = hushed_at_three_past()
+  expect switches_before(edit bench, "12:04:00") == ["off at 12:03:01"]
+  bench.refrigerator.is_open = false
+  expect switches_before(edit bench, "12:05:00") == []
+  bench.refrigerator.is_open = true
+  expect switches_before(edit bench, "12:30:00") == ["on at 12:07:00"]
+}
+
+test "and so does shutting it for just the hush's first tick" {
+  var bench = hushed_at_three_past()
+  bench.refrigerator.is_open = false
+  expect switches_before(edit bench, "12:03:02") == ["off at 12:03:01"]
+  bench.refrigerator.is_open = true
+  expect switches_before(edit bench, "12:30:00") == ["on at 12:05:02"]
+}
+
+test "an outage forgets a hush" {
+  var bench = hushed_at_three_past()
+  expect switches_before(edit bench, "12:04:00") == ["off at 12:03:01"]
+  bench.outage(1m)
+  expect switches_before(edit bench, "12:30:00") == ["on at 12:07:00"]
+}
+
+test "setting the clock doesn't move a hush" {
+  (change, expected) = each((1h, "on at 13:13:01"), (-1h, "on at 11:13:01"))
+  var bench = hushed_at_three_past()
+  expect switches_before(edit bench, "12:04:00") == ["off at 12:03:01"]
+  bench.now += change
+  expect switches_before(edit bench, "13:30:00") == [expected]
+}
+
+test "a hush keeps running while the time is lost" {
+  var bench = hushed_at_three_past()
+  bench.is_clock_set = false
+  expect switches_before(edit bench, "12:05:00") == ["off at 12:03:01"]
+  bench.is_clock_set = true
+  expect switches_before(edit bench, "12:30:00") == ["on at 12:13:01"]
+}
