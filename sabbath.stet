@@ -125,7 +125,11 @@ pub fn Driver.set_calendar(edit self, chosen: Calendar) fails NotSaved uses Memo
 
 // Turns the buzzer off for ten minutes from the next tick, or until the door is found shut. It does
 // nothing unless the buzzer is sounding.
-pub fn Driver.hush(edit self) uses nothing { @buzzer.hush() }
+pub fn Driver.hush(edit self) uses nothing {
+  claim never allocates
+
+  @buzzer.hush()
+}
 
 // What the clock said, or none if that's over 1,000 days before the calendar's first period.
 pub spec fn Driver.known_time(self, now: Moment?) -> Moment? {
