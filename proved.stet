@@ -4,11 +4,11 @@ part laws/on_time, laws/open_door, laws/outages
 
 import crc
 
-import ./board { Memory, Outputs, memory_size }
+import ./board { Memory, Outputs, Sensors, Temperatures, memory_size }
 import ./interlock { Interlock, Relay }
 import ./round { Occasions }
 import ./schedule { Times }
-import ./sabbath { Calendar, Driver, MinimumRest, Schedule, Settings, Status }
+import ./sabbath { BuzzerDelay, Calendar, Driver, MinimumRest, Schedule, Settings, Status }
 import ./storage
 
 // One tick, and any new dates that the family sets just before it.
@@ -239,8 +239,8 @@ fn saved_schedule(memory: Chip) -> Schedule? {
 }
 
 // They have the same settings, dates and schedule, in use and saved, and were last ticked at the
-// same time, with their cycles planned for the same occasions. Their thermostats, frost, models and
-// saved histories may differ, and so may their interlocks after an ordinary tick.
+// same time, with their cycles planned for the same occasions. Their thermostats, frost, buzzers,
+// models and saved histories may differ, and so may their interlocks after an ordinary tick.
 spec fn are_alike(first: Home, second: Home) -> Bool {
   first.memory.bytes[64..2048] == second.memory.bytes[64..2048]
     and first.memory.bytes[2816..] == second.memory.bytes[2816..]

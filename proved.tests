@@ -71,3 +71,14 @@ test "and they still are once their saved histories differ" {
 
   expect first.bytes != second.bytes and ticks.map(tick => tick.is_frozen) == [false, true]
 }
+
+test "of the homes with and without a buzzer, one really does sound" {
+  var (buzzing, silent) = start_with_and_without(Settings {}, chip_with(calendar_on_day(1)))
+  sensed = Sensed { is_open: true, air: none }
+  var refrigerator = Refrigerator {}
+  with Relays = edit refrigerator {
+    _ = tick_alike(edit buzzing, edit silent, 0s, Moment.epoch(), sensed)
+    (first, second) = tick_alike(edit buzzing, edit silent, 2m, Moment.epoch() + 2m, sensed)
+    expect first.outputs.buzzer and not second.outputs.buzzer
+  }
+}

@@ -176,6 +176,12 @@ pub spec fn Driver.is_marked(self, now: Moment?) -> Bool {
   @calendar is some(chosen) and now is some(moment) and chosen.use_at(moment) != 1
 }
 
+// They differ at most in their buzzers and those buzzers' delays.
+internal spec fn Driver.is_same_but_for_buzzer(self, other: Driver) -> Bool {
+  settings = Settings { ..@settings, buzzer_delay: other.settings.buzzer_delay }
+  identical(Driver { ..self, settings, buzzer: other.buzzer }, other)
+}
+
 pub fn Driver.mode_at(self, now: Moment?) -> Mode {
   claim (result is :ordinary) == @is_ordinary(now)
   claim (result is :period) == @is_period(now)

@@ -1,4 +1,4 @@
-// The buzzer sounds exactly when it should.
+// The buzzer sounds exactly when it should, and changes nothing else.
 
 part of proved
 
@@ -106,4 +106,99 @@ spec fn is_hushed(ticks: [Status], steps: [Step], hushes: [Bool], from: Int, at:
     and ticks[from - 1].outputs.buzzer
     and steps[at].uptime - steps[from].uptime < 10m
     and every i in from..=at { ticks[i].outputs.lamp or ticks[i].mode is not :ordinary }
+}
+
+// What both homes' sensors say at a tick.
+pub data Sensed { is_open: Bool, air: Temperatures? }
+
+Sensed is Sensors {
+  fn is_door_open(self) -> Bool { @is_open }
+
+  fn temperatures(self) -> Temperatures? { @air }
+}
+
+pub type BuzzerEvent = tick(Duration, Moment?, Sensed) | hush | new_dates(Calendar) | outage
+
+// Takes two homes through the same events. Only the first is hushed, and the second has no buzzer.
+// Returns true if they agree on all but the buzzer after each event.
+pub fn run_with_and_without_buzzer(
+  settings: Settings,
+  memory: Chip,
+  events: [BuzzerEvent],
+) -> Bool {
+  claim result
+
+  var (buzzing, silent) = start_with_and_without(settings, memory)
+  for event in events {
+    invariant differ_only_in_buzzer(buzzing, silent)
+
+    match event {
+      :tick(uptime, now, sensed) => {
+        (first, second) = tick_alike(edit buzzing, edit silent, uptime, now, sensed)
+        if without_buzzer(first) != without_buzzer(second) { return false }
+      }
+      :hush => buzzing.driver.hush()
+      :new_dates(calendar) => set_dates_alike(edit buzzing, edit silent, calendar)
+      :outage => (buzzing, silent) = start_with_and_without(settings, buzzing.memory)
+    }
+
+    if buzzing.memory != silent.memory { return false }
+  }
+
+  true
+}
+
+spec fn differ_only_in_buzzer(first: Home, second: Home) -> Bool {
+  first.driver.is_same_but_for_buzzer(second.driver) and first.memory == second.memory
+}
+
+fn without_buzzer(status: Status) -> Status {
+  Status { ..status, outputs: Outputs { ..status.outputs, buzzer: false } }
+}
+
+fn start_with_and_without(settings: Settings, memory: Chip) -> (Home, Home) {
+  claim differ_only_in_buzzer(result.0, result.1)
+
+  var first = copy memory, second = copy memory
+  buzzing = with Memory = edit first { Driver.start(settings) }
+  silent = with Memory = edit second { Driver.start(Settings { ..settings, buzzer_delay: none }) }
+  (Home { driver: buzzing, memory: first }, Home { driver: silent, memory: second })
+}
+
+fn tick_alike(
+  edit first: Home,
+  edit second: Home,
+  uptime: Duration,
+  now: Moment?,
+  sensed: Sensed,
+) -> (Status, Status) {
+  proved require differ_only_in_buzzer(first, second)
+  claim differ_only_in_buzzer(first, second)
+  claim without_buzzer(result.0) == without_buzzer(result.1)
+
+  with Sensors = sensed {
+    first_status = with Memory = edit first.memory { first.driver.tick(uptime, now) }
+    second_status = with Memory = edit second.memory { second.driver.tick(uptime, now) }
+    prove first.driver.last_tick == second.driver.last_tick
+    prove first.driver.frost == second.driver.frost
+    prove first.driver.round.occasions == second.driver.round.occasions
+    prove first_status.outputs.lamp == second_status.outputs.lamp
+    prove first_status.outputs.heater == second_status.outputs.heater
+    prove first_status.outputs.damper == second_status.outputs.damper
+    prove first_status.outputs.compressor == second_status.outputs.compressor
+    prove first.driver.interlock == second.driver.interlock
+    prove first.driver.schedule == second.driver.schedule
+    prove first.driver.round == second.driver.round
+    prove first.driver.has_learned == second.driver.has_learned
+    prove first.memory == second.memory
+    (first_status, second_status)
+  }
+}
+
+fn set_dates_alike(edit first: Home, edit second: Home, calendar: Calendar) {
+  proved require differ_only_in_buzzer(first, second)
+  claim differ_only_in_buzzer(first, second)
+
+  _ = set_dates_on(edit first.memory, edit first.driver, calendar)
+  _ = set_dates_on(edit second.memory, edit second.driver, calendar)
 }
