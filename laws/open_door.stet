@@ -130,6 +130,7 @@ pub fn run_with_and_without_buzzer(
 
   var (buzzing, silent) = start_with_and_without(settings, memory)
   for event in events {
+    // Their thermostats, models and all the rest stay the same too, so they go on agreeing.
     invariant differ_only_in_buzzer(buzzing, silent)
 
     match event {
