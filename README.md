@@ -1,5 +1,5 @@
 # sabbath
-A refrigerator driver for households that want the door to cause no electrical response on the Sabbath and holidays. On ordinary days it's a thermostat, and fits a small thermal model to what it sees. Ten minutes before each period that the family has chosen, it freezes a timed schedule of cooling and defrosting, and stops reading the door switch and the thermometers until the period ends. The schedule cools more at the hours when the family uses the door, and they can mark when they'll have guests or be away. The compressor takes one rest at the freeze, so that nothing the door caused carries over.
+A refrigerator driver for households that want the door to cause no electrical response on the Sabbath and holidays. On ordinary days it's a thermostat, fits a small thermal model to what it sees, and sounds a buzzer if the door is left open. Ten minutes before each period that the family has chosen, it freezes a timed schedule of cooling and defrosting, and stops reading the door switch and the thermometers until the period ends. The schedule cools more at the hours when the family uses the door, and they can mark when they'll have guests or be away. The compressor takes one rest at the freeze, so that nothing the door caused carries over.
 
 It makes no claim of religious approval, and doesn't work out any dates. It has only driven a simulated refrigerator. A real one still needs its own thermal fuse and watchdog.
 
@@ -30,18 +30,31 @@ fn main() {
 }
 ```
 
-For real hardware, provide the three ports in board.stet: four relays, the sensors, and 4 KB of memory. What an earlier version saved in the first 2 KB still loads, if the rest is blank. To let simulated time pass, use `Bench`, as the demo does.
+For real hardware, provide the three ports in board.stet: five relays, the sensors, and 4 KB of memory. What an earlier version saved in the first 2 KB still loads, if the rest is blank. To let simulated time pass, use `Bench`, as the demo does.
 
 | Call | What it does |
 |-|-|
 | `Calendar.add(period)` | Adds a period, and merges it with any that it meets. A calendar holds 120, which is what fits in the memory. |
 | `Calendar.mark(stretch, use)` | Marks a stretch of time with a door use: 0 for away, or 2 or 3 for that many times the usual use, at the usual hours. It replaces any earlier marks there, and 1 clears them. It fails for any other use, or if it would leave over 32 marks. |
 | `Calendar.marks()`, `Calendar.use_at(moment)` | List the marks, and give the use at any time. |
-| `Driver.start(settings)` | Loads the saved dates, marks and schedule. The defaults are 3 °C, -18 °C and a five-minute rest. |
+| `Driver.start(settings)` | Loads the saved dates, marks and schedule. The defaults are 3 °C, -18 °C, a five-minute rest and a two-minute delay for the buzzer. |
 | `driver.set_calendar(calendar)` | Replaces the dates and the marks, and saves them together. The driver ignores the door until it has a calendar, which may be empty. |
 | `driver.tick(uptime, now)` | Writes the outputs once, and returns the mode and whether learning's last save failed. `uptime` is from a counter that's never adjusted. `now` is from a battery-backed clock, or is none if that has lost the time. A time over 1,000 days before the calendar's first period counts as lost too. |
+| `driver.hush()` | Turns the buzzer off for ten minutes from the next tick, or until the door is found shut. It does nothing unless the buzzer is sounding. |
 
 Call `tick` from a timer, and never because the door moved. The saved schedule is 41 bytes, and what it's learned from is 98 more. There are two copies of each, laid out in storage.stet. Learning writes them at most once in three hours.
+
+The buzzer comes on once the door has stood open for the whole delay, and goes off when it's shut. The delay may be from 30 seconds to 30 minutes, or `none` for no buzzer. Neither it nor a hush is saved, so pass the settings at each start.
+
+```stet
+fn power_on() -> Driver { Driver.start(Settings { buzzer_delay: 5m }) }
+
+// Call this from the timer. The buzzer comes back in ten minutes if the door is still open.
+fn on_timer(edit driver: Driver, uptime: Duration, now: Moment?, is_hush_pressed: Bool) {
+  if is_hush_pressed { driver.hush() }
+  _ = driver.tick(uptime, now)
+}
+```
 
 To mark a visit, change the calendar that the driver has, so that its dates and other marks are kept. A mark needn't match a period, and takes effect by the next half-hour cycle, even in one.
 
@@ -70,9 +83,14 @@ fn needs_more_dates(driver: Driver, now: Moment) -> Bool {
 These hold for the clocks that you pass in, and for the calendar that the driver has. The laws about whole runs are in proved.stet and laws/.
 
 **The door**
-- From ten minutes before a period until its end, or while the time or the dates are unknown, a tick reads no sensor, writes no memory, keeps its schedule and leaves the lamp off. Two copies of a driver that get the same times then make identical writes, whatever their sensors would say. At all other times, the lamp follows the door.
+- From ten minutes before a period until its end, or while the time or the dates are unknown, a tick reads no sensor, writes no memory, keeps its schedule and leaves the lamp and the buzzer off. Two copies of a driver that get the same times then make identical writes, whatever their sensors would say. At all other times, the lamp follows the door.
 - A tick whose time is over 1,000 days before the calendar's first period returns the same status, and leaves the driver in the same state, as one with no time.
 - Two homes with the same settings, dates, marks and schedule, both in use and saved, and whose cycles have had the same times and marks, make identical writes from the freeze until the period ends, whatever their doors did before it, and however long the rest. That holds through outages and changes of dates, if both get the same ones and the same ticks. It stops if they learn or save different schedules. If the clock has lost the time, the freeze is timed by `uptime`.
+
+**The buzzer**
+- Provided that `uptime` doesn't go backward, the buzzer is on exactly when it isn't hushed, and every tick for the whole delay has found the door open since the power came on. So it never sounds for a door that's shut or has been open for less than the delay, or with a delay of none. Thermometers and marks make no difference.
+- It's hushed for ten minutes from the tick after a hush that came while it was sounding, or until a tick finds the door shut.
+- Whatever the delay and the hushes, a home has the same other four outputs, status and memory as one with no buzzer, if both get the same ticks, sensor readings, dates and outages. That the simulated buzzer gives off no heat is only tested.
 
 **The schedule**
 - While the door is ignored, nothing is on unless the frozen schedule asks for it. All that it asks for is on, unless that's waiting for the compressor's rest or the pause between the compressor and the heater.
@@ -102,12 +120,12 @@ These hold for the clocks that you pass in, and for the calendar that the driver
 - Every tick ends if your ports do, and the driver uses no heap.
 
 ## What's checked at run time
-- Settings with a rest of over 15 minutes, a target outside -50 to 60 °C or an impossible schedule panic as they're made, if the compiler hasn't already refused them.
+- Settings with a rest of over 15 minutes, a target outside -50 to 60 °C, a buzzer delay outside 30 seconds to 30 minutes or an impossible schedule panic as they're made, if the compiler hasn't already refused them.
 - Each save is read back, and a failure is reported. Each load checks a CRC-32.
 
 ## What's only tested
 - An uptime counter that wraps, and the saved bytes' exact layout.
-- The thermostat, and a failed thermometer.
+- The thermostat, and the cooling with a failed thermometer.
 - That once it has learned, a clock or a thermometer that comes and goes leaves the food at most 2 °C warmer than one that always works or never does.
 - How the door's part of the cooling is spread over the hours, and that a day's total adds up.
 - That learning goes on through outages, that its history survives a cut save, and how often it saves. That a memory from an earlier version gives the same dates, schedule and writes.
@@ -115,6 +133,8 @@ These hold for the clocks that you pass in, and for the calendar that the driver
 
 ## Limits
 **A wrong clock.** Any time from 1,000 days before the calendar's first period onward is believed, and so is every time if the calendar is empty. So a clock that resets to a recent date, or jumps ahead, still brings the lamp back in a period. And if the first period really is over 1,000 days away, the door is ignored until it's nearer.
+
+**No buzzer in a period.** It's silent wherever the door is ignored: from ten minutes before a period until its end, and while the time or the dates are unknown. The delay then starts again, since the door may have been shut meanwhile. So a clock that drops out more often than the delay keeps it silent, and so do outages.
 
 **A door left open for hours.** It's owed an extra defrost for each hour, and there's room for ten a day. With two ordinary days before the opening and the door used at meals, food stays between 1 and 5.5 °C in the period, if the door was open for at most 12 hours and shut at least 36 hours before. Otherwise there may still be ice, since the extra defrosts stop at the freeze, an outage forgets them, and no more than 12 are owed.
 
