@@ -80,26 +80,28 @@ fn needs_more_dates(driver: Driver, now: Moment) -> Bool {
 ```
 
 ## What's proved
-These hold for the clocks that you pass in, and for the calendar that the driver has. The laws about whole runs are in proved.stet and laws/.
+These hold for the clocks that you pass in, and for the calendar that the driver has. The rules on how long something waits assume that `uptime` doesn't go backward. Nothing here says that the food stays cold: that the thermostat and a learned schedule ask for the right amount of cooling is only tested. The laws about whole runs are in proved.stet and laws/.
 
 **The door**
-- From ten minutes before a period until its end, or while the time or the dates are unknown, a tick reads no sensor, writes no memory, keeps its schedule and leaves the lamp and the buzzer off. Two copies of a driver that get the same times then make identical writes, whatever their sensors would say. At all other times, the lamp follows the door.
-- A tick whose time is over 1,000 days before the calendar's first period returns the same status, and leaves the driver in the same state, as one with no time.
-- Two homes with the same settings, dates, marks and schedule, both in use and saved, and whose cycles have had the same times and marks, make identical writes from the freeze until the period ends, whatever their doors did before it, and however long the rest. That holds through outages and changes of dates, if both get the same ones and the same ticks. It stops if they learn or save different schedules. If the clock has lost the time, the freeze is timed by `uptime`.
+- The door is ignored from the freeze, which is ten minutes before a period, until the period ends. It's also ignored while the time or the dates are unknown. At all other times, the lamp follows the door.
+- While it's ignored, a tick reads no sensor, writes no memory, keeps its schedule and leaves the lamp and the buzzer off. Two copies of a driver that get the same times then make identical writes, whatever their sensors would say.
+- A time over 1,000 days before the calendar's first period is treated exactly like no time.
+- Openings before the freeze reach a period only through the schedule that's learned, and even one extra opening can change that. So long as two homes have the same schedule, both in use and saved, they make identical writes from the freeze until the period ends, however long the rest. They have to have had the same settings, ticks, dates, marks and outages. If the clock has lost the time, the freeze is timed by `uptime`.
 
 **The buzzer**
-- Provided that `uptime` doesn't go backward, the buzzer is on exactly when it isn't hushed, and every tick for the whole delay has found the door open since the power came on. So it never sounds for a door that's shut or has been open for less than the delay, or with a delay of none. Thermometers and marks make no difference.
-- It's hushed for ten minutes from the tick after a hush that came while it was sounding, or until a tick finds the door shut.
+- The buzzer is on exactly when the door has stood open for the whole delay and it isn't hushed. So it never sounds for a door that's shut or has been open for less than the delay, or with a delay of none. Thermometers and marks make no difference.
+- The delay starts again after an outage, and after any tick that finds the door shut or ignores it. So a door that's left open in a period never sounds it until afterward.
+- A hush counts only if the buzzer is sounding. It lasts for ten minutes from the next tick, or until a tick finds the door shut or the power fails.
 - Whatever the delay and the hushes, a home has the same other four outputs, status and memory as one with no buzzer, if both get the same ticks, sensor readings, dates and outages. That the simulated buzzer gives off no heat is only tested.
 
 **The schedule**
 - While the door is ignored, nothing is on unless the frozen schedule asks for it. All that it asks for is on, unless that's waiting for the compressor's rest or the pause between the compressor and the heater.
 - In every mode, the heater is on exactly when the schedule or an extra defrost asks for it and it isn't waiting out the pause after the compressor.
 - An extra defrost runs only in ordinary mode, while one is owed, and does no cooling. No more than 12 are owed. That they're owed and taken as NOTES.md says is only tested.
-- With ticks at most ten seconds apart, the compressor is only held back for one rest and 20 seconds after the freeze or an outage, or after the time is lost. From then on it keeps to the schedule at every tick, and the heater is at most 30 seconds late. The damper is never held back.
-- However a schedule's cycles differ, saving up short pauses never leaves the compressor or the damper behind what was planned since the last regular defrost. The compressor gets less than two pauses ahead, or one with an even schedule, where a pause is the rest and 30 seconds.
-- Each cycle is planned for the time of day and the use at its start, by the clock or else the uptime, and later marks or times don't change that. With no time since the power came on, or with an even schedule, every cycle is planned alike.
-- A higher use never plans less time for the compressor, the damper or the heater. Saving up pauses may still move a rest to a different cycle.
+- While the door is ignored and ticks are at most ten seconds apart, the compressor is held back for at most one rest and 20 seconds after the freeze, an outage or the loss of the time. From then on it keeps to the schedule at every tick, and the heater is at most 30 seconds late. The damper is never held back. This is proved for a stretch in which the dates and the marks don't change. A clock that jumps out of a period and back, even for one tick, counts as a new freeze and costs another rest.
+- A pause that's too short for a rest is saved up for a later cycle. That never leaves the compressor or the damper behind what the schedule has planned since the last regular defrost. The compressor gets ahead by less than twice the rest plus a minute, or half of that with an even schedule.
+- Each cycle is planned for the time of day and the use at its start, by the clock or else the uptime, and later marks or times don't change that. With no time since the power came on, or with an even schedule, every cooling cycle is planned alike.
+- A higher use never plans less time for the compressor, the damper or the heater. Saving up pauses may still move a rest to a different cycle. That a higher use plans more, and by how much, is only tested.
 
 **Marks**
 - Marking a stretch gives it that use, and changes no other time and no period. Adding a period changes no mark. Marks are in order, and touch only if their uses differ.
@@ -108,7 +110,7 @@ These hold for the clocks that you pass in, and for the calendar that the driver
 
 **The compressor**
 - No write has both the compressor and the heater on.
-- Provided that `uptime` doesn't go backward, the compressor starts only after a whole minimum rest, counted from its last stop and from the first tick after power comes on. Between outages, it and the heater each wait ten seconds after the other stops.
+- The compressor starts only after a whole minimum rest, counted from its last stop and from the first tick after power comes on. Between outages, it and the heater each wait ten seconds after the other stops.
 
 **Outages.** These are about the dates and the schedule. The marks count as part of the dates, so they're kept or lost together. They assume a memory that works until the power fails, and may then leave anything in the 32-byte pages that it was writing.
 - New dates and each new schedule are saved unless the power fails, and the next start loads exactly what was saved. Saving one never touches the other.
