@@ -78,9 +78,44 @@ pub fn FoodRange.watch(
   while bench.now < end {
     bench.refrigerator.is_open = is_door_open(bench.now)
     _ = bench.step(tick)
-    if bench.now < start { continue }
-    half_degrees = bench.refrigerator.food.fridge * 2.0
-    @coldest = min(@coldest, half_degrees.floor() / 2.0)
-    @warmest = max(@warmest, half_degrees.ceil() / 2.0)
+    if bench.now >= start { @take_in(bench.refrigerator.food.fridge) }
   }
+}
+
+pub fn FoodRange.take_in(edit self, degrees: F64) {
+  @coldest = min(@coldest, (degrees * 2.0).floor() / 2.0)
+  @warmest = max(@warmest, (degrees * 2.0).ceil() / 2.0)
+}
+
+pub fn expect_within(food: FoodRange, coldest: F64, warmest: F64) {
+  expect coldest <= food.coldest <= food.warmest <= warmest
+}
+
+// `extra_heating` is how long the heater was on outside the regular defrosts.
+pub data Outcome {
+  food: FoodRange = FoodRange {},
+  warmest_freezer: F64 = -F64.infinity(),
+  extra_heating: Duration = 0s,
+}
+
+// Ticks every `step` until `end`, with the calendar that it has.
+pub fn live_until(
+  edit bench: Bench,
+  end: Moment,
+  step: Duration,
+  is_door_open: fn(Moment) -> Bool,
+) -> Outcome {
+  var outcome = Outcome {}
+  while bench.now < end {
+    now = bench.now
+    bench.refrigerator.is_open = is_door_open(now)
+    if bench.step(step).outputs.heater and now - now.round_down(12h) < 11h + 30m {
+      outcome.extra_heating += step
+    }
+
+    outcome.food.take_in(bench.refrigerator.food.fridge)
+    outcome.warmest_freezer = max(outcome.warmest_freezer, bench.refrigerator.food.freezer)
+  }
+
+  outcome
 }

@@ -1,0 +1,62 @@
+// A door that's left open in a period ices the coil, and the driver never sees it open.
+
+import ../bench { Bench }
+import ../simulator { Refrigerator }
+import ./families { Habit, expect_within, first_start, live_until, utc }
+import ./helpers { calendar_of }
+
+const week = 7 * 24h
+const friday_night = utc("2027-01-08T22:00:00")
+
+// It's plugged in a week before the first of three periods, a week apart.
+fn before_three_periods(start: Moment, first_length: Duration, kitchen: F64) -> Bench {
+  var bench = Bench(start - week, Refrigerator { kitchen })
+  later = [1, 2].map(weeks => (start + weeks * week, start + weeks * week + 25h))
+  bench.set_calendar(calendar_of([(start, start + first_length)] + later))
+  bench
+}
+
+fn expect_fresh_food_in_later_periods(
+  edit bench: Bench,
+  start: Moment,
+  opens: Moment,
+  length: Duration,
+  step: Duration,
+) {
+  _ = live_until(edit bench, opens, step, now => Habit.at_meals.is_door_open(now))
+  _ = live_until(edit bench, opens + length, step, _ => true)
+  for later in [start + week, start + 2 * week] {
+    _ = live_until(edit bench, later, step, now => Habit.at_meals.is_door_open(now))
+    period = live_until(edit bench, later + 25h, step, now => Habit.at_meals.is_door_open(now))
+    expect_within(period.food, 1.0, 5.5)
+    expect period.warmest_freezer < -10.0
+  }
+}
+
+test "a door that's open all Friday night doesn't harm the food in the next two periods" {
+  set_time_limit(120s)
+  var bench = before_three_periods(first_start, each(25h, 73h), each(22.0, 33.0))
+  expect_fresh_food_in_later_periods(edit bench, first_start, friday_night, each(8h, 12h), 1s)
+}
+
+test "and changes no write until its own period ends" {
+  set_time_limit(120s)
+  (length, open_for) = (each(25h, 73h), each(8h, 12h))
+  var careful = before_three_periods(first_start, length, each(22.0, 33.0))
+  var careless = copy careful
+  while careful.now < first_start + length {
+    now = careful.now
+    careful.refrigerator.is_open = Habit.at_meals.is_door_open(now)
+    careless.refrigerator.is_open =
+      careful.refrigerator.is_open or friday_night <= now < friday_night + open_for
+    expect careless.step() == careful.step()
+  }
+}
+
+test "if the door is never left open, the heater runs only in the regular defrosts" {
+  set_time_limit(120s)
+  var bench = before_three_periods(first_start, each(25h, 73h), each(22.0, 33.0))
+  habit = each(Habit.at_meals, :every_ten_minutes)
+  weeks = live_until(edit bench, first_start + 3 * week, 1s, now => habit.is_door_open(now))
+  expect weeks.extra_heating == 0s
+}
