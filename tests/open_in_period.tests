@@ -2,7 +2,7 @@
 
 import ../bench { Bench }
 import ../simulator { Refrigerator }
-import ./families { Habit, expect_within, first_start, live_until, utc }
+import ./families { FoodRange, Habit, expect_within, first_start, live_until, utc }
 import ./helpers { calendar_of }
 
 const week = 7 * 24h
@@ -59,4 +59,34 @@ test "if the door is never left open, the heater runs only in the regular defros
   habit = each(Habit.at_meals, :every_ten_minutes)
   weeks = live_until(edit bench, first_start + 3 * week, 1s, now => habit.is_door_open(now))
   expect weeks.extra_heating == 0s
+}
+
+type Kitchen = Int where 3 <= it <= 33
+type PeriodHours = Int where 13 <= it <= 73
+type OpenMinutes = Int where 1 <= it <= 12 * 60
+type HoursAfter = Int where 36 <= it <= 14 * 24
+
+// The opening starts anywhere in the period, so it may outlast it.
+test "no opening of up to 12 hours in a period harms the food in one that's 36 hours later or more" (
+  kitchen: Kitchen,
+  later: u8,
+  hours: PeriodHours,
+  when: u8,
+  minutes: OpenMinutes,
+  hours_after: HoursAfter,
+) {
+  set_time_limit(120s)
+  start = first_start + Int(later) * 7m
+  (end, opens) = (start + hours * 1h, start + hours * 1h * Int(when) / 255)
+  shuts = opens + minutes * 1m
+  next = max(end, shuts) + hours_after * 1h
+  var bench = Bench(start - week, Refrigerator { kitchen: F64(kitchen) }), range = FoodRange {}
+  bench.set_calendar(calendar_of([(start, end), (next, next + 73h)]))
+  range.watch(
+    edit bench,
+    next,
+    next + 73h,
+    now => opens <= now < shuts or Habit.at_meals.is_door_open(now),
+  )
+  expect_within(range, 1.0, 5.5)
 }
