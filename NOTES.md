@@ -32,6 +32,7 @@
 - The regular defrost is timed in every mode. It starts at 11:30 and 23:30 UTC and heats for up to 20 minutes, longer when the door has been open more, or is usually used more in the 12 hours before it. It follows the marks on ordinary days too, by the use at its own start. If the time was unknown when the power came on, it starts 3½ hours later, and every 12 hours from then.
 - When the door shuts after standing open for over an hour, one extra defrost is owed for each whole hour. At most 12 are owed, counting one that's under way. An outage forgets them.
 - Time in which the door isn't read doesn't count toward those hours, and doesn't end the opening. So if the door is open at the freeze, its hours are owed once it's seen shut after the period.
+- If the thermometers' first reading after a period has the fridge over 5 °C too warm, or the freezer over 11 °C, the door is taken to have stood open in it, and 12 are owed.
 - Extra defrosts take the next cycles that start 2, 4, 6, 8 or 10 hours after a regular defrost starts. Each heats for 20 minutes, and its cycle does no cooling, even if the door is open again or a thermometer has failed.
 - They happen only in ordinary mode, and only in a cycle that starts in it. One that's under way when that mode ends stops, and counts as done, even if the clock was lost for just a tick. The rest wait.
 - A time more than 1,000 days before the start of the calendar's first period counts as lost, in every way. Any other time is believed, and so is every time if the calendar is empty or unknown.

@@ -147,6 +147,10 @@ These hold for the clocks that you pass in, and for the calendar that the driver
 | 18 hours | 48 hours | 33 °C | 11 |
 | 12 hours, on its first day | 39 hours | 33 °C | -2.5, since it had too little else to learn from |
 
+**A door left open in a period.** That period's food is lost. Nothing senses the door then, or the ice, so the driver guesses: if the period ends with the fridge over 5 °C too warm, or the freezer over 11 °C, it's owed 12 extra defrosts. After an opening of up to 12 hours, food then stays between 1 and 5.5 °C in any period that starts at least 36 hours after that one has ended and the door has shut.
+
+The guess can be wrong. In a kitchen under 12 °C, the ice may not warm it enough to show, and later food ranges from -1 to 7 °C. A period that ends that warm for another reason, such as an outage or a door that was open for its last minutes, gets the defrosts too, and the next two days aren't learned from. An outage that lasts past the period's end, or comes in the 30 hours after it, leaves ice that's learned as a habit.
+
 **Frequent outages.** With one-minute outages at least 12 hours apart, it learns within four ordinary days and follows a change of season within fourteen. With the door used at meals, food then stays between 0.5 and 6 °C, as it does with a busy door and an outage every day. Each outage loses up to four hours of learning, so if they're under four hours apart, it learns nothing. The time on both sides of any outage counts, so others can skew the schedule: in a 33 °C kitchen, food ranged from 1.5 to 4.5 °C after a week with a blink every six hours, but from 1.5 to 7.5 °C after a week with an hour off twice a day.
 
 An outage right after the door was open for eight hours is much worse, since the ice stays and is then learned as a habit. In a 33 °C kitchen, food reached 14.5 °C in a period 60 hours later, and -12 °C in one 108 hours later.

@@ -1,12 +1,15 @@
 // The extra defrosts that are owed after the door has stood open for hours. Nothing senses the ice,
-// so this goes by the door alone.
+// so this goes by the door, or by the warmth that a period leaves.
 
 must not panic
 
-import ./board { Outputs }
+import ./board { Outputs, Temperatures }
 import ./schedule { Position, max_defrost_seconds }
 
 const most_owed = 12
+
+// More than a meal or a defrost leaves either compartment too warm by.
+const iced_excess = Temperatures { fridge: 5.0, freezer: 11.0 }
 
 pub type Frost {
   // How long the door has stood open, leaving out any time in which it wasn't read.
@@ -15,10 +18,27 @@ pub type Frost {
   // This includes a defrost that's under way.
   pub readonly owed: Size = 0,
   pub readonly is_defrosting: Bool = false,
+  // The thermometers haven't been read since a period.
+  pub readonly is_check_due: Bool = false,
 }
   claim @owed <= 12 and (@owed > 0 or not @is_defrosting)
 
 pub fn Frost.new() -> Frost { Frost {} }
+
+// Call this at every tick. A period hides the door, so if one ends too warm, the guess is that the
+// door stood open in it. `excess` is none unless this tick read the thermometers.
+pub fn Frost.check_after_period(edit self, is_period: Bool, excess: Temperatures?) {
+  claim @owed == old @owed or (old @is_check_due and excess is not none and @owed == 12)
+
+  some(Temperatures { fridge, freezer }) = excess else {
+    if is_period { @is_check_due = true }
+    return
+  }
+
+  is_iced = fridge > iced_excess.fridge or freezer > iced_excess.freezer
+  if @is_check_due and is_iced { @owed = most_owed }
+  @is_check_due = false
+}
 
 // Call this at every tick. `is_door_open` is none in every mode but the ordinary one.
 pub fn Frost.advance(edit self, is_door_open: Bool?, position: Position, elapsed: Duration) {

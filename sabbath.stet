@@ -295,6 +295,7 @@ pub fn Driver.tick(edit self, uptime: Duration, now: Moment?) -> Status
   reading = if mode is :ordinary { some(@read_sensors()) } else { none }
   is_dropout = mode is :needs_time or reading is some(Reading { excess: none, .. })
   @since_dropout = if is_dropout { 0s } else { @since_dropout + elapsed }
+  @frost.check_after_period(mode is :period, reading?.excess)
   @frost.advance(reading?.is_door_open, position, elapsed)
   @buzzer.advance(reading?.is_door_open, elapsed, @settings.buzzer_delay)
   allowed = @interlock.allow(@wanted_outputs(position, reading), uptime)

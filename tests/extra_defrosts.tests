@@ -1,6 +1,7 @@
 // A door that stands open for hours ices the coil, and extra defrosts clear it.
 
 import ../bench { Bench }
+import ../board { Sensors, Temperatures }
 import ../sabbath { DoorUse, Status }
 import ../simulator { Refrigerator }
 import ./families { FoodRange, first_start, have_meals, mark, utc }
@@ -44,7 +45,11 @@ test "an opening has to be over an hour" {
   (length, count) = each((59m, 0), (1h, 0), (1h + tick, 1), (2h - tick, 1), (2h, 2), (20h, 12))
   shuts = january("06T06:10")
   var bench = after_opening(shuts - length, shuts, first_start, first_start + 73h)
-  expect extra_starts(shuts, have_meals(edit bench, 10 * 24h)).size == count
+  expect extra_starts(shuts, have_meals(edit bench, first_start + 73h - shuts)).size == count
+
+  // Twelve don't clear the ice from 20 hours, so that period ends too warm.
+  expect extra_starts(bench.now, have_meals(edit bench, 5 * 24h)).size
+    == if length == 20h { 12 } else { 0 }
 }
 
 test "the freeze stops an extra defrost, and the rest wait until the period ends" {
@@ -63,8 +68,12 @@ test "the freeze stops an extra defrost, and the rest wait until the period ends
   in_period = have_meals(edit bench, end - freeze)
   expect in_period == run(edit other, end - freeze) and not in_period[0].outputs.heater
 
+  // The ice has left it too warm. If the thermometers can show that, 12 are owed instead of 3.
+  (has_thermometers, count) = each((false, 3), (true, 12))
+  bench.refrigerator.has_thermometers = has_thermometers
+  starts = extra_starts(end, have_meals(edit bench, 72h))
   due = ["09T17:30", "09T19:30", "09T21:30"]
-  expect extra_starts(end, have_meals(edit bench, 72h)) == due.map(time => january(time))
+  expect starts.size == count and starts[..3] == due.map(time => january(time))
 }
 
 // The ticket's rule, a minute at a time.
@@ -72,11 +81,17 @@ data Ledger {
   a_regular_defrost: Moment = january("01T11:30"),
   open_minutes: Int = 0,
   owed: Int = 0,
+  has_had_period: Bool = false,
   under_way_since: Moment? = none,
 }
 
 fn Ledger.since_regular_defrost(self, now: Moment) -> Duration {
   (now - @a_regular_defrost).seconds().floor_mod(12 * 3600) * 1s
+}
+
+fn Ledger.read_thermometers(edit self, air: Temperatures) {
+  if @has_had_period and (air.fridge > 8.0 or air.freezer > -7.0) { @owed = 12 }
+  @has_had_period = false
 }
 
 // `is_open` is none unless the mode is ordinary.
@@ -129,7 +144,12 @@ test "whatever happens, each defrost that's owed comes when it's due, and no oth
         ledger.a_regular_defrost = bench.now + 3h + 30m
       }
 
-      is_ordinary = bench.is_clock_set and bench.driver.mode_at(bench.now) is :ordinary
+      mode = if bench.is_clock_set { bench.driver.mode_at(bench.now) } else { :needs_time }
+      is_ordinary = mode is :ordinary
+      if mode is :period { ledger.has_had_period = true }
+      reading = with Sensors = bench.refrigerator { Sensors.temperatures() }
+      if is_ordinary and reading is some(air) { ledger.read_thermometers(air) }
+
       ledger.begin_minute(bench.now, if is_ordinary { some(stretch.is_open) } else { none })
       expect_heater_for_a_minute(edit bench, ledger)
     }

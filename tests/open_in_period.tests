@@ -1,9 +1,10 @@
 // A door that's left open in a period ices the coil, and the driver never sees it open.
 
 import ../bench { Bench }
+import ../board { Temperatures }
 import ../simulator { Refrigerator }
 import ./families { FoodRange, Habit, expect_within, first_start, live_until, utc }
-import ./helpers { calendar_of }
+import ./helpers { calendar_of, run, tick }
 
 const week = 7 * 24h
 const friday_night = utc("2027-01-08T22:00:00")
@@ -61,6 +62,30 @@ test "if the door is never left open, the heater runs only in the regular defros
   expect weeks.extra_heating == 0s
 }
 
+test "nor whenever the period ends, even just after a defrost or a meal" {
+  set_time_limit(120s)
+  end = first_start + 25h + each(0..24 * 12) * 5m
+  var bench = Bench(first_start - 72h, Refrigerator { kitchen: 33.0 })
+  bench.set_calendar(calendar_of([(first_start, end)]))
+  habit = each(Habit.at_meals, :every_ten_minutes)
+  expect live_until(edit bench, end + 4h, tick, now => habit.is_door_open(now)).extra_heating == 0s
+}
+
+test "12 defrosts are owed if a period leaves the fridge over 5 °C too warm, or the freezer over 11" {
+  (fridge, freezer, count) = each((8.0, -7.0, 0), (8.1, -18.0, 12), (3.0, -6.9, 12))
+  var bench = Bench(first_start)
+  bench.set_calendar(calendar_of([(first_start, first_start + 1h)]))
+  _ = run(edit bench, 1h)
+
+  // It goes by the first reading that it gets.
+  bench.refrigerator.has_thermometers = false
+  _ = run(edit bench, each(0m, 30m))
+  bench.refrigerator.has_thermometers = true
+  bench.refrigerator.air = Temperatures { fridge, freezer }
+  days = live_until(edit bench, first_start + 72h, tick, _ => false)
+  expect days.extra_heating.seconds().ceil_div(20 * 60) == count
+}
+
 type Kitchen = Int where 3 <= it <= 33
 type PeriodHours = Int where 13 <= it <= 73
 type OpenMinutes = Int where 1 <= it <= 12 * 60
@@ -88,5 +113,7 @@ test "no opening of up to 12 hours in a period harms the food in one that's 36 h
     next + 73h,
     now => opens <= now < shuts or Habit.at_meals.is_door_open(now),
   )
-  expect_within(range, 1.0, 5.5)
+
+  // In a cold room, an iced refrigerator may not be warm enough to show it.
+  if kitchen >= 12 { expect_within(range, 1.0, 5.5) } else { expect_within(range, -1.0, 7.0) }
 }
