@@ -2,8 +2,8 @@
 
 import ../bench { Bench }
 import ../simulator { Refrigerator }
-import ./families { Habit, expect_within, first_start, live_until, utc }
-import ./helpers { calendar_of }
+import ./families { FoodRange, Habit, expect_within, first_start, have_meals, live_until, utc }
+import ./helpers { calendar_of, run, tick }
 
 test "hours of cleaning don't harm the food, though the door is shut once an hour" {
   set_time_limit(120s)
@@ -16,4 +16,46 @@ test "hours of cleaning don't harm the food, though the door is shut once an hou
   _ = live_until(edit bench, first_start, 1s, now => Habit.at_meals.is_door_open(now))
   period = live_until(edit bench, first_start + 25h, 1s, now => Habit.at_meals.is_door_open(now))
   expect_within(period.food, 1.0, 5.5)
+}
+
+type Kitchen = Int where 3 <= it <= 33
+type WorkMinutes = Int where 1 <= it <= 12 * 60
+type HoursBefore = Int where 36 <= it <= 7 * 24
+
+// The door is opened and shut in each of these ways in turn, again and again.
+type Rhythm = List<Bout> where 1 <= it.size <= 3
+data Bout { open_minutes: BoutMinutes, shut_ticks: ShutTicks }
+type BoutMinutes = Int where 1 <= it <= 90
+type ShutTicks = Int where 1 <= it <= 900
+
+// Short openings with long breaks between them are a busy door, and not one that's left open.
+fn Bout.break_length(self) -> Duration {
+  if @open_minutes > 5 { @shut_ticks * tick } else { min(@shut_ticks * tick, @open_minutes * 30s) }
+}
+
+test "however it's opened and shut for up to 12 hours, food is fresh 36 hours later or more" (
+  kitchen: Kitchen,
+  rhythm: Rhythm,
+  minutes: WorkMinutes,
+  hours_before: HoursBefore,
+  later: u8,
+) {
+  set_time_limit(120s)
+  start = first_start + Int(later) * 7m
+  until = start - hours_before * 1h
+  var bench = Bench(until - minutes * 1m - 48h, Refrigerator { kitchen: F64(kitchen) })
+  bench.set_calendar(calendar_of([]))
+  _ = have_meals(edit bench, 48h)
+  while bench.now < until {
+    for bout in rhythm {
+      for (is_open, length) in [(true, bout.open_minutes * 1m), (false, bout.break_length())] {
+        bench.refrigerator.is_open = is_open
+        _ = run(edit bench, min(length, until - bench.now))
+      }
+    }
+  }
+
+  var range = FoodRange {}
+  range.live(bench, start, :at_meals, :at_meals)
+  expect_within(range, 1.0, 5.5)
 }
