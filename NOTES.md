@@ -30,8 +30,8 @@
 - Cooling runs in half-hour cycles. Where a cycle's pause would be shorter than the rest, the compressor runs on, and rests in only some cycles. A rest waits for a later cycle if it would leave the damper short of its planned time.
 - The door's part of the cooling goes by the hour in UTC, at the half hour nearest to a cycle's start. What doesn't fit in a cycle, or falls in a defrost, is made up over the next three hours, and then dropped. The compressor runs for at least as long as the damper needs.
 - The regular defrost is timed in every mode. It starts at 11:30 and 23:30 UTC and heats for up to 20 minutes, longer when the door has been open more, or is usually used more in the 12 hours before it. It follows the marks on ordinary days too, by the use at its own start. If the time was unknown when the power came on, it starts 3½ hours later, and every 12 hours from then.
-- When the door shuts after standing open for over an hour, one extra defrost is owed for each whole hour. At most 12 are owed, counting one that's under way. An outage forgets them.
-- Time in which the door isn't read doesn't count toward those hours, and doesn't end the opening. So if the door is open at the freeze, its hours are owed once it's seen shut after the period.
+- The door's open time adds up, and each ten minutes that it's shut take a minute off. When it shuts with over an hour added up, one extra defrost is owed for each whole hour, and the rest is carried on. At most 12 are owed, counting one that's under way. An outage forgets them.
+- Time in which the door isn't read neither adds to that time nor takes any off. So if the door is open at the freeze, its hours are owed once it's seen shut after the period.
 - If the thermometers' first reading after a period has the fridge over 5 °C too warm, or the freezer over 11 °C, the door is taken to have stood open in it, and 12 are owed.
 - Extra defrosts take the next cycles that start 2, 4, 6, 8 or 10 hours after a regular defrost starts. Each heats for 20 minutes, and its cycle does no cooling, even if the door is open again or a thermometer has failed.
 - They happen only in ordinary mode, and only in a cycle that starts in it. One that's under way when that mode ends stops, and counts as done, even if the clock was lost for just a tick. The rest wait.
@@ -52,4 +52,4 @@
 - The door's use in each hour is an average that takes in each new day as a quarter. Only the first five minutes of an opening count toward it. An hour that has never been seen counts as an average one.
 - If marks or outages leave out the same hours each day, learning allows for the door's usual use in those hours.
 - Learning leaves out three-hour stretches in which the door was open for over 30 minutes, a thermometer failed, or ticks were over a minute apart.
-- If the door is open for over five minutes at a time, learning also leaves out that stretch and the next seven. If extra defrosts are owed, it leaves out every stretch until the seventh after the last of them. Neither applies if it would leave less than a day to learn from. Those stretches still count toward the first two days.
+- If the door is open for over five minutes at a time, learning also leaves out that stretch and the next seven. A short break doesn't end an opening, and takes only its own length off it. If extra defrosts are owed, it leaves out every stretch until the seventh after the last of them. Neither applies if it would leave less than a day to learn from. Those stretches still count toward the first two days.

@@ -1,4 +1,4 @@
-// The extra defrosts that are owed after the door has stood open for hours. Nothing senses the ice,
+// The extra defrosts that are owed after the door has been open for hours. Nothing senses the ice,
 // so this goes by the door, or by the warmth that a period leaves.
 
 must not panic
@@ -8,13 +8,18 @@ import ./schedule { Position, max_defrost_seconds }
 
 const most_owed = 12
 
+// The regular defrosts keep up with a door that's shut for about this many times as long as it's
+// open.
+const shut_per_open = 10
+
 // More than a meal or a defrost leaves either compartment too warm by.
 const iced_excess = Temperatures { fridge: 5.0, freezer: 11.0 }
 
 pub type Frost {
-  // How long the door has stood open, leaving out any time in which it wasn't read.
-  pub readonly opening: Duration = 0s,
-  pub readonly was_seen_open: Bool = false,
+  // The door's open time that isn't yet owed a defrost, or left to the regular ones.
+  pub readonly open_time: Duration = 0s,
+  // It's none if the last tick didn't read the door.
+  pub readonly was_door_open: Bool? = none,
   // This includes a defrost that's under way.
   pub readonly owed: Size = 0,
   pub readonly is_defrosting: Bool = false,
@@ -42,14 +47,15 @@ pub fn Frost.check_after_period(edit self, is_period: Bool, excess: Temperatures
 
 // Call this at every tick. `is_door_open` is none in every mode but the ordinary one.
 pub fn Frost.advance(edit self, is_door_open: Bool?, position: Position, elapsed: Duration) {
-  // Only a door that shuts after over an hour adds to what's owed, by at most one for each hour.
-  spec open_for = old @opening + if old @was_seen_open { elapsed } else { 0s }
+  // Only a shut door with over an hour of open time adds to what's owed, by at most one an hour.
+  spec open_for = old @open_time + if old @was_door_open == true { elapsed } else { 0s }
   claim if @owed > old @owed {
     is_door_open == false and open_for > 1h and @owed - old @owed <= open_for / 1h
   }
 
-  if @was_seen_open { @opening += elapsed }
-  @was_seen_open = is_door_open == true
+  if @was_door_open == true { @open_time += elapsed }
+  if @was_door_open == false { @open_time = max(@open_time - elapsed / shut_per_open, 0s) }
+  @was_door_open = is_door_open
 
   is_new_cycle = position.into_cycle() < elapsed
   if @is_defrosting and (is_new_cycle or is_door_open is none) {
@@ -58,9 +64,9 @@ pub fn Frost.advance(edit self, is_door_open: Bool?, position: Position, elapsed
   }
 
   is_open = is_door_open else return
-  if not is_open {
-    if @opening > 1h { @owed = min(@owed + @opening / 1h, most_owed) }
-    @opening = 0s
+  if not is_open and @open_time > 1h {
+    @owed = min(@owed + @open_time / 1h, most_owed)
+    @open_time %= 1h
   }
 
   if @owed > 0 and is_new_cycle and position.is_extra_defrost_cycle() { @is_defrosting = true }

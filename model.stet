@@ -156,7 +156,7 @@ pub type Model {
   samples: [Sample; windows_kept],
   count: Size,
   window: Window?,
-  opening: Duration = 0s,  // How long the door has stood open.
+  opening: Duration = 0s,  // How long the door has stood open, less any short breaks.
   pub readonly history: History,
   is_after_outage: Bool,
 } where count <= windows_kept
@@ -212,7 +212,12 @@ pub fn Model.pass_over(edit self, is_door_open: Bool, elapsed: Duration) {
 }
 
 fn Model.time_opening(edit self, is_door_open: Bool, elapsed: Duration) {
-  opening = if is_door_open { @opening + elapsed } else { 0s }
+  opening = if is_door_open {
+    @opening + elapsed
+  } else {
+    max(min(@opening, longest_opening) - elapsed, 0s)
+  }
+
   if @opening <= longest_opening < opening { @start_recovery() }
   @opening = opening
 }

@@ -52,6 +52,22 @@ test "an opening has to be over an hour" {
     == if length == 20h { 12 } else { 0 }
 }
 
+test "openings add up, less a tenth of the time between them" {
+  (open, shut, times, count) =
+    each((35m, 100m, 2, 0), (35m, 99m, 2, 1), (55m, 5m, 8, 7), (90m, 10s, 2, 2), (1m, 10m, 200, 0))
+  var bench = Bench(first_start), statuses = List<Status>()
+  bench.set_calendar(calendar_of([]))
+  for _ in 0..times {
+    for (is_open, length) in [(true, open), (false, shut)] {
+      bench.refrigerator.is_open = is_open
+      statuses.extend(run(edit bench, length))
+    }
+  }
+
+  statuses.extend(run(edit bench, 48h))
+  expect extra_starts(first_start, statuses).size == count
+}
+
 test "the freeze stops an extra defrost, and the rest wait until the period ends" {
   (start, freeze, end) = (january("08T15:50"), january("08T15:40"), january("09T17:00"))
   shuts = january("08T15:10")
@@ -79,7 +95,7 @@ test "the freeze stops an extra defrost, and the rest wait until the period ends
 // The ticket's rule, a minute at a time.
 data Ledger {
   a_regular_defrost: Moment = january("01T11:30"),
-  open_minutes: Int = 0,
+  open_seconds: Int = 0,
   owed: Int = 0,
   has_had_period: Bool = false,
   under_way_since: Moment? = none,
@@ -100,10 +116,15 @@ fn Ledger.begin_minute(edit self, now: Moment, is_open: Bool?) {
     (@owed, @under_way_since) = (@owed - 1, none)
   }
 
-  if is_open == true { @open_minutes += 1 }
+  if is_open == true { @open_seconds += 60 }
   if is_open == false {
-    if @open_minutes > 60 { @owed = min(@owed + @open_minutes / 60, 12) }
-    @open_minutes = 0
+    if @open_seconds > 3600 {
+      while @open_seconds >= 3600 {
+        (@owed, @open_seconds) = (min(@owed + 1, 12), @open_seconds - 3600)
+      }
+    }
+
+    @open_seconds = max(@open_seconds - 6, 0)
   }
 
   is_slot = [2h, 4h, 6h, 8h, 10h].has(@since_regular_defrost(now))
