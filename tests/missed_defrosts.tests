@@ -1,0 +1,30 @@
+// The power is cut at the same times each day, which may be when the regular defrosts are due.
+
+import ../bench { Bench }
+import ../simulator { Refrigerator }
+import ./families { Habit, expect_within, first_start, live_until, utc }
+import ./helpers { calendar_of }
+
+// Cuts the power at `first` and every 12 hours from then, and lives until `end`.
+fn live_with_cuts(edit bench: Bench, first: Moment, length: Duration, end: Moment, step: Duration) {
+  var next = first
+  while next + length <= end {
+    _ = live_until(edit bench, next, step, now => Habit.at_meals.is_door_open(now))
+    bench.outage(length)
+    next += 12h
+  }
+
+  _ = live_until(edit bench, end, step, now => Habit.at_meals.is_door_open(now))
+}
+
+test "weeks of cuts that cover both regular defrosts don't harm the food" {
+  set_time_limit(120s)
+  (first, length) =
+    each(("2026-11-27T11:30:00", 20m), ("2026-11-27T10:45:00", 1h), ("2027-01-01T10:45:00", 1h))
+  var bench = Bench(first_start - 8 * 7 * 24h, Refrigerator { kitchen: each(22.0, 33.0) })
+  bench.set_calendar(calendar_of([(first_start, first_start + 25h)]))
+  live_with_cuts(edit bench, utc(first), length, first_start, 1s)
+  period = live_until(edit bench, first_start + 25h, 1s, now => Habit.at_meals.is_door_open(now))
+  expect_within(period.food, 0.5, 6.0)
+  expect period.warmest_freezer < -10.0
+}
