@@ -2,8 +2,8 @@
 
 import ../bench { Bench }
 import ../simulator { Refrigerator }
-import ./families { Habit, expect_within, first_start, live_until, utc }
-import ./helpers { calendar_of }
+import ./families { FoodRange, Habit, expect_within, first_start, live_until, utc }
+import ./helpers { calendar_of, tick }
 
 // Cuts the power at `first` and every 12 hours from then, and lives until `end`.
 fn live_with_cuts(edit bench: Bench, first: Moment, length: Duration, end: Moment, step: Duration) {
@@ -27,4 +27,27 @@ test "weeks of cuts that cover both regular defrosts don't harm the food" {
   period = live_until(edit bench, first_start + 25h, 1s, now => Habit.at_meals.is_door_open(now))
   expect_within(period.food, 0.5, 6.0)
   expect period.warmest_freezer < -10.0
+}
+
+type Kitchen = Int where 3 <= it <= 33
+type MinutesIntoRound = Int where 0 <= it < 12 * 60
+type CutMinutes = Int where 1 <= it < 4 * 60
+
+test "cuts of under four hours never let ice build up, whenever they come" (
+  kitchen: Kitchen,
+  minutes: MinutesIntoRound,
+  cut_minutes: CutMinutes,
+) {
+  set_time_limit(120s)
+  var bench = Bench(first_start - 21 * 24h, Refrigerator { kitchen: F64(kitchen) })
+  bench.set_calendar(calendar_of([]))
+  first = (bench.now + 7 * 24h).round_down(12h) + minutes * 1m
+  live_with_cuts(edit bench, first, cut_minutes * 1m, first_start - 4h, tick)
+
+  // With no cuts, it gathers up to about 60 grams between defrosts.
+  expect bench.refrigerator.frost_grams < 100.0
+  if cut_minutes > 60 { return }
+  var range = FoodRange {}
+  range.live(bench, first_start, :at_meals, :at_meals)
+  expect_within(range, -0.5, 6.5)
 }
