@@ -33,6 +33,7 @@
 - The door's open time adds up, and each ten minutes that it's shut take a minute off. When it shuts with over an hour added up, one extra defrost is owed for each whole hour, and the rest is carried on. At most 12 are owed, counting one that's under way. An outage forgets them.
 - Time in which the door isn't read neither adds to that time nor takes any off. So if the door is open at the freeze, its hours are owed once it's seen shut after the period.
 - If the thermometers' first reading after a period has the fridge over 5 °C too warm, or the freezer over 11 °C, the door is taken to have stood open in it, and 12 are owed.
+- If the power comes back less than four hours after a regular defrost's start, that one is taken to have been missed, and one is owed. That's only once learning has saved something, so a new refrigerator owes none.
 - Extra defrosts take the next cycles that start 2, 4, 6, 8 or 10 hours after a regular defrost starts. Each heats for 20 minutes, and its cycle does no cooling, even if the door is open again or a thermometer has failed.
 - They happen only in ordinary mode, and only in a cycle that starts in it. One that's under way when that mode ends stops, and counts as done, even if the clock was lost for just a tick. The rest wait.
 - A time more than 1,000 days before the start of the calendar's first period counts as lost, in every way. Any other time is believed, and so is every time if the calendar is empty or unknown.
@@ -47,9 +48,9 @@
 - The first schedule is learned after two ordinary days, and until then the one in the settings is used. It's revised and saved every three hours, from the last seven ordinary days.
 - Learning saves at most once in three hours, and only in ordinary mode. An outage loses the stretch that's under way, and the time on both sides of it counts, even if the targets were changed. With one-minute outages at least 12 hours apart, it has learned within four ordinary days, and follows a change of season within fourteen.
 - Once it has saved anything, the first three stretches after an outage last 3 hours 58 minutes each. For up to six ordinary days, the schedule then comes from the averages of the last five days of eight stretches. Those leave out a day with any stretch that followed a long opening, unless they all have one.
-- Once there are two days to learn from, those averages also leave out the first stretch after an outage if it starts with the fridge over 3 °C too warm, or the freezer over 9 °C.
+- Once there are two days to learn from, those averages also leave out the first stretch after an outage if it starts with the fridge over 3 °C too warm, the freezer over 9 °C, or a defrost owed.
 - Learning leaves out marked time, and keeps what it had, however long the mark. It loses only the stretch that's under way as a mark starts. A long opening in marked time still leaves out the day after, as below.
 - The door's use in each hour is an average that takes in each new day as a quarter. Only the first five minutes of an opening count toward it. An hour that has never been seen counts as an average one.
 - If marks or outages leave out the same hours each day, learning allows for the door's usual use in those hours.
 - Learning leaves out three-hour stretches in which the door was open for over 30 minutes, a thermometer failed, or ticks were over a minute apart.
-- If the door is open for over five minutes at a time, learning also leaves out that stretch and the next seven. A short break doesn't end an opening, and takes only its own length off it. If extra defrosts are owed, it leaves out every stretch until the seventh after the last of them. Neither applies if it would leave less than a day to learn from. Those stretches still count toward the first two days.
+- If the door is open for over five minutes at a time, learning also leaves out that stretch and the next seven. A short break doesn't end an opening, and takes only its own length off it. If extra defrosts are owed for the door, it leaves out every stretch until the seventh after the last of them. Neither applies if it would leave less than a day to learn from. Those stretches still count toward the first two days.

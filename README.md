@@ -151,7 +151,9 @@ These hold for the clocks that you pass in, and for the calendar that the driver
 
 The guess can be wrong. In a kitchen under 12 °C, the ice may not warm it enough to show, and later food ranges from -1 to 7 °C. A period that ends that warm for another reason, such as an outage or a door that was open for its last minutes, gets the defrosts too, and the next two days aren't learned from. An outage that lasts past the period's end, or comes in the 30 hours after it, leaves ice that's learned as a habit.
 
-**Frequent outages.** With one-minute outages at least 12 hours apart, it learns within four ordinary days and follows a change of season within fourteen. With the door used at meals, food then stays between 0.5 and 6 °C, as it does with a busy door and an outage every day. Each outage loses up to four hours of learning, so if they're under four hours apart, it learns nothing. The time on both sides of any outage counts, so others can skew the schedule: in a 33 °C kitchen, food ranged from 1.5 to 4.5 °C after a week with a blink every six hours, but from 1.5 to 7.5 °C after a week with an hour off twice a day.
+**Frequent outages.** With one-minute outages at least 12 hours apart, it learns within four ordinary days and follows a change of season within fourteen. With the door used at meals, food then stays between 0.5 and 6 °C, as it does with a busy door and an outage every day. Each outage loses up to four hours of learning, so if they're under four hours apart, it learns nothing. The time on both sides of any outage counts, so others can skew the schedule: in a 33 °C kitchen, food ranged from 2 to 4.5 °C after a week with a blink every six hours, and from 1.5 to 4.5 °C after a week with an hour off twice a day, starting on the hour. At the worst times, weeks of up to an hour off twice a day give -0.5 to 6.5 °C.
+
+It can't tell how long an outage lasted, so it guesses: if the power comes back within four hours of a regular defrost's start, it's owed one extra defrost. Cuts of under four hours twice a day then don't let ice build up, and weeks of them over both defrosts, for 20 minutes from 11:30 or an hour from 10:45, leave food between 0.5 and 6 °C. Longer cuts can still ice it up, and so can ones that cover the extra defrosts too. A blink in those hours costs a defrost that wasn't needed.
 
 An outage right after the door was open for eight hours is much worse, since the ice stays and is then learned as a habit. In a 33 °C kitchen, food reached 14.5 °C in a period 60 hours later, and -12 °C in one 108 hours later.
 

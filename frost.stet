@@ -1,5 +1,5 @@
-// The extra defrosts that are owed after the door has been open for hours. Nothing senses the ice,
-// so this goes by the door, or by the warmth that a period leaves.
+// The extra defrosts that are owed after the door has been open for hours, or after an outage.
+// Nothing senses the ice, so this goes by the door, the warmth that a period leaves, and the time.
 
 must not panic
 
@@ -23,12 +23,20 @@ pub type Frost {
   // This includes a defrost that's under way.
   pub readonly owed: Size = 0,
   pub readonly is_defrosting: Bool = false,
+  // Some of what's owed is for the door's ice, and not just for a defrost that was missed.
+  pub readonly is_iced: Bool = false,
   // The thermometers haven't been read since a period.
   pub readonly is_check_due: Bool = false,
 }
   claim @owed <= 12 and (@owed > 0 or not @is_defrosting)
 
 pub fn Frost.new() -> Frost { Frost {} }
+
+// Call this at the first tick after an outage. Nothing says how long that lasted, so if a regular
+// defrost was due not long ago, the guess is that it was missed.
+pub fn Frost.check_after_outage(edit self, position: Position) {
+  if position.is_soon_after_defrost() { @owed = max(@owed, 1) }
+}
 
 // Call this at every tick. A period hides the door, so if one ends too warm, the guess is that the
 // door stood open in it. `excess` is none unless this tick read the thermometers.
@@ -40,8 +48,8 @@ pub fn Frost.check_after_period(edit self, is_period: Bool, excess: Temperatures
     return
   }
 
-  is_iced = fridge > iced_excess.fridge or freezer > iced_excess.freezer
-  if @is_check_due and is_iced { @owed = most_owed }
+  is_warm = fridge > iced_excess.fridge or freezer > iced_excess.freezer
+  if @is_check_due and is_warm { (@owed, @is_iced) = (most_owed, true) }
   @is_check_due = false
 }
 
@@ -61,12 +69,14 @@ pub fn Frost.advance(edit self, is_door_open: Bool?, position: Position, elapsed
   if @is_defrosting and (is_new_cycle or is_door_open is none) {
     @is_defrosting = false
     @owed -= 1
+    if @owed == 0 { @is_iced = false }
   }
 
   is_open = is_door_open else return
   if not is_open and @open_time > 1h {
     @owed = min(@owed + @open_time / 1h, most_owed)
     @open_time %= 1h
+    @is_iced = true
   }
 
   if @owed > 0 and is_new_cycle and position.is_extra_defrost_cycle() { @is_defrosting = true }

@@ -73,7 +73,13 @@ const least_error = 0.005
 type HourOfDay = Int where 0 <= it < 24
 
 // `excess` is how much warmer than its target each compartment is. The hour is in UTC.
-pub data Observation { excess: Temperatures, is_door_open: Bool, outputs: Outputs, hour: HourOfDay }
+pub data Observation {
+  excess: Temperatures,
+  is_door_open: Bool,
+  outputs: Outputs,
+  hour: HourOfDay,
+  is_defrost_owed: Bool = false,
+}
 
 // What one window showed. The door's minutes and the degrees of warming are per hour.
 type Sample {
@@ -158,7 +164,7 @@ pub type Model {
   window: Window?,
   opening: Duration = 0s,  // How long the door has stood open, less any short breaks.
   pub readonly history: History,
-  is_after_outage: Bool,
+  pub readonly is_after_outage: Bool,
 } where count <= windows_kept
 
 // `saved` is the history from before an outage.
@@ -230,7 +236,7 @@ pub fn Model.skip(edit self) { @window = none }
 
 fn Model.add(edit self, window: Window) {
   sample = window.sample()
-  is_catching_up = @is_catching_up(window.first.excess)
+  is_catching_up = @is_catching_up(window.first)
   @samples.copy_items(0, 1, windows_kept - 1)
   door_shortfall = @history.habit.shortfall(window.seen_by_hour)
   @samples[0] = Sample { ..sample, door_shortfall, is_recovering: @history.windows_to_recover > 0 }
@@ -278,11 +284,12 @@ fn Model.for_whole_day(self, need: Need, door_shortfall: F64) -> Need {
   @with_door(need, max(need.door_minutes + door_shortfall, 0.0))
 }
 
-// The first window after a long outage makes up for the cooling that was lost, which the history's
-// averages would take for a habit. That's let in if there's too little else to learn from.
-fn Model.is_catching_up(self, excess: Temperatures) -> Bool {
-  is_warm = excess.fridge > usual_excess.fridge or excess.freezer > usual_excess.freezer
-  @count == 0 and is_warm and @history.windows >= windows_needed
+// The first window after an outage may make up for lost cooling or a missed defrost, which the
+// history's averages would take for a habit. That's let in if there's too little else to learn
+// from.
+fn Model.is_catching_up(self, first: Observation) -> Bool {
+  is_warm = first.excess.fridge > usual_excess.fridge or first.excess.freezer > usual_excess.freezer
+  @count == 0 and (is_warm or first.is_defrost_owed) and @history.windows >= windows_needed
 }
 
 // Returns none until it has seen enough.

@@ -295,6 +295,7 @@ pub fn Driver.tick(edit self, uptime: Duration, now: Moment?) -> Status
   reading = if mode is :ordinary { some(@read_sensors()) } else { none }
   is_dropout = mode is :needs_time or reading is some(Reading { excess: none, .. })
   @since_dropout = if is_dropout { 0s } else { @since_dropout + elapsed }
+  if @last_tick is none and @model.is_after_outage { @frost.check_after_outage(position) }
   @frost.check_after_period(mode is :period, reading?.excess)
   @frost.advance(reading?.is_door_open, position, elapsed)
   @buzzer.advance(reading?.is_door_open, elapsed, @settings.buzzer_delay)
@@ -380,7 +381,7 @@ fn Driver.learn(
   claim if reading is none or (old self).is_marked(time) { not result }
   claim @round.occasions == old @round.occasions and @round.cycle == old @round.cycle
 
-  if @frost.owed > 0 { @model.start_recovery() }
+  if @frost.is_iced { @model.start_recovery() }
 
   (some(Reading { is_door_open, excess: some(excess) }), some(now)) = (reading, time) else {
     @model.skip()
@@ -393,9 +394,9 @@ fn Driver.learn(
   }
 
   hour = now.seconds().floor_div(3600).floor_mod(24)
-  if not @model.observe(Observation { excess, is_door_open, outputs, hour }, elapsed) {
-    return false
-  }
+  is_defrost_owed = @frost.owed > 0
+  observation = Observation { excess, is_door_open, outputs, hour, is_defrost_owed }
+  if not @model.observe(observation, elapsed) { return false }
 
   if @model.plan() is some(plan) {
     (@schedule, @has_learned) = (plan, true)

@@ -90,6 +90,9 @@ pub fn Position.is_defrost_cycle(self) -> Bool { @cycle() == defrost_cycle }
 // The cycles that start 2, 4, 6, 8 and 10 hours after the defrost cycle does.
 pub fn Position.is_extra_defrost_cycle(self) -> Bool { @cycle() is 3 | 7 | 11 | 15 | 19 }
 
+// The defrost cycle started less than four hours ago.
+pub fn Position.is_soon_after_defrost(self) -> Bool { @cycle() is 23 | 0..=6 }
+
 pub fn Position.into_cycle(self) -> Duration { @offset % (cycle_seconds * 1s) }
 
 // The interlock starts and ends a rest at ticks, so a pause needs a little more than the rest

@@ -1,9 +1,10 @@
 // A door that stands open for hours ices the coil, and extra defrosts clear it.
 
 import ../bench { Bench }
-import ../board { Sensors, Temperatures }
+import ../board { Memory, Sensors, Temperatures }
 import ../sabbath { DoorUse, Status }
 import ../simulator { Refrigerator }
+import ../storage
 import ./families { FoodRange, first_start, have_meals, mark, utc }
 import ./helpers { calendar_of, heater_starts, run, tick }
 
@@ -163,6 +164,13 @@ test "whatever happens, each defrost that's owed comes when it's due, and no oth
       bench.is_clock_set = bench.now >= clock_back_at
       if bench.uptime == 0s and not bench.is_clock_set {
         ledger.a_regular_defrost = bench.now + 3h + 30m
+      }
+
+      // A new refrigerator has saved nothing, and can't tell an outage from being plugged in.
+      if bench.uptime == 0s and ledger.since_regular_defrost(bench.now) < 4h {
+        if with Memory = edit bench.memory { storage.load_history() is not none } {
+          ledger.owed = 1
+        }
       }
 
       mode = if bench.is_clock_set { bench.driver.mode_at(bench.now) } else { :needs_time }

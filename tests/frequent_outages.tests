@@ -196,8 +196,8 @@ fn food_after_outages(gap: Duration, length: Duration) -> FoodRange {
 
 test "outages that are long and twice a day skew what's learned, though closer blinks needn't" {
   set_time_limit(120s)
-  expect food_after_outages(gap: 6h, length: 1m) == FoodRange { coldest: 1.5, warmest: 4.5 }
-  expect food_after_outages(gap: 12h, length: 1h) == FoodRange { coldest: 1.5, warmest: 7.5 }
+  expect food_after_outages(gap: 6h, length: 1m) == FoodRange { coldest: 2.0, warmest: 4.5 }
+  expect food_after_outages(gap: 12h, length: 1h) == FoodRange { coldest: 1.5, warmest: 4.5 }
 }
 
 test "an outage forgets the defrosts that are owed, so the ice stays and is learned as a habit" {

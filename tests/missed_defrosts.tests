@@ -29,6 +29,20 @@ test "weeks of cuts that cover both regular defrosts don't harm the food" {
   expect period.warmest_freezer < -10.0
 }
 
+test "one defrost is owed if the power comes back within four hours of a regular one's start" {
+  (back_at, count) =
+    each(("11:29:50", 0), ("11:30:00", 1), ("15:29:50", 1), ("15:30:00", 0), ("23:50:00", 1))
+  back = utc("2027-01-08T{back_at}")
+  var used = Bench(back - 24h), new = Bench(back)
+  used.set_calendar(calendar_of([]))
+  new.set_calendar(calendar_of([]))
+  _ = live_until(edit used, back - 1m, tick, _ => false)
+  used.outage(1m)
+  heating = live_until(edit used, back + 48h, tick, _ => false).extra_heating
+  expect heating.seconds().ceil_div(20 * 60) == count
+  expect live_until(edit new, back + 48h, tick, _ => false).extra_heating == 0s
+}
+
 type Kitchen = Int where 3 <= it <= 33
 type MinutesIntoRound = Int where 0 <= it < 12 * 60
 type CutMinutes = Int where 1 <= it < 4 * 60
