@@ -1,0 +1,38 @@
+// A family marks the same hours as away, day after day, so learning never sees those hours.
+
+import ../bench { Bench }
+import ../simulator { Refrigerator }
+import ./families { FoodRange, Habit, expect_within, first_start, live_until, mark, utc }
+import ./helpers { calendar_of }
+
+// It learns for a week, and then the family is away for 14 days, from `leaves` after each midnight.
+// Returns what the food goes through in the period that follows, which isn't marked.
+fn food_after_marks(
+  kitchen: F64,
+  habit: Habit,
+  leaves: Duration,
+  length: Duration,
+  step: Duration,
+) -> FoodRange {
+  var bench = Bench(utc("2026-12-18T00:00:00"), Refrigerator { kitchen })
+  bench.set_calendar(calendar_of([(first_start, first_start + 73h)]))
+  first = utc("2026-12-25T00:00:00") + leaves
+  for day in 0..14 {
+    mark(edit bench, first + day * 24h, first + day * 24h + length, 0)
+  }
+
+  calendar = copy bench.driver.calendar else panic("it has dates")
+  _ = live_until(
+    edit bench,
+    first_start,
+    step,
+    now => habit.is_door_open(now) and calendar.use_at(now) != 0,
+  )
+  live_until(edit bench, first_start + 73h, step, now => habit.is_door_open(now)).food
+}
+
+test "marking the nights as away doesn't harm the next period's food" {
+  set_time_limit(120s)
+  (kitchen, leaves, length) = each((33.0, 23h, 7h), (28.0, 21h + 30m, 9h), (22.0, 21h + 30m, 9h))
+  expect_within(food_after_marks(kitchen, :every_ten_minutes, leaves, length, 1s), 1.0, 5.5)
+}
