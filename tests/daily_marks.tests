@@ -3,7 +3,7 @@
 import ../bench { Bench }
 import ../simulator { Refrigerator }
 import ./families { FoodRange, Habit, expect_within, first_start, live_until, mark, utc }
-import ./helpers { calendar_of }
+import ./helpers { calendar_of, tick }
 
 // It learns for a week, and then the family is away for 14 days, from `leaves` after each midnight.
 // Returns what the food goes through in the period that follows, which isn't marked.
@@ -35,4 +35,26 @@ test "marking the nights as away doesn't harm the next period's food" {
   set_time_limit(120s)
   (kitchen, leaves, length) = each((33.0, 23h, 7h), (28.0, 21h + 30m, 9h), (22.0, 21h + 30m, 9h))
   expect_within(food_after_marks(kitchen, :every_ten_minutes, leaves, length, 1s), 1.0, 5.5)
+}
+
+type Kitchen = Int where 3 <= it <= 33
+type HalfHours = Int where 0 <= it < 48
+type HalfHoursAway = Int where 1 <= it <= 32
+
+test "nor does marking any other hours, for up to 16 a day" (
+  kitchen: Kitchen,
+  habit: Habit,
+  leaves: HalfHours,
+  away: HalfHoursAway,
+) {
+  set_time_limit(120s)
+  expect_within(food_after_marks(F64(kitchen), habit, leaves * 30m, away * 30m, tick), 1.0, 5.5)
+}
+
+// A busy door in a warm kitchen is the hardest, and drawn hours seldom hit the worst.
+test "that holds for a busy door, whenever the nights begin and end" {
+  set_time_limit(120s)
+  (leaves, length) = (21h + each(0..8) * 30m, 5h + each(0..8) * 30m)
+  food = food_after_marks(each(28.0, 33.0), :every_ten_minutes, leaves, length, tick)
+  expect_within(food, 1.0, 5.5)
 }
