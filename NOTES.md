@@ -51,6 +51,6 @@
 - Once there are two days to learn from, those averages also leave out the first stretch after an outage if it starts with the fridge over 3 °C too warm, the freezer over 9 °C, or a defrost owed.
 - Learning leaves out marked time, and keeps what it had, however long the mark. It loses only the stretch that's under way as a mark starts. A long opening in marked time still leaves out the day after, as below.
 - The door's use in each hour is an average that takes in each new day as a quarter. Only the first five minutes of an opening count toward it. An hour that has never been seen counts as an average one.
-- If marks or outages leave out the same hours each day, learning allows for the door's usual use in those hours.
+- If marks or outages leave out the same hours each day, learning allows for the door's usual use in those hours. What the door costs is only revised after 21 hours of learning with no break, so daily marks leave it as it was.
 - Learning leaves out three-hour stretches in which the door was open for over 30 minutes, a thermometer failed, or ticks were over a minute apart.
 - If the door is open for over five minutes at a time, learning also leaves out that stretch and the next seven. A short break doesn't end an opening, and takes only its own length off it. If extra defrosts are owed for the door, it leaves out every stretch until the seventh after the last of them. Neither applies if it would leave less than a day to learn from. Those stretches still count toward the first two days.

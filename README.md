@@ -159,7 +159,7 @@ An outage right after the door was open for eight hours is much worse, since the
 
 **Too little of the door.** Until it can tell what the door costs, it uses one rule: each minute an hour that the door is open adds 15% to the compressor's time, and 40% to the damper's. That's about right for the simulated refrigerator, and may not be for another.
 
-To tell, it needs about a day of learning with no outage in it, and some hours busier than others by enough to measure a cost to within five points. In a simulated 22 °C kitchen, two openings a day for a week were enough, and one wasn't. What it has measured is saved. If the door is never opened on ordinary days, the schedule is even and marks do nothing, since there's no usual use to multiply.
+To tell, it needs about a day of learning with no outage or mark in it, and some hours busier than others by enough to measure a cost to within five points. In a simulated 22 °C kitchen, two openings a day for a week were enough, and one wasn't. What it has measured is saved. If the door is never opened on ordinary days, the schedule is even and marks do nothing, since there's no usual use to multiply.
 
 **A dead clock.** Each start defrosts 3½ hours later. With an outage every eight hours, food is under 7.5 °C after two weeks in a 22 °C kitchen. If outages are under 3½ hours apart, it still never defrosts, and food reaches 11 °C. It learns nothing until the clock is set, and cools evenly, ignoring marks.
 
@@ -197,6 +197,8 @@ With a 15-minute rest, the first row is 1.5 to 5.5. A door left ajar, a long out
 | Every ten minutes | Kept shut | 3 | -18 to 4.5 |
 
 **The compressor can't always keep up,** even with the right mark. What doesn't fit in a cycle is made up over the next three hours, and then dropped. For a family that opens the door every ten minutes, three times that is fine in a 22 °C kitchen (1.5 to 4.5 °C). In a 33 °C one, food reaches 6 °C with twice the openings, and 10 °C with three times.
+
+After a week with no marks, marking the same hours as away each day for two weeks, for up to 16 hours a day, leaves food between 1 and 5.5 °C in the next period.
 
 With the door used at meals, leaving it ajar once for up to an hour before a period doesn't freeze the food, so long as there are still two days to learn from.
 

@@ -65,6 +65,10 @@ const food_part = 0.8
 // Telling what the door costs takes as many windows as fit between two outages a day apart.
 const windows_for_cost = 7
 
+// It also takes that long with no break. If marks leave only the same few hours of each day, the
+// fit matches those closely with almost any cost, and so seems sure of a wrong one.
+const watch_for_cost = windows_for_cost * window_length
+
 // A cost is only believed if its standard error is at most this. A window's share is never taken
 // to be surer than `least_error`, however well it fits.
 const most_cost_error = 0.05
@@ -163,6 +167,7 @@ pub type Model {
   count: Size,
   window: Window?,
   opening: Duration = 0s,  // How long the door has stood open, less any short breaks.
+  watched: Duration = 0s,  // How long it has observed with no break.
   pub readonly history: History,
   pub readonly is_after_outage: Bool,
 } where count <= windows_kept
@@ -199,11 +204,14 @@ pub fn Model.observe(edit self, observation: Observation, elapsed: Duration) -> 
   var is_finished = false, food = observation.excess
   if edit @window is some(window) and elapsed <= longest_gap {
     window.extend(observation, elapsed, is_ajar)
+    @watched += elapsed
     if window.length < length { return false }
     food = window.food
     @add(copy window)
     @revise_cost()
     is_finished = true
+  } else {
+    @watched = 0s
   }
 
   @window = Window { first: observation, latest: observation, first_food: food, food }
@@ -334,7 +342,7 @@ fn Model.plan_from_samples(self) -> Schedule? {
 fn Model.revise_cost(edit self) {
   var usual = copy @samples
   usual_count = keep_usual(edit usual[..@count])
-  if usual_count < windows_for_cost { return }
+  if usual_count < windows_for_cost or @watched < watch_for_cost { return }
 
   samples = usual[..usual_count]
   weight = F64(samples.size) / F64(windows_kept)

@@ -144,6 +144,19 @@ test "with too little of the door to tell, it keeps to the rule of thumb" {
   expect (model.history.habit.cost == DoorCost { compressor: 150, damper: 400 }) == not is_enough
 }
 
+test "nor is a cost measured until it has watched for 21 hours with no break" {
+  var model = started()
+  for _ in 0..7 {
+    model.watch(10h)
+    model.watch(10h, cooling_minutes: 30, door_minutes: 1)
+    model.skip()
+  }
+
+  (length, is_measured) = each((21h, false), (21h + 1m, true))
+  model.watch(length, cooling_minutes: 30, door_minutes: 1)
+  expect (model.history.habit.cost != DoorCost {}) == is_measured
+}
+
 test "a change of season isn't taken for the door's cost" {
   var model = started()
   model.watch_days(3, door_seconds: 60)
