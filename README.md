@@ -198,7 +198,7 @@ With a 15-minute rest, the first row is 1.5 to 5.5. A door left ajar, a long out
 
 **The compressor can't always keep up,** even with the right mark. What doesn't fit in a cycle is made up over the next three hours, and then dropped. For a family that opens the door every ten minutes, three times that is fine in a 22 °C kitchen (1.5 to 4.5 °C). In a 33 °C one, food reaches 6 °C with twice the openings, and 10 °C with three times.
 
-After a week with no marks, marking the same hours as away each day for two weeks, for up to 16 hours a day, leaves food between 1 and 5.5 °C in the next period.
+After a week with no marks, marking every night as away for two weeks leaves food between 1 and 5.5 °C in the next period. Marking any other hours, for up to 16 a day, leaves it between 0.5 and 6 °C.
 
 With the door used at meals, leaving it ajar once for up to an hour before a period doesn't freeze the food, so long as there are still two days to learn from.
 

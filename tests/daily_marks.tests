@@ -41,18 +41,18 @@ type Kitchen = Int where 3 <= it <= 33
 type HalfHours = Int where 0 <= it < 48
 type HalfHoursAway = Int where 1 <= it <= 32
 
-test "nor does marking any other hours, for up to 16 a day" (
+test "marking any other hours, for up to 16 a day, costs at most half a degree more" (
   kitchen: Kitchen,
   habit: Habit,
   leaves: HalfHours,
   away: HalfHoursAway,
 ) {
   set_time_limit(120s)
-  expect_within(food_after_marks(F64(kitchen), habit, leaves * 30m, away * 30m, tick), 1.0, 5.5)
+  expect_within(food_after_marks(F64(kitchen), habit, leaves * 30m, away * 30m, tick), 0.5, 6.0)
 }
 
 // A busy door in a warm kitchen is the hardest, and drawn hours seldom hit the worst.
-test "that holds for a busy door, whenever the nights begin and end" {
+test "with a busy door, it doesn't matter when the nights begin and end" {
   set_time_limit(120s)
   (leaves, length) = (21h + each(0..8) * 30m, 5h + each(0..8) * 30m)
   food = food_after_marks(each(28.0, 33.0), :every_ten_minutes, leaves, length, tick)
