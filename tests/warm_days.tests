@@ -3,8 +3,9 @@
 import time
 
 import ../bench { Bench }
+import ../sabbath { DoorUse }
 import ./families { FoodRange, Habit, expect_within, first_start, mark }
-import ./helpers { calendar_of }
+import ./helpers { calendar_of, tick }
 
 // It learns for a week. The period is marked with `door_use`, and `is_door_open` is for the period.
 fn food_in_period(
@@ -40,4 +41,32 @@ test "a right mark keeps the food fresh in a kitchen that's cooler at night, or 
   })
 
   expect_within(food, 1.0, 5.5)
+}
+
+type Kitchen = Int where 3 <= it <= 33
+type Swing = Int where -10 <= it <= 10
+
+// These are the figures in README.md.
+test "in any kitchen, a right mark keeps the food within limits that go by how much it swings" (
+  day: Kitchen,
+  swing: Swing,
+  habit: Habit,
+  door_use: DoorUse,
+) {
+  set_time_limit(120s)
+  night = (day + swing).clamp(3, 33)
+  food = food_in_period(F64(day), F64(night), habit, door_use, tick, now => {
+    [0s, 200s, 100s][..door_use].any(later => habit.is_door_open(now - later))
+  })
+
+  is_mild = (day - night).abs() <= 6
+  (coldest, warmest) = match habit {
+    // The compressor can't keep up with this in a hot kitchen, even if that's steady.
+    :every_ten_minutes if door_use == 3 => (-1.0, 10.0)
+    :every_half_hour if is_mild => (1.0, 5.5)
+    :at_meals if is_mild => (0.0, 5.5)
+    else => if is_mild { (-1.0, 6.0) } else { (-1.0, 7.0) }
+  }
+
+  expect_within(food, coldest, warmest)
 }
