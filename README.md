@@ -155,11 +155,22 @@ The guess can be wrong. In a kitchen under 12 °C, the ice may not warm it enoug
 
 It can't tell how long an outage lasted, so it guesses: if the power comes back within four hours of a regular defrost's start, it's owed one extra defrost. Cuts of under four hours twice a day then don't let ice build up, and weeks of them over both defrosts, for 20 minutes from 11:30 or an hour from 10:45, leave food between 0.5 and 6 °C. Longer cuts can still ice it up, and so can ones that cover the extra defrosts too. A blink in those hours costs a defrost that wasn't needed.
 
-An outage right after the door was open for eight hours is much worse, since the ice stays and is then learned as a habit. In a 33 °C kitchen, food reached 14.5 °C in a period 60 hours later, and -12 °C in one 108 hours later.
+An outage right after the door was open for eight hours is much worse, since the ice stays and is then learned as a habit. In a 33 °C kitchen, food reached 14 °C in a period 60 hours later, and -12 °C in one 108 hours later.
 
 **Too little of the door.** Until it can tell what the door costs, it uses one rule: each minute an hour that the door is open adds 15% to the compressor's time, and 40% to the damper's. That's about right for the simulated refrigerator, and may not be for another.
 
 To tell, it needs about a day of learning with no outage or mark in it, and some hours busier than others by enough to measure a cost to within five points. In a simulated 22 °C kitchen, two openings a day for a week were enough, and one wasn't. What it has measured is saved. If the door is never opened on ordinary days, the schedule is even and marks do nothing, since there's no usual use to multiply.
+
+**A kitchen that's cooler at night,** or warmer. Nothing senses that, and what it adds at the door's hours looks just like the door's cost. So the driver guesses: it believes a measured cost only if the damper's is from 25% to 50% and the compressor's is no more, and otherwise goes by the rule above. A refrigerator whose door really costs more or less than that gets the rule too.
+
+The schedule then cools for the kitchen's average, so the food swings with it. These are for kitchens from 3 to 33 °C that change at 07:00 and 22:00, after a week of learning, in a 73-hour period with the right mark or none. Three times the openings at every ten minutes may still reach 10 °C, as below.
+
+| Day and night differ by up to | The door on ordinary days | Food, in °C |
+|-|-|-|
+| 6 °C | Every half hour | 1 to 5.5 |
+| 6 °C | At meals | 0 to 5.5 |
+| 6 °C | Every ten minutes | -1 to 6 |
+| 10 °C | Any of those | -1 to 7 |
 
 **A dead clock.** Each start defrosts 3½ hours later. With an outage every eight hours, food is under 7.5 °C after two weeks in a 22 °C kitchen. If outages are under 3½ hours apart, it still never defrosts, and food reaches 11 °C. It learns nothing until the clock is set, and cools evenly, ignoring marks.
 
@@ -168,7 +179,7 @@ To tell, it needs about a day of learning with no outage or mark in it, and some
 **A save that was cut short.** A start doesn't repair it, so one copy of the dates may stand alone until they're next set. If that's then damaged, the driver ignores the door until it's given dates again. After the first save since an earlier version, it may go back to that version's dates instead.
 
 ## How cold the food stays
-The schedule follows the family's usual hours and their marks, and can't respond to anything else. These are the extremes in the simulated fridge through a 73-hour period, to the next half degree, with the default settings and kitchens at 3, 22 and 33 °C. Each opening lasts 20 seconds.
+The schedule follows the family's usual hours and their marks, and can't respond to anything else. These are the extremes in the simulated fridge through a 73-hour period, to the next half degree, with the default settings and steady kitchens at 3, 22 and 33 °C. Each opening lasts 20 seconds.
 
 | The door on ordinary days | In the period | Marked | Food, in °C |
 |-|-|-|-|

@@ -21,6 +21,14 @@ pub data DoorCost { compressor: u16 = 150, damper: u16 = 400 }
 
 const cost_steps = 1000.0
 
+// A kitchen that's warmer or cooler at the door's hours is measured along with the door, and
+// nothing tells them apart. So a cost that's far from the rule of thumb is put down to the kitchen.
+// The compressor cools the freezer too, so the door can't add more to its time than to the
+// damper's.
+pub fn DoorCost.believed(self) -> DoorCost {
+  if 250 <= @damper <= 500 and @compressor <= @damper { self } else { DoorCost {} }
+}
+
 // The hours are in UTC.
 pub data Habit { hours: [Hour; 24] = [Hour {}; 24], cost: DoorCost = DoorCost {} }
 

@@ -276,7 +276,7 @@ fn Model.add(edit self, window: Window) {
 type Need { compressor_share: F64, damper_share: F64, door_minutes: F64 }
 
 fn Model.with_door(self, need: Need, door_minutes: F64) -> Need {
-  cost = @history.habit.cost
+  cost = @history.habit.cost.believed()
   Need {
     compressor_share: rescaled(
       need.compressor_share, cost.compressor, need.door_minutes, door_minutes,

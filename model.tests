@@ -95,14 +95,14 @@ test "the day after a long opening is left out even if there's an outage in it" 
 }
 
 // Each hour takes 20 minutes of the compressor and 10 of the damper. From 06:00 to 18:00 the door
-// is open for `door_seconds` an hour, and each second of that adds ten to both.
-fn Model.watch_days(edit self, days: Int, door_seconds: Int) {
+// is open for `door_seconds` an hour, and each second of that adds `per_second` to both.
+fn Model.watch_days(edit self, days: Int, door_seconds: Int, per_second: Int = 10) {
   for second in 0..days * 86_400 by 5 {
     (hour, into_hour) = (second / 3600 % 24, second % 3600)
     open = if 6 <= hour < 18 { door_seconds } else { 0 }
     outputs = Outputs {
-      compressor: into_hour < 1200 + 10 * open,
-      damper: into_hour < 600 + 10 * open,
+      compressor: into_hour < 1200 + per_second * open,
+      damper: into_hour < 600 + per_second * open,
     }
 
     _ = @observe(Observation { excess: steady, is_door_open: into_hour < open, outputs, hour }, 5s)
@@ -116,15 +116,30 @@ fn is_near(cost: DoorCost, compressor: Int, damper: Int, within: Int) -> Bool {
 
 test "it learns what the door costs, and plans it for the door's hours" {
   var model = started()
-  model.watch_days(3, door_seconds: 60)
-  expect is_near(model.history.habit.cost, 500, 1000, 10)
+  per_second = each(3, 4)
+  model.watch_days(3, door_seconds: 60, per_second: per_second)
+  expect is_near(model.history.habit.cost, 50 * per_second, 100 * per_second, 10)
   door = model.plan()?.door else panic("it has had two days")
 
-  // That's 150 s a cycle on average, and a 23rd more for the defrosts.
-  expect 153 <= door.compressor_seconds <= 159 and 153 <= door.damper_seconds <= 159
+  // That's 45 or 60 s a cycle on average, and a 23rd more for the defrosts.
+  for seconds in [door.compressor_seconds, door.damper_seconds] {
+    expect (Int(seconds) - 15 * per_second * 24 / 23).abs() <= 2
+  }
+
   for hour, weight in door.hours {
     expect if 6 <= hour < 18 { weight is 19 | 20 } else { weight == 0 }
   }
+}
+
+test "a cost that's far from the rule of thumb is measured, but isn't planned for" {
+  var model = started()
+  model.watch_days(3, door_seconds: 60)
+  expect is_near(model.history.habit.cost, 500, 1000, 10)
+  plan = model.plan() else panic("it has had two days")
+
+  // With half a minute an hour, the rule of thumb gives the door 3/43 and 1/6 of the time.
+  expect (Int(plan.door.compressor_seconds) - Int(plan.compressor_seconds) * 3 / 43).abs() <= 2
+  expect (Int(plan.door.damper_seconds) - Int(plan.damper_seconds) / 6).abs() <= 2
 }
 
 test "it keeps that through an outage, and gets there with one every day" {

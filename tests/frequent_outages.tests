@@ -201,7 +201,7 @@ test "outages that are long and twice a day skew what's learned, though closer b
 }
 
 test "an outage forgets the defrosts that are owed, so the ice stays and is learned as a habit" {
-  (shut_for, coldest, warmest) = each((60h, 5.5, 14.5), (108h, -12.0, 3.5))
+  (shut_for, coldest, warmest) = each((60h, 5.5, 14.0), (108h, -12.0, 3.5))
   var bench = plugged_in_before(first_start, 14 * 24h, 33.0), range = FoodRange {}
   _ = have_meals(edit bench, 14 * 24h - shut_for - 8h)
   bench.refrigerator.is_open = true

@@ -3,8 +3,11 @@
 import time
 
 import ../bench { Bench }
+import ../board { Memory }
+import ../habit { DoorCost }
 import ../sabbath { DoorUse }
-import ./families { FoodRange, Habit, expect_within, first_start, mark }
+import ../storage
+import ./families { FoodRange, Habit, expect_within, first_start, mark, use_door }
 import ./helpers { calendar_of, tick }
 
 // It learns for a week. The period is marked with `door_use`, and `is_door_open` is for the period.
@@ -41,6 +44,24 @@ test "a right mark keeps the food fresh in a kitchen that's cooler at night, or 
   })
 
   expect_within(food, 1.0, 5.5)
+}
+
+test "a cost that was saved with the kitchen's warmth in it isn't used" {
+  end = first_start + 73h
+  var bench = Bench(first_start - 7 * 24h), range = FoodRange {}
+  bench.set_calendar(calendar_of([(first_start, end)]))
+  mark(edit bench, first_start, end, 3)
+  _ = use_door(edit bench, :every_half_hour, 7 * 24h - 5h)
+  with Memory = edit bench.memory {
+    var history = storage.load_history() else panic("it has learned")
+    history.habit.cost = DoorCost { compressor: 597, damper: 1152 }
+    storage.save_history(history)
+  }
+
+  bench.outage(0s)
+  _ = use_door(edit bench, :every_half_hour, 5h)
+  range.watch(edit bench, first_start, end, now => Habit.every_ten_minutes.is_door_open(now))
+  expect_within(range, 1.0, 5.5)
 }
 
 type Kitchen = Int where 3 <= it <= 33
