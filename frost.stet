@@ -55,6 +55,8 @@ pub fn Frost.check_after_period(edit self, is_period: Bool, excess: Temperatures
 
 // Call this at every tick. `is_door_open` is none in every mode but the ordinary one.
 pub fn Frost.advance(edit self, is_door_open: Bool?, position: Position, elapsed: Duration) {
+  proved require elapsed >= 0s
+
   // Only a shut door with over an hour of open time adds to what's owed, by at most one an hour.
   spec open_for = old @open_time + if old @was_door_open == true { elapsed } else { 0s }
   claim if @owed > old @owed {
