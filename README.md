@@ -131,6 +131,7 @@ These hold for the clocks that you pass in, and for the calendar that the driver
 - That once it has learned, a clock or a thermometer that comes and goes leaves the food at most 2 °C warmer than one that always works or never does.
 - How the door's part of the cooling is spread over the hours, and that a day's total adds up.
 - That learning goes on through outages, that its history survives a cut save, and how often it saves. That a memory from an earlier version gives the same dates, schedule and writes.
+- The guesses about ice after a period or an outage, and about the kitchen's warmth. Their limits are below.
 - That it learns at all, that what it learns is good, and how cold the food stays.
 
 ## Limits
@@ -147,9 +148,9 @@ These hold for the clocks that you pass in, and for the calendar that the driver
 | 18 hours | 48 hours | 33 °C | 11 |
 | 12 hours, on its first day | 39 hours | 33 °C | -2.5, since it had too little else to learn from |
 
-**A door left open in a period.** That period's food is lost. Nothing senses the door then, or the ice, so the driver guesses: if the period ends with the fridge over 5 °C too warm, or the freezer over 11 °C, it's owed 12 extra defrosts. After an opening of up to 12 hours, food then stays between 1 and 5.5 °C in any period that starts at least 36 hours after that one has ended and the door has shut.
+**A door left open in a period.** That period's food is lost. Nothing senses the door then, or the ice, so the driver guesses: if the period ends with the fridge over 5 °C too warm, or the freezer over 11 °C, it's owed 12 extra defrosts. With working thermometers, a week of learning and the door used at meals, an opening of up to 12 hours then leaves food between 1 and 5.5 °C in later periods. The next has to start at least 36 hours after this one has ended and the door has shut.
 
-The guess can be wrong. In a kitchen under 12 °C, the ice may not warm it enough to show, and later food ranges from -1 to 7 °C. A period that ends that warm for another reason, such as an outage or a door that was open for its last minutes, gets the defrosts too, and the next two days aren't learned from. An outage that lasts past the period's end, or comes in the 30 hours after it, leaves ice that's learned as a habit.
+The guess can be wrong. In a kitchen under 12 °C, the ice may not warm it enough to show, and later food ranges from -1 to 7 °C. A period that ends that warm for another reason, such as an outage, unmarked guests or a heat wave, gets the defrosts too. They slow its cooling down, and the next two days aren't learned from, so a change of weather reaches the schedule that much later. An outage that lasts past the period's end, or comes in the 30 hours after it, leaves ice that's learned as a habit.
 
 **Frequent outages.** With one-minute outages at least 12 hours apart, it learns within four ordinary days and follows a change of season within fourteen. With the door used at meals, food then stays between 0.5 and 6 °C, as it does with a busy door and an outage every day. Each outage loses up to four hours of learning, so if they're under four hours apart, it learns nothing. The time on both sides of any outage counts, so others can skew the schedule: in a 33 °C kitchen, food ranged from 2 to 4.5 °C after a week with a blink every six hours, and from 1.5 to 4.5 °C after a week with an hour off twice a day, starting on the hour. At the worst times, weeks of up to an hour off twice a day give -0.5 to 6.5 °C.
 
@@ -157,11 +158,11 @@ It can't tell how long an outage lasted, so it guesses: if the power comes back 
 
 An outage right after the door was open for eight hours is much worse, since the ice stays and is then learned as a habit. In a 33 °C kitchen, food reached 14 °C in a period 60 hours later, and -12 °C in one 108 hours later.
 
-**Too little of the door.** Until it can tell what the door costs, it uses one rule: each minute an hour that the door is open adds 15% to the compressor's time, and 40% to the damper's. That's about right for the simulated refrigerator, and may not be for another.
+**Too little of the door.** Until it can tell what the door costs, it uses a rule of thumb: each minute an hour that the door is open adds 15% to the compressor's time, and 40% to the damper's. That's about right for the simulated refrigerator, and may not be for another.
 
 To tell, it needs about a day of learning with no outage or mark in it, and some hours busier than others by enough to measure a cost to within five points. In a simulated 22 °C kitchen, two openings a day for a week were enough, and one wasn't. What it has measured is saved. If the door is never opened on ordinary days, the schedule is even and marks do nothing, since there's no usual use to multiply.
 
-**A kitchen that's cooler at night,** or warmer. Nothing senses that, and what it adds at the door's hours looks just like the door's cost. So the driver guesses: it believes a measured cost only if the damper's is from 25% to 50% and the compressor's is no more, and otherwise goes by the rule above. A refrigerator whose door really costs more or less than that gets the rule too.
+**A kitchen that's cooler at night,** or warmer. Nothing senses that, and what it adds at the door's hours looks just like the door's cost. So the driver guesses: it believes a measured cost only if the damper's is from 25% to 50% and the compressor's is no more, and otherwise goes by the rule of thumb. So does a refrigerator whose door really costs more or less than that.
 
 The schedule then cools for the kitchen's average, so the food swings with it. These are for kitchens from 3 to 33 °C that change at 07:00 and 22:00, after a week of learning, in a 73-hour period with the right mark or none. Three times the openings at every ten minutes may still reach 10 °C, as below.
 

@@ -1,4 +1,5 @@
 # Reviews
+These say what was found at the time. Bugs 1 to 4 have since been fixed, and so has the ice from outages that cover both defrosts. For bug 5, README.md's promise now needs working thermometers.
 
 ## 2027-01-09, after the buzzer
 Three bugs, all in how cold the food stays. None was found in the buzzer, in the door's isolation, in the compressor's protection or in the saves.
