@@ -139,7 +139,7 @@ These hold for the clocks that you pass in, and for the calendar that the driver
 
 **No buzzer in a period.** It's silent wherever the door is ignored: from ten minutes before a period until its end, and while the time or the dates are unknown. The delay then starts again, since the door may have been shut meanwhile. So a clock that drops out more often than the delay keeps it silent, and so do outages.
 
-**A door left open for hours.** It's owed an extra defrost for each hour, and there's room for ten a day. Openings add up, less a tenth of the time between them. With working thermometers, two ordinary days before the opening and the door used at meals, food stays between 1 and 5.5 °C in the period, if the door was open for at most 12 hours and shut at least 36 hours before. That holds too if it was shut now and then in those hours, so long as each opening was over five minutes or twice the break after it. Otherwise there may still be ice, since the extra defrosts stop at the freeze, an outage forgets them, and no more than 12 are owed.
+**A door left open for hours.** It's owed an extra defrost for each hour, and there's room for ten a day. Openings add up, less a tenth of the time between them. With working thermometers, two ordinary days before the opening and the door used at meals, food stays between 1 and 5.5 °C in the period, if the door was open for at most 12 hours and shut at least 36 hours before. That holds too if it was shut now and then in those hours. But openings of under ten minutes with long breaks are partly learned as a habit: food may reach 0.5 °C, or freeze if they're five minutes or less and the door is mostly shut. After a longer or later opening there may still be ice, since the extra defrosts stop at the freeze, an outage forgets them, and no more than 12 are owed.
 
 | The door was open for | And shut before the period by | Kitchen | Food reached, in °C |
 |-|-|-|-|

@@ -41,6 +41,25 @@ test "however it's opened and shut for up to 12 hours, food is fresh 36 hours la
   later: u8,
 ) {
   set_time_limit(120s)
+  range = food_after_cleaning(kitchen, rhythm, minutes, hours_before, later)
+  is_busy = rhythm.any(bout => bout.open_minutes < 10 and bout.break_length() > 30m)
+  expect_within(range, if is_busy { 0.5 } else { 1.0 }, 5.5)
+}
+
+// These count toward the hours when the door is used, so the schedule's cooling moves toward them.
+test "six minutes an hour all day leave it a little colder" {
+  rhythm: Rhythm = [Bout { open_minutes: 6, shut_ticks: 320 }]
+  expect food_after_cleaning(33, rhythm, minutes: 720, hours_before: 36, later: 74)
+    == FoodRange { coldest: 0.5, warmest: 4.5 }
+}
+
+fn food_after_cleaning(
+  kitchen: Kitchen,
+  rhythm: Rhythm,
+  minutes: WorkMinutes,
+  hours_before: HoursBefore,
+  later: u8,
+) -> FoodRange {
   start = first_start + Int(later) * 7m
   until = start - hours_before * 1h
   var bench = Bench(until - minutes * 1m - 48h, Refrigerator { kitchen: F64(kitchen) })
@@ -57,5 +76,5 @@ test "however it's opened and shut for up to 12 hours, food is fresh 36 hours la
 
   var range = FoodRange {}
   range.live(bench, start, :at_meals, :at_meals)
-  expect_within(range, 1.0, 5.5)
+  range
 }
