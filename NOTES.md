@@ -1,8 +1,5 @@
 # Notes
 
-## Open questions about the spec
-- **Is it acceptable that unmarked periods swing more in a kitchen that's cooler at night?** The rule that keeps the day's warmth out of the marks also keeps it out of the schedule's hours, which used to follow it. At 27 °C by day and 17 by night, with the door opened every half hour, food goes from about 1.1 to 4.3 °C instead of 2.7 to 3.7. Following both would need a second set of hours in the saved schedule.
-
 ## Rules that must always hold
 1. From the freeze until a period ends, nothing that the door did reaches the outputs, except through the frozen schedule.
 2. The compressor always gets its minimum rest, even after an outage, and however the cycles differ. Saving up its pauses loses no planned cooling.
