@@ -2,17 +2,10 @@
 
 import ../bench { Bench }
 import ../board { Outputs }
-import ../sabbath { Calendar, Settings, Status }
-import ./families { Habit, mark, utc }
-import ./helpers { calendar_of, tick }
+import ../sabbath { Period, Settings, Status }
+import ./helpers { Habit, calendar_of, mark, plugged_in, tick, utc }
 
 const monday = utc("2027-01-04T00:00:00")
-
-fn home_with(settings: Settings) -> Bench {
-  var bench = Bench(monday, settings: settings)
-  bench.set_calendar(Calendar())
-  bench
-}
 
 // Ticks both, and returns what the one with a buzzer did.
 fn step_alike(edit buzzing: Bench, edit silent: Bench, length: Duration) -> Status {
@@ -24,7 +17,8 @@ fn step_alike(edit buzzing: Bench, edit silent: Bench, length: Duration) -> Stat
 }
 
 test "a week with the buzzer and hushes has the same other outputs and memory as one without" {
-  var buzzing = home_with(Settings {}), silent = home_with(Settings { buzzer_delay: none })
+  var buzzing = plugged_in(monday, [])
+  var silent = plugged_in(monday, [], settings: Settings { buzzer_delay: none })
   left_open = monday + 3 * 24h + 22h
   var sounded = 0s, hushes = 0
   for second in 0..7 * 24h / 1s {
@@ -86,7 +80,7 @@ fn Event.happen_to(self, edit bench: Bench) {
     :move_clock(minutes) => bench.now += Int(minutes) * 1m
     :choose_period(minutes) => {
       start = bench.now + Int(minutes) * 1m
-      bench.set_calendar(calendar_of([(start, start + 5m)]))
+      bench.set_calendar(calendar_of([Period(start, start + 5m)]))
     }
     :mark_away(minutes) => mark(edit bench, bench.now, bench.now + Int(minutes) * 1m + 1s, 0)
     :break_or_mend_thermometers =>
@@ -103,8 +97,8 @@ test "whatever happens, the buzzer keeps to its rules and changes nothing else" 
   seconds: DelaySeconds,
 ) {
   delay = seconds * 1s
-  var buzzing = home_with(Settings { buzzer_delay: delay })
-  var silent = home_with(Settings { buzzer_delay: none })
+  var buzzing = plugged_in(monday, [], settings: Settings { buzzer_delay: delay })
+  var silent = plugged_in(monday, [], settings: Settings { buzzer_delay: none })
   var plain = PlainBuzzer { delay }
   for (event, ticks) in events {
     event.happen_to(edit buzzing)

@@ -1,16 +1,15 @@
 // A door that's shut now and then lets in nearly as much damp air as one that stands open.
 
-import ../bench { Bench }
-import ../simulator { Refrigerator }
-import ./families { FoodRange, Habit, expect_within, first_start, have_meals, live_until, utc }
-import ./helpers { calendar_of, run, tick }
+import ./helpers {
+  FoodRange, Habit, Kitchen, expect_within, first_sabbath, first_start, have_meals, live_until,
+  plugged_in, run, tick, utc,
+}
 
 test "hours of cleaning don't harm the food, though the door is shut once an hour" {
   set_time_limit(120s)
   from = utc(each("2027-01-06T09:00:00", "2027-01-01T09:00:00"))
   until = from + each(6h, 8h)
-  var bench = Bench(first_start - 14 * 24h, Refrigerator { kitchen: each(22.0, 33.0) })
-  bench.set_calendar(calendar_of([(first_start, first_start + 25h)]))
+  var bench = plugged_in(first_start - 14 * 24h, [first_sabbath], kitchen: each(22.0, 33.0))
   _ = live_until(edit bench, from, 1s, now => Habit.at_meals.is_door_open(now))
   _ = live_until(edit bench, until, 1s, now => (now - from) % 1h < 55m)
   _ = live_until(edit bench, first_start, 1s, now => Habit.at_meals.is_door_open(now))
@@ -18,7 +17,6 @@ test "hours of cleaning don't harm the food, though the door is shut once an hou
   expect_within(period.food, 1.0, 5.5)
 }
 
-type Kitchen = Int where 3 <= it <= 33
 type WorkMinutes = Int where 1 <= it <= 12 * 60
 type HoursBefore = Int where 36 <= it <= 7 * 24
 
@@ -62,8 +60,7 @@ fn food_after_cleaning(
 ) -> FoodRange {
   start = first_start + Int(later) * 7m
   until = start - hours_before * 1h
-  var bench = Bench(until - minutes * 1m - 48h, Refrigerator { kitchen: F64(kitchen) })
-  bench.set_calendar(calendar_of([]))
+  var bench = plugged_in(until - minutes * 1m - 48h, [], kitchen: F64(kitchen))
   _ = have_meals(edit bench, 48h)
   while bench.now < until {
     for bout in rhythm {

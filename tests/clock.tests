@@ -1,25 +1,17 @@
 // A clock that has been reset, or has no time at all.
 
-import ../bench { Bench }
 import ../board { Sensors }
 import ../sabbath { Calendar }
-import ./families { first_start, have_meals, utc }
-import ./helpers { calendar_of, heater_starts, run }
+import ./helpers { first_holiday, first_start, have_meals, heater_starts, plugged_in, run, utc }
 
 const reset_time = utc("2000-01-01T00:00:00")
-
-fn plugged_in_at(now: Moment) -> Bench {
-  var bench = Bench(now)
-  bench.set_calendar(calendar_of([(first_start, first_start + 73h)]))
-  bench
-}
 
 fn sensor_reads() -> Int {
   Sensors.is_door_open.calls.size + Sensors.temperatures.calls.size
 }
 
 test "a clock that comes back from an outage at 2000 doesn't bring the lamp back" {
-  var bench = plugged_in_at(first_start - 1h)
+  var bench = plugged_in(first_start - 1h, [first_holiday])
   _ = run(edit bench, 2h)
   bench.outage(1m)
   bench.now = reset_time
@@ -32,7 +24,7 @@ test "a clock that comes back from an outage at 2000 doesn't bring the lamp back
 }
 
 test "a time is believed from 1,000 days before the first period, or if there's none" {
-  var bench = plugged_in_at(first_start)
+  var bench = plugged_in(first_start, [first_holiday])
   expect bench.driver.mode_at(utc("2024-04-13T16:27:00")) == :ordinary
   expect bench.driver.mode_at(utc("2024-04-13T16:26:59")) == :needs_time
   expect bench.driver.mode_at(utc("2099-01-01T00:00:00")) == :ordinary
@@ -41,7 +33,7 @@ test "a time is believed from 1,000 days before the first period, or if there's 
 }
 
 test "with a dead clock and an outage every eight hours, it still defrosts" {
-  var bench = plugged_in_at(first_start - 14 * 24h)
+  var bench = plugged_in(first_start - 14 * 24h, [first_holiday])
   bench.is_clock_set = false
   for _ in 0..14 * 3 {
     expect heater_starts(have_meals(edit bench, 8h - 1m)) == [3h + 30m]
@@ -64,7 +56,7 @@ test "with no time at power-on, it defrosts 3½ hours later and every 12 hours f
   outages: Outages,
   is_set_later: Bool,
 ) {
-  var bench = plugged_in_at(first_start)
+  var bench = plugged_in(first_start, [first_holiday])
   for (quarters, minutes) in outages {
     match fault {
       :dead => bench.is_clock_set = false
@@ -82,7 +74,7 @@ test "with no time at power-on, it defrosts 3½ hours later and every 12 hours f
 
 // This records where rule 6 in NOTES.md isn't met, so that it can't get worse unnoticed.
 test "with a dead clock, outages under 3½ hours apart still keep it from defrosting" {
-  var bench = plugged_in_at(first_start - 14 * 24h)
+  var bench = plugged_in(first_start - 14 * 24h, [first_holiday])
   bench.is_clock_set = false
   for _ in 0..14 * 8 {
     expect heater_starts(have_meals(edit bench, 3h - 1m)).is_empty()

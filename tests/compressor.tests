@@ -1,7 +1,5 @@
-import ../bench { Bench }
-import ../sabbath { Settings }
-import ../simulator { Refrigerator }
-import ./helpers { bench_before_period, calendar_of, run, tick }
+import ../sabbath { Period, Settings }
+import ./helpers { RestMinutes, calendar_of, first_start, plugged_in, run, tick, utc }
 
 type Event =
   | wait(u8)
@@ -13,15 +11,14 @@ type Event =
   | break_or_mend_thermometers
 
 type Events = List<Event> where it.size <= 40
-type RestMinutes = Int where 1 <= it <= 15
 
 // The simulated refrigerator panics if a rest is cut short, or the heater overlaps the compressor.
 test "nothing harms the compressor" (events: Events, rest_minutes: RestMinutes) {
-  minimum_rest = rest_minutes * 1m
+  settings = Settings { minimum_rest: rest_minutes * 1m }
 
   // This starts half an hour before a defrost, in a kitchen that keeps the compressor busy.
-  refrigerator = Refrigerator { kitchen: 35.0, minimum_rest }
-  var bench = bench_before_period(-93m, 94m, refrigerator, Settings { minimum_rest })
+  now = utc("2027-01-08T23:00:00")
+  var bench = plugged_in(now, [Period(first_start, now + 1m)], kitchen: 35.0, settings: settings)
   for event in events {
     match event {
       :wait(ticks) => _ = run(edit bench, Int(ticks) * tick)
@@ -30,7 +27,7 @@ test "nothing harms the compressor" (events: Events, rest_minutes: RestMinutes) 
       :move_clock(minutes) => bench.now += Int(minutes) * 1m
       :lose_or_set_clock => bench.is_clock_set = not bench.is_clock_set
       :choose_period(minutes) =>
-        bench.set_calendar(calendar_of([(bench.now, bench.now + Int(minutes) * 1m + 1s)]))
+        bench.set_calendar(calendar_of([Period(bench.now, bench.now + Int(minutes) * 1m + 1s)]))
       :break_or_mend_thermometers =>
         bench.refrigerator.has_thermometers = not bench.refrigerator.has_thermometers
     }

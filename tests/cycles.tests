@@ -2,13 +2,12 @@
 
 import ../bench { Bench }
 import ../board { Memory }
-import ../sabbath { DoorPart, Schedule, Settings }
-import ../simulator { Refrigerator }
+import ../sabbath { DoorPart, Period, Schedule, Settings }
 import ../storage
-import ./families { mark, utc }
-import ./helpers { calendar_of, run, tick }
+import ./helpers { mark, plugged_in, run, tick, utc }
 
 const midnight = utc("2027-01-09T00:00:00")
+const whole_day = Period(midnight, midnight + 24h)
 
 // A cycle cools for 10 minutes. From 12:00 to 17:00, it has 4 more for each use, and later 1 more.
 fn afternoons() -> Schedule {
@@ -21,8 +20,7 @@ fn afternoons() -> Schedule {
 
 // It's plugged in at `now`, and a period has the whole of the day.
 fn started_at(now: Moment, minimum_rest: Duration = 5m) -> Bench {
-  var bench = Bench(now, Refrigerator { minimum_rest }, Settings { minimum_rest })
-  bench.set_calendar(calendar_of([(midnight, midnight + 24h)]))
+  var bench = plugged_in(now, [whole_day], settings: Settings { minimum_rest })
   with Memory = edit bench.memory { storage.save_schedule(afternoons()) }
   bench.outage(0s)
   bench
@@ -97,8 +95,8 @@ test "after an outage, pauses that are being saved up are taken where they would
 }
 
 test "the schedule in the settings is even, and ignores marks" {
-  var bench = Bench(midnight + 13h, settings: Settings { first_schedule: afternoons() })
-  bench.set_calendar(calendar_of([(midnight, midnight + 24h)]))
+  var bench =
+    plugged_in(midnight + 13h, [whole_day], settings: Settings { first_schedule: afternoons() })
   mark(edit bench, midnight, midnight + 24h, each(0..=3))
   _ = run(edit bench, 30m)
   expect cooling_in(edit bench) == 700s

@@ -1,9 +1,9 @@
 // A family marks the same hours as away, day after day, so learning never sees those hours.
 
-import ../bench { Bench }
-import ../simulator { Refrigerator }
-import ./families { FoodRange, Habit, expect_within, first_start, live_until, mark, utc }
-import ./helpers { calendar_of, tick }
+import ./helpers {
+  FoodRange, Habit, Kitchen, expect_within, first_holiday, first_start, live_until, mark,
+  plugged_in, tick, utc,
+}
 
 // It learns for a week, and then the family is away for 14 days, from `leaves` after each midnight.
 // Returns what the food goes through in the period that follows, which isn't marked.
@@ -14,8 +14,7 @@ fn food_after_marks(
   length: Duration,
   step: Duration,
 ) -> FoodRange {
-  var bench = Bench(utc("2026-12-18T00:00:00"), Refrigerator { kitchen })
-  bench.set_calendar(calendar_of([(first_start, first_start + 73h)]))
+  var bench = plugged_in(utc("2026-12-18T00:00:00"), [first_holiday], kitchen)
   first = utc("2026-12-25T00:00:00") + leaves
   for day in 0..14 {
     mark(edit bench, first + day * 24h, first + day * 24h + length, 0)
@@ -37,7 +36,6 @@ test "marking the nights as away doesn't harm the next period's food" {
   expect_within(food_after_marks(kitchen, :every_ten_minutes, leaves, length, 1s), 1.0, 5.5)
 }
 
-type Kitchen = Int where 3 <= it <= 33
 type HalfHours = Int where 0 <= it < 48
 type HalfHoursAway = Int where 1 <= it <= 32
 

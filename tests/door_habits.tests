@@ -2,10 +2,9 @@
 // figures in README.md.
 
 import ../bench { Bench }
-import ../sabbath { Calendar, Settings }
+import ../sabbath { Settings }
 import ../simulator { Refrigerator }
-import ./families { FoodRange, Habit, first_start }
-import ./helpers { tick }
+import ./helpers { FoodRange, Habit, Kitchen, first_start, plugged_in, tick }
 
 // Tries cold, usual and hot kitchens, periods that start round the clock, and three or seven days
 // of learning.
@@ -51,8 +50,7 @@ fn food_after_ajar(
   length: Duration,
 ) -> FoodRange {
   start = first_start + hour * 61m
-  var bench = Bench(start - history, Refrigerator { kitchen }), range = FoodRange {}
-  bench.set_calendar(Calendar())
+  var bench = plugged_in(start - history, [], kitchen), range = FoodRange {}
   while bench.uptime < after + length {
     bench.refrigerator.is_open = bench.uptime >= after or Habit.at_meals.is_door_open(bench.now)
     _ = bench.step(tick)
@@ -67,7 +65,6 @@ test "a door that was once left ajar doesn't freeze the milk in the next period"
   expect food_after_ajar(32.0, hour: 6, history: 59h, after: 932m, length: 30m).coldest >= 1.0
 }
 
-type Kitchen = Int where 3 <= it <= 33
 type Hour = Int where 0 <= it < 24
 type AjarMinutes = Int where 1 <= it <= 60
 

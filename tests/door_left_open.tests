@@ -1,17 +1,15 @@
 // The buzzer that sounds when the door is left open.
 
 import ../bench { Bench }
-import ../sabbath { BuzzerDelay, Calendar, Settings }
+import ../sabbath { BuzzerDelay, Calendar, Period, Settings }
 import ../simulator { Refrigerator }
-import ./families { mark, utc }
-import ./helpers { calendar_of }
+import ./helpers { calendar_of, mark, plugged_in, utc }
 
 fn at(clock: Str) -> Moment { utc("2027-01-05T{clock}") }
 
 // Its next tick, at 12:00:00, is the first to find the door open.
 fn opened_at_noon(settings: Settings = Settings {}) -> Bench {
-  var bench = Bench(at("11:59:00"), Refrigerator {}, settings)
-  bench.set_calendar(Calendar())
+  var bench = plugged_in(at("11:59:00"), [], settings: settings)
   expect switches_before(edit bench, "12:00:00") == []
   bench.refrigerator.is_open = true
   bench
@@ -99,7 +97,7 @@ test "an uptime counter that wraps costs the delay only that tick" {
 
 test "it stops at the freeze, and waits the whole delay after the period" {
   var bench = opened_at_noon()
-  bench.set_calendar(calendar_of([(at("12:15:00"), at("13:00:00"))]))
+  bench.set_calendar(calendar_of([Period(at("12:15:00"), at("13:00:00"))]))
   expect switches_before(edit bench, "13:10:00")
     == ["on at 12:02:00", "off at 12:05:00", "on at 13:02:00"]
 }

@@ -3,14 +3,12 @@
 
 import ../bench { Bench }
 import ../sabbath { Settings }
-import ../simulator { Refrigerator }
-import ./helpers { bench_before_period, run, tick }
+import ./helpers { Kitchen, RestMinutes, plugged_in, run, tick, utc }
 
 type Input = clock | thermometers
 
 fn after_learning(kitchen: F64, minimum_rest: Duration) -> Bench {
-  refrigerator = Refrigerator { kitchen, minimum_rest }
-  var bench = bench_before_period(30 * 24h, 25h, refrigerator, Settings { minimum_rest })
+  var bench = plugged_in(utc("2027-01-04T21:27:00"), [], kitchen, Settings { minimum_rest })
   _ = run(edit bench, 72h)
   bench
 }
@@ -38,9 +36,6 @@ test "food stays cold if the clock or a thermometer comes and goes" {
   expect warmest_food(after_learning(22.0, minimum_rest), each(Input.all), good, bad) < 5.0
 }
 
-type Kitchen = Int where 3 <= it <= 33
-type RestMinutes = Int where 1 <= it <= 15
-
 // From one tick to over six hours, with short stretches as likely as long ones.
 data Stretch { count: Count, doublings: Doublings }
 type Count = Int where 1 <= it <= 40
@@ -64,7 +59,7 @@ test "in any rhythm, that's at most 2 °C worse than an input that always works 
 
 test "three hours after a dropout, the thermostat may start late in a cycle again" {
   // The compressor is idle in this kitchen, until the fridge is warmed at 28 minutes into a cycle.
-  var bench = bench_before_period(30 * 24h + 29m, 25h, Refrigerator { kitchen: -18.0 })
+  var bench = plugged_in(utc("2027-01-04T20:58:00"), [], kitchen: -18.0)
   _ = run(edit bench, 6h)
   bench.refrigerator.has_thermometers = false
   _ = bench.step(tick)

@@ -5,8 +5,9 @@ import crc
 import ../bench { Bench }
 import ../sabbath { Calendar, NotSaved, Period, Schedule, Settings }
 import ../simulator { Refrigerator }
-import ./families { FoodRange, Habit, first_start, mark, use_door }
-import ./helpers { calendar_of }
+import ./helpers {
+  FoodRange, Habit, calendar_of, first_sabbath, first_start, holiday_from, mark, use_door, week,
+}
 
 // Written after a week in a 33 °C kitchen, with a busy door.
 const earlier_memory: [u8] = embed "golden/memory-without-marks.bin"
@@ -18,8 +19,8 @@ const earlier_schedule = Schedule {
 }
 
 fn earlier_dates() -> Calendar {
-  starts = List.filled_by(120, week => first_start + week * 168h)
-  calendar_of(starts.map(start => (start, start + 73h)))
+  starts = List.filled_by(120, index => first_start + index * week)
+  calendar_of(starts.map(holiday_from))
 }
 
 fn started_at(now: Moment, minimum_rest: Duration = 5m) -> Bench {
@@ -44,8 +45,8 @@ test "it gives the same dates and writes, and no marks, and marking the period c
   (after, minimum_rest, checksum) = each(
     (0h, 5m, 0xaa41_04cd),
     (29h + 11m, 5m, 0x2154_9914),
-    (168h + 100m, 15m, 0xef2f_2343),
-    (119 * 168h + 40h, 12m, 0x75da_5650),
+    (week + 100m, 15m, 0xef2f_2343),
+    (119 * week + 40h, 12m, 0x75da_5650),
   )
 
   var bench = started_at(first_start + after, minimum_rest), calendar = earlier_dates()
@@ -62,7 +63,7 @@ test "its first save of dates and marks can be cut short at any byte, even with 
   var first = started_at(first_start)
   first.memory.bytes[each(70, 1060)] ^= 1
   before = earlier_dates()
-  var after = calendar_of([(first_start, first_start + 25h)])
+  var after = calendar_of([first_sabbath])
   after.mark(Period(first_start, first_start + 25h), 3)
   for cut in 0..2 * 1255 {
     var bench = copy first
@@ -83,9 +84,9 @@ test "once that's finished, the earlier dates can't come back" {
 }
 
 test "its history still counts, so the first stretch that's learned gives a schedule that heeds marks" {
-  var bench = started_at(first_start + 168h - 5h), range = FoodRange {}
+  var bench = started_at(first_start + week - 5h), range = FoodRange {}
   bench.refrigerator.kitchen = 33.0
-  (start, end) = (first_start + 168h, first_start + 168h + 73h)
+  (start, end) = (first_start + week, first_start + week + 73h)
   mark(edit bench, start, end, 0)
   _ = use_door(edit bench, :every_ten_minutes, 3h)
   expect bench.driver.schedule == earlier_schedule

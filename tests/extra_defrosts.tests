@@ -2,19 +2,19 @@
 
 import ../bench { Bench }
 import ../board { Memory, Sensors, Temperatures }
-import ../sabbath { DoorUse, Status }
-import ../simulator { Refrigerator }
+import ../sabbath { DoorUse, Period, Status }
 import ../storage
-import ./families { FoodRange, first_start, have_meals, mark, utc }
-import ./helpers { calendar_of, heater_starts, run, tick }
+import ./helpers {
+  FoodRange, Kitchen, calendar_of, first_start, have_meals, heater_starts, mark, plugged_in, run,
+  tick, utc,
+}
 
 // A time in January 2027, such as "05T22:00".
 fn january(day_and_time: Str) -> Moment { utc("2027-01-{day_and_time}:00") }
 
 // Plugs it in 14 days before the period, and returns it as the door is about to shut.
 fn after_opening(opens: Moment, shuts: Moment, start: Moment, end: Moment) -> Bench {
-  var bench = Bench(start - 14 * 24h)
-  bench.set_calendar(calendar_of([(start, end)]))
+  var bench = plugged_in(start - 14 * 24h, [Period(start, end)])
   _ = have_meals(edit bench, opens - bench.now)
   bench.refrigerator.is_open = true
   _ = run(edit bench, shuts - opens)
@@ -56,8 +56,7 @@ test "an opening has to be over an hour" {
 test "openings add up, less a tenth of the time between them" {
   (open, shut, times, count) =
     each((35m, 100m, 2, 0), (35m, 99m, 2, 1), (55m, 5m, 8, 7), (90m, 10s, 2, 2), (1m, 10m, 200, 0))
-  var bench = Bench(first_start), statuses = List<Status>()
-  bench.set_calendar(calendar_of([]))
+  var bench = plugged_in(first_start, []), statuses = List<Status>()
   for _ in 0..times {
     for (is_open, length) in [(true, open), (false, shut)] {
       bench.refrigerator.is_open = is_open
@@ -141,14 +140,13 @@ test "whatever happens, each defrost that's owed comes when it's due, and no oth
   stretches: Stretches,
 ) {
   set_time_limit(120s)
-  var bench = Bench(first_start), ledger = Ledger {}, clock_back_at = first_start
-  bench.set_calendar(calendar_of([]))
+  var bench = plugged_in(first_start, []), ledger = Ledger {}, clock_back_at = first_start
   for stretch in stretches + [Stretch { change: :nothing, is_open: false, minutes: 0, hours: 13 }] {
     match stretch.change {
       :nothing => {}
       :period(minutes) => {
         start = bench.now + Int(minutes) * 1m
-        bench.set_calendar(calendar_of([(start, start + Int(minutes) * 2m + 1m)]))
+        bench.set_calendar(calendar_of([Period(start, start + Int(minutes) * 2m + 1m)]))
       }
       :clock_dropout(minutes) => clock_back_at = bench.now + Int(minutes) * 1m
       :break_or_mend_thermometers =>
@@ -198,7 +196,6 @@ fn expect_heater_for_a_minute(edit bench: Bench, ledger: Ledger) {
   }
 }
 
-type Kitchen = Int where 3 <= it <= 33
 type OpenMinutes = Int where 61 <= it <= 12 * 60
 type HoursBefore = Int where 36 <= it <= 7 * 24
 
@@ -213,8 +210,7 @@ test "a door that was open for up to 12 hours, and shut 36 hours before, doesn't
   set_time_limit(120s)
   start = first_start + Int(later) * 7m
   opens = start - hours_before * 1h - minutes * 1m
-  var bench = Bench(opens - 48h, Refrigerator { kitchen: F64(kitchen) }), range = FoodRange {}
-  bench.set_calendar(calendar_of([]))
+  var bench = plugged_in(opens - 48h, [], kitchen: F64(kitchen)), range = FoodRange {}
 
   // After an outage, the schedule comes from the saved history.
   if outage_after is some(steps) {

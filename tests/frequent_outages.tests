@@ -1,15 +1,10 @@
 // The power blinks too often for two days of learning to fit between outages.
 
 import ../bench { Bench }
-import ../sabbath { Schedule, lead_time }
-import ../simulator { Refrigerator }
-import ./families { FoodRange, first_start, have_meals }
-import ./helpers { calendar_of, run, tick }
-
-fn plugged_in_before(start: Moment, lead: Duration, kitchen: F64) -> Bench {
-  var bench = Bench(start - lead, Refrigerator { kitchen })
-  bench.set_calendar(calendar_of([(start, start + 73h)]))
-  bench
+import ../sabbath { Period, Schedule, lead_time }
+import ./helpers {
+  FoodRange, Kitchen, calendar_of, first_holiday, first_start, have_meals, holiday_from, plugged_in,
+  run, sabbath_from, tick, week,
 }
 
 // Lives until `end`, with an outage after `first`, and then after each of `gaps` in turn.
@@ -38,21 +33,19 @@ fn expect_food_between(bench: Bench, start: Moment, coldest: F64, warmest: F64) 
 }
 
 test "with an outage every day, it learns to suit a cool kitchen or a hot one" {
-  var bench = plugged_in_before(first_start, 7 * 24h, each(33.0, 12.0))
+  var bench = plugged_in(first_start - week, [first_holiday], kitchen: each(33.0, 12.0))
   blink_until(edit bench, first_start, 24h, [24h])
   expect_food_between(bench, first_start, 1.0, 5.5)
   expect bench.step().has_learned
 }
 
 test "and follows a change of season" {
-  var bench = plugged_in_before(first_start, 21 * 24h, 12.0)
+  var bench = plugged_in(first_start - 21 * 24h, [first_holiday], kitchen: 12.0)
   _ = have_meals(edit bench, 7 * 24h)
   bench.refrigerator.kitchen = 33.0
   blink_until(edit bench, first_start, 24h, [24h])
   expect_food_between(bench, first_start, 0.5, 6.0)
 }
-
-type Kitchen = Int where 3 <= it <= 33
 
 // Each is how many minutes over 12 hours there are between two outages. They repeat.
 type Rhythm = List<ExtraMinutes> where 1 <= it.size <= 3
@@ -77,14 +70,14 @@ test "that holds if the season changes a day before the outages begin" {
 fn expect_to_learn(kitchen: Kitchen, next_kitchen: Kitchen, rhythm: Rhythm, first: u8, later: u8) {
   gaps = rhythm.map(minutes => 12h + minutes * 1m)
   start = first_start + Int(later) * 7m
-  var bench = plugged_in_before(start, 4 * 24h + lead_time, F64(kitchen))
+  var bench = plugged_in(start - 4 * 24h - lead_time, [holiday_from(start)], kitchen: F64(kitchen))
   blink_until(edit bench, start, Int(first) * 7m, gaps)
   expect bench.step(tick).has_learned
   expect_food_between(bench, start, 0.5, 6.0)
 
   next_start = start + 73h + 14 * 24h
   _ = have_meals(edit bench, 73h)
-  bench.set_calendar(calendar_of([(next_start, next_start + 73h)]))
+  bench.set_calendar(calendar_of([holiday_from(next_start)]))
   bench.refrigerator.kitchen = F64(next_kitchen)
   blink_until(edit bench, next_start, Int(first) * 7m, gaps)
   expect_food_between(bench, next_start, 0.5, 6.0)
@@ -93,14 +86,14 @@ fn expect_to_learn(kitchen: Kitchen, next_kitchen: Kitchen, rhythm: Rhythm, firs
 // These are the worst, since what an outage loses is always at the same time of day.
 test "that holds if they keep step with meals and defrosts, at any hour" {
   set_time_limit(120s)
-  var bench = plugged_in_before(first_start, each(4, 7) * 24h + lead_time, 33.0)
+  var bench = plugged_in(first_start - each(4, 7) * 24h - lead_time, [first_holiday], kitchen: 33.0)
   blink_until(edit bench, first_start, each(0..48) * 30m, [each(12h, 24h)])
   expect_food_between(bench, first_start, 0.5, 6.0)
 }
 
 test "catching up after a long outage every day isn't learned as a habit" {
   set_time_limit(120s)
-  var bench = plugged_in_before(first_start, 14 * 24h, each(12.0, 22.0, 33.0))
+  var bench = plugged_in(first_start - 14 * 24h, [first_holiday], kitchen: each(12.0, 22.0, 33.0))
   _ = have_meals(edit bench, 7 * 24h)
   blink_until(edit bench, first_start - 14h, each(0..8) * 3h, [24h], length: each(1h, 2h, 4h))
   expect_food_between(bench, first_start, 0.5, 6.0)
@@ -110,7 +103,7 @@ type Event = nothing | outage | lose_or_set_clock | move_door | choose_period(u8
 type Events = List<(Event, u8)> where it.size <= 12
 
 test "learning saves at most once in three hours, and only in ordinary mode" (events: Events) {
-  var bench = plugged_in_before(first_start, 30 * 24h, 22.0), saved_at = Moment.epoch()
+  var bench = plugged_in(first_start - 30 * 24h, [first_holiday]), saved_at = Moment.epoch()
   _ = have_meals(edit bench, 46h)
   for (event, length) in events {
     match event {
@@ -119,7 +112,7 @@ test "learning saves at most once in three hours, and only in ordinary mode" (ev
       :lose_or_set_clock => bench.is_clock_set = not bench.is_clock_set
       :move_door => bench.refrigerator.is_open = not bench.refrigerator.is_open
       :choose_period(minutes) =>
-        bench.set_calendar(calendar_of([(bench.now, bench.now + Int(minutes) * 1m + 1m)]))
+        bench.set_calendar(calendar_of([Period(bench.now, bench.now + Int(minutes) * 1m + 1m)]))
     }
 
     for _ in 0..Int(length) * 3m / tick {
@@ -148,8 +141,8 @@ fn put_in_earlier_memory(edit bench: Bench) {
 
 fn expect_earlier_schedule_and_dates(edit bench: Bench) {
   bench.outage(1m)
-  starts = List.filled_by(120, week => first_start + week * 168h)
-  expect bench.driver.calendar == calendar_of(starts.map(start => (start, start + 25h)))
+  starts = List.filled_by(120, index => first_start + index * week)
+  expect bench.driver.calendar == calendar_of(starts.map(sabbath_from))
   expect bench.driver.schedule == earlier_schedule and bench.step().has_learned
 }
 
@@ -171,8 +164,7 @@ test "and keeps them if its first save is cut short, even with only one good cop
 }
 
 test "a schedule that couldn't be read at one start isn't wiped by saving the history" {
-  var bench = Bench(first_start - 72h)
-  bench.set_calendar(calendar_of([]))
+  var bench = plugged_in(first_start - 72h, [])
   put_in_earlier_memory(edit bench)
   expect not have_meals(edit bench, 4h).any(status => status.has_learned)
   expect bench.memory.bytes[2048..].any(byte => byte != 0xff)
@@ -183,7 +175,8 @@ test "a schedule that couldn't be read at one start isn't wiped by saving the hi
 
 // Learns for a week in a hot kitchen, and then has a week of outages that stop before the period.
 fn food_after_outages(gap: Duration, length: Duration) -> FoodRange {
-  var learned = plugged_in_before(first_start, 14 * 24h, 33.0), range = FoodRange {}
+  var learned = plugged_in(first_start - 14 * 24h, [first_holiday], kitchen: 33.0)
+  var range = FoodRange {}
   _ = have_meals(edit learned, 7 * 24h)
   for step in 0..12 {
     var bench = copy learned
@@ -202,7 +195,8 @@ test "outages that are long and twice a day skew what's learned, though closer b
 
 test "an outage forgets the defrosts that are owed, so the ice stays and is learned as a habit" {
   (shut_for, coldest, warmest) = each((60h, 5.5, 14.0), (108h, -12.0, 3.5))
-  var bench = plugged_in_before(first_start, 14 * 24h, 33.0), range = FoodRange {}
+  var bench = plugged_in(first_start - 14 * 24h, [first_holiday], kitchen: 33.0)
+  var range = FoodRange {}
   _ = have_meals(edit bench, 14 * 24h - shut_for - 8h)
   bench.refrigerator.is_open = true
   _ = run(edit bench, 8h)

@@ -3,18 +3,14 @@
 import ../bench { Bench }
 import ../board { Memory, Outputs }
 import ../habit { DoorCost }
-import ../simulator { Refrigerator }
+import ../sabbath { Period }
 import ../storage
-import ./families { FoodRange, Habit, first_start, have_meals, mark, use_door, utc }
-import ./helpers { calendar_of, run, tick }
-
-const end = first_start + 73h
-
-fn plugged_in(lead: Duration, kitchen: F64) -> Bench {
-  var bench = Bench(first_start - lead, Refrigerator { kitchen })
-  bench.set_calendar(calendar_of([(first_start, end)]))
-  bench
+import ./helpers {
+  FoodRange, Habit, first_holiday, first_start, have_meals, holiday_from, mark, plugged_in, run,
+  tick, use_door, utc, week,
 }
+
+const end = first_holiday.end()
 
 fn expect_food_between(
   edit bench: Bench,
@@ -28,7 +24,7 @@ fn expect_food_between(
 }
 
 test "a busy family that's away for the period finds its food fresh" {
-  var bench = plugged_in(7 * 24h, each(12.0, 22.0, 33.0))
+  var bench = plugged_in(first_start - week, [first_holiday], kitchen: each(12.0, 22.0, 33.0))
   mark(edit bench, first_start, end, 0)
   _ = use_door(edit bench, :every_ten_minutes, 7 * 24h)
   expect_food_between(edit bench, 1.0, 5.0, _ => false)
@@ -36,7 +32,7 @@ test "a busy family that's away for the period finds its food fresh" {
 
 // The rule of thumb is too low for this one, since its compressor mostly runs for the damper.
 test "it has learned what the door costs a strong compressor" {
-  var bench = plugged_in(7 * 24h, 33.0)
+  var bench = plugged_in(first_start - week, [first_holiday], kitchen: 33.0)
   bench.refrigerator.compressor_watts = 250.0
   mark(edit bench, first_start, end, 3)
   _ = use_door(edit bench, :every_half_hour, 7 * 24h)
@@ -47,8 +43,8 @@ const guests_leave = utc("2027-01-10T17:27:00")
 
 // Guests come for one period, and the family is away for the next. It's returned as they arrive.
 fn guests_and_then_a_trip(kitchen: F64) -> Bench {
-  var bench = plugged_in(7 * 24h, kitchen)
-  bench.set_calendar(calendar_of([(first_start, guests_leave), (guests_leave, end)]))
+  periods = [Period(first_start, guests_leave), Period(guests_leave, end)]
+  var bench = plugged_in(first_start - week, periods, kitchen)
   mark(edit bench, first_start, guests_leave, 3)
   mark(edit bench, guests_leave, end, 0)
   _ = use_door(edit bench, :every_half_hour, 7 * 24h)
@@ -93,7 +89,7 @@ test "if the power fails and the time stays unknown, the marks change nothing" {
 }
 
 test "marked time changes nothing that's been learned, however long it lasts" {
-  var bench = plugged_in(60 * 24h, 22.0)
+  var bench = plugged_in(first_start - 60 * 24h, [first_holiday])
   _ = have_meals(edit bench, 3 * 24h + 1h)
   mark(edit bench, bench.now, bench.now + 40 * 24h, each(0, 2, 3))
   before = bench
@@ -110,7 +106,7 @@ test "marked time changes nothing that's been learned, however long it lasts" {
 }
 
 test "marks don't change the mode, the thermostat, the lamp or the extra defrosts" {
-  var unmarked = plugged_in(40h, 22.0)
+  var unmarked = plugged_in(first_start - 40h, [first_holiday])
   var marked = copy unmarked
   mark(edit marked, marked.now, end, each(0, 2, 3))
   for is_open in [true, false] {
@@ -121,7 +117,8 @@ test "marks don't change the mode, the thermostat, the lamp or the extra defrost
 }
 
 test "a door that's left ajar at the end of a mark isn't learned as a habit afterward" {
-  var bench = plugged_in(73h + each(0..8) * 1h, 33.0), range = FoodRange {}
+  var bench = plugged_in(first_start - 73h - each(0..8) * 1h, [first_holiday], kitchen: 33.0)
+  var range = FoodRange {}
   _ = have_meals(edit bench, 49h)
   mark(edit bench, bench.now, bench.now + 1h, 2)
   before = bench.driver.schedule
@@ -134,7 +131,7 @@ test "a door that's left ajar at the end of a mark isn't learned as a habit afte
 }
 
 test "a trip of ten days isn't learned as a habit" {
-  var bench = plugged_in(17 * 24h, each(12.0, 22.0, 33.0))
+  var bench = plugged_in(first_start - 17 * 24h, [first_holiday], kitchen: each(12.0, 22.0, 33.0))
   mark(edit bench, first_start - 10 * 24h, first_start, 0)
   _ = use_door(edit bench, :every_ten_minutes, 7 * 24h)
   before = bench.driver.schedule
@@ -144,7 +141,8 @@ test "a trip of ten days isn't learned as a habit" {
 }
 
 test "nor are days that are marked only while the family is awake" {
-  var bench = plugged_in(27 * 24h + 16h + 27m, each(12.0, 22.0, 33.0))
+  var bench =
+    plugged_in(first_start - 27 * 24h - 16h - 27m, [first_holiday], kitchen: each(12.0, 22.0, 33.0))
   (door_use, habit) = each((0, Habit.shut), (2, Habit.every_ten_minutes))
   (has_outages, coldest, warmest) = each((false, 1.0, 5.5), (true, 0.5, 6.0))
   _ = use_door(edit bench, :every_ten_minutes, 7 * 24h)
@@ -175,8 +173,7 @@ fn food_range(
   for kitchen in kitchens {
     for step in 0..8 {
       start = first_start + step * 200m
-      var bench = Bench(start - 7 * 24h, Refrigerator { kitchen })
-      bench.set_calendar(calendar_of([(start, start + 73h)]))
+      var bench = plugged_in(start - week, [holiday_from(start)], kitchen)
       mark(edit bench, start, start + 73h, marked)
       range.watch(edit bench, start, start + 73h, now => {
         times = if now < start { 1 } else { actual }
@@ -214,7 +211,7 @@ test "in a hot kitchen, the compressor can't keep up with a busy family's guests
 
 // The door opens this many times a day, ten minutes apart from 18:00.
 fn cost_after_a_week(openings: Int) -> DoorCost? {
-  var bench = plugged_in(8 * 24h, 22.0)
+  var bench = plugged_in(first_start - 8 * 24h, [first_holiday])
   for _ in 0..7 * 24h / tick {
     second = (bench.now.seconds() - 18 * 3600).floor_mod(86_400)
     bench.refrigerator.is_open = second % 600 < 20 and second / 600 < openings

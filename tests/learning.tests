@@ -5,9 +5,9 @@ import ../bench { Bench }
 import ../board { Temperatures }
 import ../sabbath { Settings, lead_time, max_periods }
 import ../simulator { Refrigerator }
-import ./helpers { bench_before_period, calendar_of, candle_lighting, run, tick }
-
-const long_holiday = 73h
+import ./helpers {
+  first_holiday, first_sabbath, first_start, plugged_in, run, sabbath_from, tick, week,
+}
 
 // Lets time pass, with the door open for about eight minutes a day.
 fn live(edit bench: Bench, length: Duration) {
@@ -21,8 +21,8 @@ fn live(edit bench: Bench, length: Duration) {
 }
 
 fn expect_fresh_food_through_holiday(edit bench: Bench, warmest_freezer: F64 = -14.0) {
-  live(edit bench, candle_lighting - bench.now)
-  for hour in 0..long_holiday / 1h {
+  live(edit bench, first_start - bench.now)
+  for hour in 0..73 {
     expect bench.driver.mode_at(bench.now) == :period
     live(edit bench, 1h)
     expect 1.0 < bench.refrigerator.food.fridge < 5.0
@@ -34,7 +34,8 @@ fn expect_fresh_food_through_holiday(edit bench: Bench, warmest_freezer: F64 = -
 }
 
 test "a learned schedule keeps food fresh for three days, in any kitchen" {
-  refrigerator = each(
+  var bench = plugged_in(first_start - 3 * 24h, [first_holiday])
+  bench.refrigerator = each(
     Refrigerator {},
     Refrigerator { kitchen: 3.0 },
     Refrigerator { kitchen: 12.0 },
@@ -44,32 +45,31 @@ test "a learned schedule keeps food fresh for three days, in any kitchen" {
     Refrigerator { compressor_watts: 250.0 },
   )
 
-  var bench = bench_before_period(3 * 24h, long_holiday, refrigerator)
   expect_fresh_food_through_holiday(edit bench)
 }
 
 test "a compressor that needs a long rest keeps food fresh too" {
-  refrigerator = Refrigerator { kitchen: 33.0, minimum_rest: 15m }
   settings = Settings { minimum_rest: 15m }
-  var bench = bench_before_period(3 * 24h, long_holiday, refrigerator, settings)
+  var bench = plugged_in(first_start - 3 * 24h, [first_holiday], kitchen: 33.0, settings: settings)
   expect_fresh_food_through_holiday(edit bench)
 }
 
 test "a warm start isn't learned as a habit" {
   warm = Temperatures { fridge: 22.0, freezer: 22.0 }
-  var bench = bench_before_period(49h, long_holiday, Refrigerator { air: warm, food: warm })
+  var bench = plugged_in(first_start - 49h, [first_holiday])
+  bench.refrigerator = Refrigerator { air: warm, food: warm }
   expect_fresh_food_through_holiday(edit bench)
 }
 
 test "nor is Friday's hot soup" {
-  var bench = bench_before_period(49h, long_holiday)
+  var bench = plugged_in(first_start - 49h, [first_holiday])
   live(edit bench, 41h)
   bench.refrigerator.food.fridge += 10.0
   expect_fresh_food_through_holiday(edit bench)
 }
 
 test "nor is a door left ajar, though its frost gets a longer defrost" {
-  var bench = bench_before_period(4 * 24h, long_holiday)
+  var bench = plugged_in(first_start - 4 * 24h, [first_holiday])
   live(edit bench, 72h)
   before = bench.driver.schedule
   bench.refrigerator.is_open = true
@@ -82,14 +82,15 @@ test "nor is a door left ajar, though its frost gets a longer defrost" {
 }
 
 test "it follows a change of season within a week" {
-  var bench = bench_before_period(15 * 24h, long_holiday, Refrigerator { kitchen: 16.0 })
+  var bench = plugged_in(first_start - 15 * 24h, [first_holiday], kitchen: 16.0)
   live(edit bench, 8 * 24h)
   bench.refrigerator.kitchen = 30.0
   expect_fresh_food_through_holiday(edit bench)
 }
 
 test "it takes two ordinary days to learn, and nothing is learned from a failed thermometer" {
-  var bench = bench_before_period(30 * 24h, refrigerator: Refrigerator { has_thermometers: false })
+  var bench = plugged_in(first_start - 30 * 24h, [first_sabbath])
+  bench.refrigerator.has_thermometers = false
   live(edit bench, 72h)
   bench.refrigerator.has_thermometers = true
   live(edit bench, 48h - tick)
@@ -98,7 +99,7 @@ test "it takes two ordinary days to learn, and nothing is learned from a failed 
 }
 
 test "the schedule is frozen and already saved, even if the power is off as the period starts" {
-  var bench = bench_before_period(72h, long_holiday, Refrigerator { kitchen: 30.0 })
+  var bench = plugged_in(first_start - 72h, [first_holiday], kitchen: 30.0)
   live(edit bench, 72h - lead_time)
   frozen = bench.driver.schedule
   memory = bench.memory
@@ -108,7 +109,7 @@ test "the schedule is frozen and already saved, even if the power is off as the 
 }
 
 test "a memory that fails is reported, and the driver carries on" {
-  var bench = bench_before_period(30 * 24h)
+  var bench = plugged_in(first_start - 30 * 24h, [first_sabbath])
   bench.memory.fails_at = bench.memory.bytes_written
   live(edit bench, 49h)
   status = bench.step(tick)
@@ -121,10 +122,8 @@ test "a memory that fails is reported, and the driver carries on" {
 
 test "a full calendar goes by, with its seasons and an outage every few weeks" {
   set_time_limit(120s)
-  week = 7 * 24h
-  var bench = Bench(candle_lighting - 3 * 24h)
-  starts = List.filled_by(max_periods, index => candle_lighting + index * week)
-  bench.set_calendar(calendar_of(starts.map(start => (start, start + 25h))))
+  starts = List.filled_by(max_periods, index => first_start + index * week)
+  var bench = plugged_in(first_start - 3 * 24h, starts.map(sabbath_from))
   for index, start in starts {
     bench.refrigerator.kitchen = 22.0 + 6.0 * (F64(index) / 52.0 * tau).sin()
     live(edit bench, start - bench.now + 5h)

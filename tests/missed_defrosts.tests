@@ -1,9 +1,10 @@
 // The power is cut at the same times each day, which may be when the regular defrosts are due.
 
 import ../bench { Bench }
-import ../simulator { Refrigerator }
-import ./families { FoodRange, Habit, expect_within, first_start, live_until, utc }
-import ./helpers { calendar_of, tick }
+import ./helpers {
+  FoodRange, Habit, Kitchen, expect_within, first_sabbath, first_start, live_until, plugged_in,
+  tick, utc,
+}
 
 // Cuts the power at `first` and every 12 hours from then, and lives until `end`.
 fn live_with_cuts(edit bench: Bench, first: Moment, length: Duration, end: Moment, step: Duration) {
@@ -21,8 +22,7 @@ test "weeks of cuts that cover both regular defrosts don't harm the food" {
   set_time_limit(120s)
   (first, length) =
     each(("2026-11-27T11:30:00", 20m), ("2026-11-27T10:45:00", 1h), ("2027-01-01T10:45:00", 1h))
-  var bench = Bench(first_start - 8 * 7 * 24h, Refrigerator { kitchen: each(22.0, 33.0) })
-  bench.set_calendar(calendar_of([(first_start, first_start + 25h)]))
+  var bench = plugged_in(first_start - 8 * 7 * 24h, [first_sabbath], kitchen: each(22.0, 33.0))
   live_with_cuts(edit bench, utc(first), length, first_start, 1s)
   period = live_until(edit bench, first_start + 25h, 1s, now => Habit.at_meals.is_door_open(now))
   expect_within(period.food, 0.5, 6.0)
@@ -33,9 +33,7 @@ test "one defrost is owed if the power comes back within four hours of a regular
   (back_at, count) =
     each(("11:29:50", 0), ("11:30:00", 1), ("15:29:50", 1), ("15:30:00", 0), ("23:50:00", 1))
   back = utc("2027-01-08T{back_at}")
-  var used = Bench(back - 24h), new = Bench(back)
-  used.set_calendar(calendar_of([]))
-  new.set_calendar(calendar_of([]))
+  var used = plugged_in(back - 24h, []), new = plugged_in(back, [])
   _ = live_until(edit used, back - 1m, tick, _ => false)
   used.outage(1m)
   heating = live_until(edit used, back + 48h, tick, _ => false).extra_heating
@@ -43,7 +41,6 @@ test "one defrost is owed if the power comes back within four hours of a regular
   expect live_until(edit new, back + 48h, tick, _ => false).extra_heating == 0s
 }
 
-type Kitchen = Int where 3 <= it <= 33
 type MinutesIntoRound = Int where 0 <= it < 12 * 60
 type CutMinutes = Int where 1 <= it < 4 * 60
 
@@ -53,8 +50,7 @@ test "cuts of under four hours never let ice build up, whenever they come" (
   cut_minutes: CutMinutes,
 ) {
   set_time_limit(120s)
-  var bench = Bench(first_start - 21 * 24h, Refrigerator { kitchen: F64(kitchen) })
-  bench.set_calendar(calendar_of([]))
+  var bench = plugged_in(first_start - 21 * 24h, [], kitchen: F64(kitchen))
   first = (bench.now + 7 * 24h).round_down(12h) + minutes * 1m
   live_with_cuts(edit bench, first, cut_minutes * 1m, first_start - 4h, tick)
 

@@ -2,19 +2,18 @@
 
 import ../bench { Bench }
 import ../board { Temperatures }
-import ../simulator { Refrigerator }
-import ./families { FoodRange, Habit, expect_within, first_start, live_until, utc }
-import ./helpers { calendar_of, run, tick }
+import ../sabbath { Period }
+import ./helpers {
+  FoodRange, Habit, Kitchen, expect_within, first_start, holiday_from, live_until, plugged_in, run,
+  sabbath_from, tick, utc, week,
+}
 
-const week = 7 * 24h
 const friday_night = utc("2027-01-08T22:00:00")
 
 // It's plugged in a week before the first of three periods, a week apart.
 fn before_three_periods(start: Moment, first_length: Duration, kitchen: F64) -> Bench {
-  var bench = Bench(start - week, Refrigerator { kitchen })
-  later = [1, 2].map(weeks => (start + weeks * week, start + weeks * week + 25h))
-  bench.set_calendar(calendar_of([(start, start + first_length)] + later))
-  bench
+  later = [1, 2].map(weeks => sabbath_from(start + weeks * week))
+  plugged_in(start - week, [Period(start, start + first_length)] + later, kitchen)
 }
 
 fn expect_fresh_food_in_later_periods(
@@ -65,16 +64,14 @@ test "if the door is never left open, the heater runs only in the regular defros
 test "nor whenever the period ends, even just after a defrost or a meal" {
   set_time_limit(120s)
   end = first_start + 25h + each(0..24 * 12) * 5m
-  var bench = Bench(first_start - 72h, Refrigerator { kitchen: 33.0 })
-  bench.set_calendar(calendar_of([(first_start, end)]))
+  var bench = plugged_in(first_start - 72h, [Period(first_start, end)], kitchen: 33.0)
   habit = each(Habit.at_meals, :every_ten_minutes)
   expect live_until(edit bench, end + 4h, tick, now => habit.is_door_open(now)).extra_heating == 0s
 }
 
 test "12 defrosts are owed if a period leaves the fridge over 5 °C too warm, or the freezer over 11" {
   (fridge, freezer, count) = each((8.0, -7.0, 0), (8.1, -18.0, 12), (3.0, -6.9, 12))
-  var bench = Bench(first_start)
-  bench.set_calendar(calendar_of([(first_start, first_start + 1h)]))
+  var bench = plugged_in(first_start, [Period(first_start, first_start + 1h)])
   _ = run(edit bench, 1h)
 
   // It goes by the first reading that it gets.
@@ -86,7 +83,6 @@ test "12 defrosts are owed if a period leaves the fridge over 5 °C too warm, or
   expect days.extra_heating.seconds().ceil_div(20 * 60) == count
 }
 
-type Kitchen = Int where 3 <= it <= 33
 type PeriodHours = Int where 13 <= it <= 73
 type OpenMinutes = Int where 1 <= it <= 12 * 60
 type HoursAfter = Int where 36 <= it <= 14 * 24
@@ -105,8 +101,9 @@ test "no opening of up to 12 hours in a period harms the food in one that's 36 h
   (end, opens) = (start + hours * 1h, start + hours * 1h * Int(when) / 255)
   shuts = opens + minutes * 1m
   next = max(end, shuts) + hours_after * 1h
-  var bench = Bench(start - week, Refrigerator { kitchen: F64(kitchen) }), range = FoodRange {}
-  bench.set_calendar(calendar_of([(start, end), (next, next + 73h)]))
+  var bench =
+    plugged_in(start - week, [Period(start, end), holiday_from(next)], kitchen: F64(kitchen))
+  var range = FoodRange {}
   range.watch(
     edit bench,
     next,

@@ -1,12 +1,10 @@
-import ../board { Memory, Relays, Sensors, Temperatures }
+import ../board { Memory, Sensors, Temperatures }
 import ../sabbath { Settings }
 import ../simulator { Refrigerator }
-import ./helpers { bench_before_period, run, tick }
-
-const week = 7 * 24h
+import ./helpers { first_sabbath, first_start, plugged_in, run, tick, week }
 
 test "the lamp follows the door" {
-  var bench = bench_before_period(week)
+  var bench = plugged_in(first_start - week, [first_sabbath])
   for is_open in [true, false, true] {
     bench.refrigerator.is_open = is_open
     status = bench.step()
@@ -17,8 +15,8 @@ test "the lamp follows the door" {
 test "the thermostat cools warm food to its targets, and holds it there" {
   targets = each(Settings {}.targets, Temperatures { fridge: 2.0, freezer: -22.0 })
   warm = Temperatures { fridge: 22.0, freezer: 22.0 }
-  refrigerator = Refrigerator { air: warm, food: warm }
-  var bench = bench_before_period(week, refrigerator: refrigerator, settings: Settings { targets })
+  var bench = plugged_in(first_start - week, [first_sabbath], settings: Settings { targets })
+  bench.refrigerator = Refrigerator { air: warm, food: warm }
   _ = run(edit bench, 24h)
   for _ in 0..24 {
     _ = run(edit bench, 1h)
@@ -28,14 +26,15 @@ test "the thermostat cools warm food to its targets, and holds it there" {
 }
 
 test "it defrosts twice a day" {
-  var bench = bench_before_period(week)
+  var bench = plugged_in(first_start - week, [first_sabbath])
   statuses = run(edit bench, 24h)
   expect statuses.chunks_by(status => status.outputs.heater).count(run => run[0].outputs.heater)
     == 2
 }
 
 test "with a failed thermometer, the schedule cools and the lamp still works" {
-  var bench = bench_before_period(week, refrigerator: Refrigerator { has_thermometers: false })
+  var bench = plugged_in(first_start - week, [first_sabbath])
+  bench.refrigerator.has_thermometers = false
   _ = run(edit bench, 48h)
   expect 1.0 < bench.refrigerator.food.fridge < 6.0 and bench.refrigerator.food.freezer < -15.0
   bench.refrigerator.is_open = true
@@ -51,8 +50,9 @@ Stuck is Sensors {
 }
 
 test "an impossible reading counts as a failed thermometer" {
-  var failed = bench_before_period(week, refrigerator: Refrigerator { has_thermometers: false })
-  var stuck = bench_before_period(week)
+  var failed = plugged_in(first_start - week, [first_sabbath])
+  failed.refrigerator.has_thermometers = false
+  var stuck = plugged_in(first_start - week, [first_sabbath])
   reading = each(85.0, -127.0, 60.1, -50.1, 0.0 / 0.0)
   air = each(
     Temperatures { fridge: reading, freezer: -18.0 },

@@ -1,22 +1,25 @@
 import ../bench { Bench }
-import ../board { Memory, Outputs, Relays, Sensors, memory_size }
-import ../sabbath { Mode, NotSaved, Settings, Status, lead_time }
-import ../simulator { Refrigerator }
-import ./helpers { bench_before_period, calendar_of, candle_lighting, nightfall, run, tick }
+import ../board { Outputs }
+import ../sabbath { Mode, NotSaved, Period, Settings, lead_time }
+import ./helpers {
+  calendar_of, first_holiday, first_sabbath, first_start, plugged_in, run, sabbath_from, tick, utc,
+  week,
+}
+
+const a_defrost = utc("2027-01-08T23:30:00")
 
 test "the door is ignored from ten minutes before a period until its end" {
-  driver = bench_before_period(1h).driver
-  expect driver.mode_at(candle_lighting - 10m - 1us) == :ordinary
-  expect driver.mode_at(candle_lighting - 10m) == :period
-  expect driver.mode_at(nightfall - 1us) == :period
-  expect driver.mode_at(nightfall) == :ordinary
+  driver = plugged_in(first_start - 1h, [first_sabbath]).driver
+  expect driver.mode_at(first_start - 10m - 1us) == :ordinary
+  expect driver.mode_at(first_start - 10m) == :period
+  expect driver.mode_at(first_sabbath.end() - 1us) == :period
+  expect driver.mode_at(first_sabbath.end()) == :ordinary
 }
 
 test "the lamp stays off between periods that adjoin, or nearly do" {
   gap = each(0m, 1m, 10m)
-  join = candle_lighting + 1h
-  var bench = Bench(candle_lighting)
-  bench.set_calendar(calendar_of([(join + gap, join + 1h), (candle_lighting, join)]))
+  join = first_start + 1h
+  var bench = plugged_in(first_start, [Period(join + gap, join + 1h), Period(first_start, join)])
   bench.refrigerator.is_open = true
   expect run(edit bench, 2h).all(status => status.mode == :period and not status.outputs.lamp)
   expect bench.step().outputs.lamp
@@ -36,8 +39,9 @@ fn live_through(edit bench: Bench, stretches: [Stretch], door: Size) -> List<Out
       :outage(seconds) => bench.outage(Int(seconds) * 1s)
       :clock_lost => bench.is_clock_set = false
       :clock_set => bench.is_clock_set = true
-      :new_dates(days) =>
-        bench.set_calendar(calendar_of([(bench.now, nightfall + (30 + Int(days)) * 24h)]))
+      :new_dates(days) => bench.set_calendar(calendar_of([
+        Period(bench.now, first_sabbath.end() + (30 + Int(days)) * 24h),
+      ]))
     }
 
     bench.refrigerator.is_open = stretch.is_open[door]
@@ -51,7 +55,8 @@ fn live_through(edit bench: Bench, stretches: [Stretch], door: Size) -> List<Out
 }
 
 test "runs that differ only in the door make the same writes" (stretches: Stretches) {
-  var first = bench_before_period(1h, length: 30 * 24h)
+  start = a_defrost - 2h - 3m  // So that most runs have a defrost in them.
+  var first = plugged_in(start - 1h, [Period(start, start + 30 * 24h)])
   _ = run(edit first, 1h - lead_time)
   var second = copy first
   expect live_through(edit first, stretches, 0) == live_through(edit second, stretches, 1)
@@ -61,8 +66,8 @@ test "runs that differ only in the door make the same writes" (stretches: Stretc
 // Two homes with the same schedule, whose thermostats disagree. One has had its door open, so its
 // compressor is running. The other is cold, so its compressor has had a long rest.
 fn warm_and_cold_homes(until: Moment, period_start: Moment, minimum_rest: Duration) -> [Bench; 2] {
-  var warm = Bench(until - 20m, Refrigerator { minimum_rest }, Settings { minimum_rest })
-  warm.set_calendar(calendar_of([(period_start, period_start + 25h)]))
+  var warm =
+    plugged_in(until - 20m, [sabbath_from(period_start)], settings: Settings { minimum_rest })
   var cold = copy warm
   warm.refrigerator.is_open = true
   cold.refrigerator.kitchen = -18.0
@@ -81,13 +86,13 @@ fn expect_same_writes_each_second(edit homes: [Bench; 2], length: Duration) {
 
 test "a door that was open just before the freeze changes no later write, however long the rest" {
   // The period starts at each minute of a cycle.
-  start = candle_lighting + each(0..30) * 1m
+  start = first_start + each(0..30) * 1m
   var homes = warm_and_cold_homes(start - lead_time, start, each(1m, 5m, 10m, 15m))
   expect_same_writes_each_second(edit homes, 1h)
 }
 
 test "nor does it when a period starts with no warning" {
-  now = candle_lighting + each(0..30) * 1m
+  now = first_start + each(0..30) * 1m
   var homes = warm_and_cold_homes(now, now + 24h, 15m)
   cause = each("new dates", "clock set", "clock lost and set")
   for edit home in homes {
@@ -98,7 +103,7 @@ test "nor does it when a period starts with no warning" {
     }
 
     if cause == "new dates" {
-      home.set_calendar(calendar_of([(now, now + 25h)]))
+      home.set_calendar(calendar_of([sabbath_from(now)]))
     } else {
       home.now += 24h
     }
@@ -108,7 +113,7 @@ test "nor does it when a period starts with no warning" {
 }
 
 test "nor when the clock is lost just before the freeze" {
-  start = candle_lighting + each(0..30) * 1m
+  start = first_start + each(0..30) * 1m
   var homes = warm_and_cold_homes(start - lead_time - each(0s, 3m), start, 15m)
   for edit home in homes {
     home.is_clock_set = false
@@ -119,7 +124,7 @@ test "nor when the clock is lost just before the freeze" {
 }
 
 test "a clock that keeps dropping out doesn't keep the compressor resting" {
-  var bench = bench_before_period(each(0s, 7 * 24h))
+  var bench = plugged_in(first_start - each(0s, week), [first_sabbath])
   for _ in 0..24h / 1m {
     bench.is_clock_set = not bench.is_clock_set
     _ = run(edit bench, 1m)
@@ -129,8 +134,8 @@ test "a clock that keeps dropping out doesn't keep the compressor resting" {
 }
 
 test "a day of a period gets all the cooling and defrosting in its schedule" {
-  minimum_rest = each(1s, 5m, 15m)
-  var bench = bench_before_period(1h, 30h, Refrigerator { minimum_rest }, Settings { minimum_rest })
+  settings = Settings { minimum_rest: each(1s, 5m, 15m) }
+  var bench = plugged_in(first_start - 1h, [first_holiday], settings: settings)
   _ = run(edit bench, 2h)
   writes = run(edit bench, 24h).map(status => status.outputs)
   expect writes.count(outputs => outputs.compressor) * tick == 46 * 12m
@@ -139,7 +144,8 @@ test "a day of a period gets all the cooling and defrosting in its schedule" {
 }
 
 test "after an outage in a period, the compressor rests and the schedule is where it would be" {
-  var steady = bench_before_period(1h)
+  // The longest outage covers a defrost.
+  var steady = plugged_in(a_defrost - 3h - 3m, [sabbath_from(a_defrost - 2h - 3m)])
   _ = run(edit steady, 2h + 5m)
   expect steady.refrigerator.outputs.compressor
   var cut = copy steady
@@ -157,7 +163,7 @@ test "after an outage in a period, the compressor rests and the schedule is wher
 
 test "without the time or the dates, it cools and ignores the door" {
   mode = each(Mode.needs_time, :needs_calendar)
-  var bench = bench_before_period(7 * 24h)
+  var bench = plugged_in(first_start - week, [first_sabbath])
   if mode is :needs_time { bench.is_clock_set = false } else { bench.memory.bytes.fill(0xff) }
   bench.outage(1m)
   bench.refrigerator.is_open = true
@@ -171,7 +177,7 @@ test "without the time or the dates, it cools and ignores the door" {
 }
 
 test "a clock that stops or jumps in a period doesn't disturb the schedule" {
-  var steady = bench_before_period(0s)
+  var steady = plugged_in(a_defrost - 2h - 3m, [first_sabbath])
   _ = run(edit steady, 2h + 5m)
   expect steady.refrigerator.outputs.heater
   var faulty = copy steady
@@ -183,8 +189,8 @@ test "a clock that stops or jumps in a period doesn't disturb the schedule" {
 }
 
 test "dates that can't be saved are reported, and still take effect" {
-  var bench = bench_before_period(7 * 24h)
+  var bench = plugged_in(first_start - week, [first_sabbath])
   bench.memory.fails_at = bench.memory.bytes_written
-  expect bench.set_calendar(calendar_of([(bench.now, nightfall)])) fails NotSaved {}
+  expect bench.set_calendar(calendar_of([Period(bench.now, first_sabbath.end())])) fails NotSaved {}
   expect bench.step().mode == :period
 }

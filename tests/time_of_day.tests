@@ -1,14 +1,8 @@
 // A busy door needs more cooling by day than by night.
 
 import ../bench { Bench }
-import ../simulator { Refrigerator }
-import ./families { FoodRange, Habit, first_start, use_door }
-import ./helpers { calendar_of }
-
-fn plugged_in_before(start: Moment, lead: Duration, kitchen: F64) -> Bench {
-  var bench = Bench(start - lead, Refrigerator { kitchen })
-  bench.set_calendar(calendar_of([(start, start + 73h)]))
-  bench
+import ./helpers {
+  FoodRange, Habit, first_holiday, first_start, holiday_from, plugged_in, use_door, week,
 }
 
 // This family's hours are `later` than 07:00 to 22:00.
@@ -30,20 +24,21 @@ fn expect_food_between(
 }
 
 test "with a busy door and a week to learn, food stays between 1.5 and 5 °C" {
-  bench = plugged_in_before(first_start, 7 * 24h, each(12.0, 22.0, 33.0))
+  bench = plugged_in(first_start - week, [first_holiday], kitchen: each(12.0, 22.0, 33.0))
   expect_food_between(bench, first_start, 1.5, 5.0)
 }
 
 test "it stays between 1 and 5.5 °C after three days, whenever the period starts or the family wakes" {
   set_time_limit(120s)
   start = first_start + each(0..24) * 1h
-  bench = plugged_in_before(start, each(3, 7) * 24h, each(12.0, 22.0, 33.0))
+  bench =
+    plugged_in(start - each(3, 7) * 24h, [holiday_from(start)], kitchen: each(12.0, 22.0, 33.0))
   expect_food_between(bench, start, 1.0, 5.5, later: each(0h, 8h))
 }
 
 test "and between 0.5 and 6 °C with an outage every day for two weeks, at any hour" {
   set_time_limit(120s)
-  var bench = plugged_in_before(first_start, 14 * 24h, each(12.0, 22.0, 33.0))
+  var bench = plugged_in(first_start - 14 * 24h, [first_holiday], kitchen: each(12.0, 22.0, 33.0))
   var next = bench.now + each(0..24) * 1h
   while next < first_start {
     _ = use_door(edit bench, :every_ten_minutes, next - bench.now)
@@ -55,7 +50,7 @@ test "and between 0.5 and 6 °C with an outage every day for two weeks, at any h
 }
 
 test "it follows a change of hours within a week" {
-  var bench = plugged_in_before(first_start, 14 * 24h, 33.0)
+  var bench = plugged_in(first_start - 14 * 24h, [first_holiday], kitchen: 33.0)
   _ = use_door(edit bench, :every_ten_minutes, 7 * 24h)
   expect_food_between(bench, first_start, 1.0, 5.5, later: each(1h, 8h, 12h))
 }

@@ -2,13 +2,14 @@
 
 import time
 
-import ../bench { Bench }
 import ../board { Memory }
 import ../habit { DoorCost }
 import ../sabbath { DoorUse }
 import ../storage
-import ./families { FoodRange, Habit, expect_within, first_start, mark, use_door }
-import ./helpers { calendar_of, tick }
+import ./helpers {
+  FoodRange, Habit, Kitchen, expect_within, first_holiday, first_start, mark, plugged_in, tick,
+  use_door, week,
+}
 
 // It learns for a week. The period is marked with `door_use`, and `is_door_open` is for the period.
 fn food_in_period(
@@ -20,8 +21,7 @@ fn food_in_period(
   is_door_open: fn(Moment) -> Bool,
 ) -> FoodRange {
   end = first_start + 73h
-  var bench = Bench(first_start - 7 * 24h), range = FoodRange {}
-  bench.set_calendar(calendar_of([(first_start, end)]))
+  var bench = plugged_in(first_start - week, [first_holiday]), range = FoodRange {}
   mark(edit bench, first_start, end, door_use)
   while bench.now < end {
     (now, is_period) = (bench.now, bench.now >= first_start)
@@ -48,8 +48,7 @@ test "a right mark keeps the food fresh in a kitchen that's cooler at night, or 
 
 test "a cost that was saved with the kitchen's warmth in it isn't used" {
   end = first_start + 73h
-  var bench = Bench(first_start - 7 * 24h), range = FoodRange {}
-  bench.set_calendar(calendar_of([(first_start, end)]))
+  var bench = plugged_in(first_start - week, [first_holiday]), range = FoodRange {}
   mark(edit bench, first_start, end, 3)
   _ = use_door(edit bench, :every_half_hour, 7 * 24h - 5h)
   with Memory = edit bench.memory {
@@ -64,7 +63,6 @@ test "a cost that was saved with the kitchen's warmth in it isn't used" {
   expect_within(range, 1.0, 5.5)
 }
 
-type Kitchen = Int where 3 <= it <= 33
 type Swing = Int where -10 <= it <= 10
 
 // These are the figures in README.md.
