@@ -3,7 +3,7 @@
 import ../bench { Bench }
 import ../board { Outputs }
 import ../sabbath { Period, Settings, Status }
-import ./helpers { Habit, calendar_of, mark, plugged_in, tick, utc }
+import ./helpers { at_meals, calendar_of, mark, plugged_in, tick, utc }
 
 const monday = utc("2027-01-04T00:00:00")
 
@@ -19,11 +19,11 @@ fn step_alike(edit buzzing: Bench, edit silent: Bench, length: Duration) -> Stat
 test "a week with the buzzer and hushes has the same other outputs and memory as one without" {
   var buzzing = plugged_in(monday, [])
   var silent = plugged_in(monday, [], settings: Settings { buzzer_delay: none })
-  left_open = monday + 3 * 24h + 22h
+  opens = monday + 3 * 24h + 22h
   var sounded = 0s, hushes = 0
   for second in 0..7 * 24h / 1s {
     now = buzzing.now
-    is_open = Habit.at_meals.is_door_open(now) or left_open <= now < left_open + 8h
+    is_open = at_meals(now) or opens <= now < opens + 8h
     (buzzing.refrigerator.is_open, silent.refrigerator.is_open) = (is_open, is_open)
     is_sounding = step_alike(edit buzzing, edit silent, 1s).outputs.buzzer
     expect buzzing.memory.bytes == silent.memory.bytes

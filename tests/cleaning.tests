@@ -1,8 +1,8 @@
 // A door that's shut now and then lets in nearly as much damp air as one that stands open.
 
 import ./helpers {
-  FoodRange, Habit, Kitchen, expect_within, first_sabbath, first_start, have_meals, live_until,
-  plugged_in, run, tick, utc,
+  FoodRange, Kitchen, at_meals, expect_within, first_sabbath, first_start, holiday_from,
+  live_through, live_until, plugged_in, run, tick, utc,
 }
 
 test "hours of cleaning don't harm the food, though the door is shut once an hour" {
@@ -10,11 +10,9 @@ test "hours of cleaning don't harm the food, though the door is shut once an hou
   from = utc(each("2027-01-06T09:00:00", "2027-01-01T09:00:00"))
   until = from + each(6h, 8h)
   var bench = plugged_in(first_start - 14 * 24h, [first_sabbath], kitchen: each(22.0, 33.0))
-  _ = live_until(edit bench, from, 1s, now => Habit.at_meals.is_door_open(now))
-  _ = live_until(edit bench, until, 1s, now => (now - from) % 1h < 55m)
-  _ = live_until(edit bench, first_start, 1s, now => Habit.at_meals.is_door_open(now))
-  period = live_until(edit bench, first_start + 25h, 1s, now => Habit.at_meals.is_door_open(now))
-  expect_within(period.food, 1.0, 5.5)
+  _ = live_until(edit bench, from, at_meals, 1s)
+  _ = live_until(edit bench, until, now => (now - from) % 1h < 55m, 1s)
+  expect_within(live_through(edit bench, first_sabbath, at_meals, 1s).food, 1.0, 5.5)
 }
 
 type WorkMinutes = Int where 1 <= it <= 12 * 60
@@ -47,8 +45,8 @@ test "however it's opened and shut for up to 12 hours, food is fresh 36 hours la
 // These count toward the hours when the door is used, so the schedule's cooling moves toward them.
 test "six minutes an hour all day leave it a little colder" {
   rhythm: Rhythm = [Bout { open_minutes: 6, shut_ticks: 320 }]
-  expect food_after_cleaning(33, rhythm, minutes: 720, hours_before: 36, later: 74)
-    == FoodRange { coldest: 0.5, warmest: 4.5 }
+  food = food_after_cleaning(33, rhythm, minutes: 720, hours_before: 36, later: 74)
+  expect food.to_half_degrees() == (0.5, 4.5)
 }
 
 fn food_after_cleaning(
@@ -60,8 +58,8 @@ fn food_after_cleaning(
 ) -> FoodRange {
   start = first_start + Int(later) * 7m
   until = start - hours_before * 1h
-  var bench = plugged_in(until - minutes * 1m - 48h, [], kitchen: F64(kitchen))
-  _ = have_meals(edit bench, 48h)
+  var bench = plugged_in(until - minutes * 1m - 48h, [holiday_from(start)], kitchen: F64(kitchen))
+  _ = live_until(edit bench, bench.now + 48h, at_meals)
   while bench.now < until {
     for bout in rhythm {
       for (is_open, length) in [(true, bout.open_minutes * 1m), (false, bout.break_length())] {
@@ -71,7 +69,5 @@ fn food_after_cleaning(
     }
   }
 
-  var range = FoodRange {}
-  range.live(bench, start, :at_meals, :at_meals)
-  range
+  live_through(edit bench, holiday_from(start), at_meals).food
 }

@@ -2,7 +2,9 @@
 
 import ../board { Sensors }
 import ../sabbath { Calendar }
-import ./helpers { first_holiday, first_start, have_meals, heater_starts, plugged_in, run, utc }
+import ./helpers {
+  at_meals, first_holiday, first_start, heater_starts, live_until, plugged_in, run, utc,
+}
 
 const reset_time = utc("2000-01-01T00:00:00")
 
@@ -36,12 +38,13 @@ test "with a dead clock and an outage every eight hours, it still defrosts" {
   var bench = plugged_in(first_start - 14 * 24h, [first_holiday])
   bench.is_clock_set = false
   for _ in 0..14 * 3 {
-    expect heater_starts(have_meals(edit bench, 8h - 1m)) == [3h + 30m]
+    statuses = live_until(edit bench, bench.now + 8h - 1m, at_meals).statuses
+    expect heater_starts(statuses) == [3h + 30m]
     bench.outage(1m)
   }
 
   for _ in 0..8 {
-    _ = have_meals(edit bench, 1h)
+    _ = live_until(edit bench, bench.now + 1h, at_meals)
     expect bench.refrigerator.food.fridge < 7.5
   }
 }
@@ -77,7 +80,8 @@ test "with a dead clock, outages under 3½ hours apart still keep it from defros
   var bench = plugged_in(first_start - 14 * 24h, [first_holiday])
   bench.is_clock_set = false
   for _ in 0..14 * 8 {
-    expect heater_starts(have_meals(edit bench, 3h - 1m)).is_empty()
+    statuses = live_until(edit bench, bench.now + 3h - 1m, at_meals).statuses
+    expect heater_starts(statuses).is_empty()
     bench.outage(1m)
   }
 

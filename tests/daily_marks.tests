@@ -1,8 +1,8 @@
 // A family marks the same hours as away, day after day, so learning never sees those hours.
 
 import ./helpers {
-  FoodRange, Habit, Kitchen, expect_within, first_holiday, first_start, live_until, mark,
-  plugged_in, tick, utc,
+  FoodRange, Habit, Kitchen, expect_within, first_holiday, first_start, live_through, live_until,
+  mark, plugged_in, tick, utc,
 }
 
 // It learns for a week, and then the family is away for 14 days, from `leaves` after each midnight.
@@ -24,10 +24,10 @@ fn food_after_marks(
   _ = live_until(
     edit bench,
     first_start,
-    step,
     now => habit.is_door_open(now) and calendar.use_at(now) != 0,
+    step,
   )
-  live_until(edit bench, first_start + 73h, step, now => habit.is_door_open(now)).food
+  live_through(edit bench, first_holiday, now => habit.is_door_open(now), step).food
 }
 
 test "marking the nights as away doesn't harm the next period's food" {

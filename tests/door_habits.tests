@@ -1,27 +1,29 @@
 // How far the food strays in a three-day period, for families that sleep at night. These are the
 // figures in README.md.
 
-import ../bench { Bench }
 import ../sabbath { Settings }
-import ../simulator { Refrigerator }
-import ./helpers { FoodRange, Habit, Kitchen, first_start, plugged_in, tick }
+import ./helpers {
+  FoodRange, Habit, Kitchen, at_meals, first_holiday, first_start, holiday_from, left_open,
+  live_through, live_until, plugged_in,
+}
 
 // Tries cold, usual and hot kitchens, periods that start round the clock, and three or seven days
 // of learning.
 fn food_range(ordinary: Habit, in_period: Habit, minimum_rest: Duration = 5m) -> (F64, F64) {
   var range = FoodRange {}
   for kitchen in [3.0, 22.0, 33.0] {
-    refrigerator = Refrigerator { kitchen, minimum_rest }
     for hour in 0..24 {
       start = first_start + hour * 61m
+      period = holiday_from(start)
       for days in [3, 7] {
-        bench = Bench(start - days * 24h, refrigerator, Settings { minimum_rest })
-        range.live(bench, start, ordinary, in_period)
+        var bench = plugged_in(start - days * 24h, [period], kitchen, Settings { minimum_rest })
+        _ = live_until(edit bench, start, now => ordinary.is_door_open(now))
+        range.include(live_through(edit bench, period, now => in_period.is_door_open(now)).food)
       }
     }
   }
 
-  (range.coldest, range.warmest)
+  range.to_half_degrees()
 }
 
 test "with ten minutes of door a day or less, used as usual, food stays between 2 and 4.5 °C" {
@@ -50,14 +52,11 @@ fn food_after_ajar(
   length: Duration,
 ) -> FoodRange {
   start = first_start + hour * 61m
-  var bench = plugged_in(start - history, [], kitchen), range = FoodRange {}
-  while bench.uptime < after + length {
-    bench.refrigerator.is_open = bench.uptime >= after or Habit.at_meals.is_door_open(bench.now)
-    _ = bench.step(tick)
-  }
-
-  range.live(bench, start, :at_meals, :at_meals)
-  range
+  var bench = plugged_in(start - history, [holiday_from(start)], kitchen)
+  opens = bench.now + after
+  _ = live_until(edit bench, opens, at_meals)
+  _ = live_until(edit bench, opens + length, left_open)
+  live_through(edit bench, holiday_from(start), at_meals).food
 }
 
 test "a door that was once left ajar doesn't freeze the milk in the next period" {
@@ -90,15 +89,16 @@ test "nor do two or four hours, once the extra defrosts have cleared the ice" {
   (hour, history, after, length, coldest) =
     each((0, 58h, 604m, 2h, 2.0), (19, 60h, 715m, 4h, 2.0), (0, 168h, 144h, 4h, 2.5))
 
-  expect food_after_ajar(33.0, hour, history, after, length) == FoodRange { coldest, warmest: 4.0 }
+  food = food_after_ajar(33.0, hour, history, after, length)
+  expect food.to_half_degrees() == (coldest, 4.0)
 }
 
 // The tests below record where rule 6 in NOTES.md isn't met, so that it can't get worse unnoticed.
 
 test "a door that's kept shut in a period that isn't marked leaves food too cold" {
   set_time_limit(120s)
-  expect food_range(:at_meals, :shut) == (-1.0, 4.5)
-  expect food_range(:every_ten_minutes, :shut) == (-8.0, 4.5)
+  expect food_range(:at_meals, :kept_shut) == (-1.0, 4.5)
+  expect food_range(:every_ten_minutes, :kept_shut) == (-8.0, 4.5)
 }
 
 test "a door that's busier in a period that isn't marked leaves food too warm" {
@@ -114,13 +114,13 @@ test "a door that was open for hours does harm if there's no time to clear the i
     (33.0, 8, 63h, 12h, 12h, -2.5, 4.0),
   )
 
-  expect food_after_ajar(kitchen, hour, history, after, length) == FoodRange { coldest, warmest }
+  food = food_after_ajar(kitchen, hour, history, after, length)
+  expect food.to_half_degrees() == (coldest, warmest)
 }
 
 test "until a schedule is learned, the default one suits only a usual kitchen" {
   (kitchen, coldest, warmest) = each((12.0, -4.0, 4.0), (22.0, 3.0, 6.0), (33.0, 3.0, 14.5))
-  var range = FoodRange {}
-  bench = Bench(first_start - 24h, Refrigerator { kitchen })
-  range.live(bench, first_start, :at_meals, :at_meals)
-  expect range == FoodRange { coldest, warmest }
+  var bench = plugged_in(first_start - 24h, [first_holiday], kitchen)
+  food = live_through(edit bench, first_holiday, at_meals).food
+  expect food.to_half_degrees() == (coldest, warmest)
 }

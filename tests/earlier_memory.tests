@@ -6,7 +6,8 @@ import ../bench { Bench }
 import ../sabbath { Calendar, NotSaved, Period, Schedule, Settings }
 import ../simulator { Refrigerator }
 import ./helpers {
-  FoodRange, Habit, calendar_of, first_sabbath, first_start, holiday_from, mark, use_door, week,
+  calendar_of, every_ten_minutes, expect_within, first_sabbath, first_start, holiday_from,
+  kept_shut, live_until, mark, week,
 }
 
 // Written after a week in a 33 °C kitchen, with a busy door.
@@ -84,17 +85,12 @@ test "once that's finished, the earlier dates can't come back" {
 }
 
 test "its history still counts, so the first stretch that's learned gives a schedule that heeds marks" {
-  var bench = started_at(first_start + week - 5h), range = FoodRange {}
+  var bench = started_at(first_start + week - 5h)
   bench.refrigerator.kitchen = 33.0
   (start, end) = (first_start + week, first_start + week + 73h)
   mark(edit bench, start, end, 0)
-  _ = use_door(edit bench, :every_ten_minutes, 3h)
+  _ = live_until(edit bench, bench.now + 3h, every_ten_minutes)
   expect bench.driver.schedule == earlier_schedule
-  range.watch(
-    edit bench,
-    start,
-    end,
-    now => now < start and Habit.every_ten_minutes.is_door_open(now),
-  )
-  expect 1.0 <= range.coldest and range.warmest <= 5.0
+  _ = live_until(edit bench, start, every_ten_minutes)
+  expect_within(live_until(edit bench, end, kept_shut).food, 1.0, 5.0)
 }

@@ -5,8 +5,8 @@ import ../board { Memory, Sensors, Temperatures }
 import ../sabbath { DoorUse, Period, Status }
 import ../storage
 import ./helpers {
-  FoodRange, Kitchen, calendar_of, first_start, have_meals, heater_starts, mark, plugged_in, run,
-  tick, utc,
+  Kitchen, at_meals, calendar_of, expect_within, first_holiday, first_start, heater_starts,
+  holiday_from, left_open, live_through, live_until, mark, plugged_in, run, tick, utc,
 }
 
 // A time in January 2027, such as "05T22:00".
@@ -15,9 +15,8 @@ fn january(day_and_time: Str) -> Moment { utc("2027-01-{day_and_time}:00") }
 // Plugs it in 14 days before the period, and returns it as the door is about to shut.
 fn after_opening(opens: Moment, shuts: Moment, start: Moment, end: Moment) -> Bench {
   var bench = plugged_in(start - 14 * 24h, [Period(start, end)])
-  _ = have_meals(edit bench, opens - bench.now)
-  bench.refrigerator.is_open = true
-  _ = run(edit bench, shuts - opens)
+  _ = live_until(edit bench, opens, at_meals)
+  _ = live_until(edit bench, shuts, left_open)
   bench
 }
 
@@ -27,18 +26,22 @@ fn extra_starts(from: Moment, statuses: [Status]) -> List<Moment> {
   starts.filter(start => start != start.round_down(12h) + 11h + 30m)
 }
 
+fn extra_starts_until(edit bench: Bench, end: Moment) -> List<Moment> {
+  from = bench.now
+  extra_starts(from, live_until(edit bench, end, at_meals).statuses)
+}
+
 test "a door that's open all night is owed eight defrosts, and the period's food stays fresh" {
   earlier = each(0h, 48h)
   shuts = january("06T06:10") - earlier
   var bench = after_opening(january("05T22:00") - earlier, shuts, first_start, first_start + 73h)
-  var range = FoodRange {}
-  range.live(bench, first_start, :at_meals, :at_meals)
-  expect 1.0 <= range.coldest and range.warmest <= 5.5
+  var twin = copy bench
+  expect_within(live_through(edit twin, first_holiday, at_meals).food, 1.0, 5.5)
 
   due = [
     "06T07:30", "06T09:30", "06T13:30", "06T15:30", "06T17:30", "06T19:30", "06T21:30", "07T01:30",
   ]
-  expect extra_starts(shuts, have_meals(edit bench, 10 * 24h))
+  expect extra_starts_until(edit bench, bench.now + 10 * 24h)
     == due.map(time => january(time) - earlier)
 }
 
@@ -46,10 +49,10 @@ test "an opening has to be over an hour" {
   (length, count) = each((59m, 0), (1h, 0), (1h + tick, 1), (2h - tick, 1), (2h, 2), (20h, 12))
   shuts = january("06T06:10")
   var bench = after_opening(shuts - length, shuts, first_start, first_start + 73h)
-  expect extra_starts(shuts, have_meals(edit bench, first_start + 73h - shuts)).size == count
+  expect extra_starts_until(edit bench, first_holiday.end()).size == count
 
   // Twelve don't clear the ice from 20 hours, so that period ends too warm.
-  expect extra_starts(bench.now, have_meals(edit bench, 5 * 24h)).size
+  expect extra_starts_until(edit bench, bench.now + 5 * 24h).size
     == if length == 20h { 12 } else { 0 }
 }
 
@@ -72,8 +75,7 @@ test "the freeze stops an extra defrost, and the rest wait until the period ends
   (start, freeze, end) = (january("08T15:50"), january("08T15:40"), january("09T17:00"))
   shuts = january("08T15:10")
   var bench = after_opening(january("08T11:00"), shuts, start, end)
-  statuses = have_meals(edit bench, freeze - shuts)
-  expect extra_starts(shuts, statuses) == [january("08T15:30")]
+  expect extra_starts_until(edit bench, freeze) == [january("08T15:30")]
     and bench.refrigerator.outputs.heater
 
   // This home has the same schedule, and its door stays shut.
@@ -81,13 +83,13 @@ test "the freeze stops an extra defrost, and the rest wait until the period ends
   other.memory = bench.memory
   other.outage(0s)
   _ = run(edit other, 1h)
-  in_period = have_meals(edit bench, end - freeze)
+  in_period = live_until(edit bench, end, at_meals).statuses
   expect in_period == run(edit other, end - freeze) and not in_period[0].outputs.heater
 
   // The ice has left it too warm. If the thermometers can show that, 12 are owed instead of 3.
   (has_thermometers, count) = each((false, 3), (true, 12))
   bench.refrigerator.has_thermometers = has_thermometers
-  starts = extra_starts(end, have_meals(edit bench, 72h))
+  starts = extra_starts_until(edit bench, bench.now + 72h)
   due = ["09T17:30", "09T19:30", "09T21:30"]
   expect starts.size == count and starts[..3] == due.map(time => january(time))
 }
@@ -210,18 +212,16 @@ test "a door that was open for up to 12 hours, and shut 36 hours before, doesn't
   set_time_limit(120s)
   start = first_start + Int(later) * 7m
   opens = start - hours_before * 1h - minutes * 1m
-  var bench = plugged_in(opens - 48h, [], kitchen: F64(kitchen)), range = FoodRange {}
+  var bench = plugged_in(opens - 48h, [holiday_from(start)], kitchen: F64(kitchen))
 
   // After an outage, the schedule comes from the saved history.
   if outage_after is some(steps) {
-    _ = have_meals(edit bench, Int(steps) * 11m)
+    _ = live_until(edit bench, bench.now + Int(steps) * 11m, at_meals)
     bench.outage(1m)
   }
 
-  _ = have_meals(edit bench, opens - bench.now)
+  _ = live_until(edit bench, opens, at_meals)
   mark(edit bench, bench.now, bench.now + minutes * 1m, door_use)
-  bench.refrigerator.is_open = true
-  _ = run(edit bench, minutes * 1m)
-  range.live(bench, start, :at_meals, :at_meals)
-  expect 1.0 <= range.coldest and range.warmest <= 5.5
+  _ = live_until(edit bench, bench.now + minutes * 1m, left_open)
+  expect_within(live_through(edit bench, holiday_from(start), at_meals).food, 1.0, 5.5)
 }

@@ -3,8 +3,8 @@
 import ../bench { Bench }
 import ../sabbath { Period, Schedule, lead_time }
 import ./helpers {
-  FoodRange, Kitchen, calendar_of, first_holiday, first_start, have_meals, holiday_from, plugged_in,
-  run, sabbath_from, tick, week,
+  FoodRange, Kitchen, at_meals, calendar_of, expect_within, first_holiday, first_start,
+  holiday_from, left_open, live_through, live_until, plugged_in, sabbath_from, tick, week,
 }
 
 // Lives until `end`, with an outage after `first`, and then after each of `gaps` in turn.
@@ -17,34 +17,29 @@ fn blink_until(
 ) {
   var next = bench.now + first, count = 0
   while next < end {
-    _ = have_meals(edit bench, next - bench.now)
+    _ = live_until(edit bench, next, at_meals)
     bench.outage(length)
     next += gaps[count % gaps.size]
     count += 1
   }
 
-  _ = have_meals(edit bench, end - bench.now)
-}
-
-fn expect_food_between(bench: Bench, start: Moment, coldest: F64, warmest: F64) {
-  var range = FoodRange {}
-  range.live(bench, start, :at_meals, :at_meals)
-  expect coldest <= range.coldest and range.warmest <= warmest
+  _ = live_until(edit bench, end, at_meals)
 }
 
 test "with an outage every day, it learns to suit a cool kitchen or a hot one" {
   var bench = plugged_in(first_start - week, [first_holiday], kitchen: each(33.0, 12.0))
   blink_until(edit bench, first_start, 24h, [24h])
-  expect_food_between(bench, first_start, 1.0, 5.5)
-  expect bench.step().has_learned
+  period = live_through(edit bench, first_holiday, at_meals)
+  expect period.statuses[0].has_learned
+  expect_within(period.food, 1.0, 5.5)
 }
 
 test "and follows a change of season" {
   var bench = plugged_in(first_start - 21 * 24h, [first_holiday], kitchen: 12.0)
-  _ = have_meals(edit bench, 7 * 24h)
+  _ = live_until(edit bench, bench.now + week, at_meals)
   bench.refrigerator.kitchen = 33.0
   blink_until(edit bench, first_start, 24h, [24h])
-  expect_food_between(bench, first_start, 0.5, 6.0)
+  expect_within(live_through(edit bench, first_holiday, at_meals).food, 0.5, 6.0)
 }
 
 // Each is how many minutes over 12 hours there are between two outages. They repeat.
@@ -73,14 +68,13 @@ fn expect_to_learn(kitchen: Kitchen, next_kitchen: Kitchen, rhythm: Rhythm, firs
   var bench = plugged_in(start - 4 * 24h - lead_time, [holiday_from(start)], kitchen: F64(kitchen))
   blink_until(edit bench, start, Int(first) * 7m, gaps)
   expect bench.step(tick).has_learned
-  expect_food_between(bench, start, 0.5, 6.0)
+  expect_within(live_through(edit bench, holiday_from(start), at_meals).food, 0.5, 6.0)
 
   next_start = start + 73h + 14 * 24h
-  _ = have_meals(edit bench, 73h)
   bench.set_calendar(calendar_of([holiday_from(next_start)]))
   bench.refrigerator.kitchen = F64(next_kitchen)
   blink_until(edit bench, next_start, Int(first) * 7m, gaps)
-  expect_food_between(bench, next_start, 0.5, 6.0)
+  expect_within(live_through(edit bench, holiday_from(next_start), at_meals).food, 0.5, 6.0)
 }
 
 // These are the worst, since what an outage loses is always at the same time of day.
@@ -88,15 +82,15 @@ test "that holds if they keep step with meals and defrosts, at any hour" {
   set_time_limit(120s)
   var bench = plugged_in(first_start - each(4, 7) * 24h - lead_time, [first_holiday], kitchen: 33.0)
   blink_until(edit bench, first_start, each(0..48) * 30m, [each(12h, 24h)])
-  expect_food_between(bench, first_start, 0.5, 6.0)
+  expect_within(live_through(edit bench, first_holiday, at_meals).food, 0.5, 6.0)
 }
 
 test "catching up after a long outage every day isn't learned as a habit" {
   set_time_limit(120s)
   var bench = plugged_in(first_start - 14 * 24h, [first_holiday], kitchen: each(12.0, 22.0, 33.0))
-  _ = have_meals(edit bench, 7 * 24h)
+  _ = live_until(edit bench, bench.now + week, at_meals)
   blink_until(edit bench, first_start - 14h, each(0..8) * 3h, [24h], length: each(1h, 2h, 4h))
-  expect_food_between(bench, first_start, 0.5, 6.0)
+  expect_within(live_through(edit bench, first_holiday, at_meals).food, 0.5, 6.0)
 }
 
 type Event = nothing | outage | lose_or_set_clock | move_door | choose_period(u8)
@@ -104,7 +98,7 @@ type Events = List<(Event, u8)> where it.size <= 12
 
 test "learning saves at most once in three hours, and only in ordinary mode" (events: Events) {
   var bench = plugged_in(first_start - 30 * 24h, [first_holiday]), saved_at = Moment.epoch()
-  _ = have_meals(edit bench, 46h)
+  _ = live_until(edit bench, bench.now + 46h, at_meals)
   for (event, length) in events {
     match event {
       :nothing => {}
@@ -158,7 +152,7 @@ test "and keeps them if its first save is cut short, even with only one good cop
   bench.memory.bytes[each(1, 33)] ^= 1
   bench.outage(1m)
   bench.memory.fails_at = each(0..=2 * 41)
-  _ = have_meals(edit bench, 3h + 1m)
+  _ = live_until(edit bench, bench.now + 3h + 1m, at_meals)
   expect bench.memory.bytes_written > 0
   expect_earlier_schedule_and_dates(edit bench)
 }
@@ -166,7 +160,8 @@ test "and keeps them if its first save is cut short, even with only one good cop
 test "a schedule that couldn't be read at one start isn't wiped by saving the history" {
   var bench = plugged_in(first_start - 72h, [])
   put_in_earlier_memory(edit bench)
-  expect not have_meals(edit bench, 4h).any(status => status.has_learned)
+  statuses = live_until(edit bench, bench.now + 4h, at_meals).statuses
+  expect not statuses.any(status => status.has_learned)
   expect bench.memory.bytes[2048..].any(byte => byte != 0xff)
   expect_earlier_schedule_and_dates(edit bench)
 }
@@ -177,11 +172,11 @@ test "a schedule that couldn't be read at one start isn't wiped by saving the hi
 fn food_after_outages(gap: Duration, length: Duration) -> FoodRange {
   var learned = plugged_in(first_start - 14 * 24h, [first_holiday], kitchen: 33.0)
   var range = FoodRange {}
-  _ = have_meals(edit learned, 7 * 24h)
+  _ = live_until(edit learned, first_start - week, at_meals)
   for step in 0..12 {
     var bench = copy learned
     blink_until(edit bench, first_start - 10h - length, gap * step / 12, [gap], length)
-    range.live(bench, first_start, :at_meals, :at_meals)
+    range.include(live_through(edit bench, first_holiday, at_meals).food)
   }
 
   range
@@ -189,18 +184,16 @@ fn food_after_outages(gap: Duration, length: Duration) -> FoodRange {
 
 test "outages that are long and twice a day skew what's learned, though closer blinks needn't" {
   set_time_limit(120s)
-  expect food_after_outages(gap: 6h, length: 1m) == FoodRange { coldest: 2.0, warmest: 4.5 }
-  expect food_after_outages(gap: 12h, length: 1h) == FoodRange { coldest: 1.5, warmest: 4.5 }
+  expect food_after_outages(gap: 6h, length: 1m).to_half_degrees() == (2.0, 4.5)
+  expect food_after_outages(gap: 12h, length: 1h).to_half_degrees() == (1.5, 4.5)
 }
 
 test "an outage forgets the defrosts that are owed, so the ice stays and is learned as a habit" {
   (shut_for, coldest, warmest) = each((60h, 5.5, 14.0), (108h, -12.0, 3.5))
   var bench = plugged_in(first_start - 14 * 24h, [first_holiday], kitchen: 33.0)
-  var range = FoodRange {}
-  _ = have_meals(edit bench, 14 * 24h - shut_for - 8h)
-  bench.refrigerator.is_open = true
-  _ = run(edit bench, 8h)
+  _ = live_until(edit bench, first_start - shut_for - 8h, at_meals)
+  _ = live_until(edit bench, first_start - shut_for, left_open)
   bench.outage(1m)
-  range.live(bench, first_start, :at_meals, :at_meals)
-  expect range == FoodRange { coldest, warmest }
+  food = live_through(edit bench, first_holiday, at_meals).food
+  expect food.to_half_degrees() == (coldest, warmest)
 }

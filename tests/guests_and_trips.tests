@@ -6,28 +6,18 @@ import ../habit { DoorCost }
 import ../sabbath { Period }
 import ../storage
 import ./helpers {
-  FoodRange, Habit, first_holiday, first_start, have_meals, holiday_from, mark, plugged_in, run,
-  tick, use_door, utc, week,
+  FoodRange, Habit, at_meals, every_half_hour, every_ten_minutes, expect_within, first_holiday,
+  first_start, holiday_from, kept_shut, live_through, live_until, mark, plugged_in, run, tick, utc,
+  week,
 }
 
 const end = first_holiday.end()
 
-fn expect_food_between(
-  edit bench: Bench,
-  coldest: F64,
-  warmest: F64,
-  is_door_open: fn(Moment) -> Bool,
-) {
-  var range = FoodRange {}
-  range.watch(edit bench, first_start, end, is_door_open)
-  expect coldest <= range.coldest and range.warmest <= warmest
-}
-
 test "a busy family that's away for the period finds its food fresh" {
   var bench = plugged_in(first_start - week, [first_holiday], kitchen: each(12.0, 22.0, 33.0))
   mark(edit bench, first_start, end, 0)
-  _ = use_door(edit bench, :every_ten_minutes, 7 * 24h)
-  expect_food_between(edit bench, 1.0, 5.0, _ => false)
+  _ = live_until(edit bench, bench.now + week, every_ten_minutes)
+  expect_within(live_through(edit bench, first_holiday, kept_shut).food, 1.0, 5.0)
 }
 
 // The rule of thumb is too low for this one, since its compressor mostly runs for the damper.
@@ -35,8 +25,8 @@ test "it has learned what the door costs a strong compressor" {
   var bench = plugged_in(first_start - week, [first_holiday], kitchen: 33.0)
   bench.refrigerator.compressor_watts = 250.0
   mark(edit bench, first_start, end, 3)
-  _ = use_door(edit bench, :every_half_hour, 7 * 24h)
-  expect_food_between(edit bench, 2.0, 5.5, now => Habit.every_ten_minutes.is_door_open(now))
+  _ = live_until(edit bench, bench.now + week, every_half_hour)
+  expect_within(live_through(edit bench, first_holiday, every_ten_minutes).food, 2.0, 5.5)
 }
 
 const guests_leave = utc("2027-01-10T17:27:00")
@@ -47,7 +37,7 @@ fn guests_and_then_a_trip(kitchen: F64) -> Bench {
   var bench = plugged_in(first_start - week, periods, kitchen)
   mark(edit bench, first_start, guests_leave, 3)
   mark(edit bench, guests_leave, end, 0)
-  _ = use_door(edit bench, :every_half_hour, 7 * 24h)
+  _ = live_until(edit bench, bench.now + week, every_half_hour)
   bench
 }
 
@@ -56,12 +46,8 @@ test "periods that meet keep their own marks, and the food stays fresh through b
   calendar = copy bench.driver.calendar else panic("it has dates")
   expect calendar.periods().size == 1
   expect calendar.use_at(guests_leave - 1s) == 3 and calendar.use_at(guests_leave) == 0
-  expect_food_between(
-    edit bench,
-    1.0,
-    6.0,
-    now => now < guests_leave and Habit.every_ten_minutes.is_door_open(now),
-  )
+  expect_within(live_until(edit bench, guests_leave, every_ten_minutes).food, 1.0, 6.0)
+  expect_within(live_until(edit bench, end, kept_shut).food, 1.0, 6.0)
 }
 
 fn writes_until(edit bench: Bench, until: Moment) -> List<Outputs> {
@@ -90,16 +76,16 @@ test "if the power fails and the time stays unknown, the marks change nothing" {
 
 test "marked time changes nothing that's been learned, however long it lasts" {
   var bench = plugged_in(first_start - 60 * 24h, [first_holiday])
-  _ = have_meals(edit bench, 3 * 24h + 1h)
+  _ = live_until(edit bench, bench.now + 3 * 24h + 1h, at_meals)
   mark(edit bench, bench.now, bench.now + 40 * 24h, each(0, 2, 3))
   before = bench
   bench.refrigerator.kitchen = 33.0
-  _ = use_door(edit bench, :every_ten_minutes, 40 * 24h)
+  _ = live_until(edit bench, bench.now + 40 * 24h, every_ten_minutes)
   expect bench.driver.schedule == before.driver.schedule and bench.memory == before.memory
 
   // The next stretch adds to those from before the mark.
   bench.refrigerator.kitchen = 22.0
-  _ = have_meals(edit bench, 3h + tick)
+  _ = live_until(edit bench, bench.now + 3h + tick, at_meals)
   (was, now) = (before.driver.schedule, bench.driver.schedule)
   expect bench.memory != before.memory
   expect (Int(now.compressor_seconds) - Int(was.compressor_seconds)).abs() < 15
@@ -118,46 +104,39 @@ test "marks don't change the mode, the thermostat, the lamp or the extra defrost
 
 test "a door that's left ajar at the end of a mark isn't learned as a habit afterward" {
   var bench = plugged_in(first_start - 73h - each(0..8) * 1h, [first_holiday], kitchen: 33.0)
-  var range = FoodRange {}
-  _ = have_meals(edit bench, 49h)
+  _ = live_until(edit bench, bench.now + 49h, at_meals)
   mark(edit bench, bench.now, bench.now + 1h, 2)
   before = bench.driver.schedule
   bench.refrigerator.is_open = true
   _ = run(edit bench, 59m)
-  _ = have_meals(edit bench, 22h)
+  _ = live_until(edit bench, bench.now + 22h, at_meals)
   expect bench.driver.schedule.compressor_seconds == before.compressor_seconds
-  range.live(bench, first_start, :at_meals, :at_meals)
-  expect range.coldest >= 1.0
+  expect live_through(edit bench, first_holiday, at_meals).food.coldest >= 1.0
 }
 
 test "a trip of ten days isn't learned as a habit" {
   var bench = plugged_in(first_start - 17 * 24h, [first_holiday], kitchen: each(12.0, 22.0, 33.0))
   mark(edit bench, first_start - 10 * 24h, first_start, 0)
-  _ = use_door(edit bench, :every_ten_minutes, 7 * 24h)
+  _ = live_until(edit bench, bench.now + week, every_ten_minutes)
   before = bench.driver.schedule
-  _ = use_door(edit bench, :shut, 10 * 24h)
+  _ = live_until(edit bench, bench.now + 10 * 24h, kept_shut)
   expect bench.driver.schedule == before
-  expect_food_between(edit bench, 1.0, 5.5, now => Habit.every_ten_minutes.is_door_open(now))
+  expect_within(live_through(edit bench, first_holiday, every_ten_minutes).food, 1.0, 5.5)
 }
 
 test "nor are days that are marked only while the family is awake" {
   var bench =
     plugged_in(first_start - 27 * 24h - 16h - 27m, [first_holiday], kitchen: each(12.0, 22.0, 33.0))
-  (door_use, habit) = each((0, Habit.shut), (2, Habit.every_ten_minutes))
+  (door_use, habit) = each((0, Habit.kept_shut), (2, Habit.every_ten_minutes))
   (has_outages, coldest, warmest) = each((false, 1.0, 5.5), (true, 0.5, 6.0))
-  _ = use_door(edit bench, :every_ten_minutes, 7 * 24h)
+  _ = live_until(edit bench, bench.now + week, every_ten_minutes)
   for _ in 0..20 {
     if has_outages { bench.outage(0s) }
     mark(edit bench, bench.now + 6h + 30m, bench.now + 22h, door_use)
-    _ = use_door(edit bench, habit, 24h)
+    _ = live_until(edit bench, bench.now + 24h, now => habit.is_door_open(now))
   }
 
-  expect_food_between(
-    edit bench,
-    coldest,
-    warmest,
-    now => Habit.every_ten_minutes.is_door_open(now),
-  )
+  expect_within(live_through(edit bench, first_holiday, every_ten_minutes).food, coldest, warmest)
 }
 
 // The rest of these tests are the figures in README.md.
@@ -175,14 +154,13 @@ fn food_range(
       start = first_start + step * 200m
       var bench = plugged_in(start - week, [holiday_from(start)], kitchen)
       mark(edit bench, start, start + 73h, marked)
-      range.watch(edit bench, start, start + 73h, now => {
-        times = if now < start { 1 } else { actual }
-        [0s, 200s, 100s][..times].any(later => habit.is_door_open(now - later))
-      })
+      _ = live_until(edit bench, start, now => habit.is_door_open(now))
+      period = live_until(edit bench, start + 73h, now => habit.is_door_open(now, actual))
+      range.include(period.food)
     }
   }
 
-  (range.coldest, range.warmest)
+  range.to_half_degrees()
 }
 
 test "with the right mark, food stays fresh or nearly" {
@@ -212,11 +190,10 @@ test "in a hot kitchen, the compressor can't keep up with a busy family's guests
 // The door opens this many times a day, ten minutes apart from 18:00.
 fn cost_after_a_week(openings: Int) -> DoorCost? {
   var bench = plugged_in(first_start - 8 * 24h, [first_holiday])
-  for _ in 0..7 * 24h / tick {
-    second = (bench.now.seconds() - 18 * 3600).floor_mod(86_400)
-    bench.refrigerator.is_open = second % 600 < 20 and second / 600 < openings
-    _ = bench.step(tick)
-  }
+  _ = live_until(edit bench, bench.now + week, now => {
+    second = (now.seconds() - 18 * 3600).floor_mod(86_400)
+    second % 600 < 20 and second / 600 < openings
+  })
 
   with Memory = edit bench.memory { storage.load_history()?.habit.cost }
 }

@@ -45,11 +45,113 @@ pub fn plugged_in(
   bench
 }
 
-// Returns what each tick did. The door stays as it is.
+// Adds a mark to the calendar that the driver has.
+pub fn mark(edit bench: Bench, start: Moment, end: Moment, door_use: Int) {
+  var calendar = copy bench.driver.calendar else panic("it has no dates")
+  calendar.mark(Period(start, end), door_use)
+  bench.set_calendar(calendar)
+}
+
+// A door is a function that says whether it's open at a moment. A usual opening lasts 20 seconds.
+
+pub fn kept_shut(_now: Moment) -> Bool { false }
+
+pub fn left_open(_now: Moment) -> Bool { true }
+
+pub fn at_meals(now: Moment) -> Bool {
+  clock = time.time_of_day(now)
+  clock.hour is 7 | 12 | 18 | 19 and clock.minute % 10 == 5 and clock.second < 20
+}
+
+pub fn every_half_hour(now: Moment) -> Bool {
+  clock = time.time_of_day(now)
+  7 <= clock.hour < 22 and clock.minute % 30 == 0 and clock.second < 20
+}
+
+pub fn every_ten_minutes(now: Moment) -> Bool {
+  clock = time.time_of_day(now)
+  7 <= clock.hour < 22 and clock.minute % 10 == 0 and clock.second < 20
+}
+
+// Those doors as values, for a test that draws one or tries several.
+pub type Habit = kept_shut | at_meals | every_half_hour | every_ten_minutes
+
+// With a `door_use` of 2 or 3, each opening is repeated a few minutes later.
+pub fn Habit.is_door_open(self, now: Moment, door_use: Int = 1) -> Bool {
+  [0s, 200s, 100s][..door_use].any(later => match self {
+    :kept_shut => kept_shut(now - later)
+    :at_meals => at_meals(now - later)
+    :every_half_hour => every_half_hour(now - later)
+    :every_ten_minutes => every_ten_minutes(now - later)
+  })
+}
+
+// The extremes of the fridge's food, in °C.
+pub data FoodRange { coldest: F64 = F64.infinity(), warmest: F64 = -F64.infinity() }
+
+pub fn FoodRange.include(edit self, other: FoodRange) {
+  (@coldest, @warmest) = (min(@coldest, other.coldest), max(@warmest, other.warmest))
+}
+
+// Rounds outward.
+pub fn FoodRange.to_half_degrees(self) -> (F64, F64) {
+  ((@coldest * 2.0).floor() / 2.0, (@warmest * 2.0).ceil() / 2.0)
+}
+
+pub fn expect_within(food: FoodRange, coldest: F64, warmest: F64) {
+  expect coldest <= food.coldest <= food.warmest <= warmest
+}
+
+// What happened while some time passed.
+pub data Outcome {
+  statuses: List<Status> = [],  // One for each tick.
+  food: FoodRange,
+  warmest_freezer: F64 = -F64.infinity(),
+  extra_heating: Duration = 0s,  // How long the heater was on outside the regular defrosts.
+}
+
+// Lets time pass, with a tick every `step`. The helpers below are all built on this one.
+pub fn live_until(
+  edit bench: Bench,
+  end: Moment,
+  door: fn(Moment) -> Bool,
+  step: Duration = tick,
+) -> Outcome {
+  var outcome = Outcome { food: food_now(bench) }
+  while bench.now < end {
+    now = bench.now
+    bench.refrigerator.is_open = door(now)
+    status = bench.step(step)
+    outcome.statuses.push(status)
+    outcome.food.include(food_now(bench))
+    outcome.warmest_freezer = max(outcome.warmest_freezer, bench.refrigerator.food.freezer)
+    if status.outputs.heater and now - now.round_down(12h) < 11h + 30m {
+      outcome.extra_heating += step
+    }
+  }
+
+  outcome
+}
+
+fn food_now(bench: Bench) -> FoodRange {
+  FoodRange { coldest: bench.refrigerator.food.fridge, warmest: bench.refrigerator.food.fridge }
+}
+
+// Lives until the period ends, and returns only what happened in it.
+pub fn live_through(
+  edit bench: Bench,
+  period: Period,
+  door: fn(Moment) -> Bool,
+  step: Duration = tick,
+) -> Outcome {
+  _ = live_until(edit bench, period.start(), door, step)
+  live_until(edit bench, period.end(), door, step)
+}
+
+// Leaves the door as it is, and returns what each tick did.
 pub fn run(edit bench: Bench, length: Duration) -> List<Status> {
-  var statuses = List<Status>()
-  for _ in 0..length / tick { statuses.push(bench.step(tick)) }
-  statuses
+  is_open = bench.refrigerator.is_open
+  live_until(edit bench, bench.now + length, _ => is_open).statuses
 }
 
 // How long after the first of these ticks the heater came on, each time that it did.
@@ -61,113 +163,4 @@ pub fn heater_starts(statuses: [Status]) -> List<Duration> {
   }
 
   starts
-}
-
-pub type Habit = shut | at_meals | every_half_hour | every_ten_minutes
-
-// Each opening lasts 20 seconds.
-pub fn Habit.is_door_open(self, now: Moment) -> Bool {
-  clock = time.time_of_day(now)
-  is_awake = 7 <= clock.hour < 22
-  clock.second < 20 and match self {
-    :shut => false
-    :at_meals => clock.hour is 7 | 12 | 18 | 19 and clock.minute % 10 == 5
-    :every_half_hour => is_awake and clock.minute % 30 == 0
-    :every_ten_minutes => is_awake and clock.minute % 10 == 0
-  }
-}
-
-// Adds a mark to the calendar that the driver has.
-pub fn mark(edit bench: Bench, start: Moment, end: Moment, door_use: Int) {
-  var calendar = copy bench.driver.calendar else panic("it has no dates")
-  calendar.mark(Period(start, end), door_use)
-  bench.set_calendar(calendar)
-}
-
-pub fn have_meals(edit bench: Bench, length: Duration) -> List<Status> {
-  use_door(edit bench, :at_meals, length)
-}
-
-// Lets time pass, and returns what each tick did.
-pub fn use_door(edit bench: Bench, habit: Habit, length: Duration) -> List<Status> {
-  var statuses = List<Status>()
-  for _ in 0..length / tick {
-    bench.refrigerator.is_open = habit.is_door_open(bench.now)
-    statuses.push(bench.step(tick))
-  }
-
-  statuses
-}
-
-pub data FoodRange { coldest: F64 = F64.infinity(), warmest: F64 = -F64.infinity() }
-
-// Widens the range to what the fridge's food goes through in a period, to the next half degree.
-pub fn FoodRange.live(
-  edit self,
-  take bench: Bench,
-  start: Moment,
-  ordinary: Habit,
-  in_period: Habit,
-) {
-  end = start + 73h
-  bench.set_calendar(calendar_of([holiday_from(start)]))
-  @watch(
-    edit bench,
-    start,
-    end,
-    now => (if now < start { ordinary } else { in_period }).is_door_open(now),
-  )
-}
-
-// Lives until `end` with the calendar that it has, and takes in the time from `start`.
-pub fn FoodRange.watch(
-  edit self,
-  edit bench: Bench,
-  start: Moment,
-  end: Moment,
-  is_door_open: fn(Moment) -> Bool,
-) {
-  while bench.now < end {
-    bench.refrigerator.is_open = is_door_open(bench.now)
-    _ = bench.step(tick)
-    if bench.now >= start { @take_in(bench.refrigerator.food.fridge) }
-  }
-}
-
-pub fn FoodRange.take_in(edit self, degrees: F64) {
-  @coldest = min(@coldest, (degrees * 2.0).floor() / 2.0)
-  @warmest = max(@warmest, (degrees * 2.0).ceil() / 2.0)
-}
-
-pub fn expect_within(food: FoodRange, coldest: F64, warmest: F64) {
-  expect coldest <= food.coldest <= food.warmest <= warmest
-}
-
-// `extra_heating` is how long the heater was on outside the regular defrosts.
-pub data Outcome {
-  food: FoodRange = FoodRange {},
-  warmest_freezer: F64 = -F64.infinity(),
-  extra_heating: Duration = 0s,
-}
-
-// Ticks every `step` until `end`, with the calendar that it has.
-pub fn live_until(
-  edit bench: Bench,
-  end: Moment,
-  step: Duration,
-  is_door_open: fn(Moment) -> Bool,
-) -> Outcome {
-  var outcome = Outcome {}
-  while bench.now < end {
-    now = bench.now
-    bench.refrigerator.is_open = is_door_open(now)
-    if bench.step(step).outputs.heater and now - now.round_down(12h) < 11h + 30m {
-      outcome.extra_heating += step
-    }
-
-    outcome.food.take_in(bench.refrigerator.food.fridge)
-    outcome.warmest_freezer = max(outcome.warmest_freezer, bench.refrigerator.food.freezer)
-  }
-
-  outcome
 }

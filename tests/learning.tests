@@ -6,25 +6,21 @@ import ../board { Temperatures }
 import ../sabbath { Settings, lead_time, max_periods }
 import ../simulator { Refrigerator }
 import ./helpers {
-  first_holiday, first_sabbath, first_start, plugged_in, run, sabbath_from, tick, week,
+  first_holiday, first_sabbath, first_start, live_until, plugged_in, run, sabbath_from, tick, week,
 }
 
-// Lets time pass, with the door open for about eight minutes a day.
-fn live(edit bench: Bench, length: Duration) {
+// Lets time pass, with the door opened at random for about eight minutes a day.
+fn open_at_random(edit bench: Bench, length: Duration) {
   var rng = random.new(bench.now.seconds())
-  for _ in 0..length / tick {
-    bench.refrigerator.is_open = rng.below(180) == 0
-    _ = bench.step(tick)
-  }
-
+  _ = live_until(edit bench, bench.now + length, _ => rng.below(180) == 0)
   bench.refrigerator.is_open = false
 }
 
 fn expect_fresh_food_through_holiday(edit bench: Bench, warmest_freezer: F64 = -14.0) {
-  live(edit bench, first_start - bench.now)
+  open_at_random(edit bench, first_start - bench.now)
   for hour in 0..73 {
     expect bench.driver.mode_at(bench.now) == :period
-    live(edit bench, 1h)
+    open_at_random(edit bench, 1h)
     expect 1.0 < bench.refrigerator.food.fridge < 5.0
     expect bench.refrigerator.food.freezer < warmest_freezer
 
@@ -63,18 +59,18 @@ test "a warm start isn't learned as a habit" {
 
 test "nor is Friday's hot soup" {
   var bench = plugged_in(first_start - 49h, [first_holiday])
-  live(edit bench, 41h)
+  open_at_random(edit bench, 41h)
   bench.refrigerator.food.fridge += 10.0
   expect_fresh_food_through_holiday(edit bench)
 }
 
 test "nor is a door left ajar, though its frost gets a longer defrost" {
   var bench = plugged_in(first_start - 4 * 24h, [first_holiday])
-  live(edit bench, 72h)
+  open_at_random(edit bench, 72h)
   before = bench.driver.schedule
   bench.refrigerator.is_open = true
   _ = run(edit bench, 2h)
-  live(edit bench, 2h)
+  open_at_random(edit bench, 2h)
   expect before.defrost_seconds < 12 * 60 and bench.driver.schedule.defrost_seconds == 20 * 60
 
   // Melting all that frost warms the freezer by another degree for an hour.
@@ -83,7 +79,7 @@ test "nor is a door left ajar, though its frost gets a longer defrost" {
 
 test "it follows a change of season within a week" {
   var bench = plugged_in(first_start - 15 * 24h, [first_holiday], kitchen: 16.0)
-  live(edit bench, 8 * 24h)
+  open_at_random(edit bench, 8 * 24h)
   bench.refrigerator.kitchen = 30.0
   expect_fresh_food_through_holiday(edit bench)
 }
@@ -91,32 +87,32 @@ test "it follows a change of season within a week" {
 test "it takes two ordinary days to learn, and nothing is learned from a failed thermometer" {
   var bench = plugged_in(first_start - 30 * 24h, [first_sabbath])
   bench.refrigerator.has_thermometers = false
-  live(edit bench, 72h)
+  open_at_random(edit bench, 72h)
   bench.refrigerator.has_thermometers = true
-  live(edit bench, 48h - tick)
+  open_at_random(edit bench, 48h - tick)
   expect not bench.step(tick).has_learned and bench.driver.schedule == Settings {}.first_schedule
   expect bench.step(tick).has_learned and bench.driver.schedule != Settings {}.first_schedule
 }
 
 test "the schedule is frozen and already saved, even if the power is off as the period starts" {
   var bench = plugged_in(first_start - 72h, [first_holiday], kitchen: 30.0)
-  live(edit bench, 72h - lead_time)
+  open_at_random(edit bench, 72h - lead_time)
   frozen = bench.driver.schedule
   memory = bench.memory
   if each(false, true) { bench.outage(1h) }
-  live(edit bench, 70h)
+  open_at_random(edit bench, 70h)
   expect bench.step().has_learned and bench.driver.schedule == frozen and bench.memory == memory
 }
 
 test "a memory that fails is reported, and the driver carries on" {
   var bench = plugged_in(first_start - 30 * 24h, [first_sabbath])
   bench.memory.fails_at = bench.memory.bytes_written
-  live(edit bench, 49h)
+  open_at_random(edit bench, 49h)
   status = bench.step(tick)
   expect status.has_learned and status.has_memory_fault
 
   bench.memory.fails_at = none
-  live(edit bench, 3h)
+  open_at_random(edit bench, 3h)
   expect not bench.step(tick).has_memory_fault
 }
 
@@ -126,9 +122,9 @@ test "a full calendar goes by, with its seasons and an outage every few weeks" {
   var bench = plugged_in(first_start - 3 * 24h, starts.map(sabbath_from))
   for index, start in starts {
     bench.refrigerator.kitchen = 22.0 + 6.0 * (F64(index) / 52.0 * tau).sin()
-    live(edit bench, start - bench.now + 5h)
+    open_at_random(edit bench, start - bench.now + 5h)
     if index % 3 == 0 { bench.outage(15m) }
-    live(edit bench, 19h)
+    open_at_random(edit bench, 19h)
     expect bench.step(tick).mode == :period
     expect 1.0 < bench.refrigerator.food.fridge < 5.0 and bench.refrigerator.food.freezer < -14.0
   }

@@ -2,20 +2,20 @@
 
 import ../bench { Bench }
 import ./helpers {
-  FoodRange, Habit, Kitchen, expect_within, first_sabbath, first_start, live_until, plugged_in,
-  tick, utc,
+  Kitchen, at_meals, expect_within, first_holiday, first_sabbath, first_start, kept_shut,
+  live_through, live_until, plugged_in, tick, utc, week,
 }
 
 // Cuts the power at `first` and every 12 hours from then, and lives until `end`.
 fn live_with_cuts(edit bench: Bench, first: Moment, length: Duration, end: Moment, step: Duration) {
   var next = first
   while next + length <= end {
-    _ = live_until(edit bench, next, step, now => Habit.at_meals.is_door_open(now))
+    _ = live_until(edit bench, next, at_meals, step)
     bench.outage(length)
     next += 12h
   }
 
-  _ = live_until(edit bench, end, step, now => Habit.at_meals.is_door_open(now))
+  _ = live_until(edit bench, end, at_meals, step)
 }
 
 test "weeks of cuts that cover both regular defrosts don't harm the food" {
@@ -24,7 +24,7 @@ test "weeks of cuts that cover both regular defrosts don't harm the food" {
     each(("2026-11-27T11:30:00", 20m), ("2026-11-27T10:45:00", 1h), ("2027-01-01T10:45:00", 1h))
   var bench = plugged_in(first_start - 8 * 7 * 24h, [first_sabbath], kitchen: each(22.0, 33.0))
   live_with_cuts(edit bench, utc(first), length, first_start, 1s)
-  period = live_until(edit bench, first_start + 25h, 1s, now => Habit.at_meals.is_door_open(now))
+  period = live_through(edit bench, first_sabbath, at_meals, 1s)
   expect_within(period.food, 0.5, 6.0)
   expect period.warmest_freezer < -10.0
 }
@@ -34,11 +34,11 @@ test "one defrost is owed if the power comes back within four hours of a regular
     each(("11:29:50", 0), ("11:30:00", 1), ("15:29:50", 1), ("15:30:00", 0), ("23:50:00", 1))
   back = utc("2027-01-08T{back_at}")
   var used = plugged_in(back - 24h, []), new = plugged_in(back, [])
-  _ = live_until(edit used, back - 1m, tick, _ => false)
+  _ = live_until(edit used, back - 1m, kept_shut)
   used.outage(1m)
-  heating = live_until(edit used, back + 48h, tick, _ => false).extra_heating
+  heating = live_until(edit used, back + 48h, kept_shut).extra_heating
   expect heating.seconds().ceil_div(20 * 60) == count
-  expect live_until(edit new, back + 48h, tick, _ => false).extra_heating == 0s
+  expect live_until(edit new, back + 48h, kept_shut).extra_heating == 0s
 }
 
 type MinutesIntoRound = Int where 0 <= it < 12 * 60
@@ -50,14 +50,12 @@ test "cuts of under four hours never let ice build up, whenever they come" (
   cut_minutes: CutMinutes,
 ) {
   set_time_limit(120s)
-  var bench = plugged_in(first_start - 21 * 24h, [], kitchen: F64(kitchen))
-  first = (bench.now + 7 * 24h).round_down(12h) + minutes * 1m
+  var bench = plugged_in(first_start - 21 * 24h, [first_holiday], kitchen: F64(kitchen))
+  first = (bench.now + week).round_down(12h) + minutes * 1m
   live_with_cuts(edit bench, first, cut_minutes * 1m, first_start - 4h, tick)
 
   // With no cuts, it gathers up to about 60 grams between defrosts.
   expect bench.refrigerator.frost_grams < 100.0
   if cut_minutes > 60 { return }
-  var range = FoodRange {}
-  range.live(bench, first_start, :at_meals, :at_meals)
-  expect_within(range, -0.5, 6.5)
+  expect_within(live_through(edit bench, first_holiday, at_meals).food, -0.5, 6.5)
 }

@@ -4,8 +4,8 @@ import ../bench { Bench }
 import ../board { Temperatures }
 import ../sabbath { Period }
 import ./helpers {
-  FoodRange, Habit, Kitchen, expect_within, first_start, holiday_from, live_until, plugged_in, run,
-  sabbath_from, tick, utc, week,
+  Habit, Kitchen, at_meals, expect_within, first_start, holiday_from, kept_shut, left_open,
+  live_through, live_until, plugged_in, run, sabbath_from, utc, week,
 }
 
 const friday_night = utc("2027-01-08T22:00:00")
@@ -23,11 +23,10 @@ fn expect_fresh_food_in_later_periods(
   length: Duration,
   step: Duration,
 ) {
-  _ = live_until(edit bench, opens, step, now => Habit.at_meals.is_door_open(now))
-  _ = live_until(edit bench, opens + length, step, _ => true)
+  _ = live_until(edit bench, opens, at_meals, step)
+  _ = live_until(edit bench, opens + length, left_open, step)
   for later in [start + week, start + 2 * week] {
-    _ = live_until(edit bench, later, step, now => Habit.at_meals.is_door_open(now))
-    period = live_until(edit bench, later + 25h, step, now => Habit.at_meals.is_door_open(now))
+    period = live_through(edit bench, sabbath_from(later), at_meals, step)
     expect_within(period.food, 1.0, 5.5)
     expect period.warmest_freezer < -10.0
   }
@@ -46,7 +45,7 @@ test "and changes no write until its own period ends" {
   var careless = copy careful
   while careful.now < first_start + length {
     now = careful.now
-    careful.refrigerator.is_open = Habit.at_meals.is_door_open(now)
+    careful.refrigerator.is_open = at_meals(now)
     careless.refrigerator.is_open =
       careful.refrigerator.is_open or friday_night <= now < friday_night + open_for
     expect careless.step() == careful.step()
@@ -57,7 +56,7 @@ test "if the door is never left open, the heater runs only in the regular defros
   set_time_limit(120s)
   var bench = before_three_periods(first_start, each(25h, 73h), each(22.0, 33.0))
   habit = each(Habit.at_meals, :every_ten_minutes)
-  weeks = live_until(edit bench, first_start + 3 * week, 1s, now => habit.is_door_open(now))
+  weeks = live_until(edit bench, first_start + 3 * week, now => habit.is_door_open(now), 1s)
   expect weeks.extra_heating == 0s
 }
 
@@ -66,7 +65,7 @@ test "nor whenever the period ends, even just after a defrost or a meal" {
   end = first_start + 25h + each(0..24 * 12) * 5m
   var bench = plugged_in(first_start - 72h, [Period(first_start, end)], kitchen: 33.0)
   habit = each(Habit.at_meals, :every_ten_minutes)
-  expect live_until(edit bench, end + 4h, tick, now => habit.is_door_open(now)).extra_heating == 0s
+  expect live_until(edit bench, end + 4h, now => habit.is_door_open(now)).extra_heating == 0s
 }
 
 test "12 defrosts are owed if a period leaves the fridge over 5 °C too warm, or the freezer over 11" {
@@ -79,7 +78,7 @@ test "12 defrosts are owed if a period leaves the fridge over 5 °C too warm, or
   _ = run(edit bench, each(0m, 30m))
   bench.refrigerator.has_thermometers = true
   bench.refrigerator.air = Temperatures { fridge, freezer }
-  days = live_until(edit bench, first_start + 72h, tick, _ => false)
+  days = live_until(edit bench, first_start + 72h, kept_shut)
   expect days.extra_heating.seconds().ceil_div(20 * 60) == count
 }
 
@@ -103,14 +102,9 @@ test "no opening of up to 12 hours in a period harms the food in one that's 36 h
   next = max(end, shuts) + hours_after * 1h
   var bench =
     plugged_in(start - week, [Period(start, end), holiday_from(next)], kitchen: F64(kitchen))
-  var range = FoodRange {}
-  range.watch(
-    edit bench,
-    next,
-    next + 73h,
-    now => opens <= now < shuts or Habit.at_meals.is_door_open(now),
-  )
+  _ = live_until(edit bench, next, now => opens <= now < shuts or at_meals(now))
+  food = live_until(edit bench, next + 73h, at_meals).food
 
   // In a cold room, an iced refrigerator may not be warm enough to show it.
-  if kitchen >= 12 { expect_within(range, 1.0, 5.5) } else { expect_within(range, -1.0, 7.0) }
+  if kitchen >= 12 { expect_within(food, 1.0, 5.5) } else { expect_within(food, -1.0, 7.0) }
 }

@@ -31,7 +31,7 @@ data Stretch { event: Event, ticks: u8, is_open: [Bool; 2] }
 type Stretches = List<Stretch> where it.size <= 24
 
 // Returns each write that the relays got.
-fn live_through(edit bench: Bench, stretches: [Stretch], door: Size) -> List<Outputs> {
+fn writes_through(edit bench: Bench, stretches: [Stretch], door: Size) -> List<Outputs> {
   var writes = List<Outputs>()
   for stretch in stretches {
     match stretch.event {
@@ -59,7 +59,7 @@ test "runs that differ only in the door make the same writes" (stretches: Stretc
   var first = plugged_in(start - 1h, [Period(start, start + 30 * 24h)])
   _ = run(edit first, 1h - lead_time)
   var second = copy first
-  expect live_through(edit first, stretches, 0) == live_through(edit second, stretches, 1)
+  expect writes_through(edit first, stretches, 0) == writes_through(edit second, stretches, 1)
   expect first.memory == second.memory
 }
 

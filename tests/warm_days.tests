@@ -7,8 +7,8 @@ import ../habit { DoorCost }
 import ../sabbath { DoorUse }
 import ../storage
 import ./helpers {
-  FoodRange, Habit, Kitchen, expect_within, first_holiday, first_start, mark, plugged_in, tick,
-  use_door, week,
+  FoodRange, Habit, Kitchen, every_half_hour, every_ten_minutes, expect_within, first_holiday,
+  first_start, live_until, mark, plugged_in, tick, week,
 }
 
 // It learns for a week. The period is marked with `door_use`, and `is_door_open` is for the period.
@@ -20,15 +20,17 @@ fn food_in_period(
   step: Duration,
   is_door_open: fn(Moment) -> Bool,
 ) -> FoodRange {
-  end = first_start + 73h
+  end = first_holiday.end()
   var bench = plugged_in(first_start - week, [first_holiday]), range = FoodRange {}
   mark(edit bench, first_start, end, door_use)
   while bench.now < end {
-    (now, is_period) = (bench.now, bench.now >= first_start)
-    bench.refrigerator.kitchen = if 7 <= time.time_of_day(now).hour < 22 { day } else { night }
-    bench.refrigerator.is_open = if is_period { is_door_open(now) } else { habit.is_door_open(now) }
-    _ = bench.step(step)
-    if is_period { range.take_in(bench.refrigerator.food.fridge) }
+    is_day = 7 <= time.time_of_day(bench.now).hour < 22
+    bench.refrigerator.kitchen = if is_day { day } else { night }
+    if bench.now < first_start {
+      _ = live_until(edit bench, bench.now + 1m, now => habit.is_door_open(now), step)
+    } else {
+      range.include(live_until(edit bench, bench.now + 1m, is_door_open, step).food)
+    }
   }
 
   range
@@ -40,17 +42,17 @@ test "a right mark keeps the food fresh in a kitchen that's cooler at night, or 
   door_use = each(3, 0, 2, 1)
   food = food_in_period(day, night, :every_half_hour, door_use, 1s, now => {
     delays = List.filled_by(door_use, index => 30m * index / door_use)
-    delays.any(later => Habit.every_half_hour.is_door_open(now - later))
+    delays.any(later => every_half_hour(now - later))
   })
 
   expect_within(food, 1.0, 5.5)
 }
 
 test "a cost that was saved with the kitchen's warmth in it isn't used" {
-  end = first_start + 73h
-  var bench = plugged_in(first_start - week, [first_holiday]), range = FoodRange {}
+  end = first_holiday.end()
+  var bench = plugged_in(first_start - week, [first_holiday])
   mark(edit bench, first_start, end, 3)
-  _ = use_door(edit bench, :every_half_hour, 7 * 24h - 5h)
+  _ = live_until(edit bench, first_start - 5h, every_half_hour)
   with Memory = edit bench.memory {
     var history = storage.load_history() else panic("it has learned")
     history.habit.cost = DoorCost { compressor: 597, damper: 1152 }
@@ -58,9 +60,8 @@ test "a cost that was saved with the kitchen's warmth in it isn't used" {
   }
 
   bench.outage(0s)
-  _ = use_door(edit bench, :every_half_hour, 5h)
-  range.watch(edit bench, first_start, end, now => Habit.every_ten_minutes.is_door_open(now))
-  expect_within(range, 1.0, 5.5)
+  _ = live_until(edit bench, first_start, every_half_hour)
+  expect_within(live_until(edit bench, end, every_ten_minutes).food, 1.0, 5.5)
 }
 
 type Swing = Int where -10 <= it <= 10
@@ -74,9 +75,14 @@ test "in any kitchen, a right mark keeps the food within limits that go by how m
 ) {
   set_time_limit(120s)
   night = (day + swing).clamp(3, 33)
-  food = food_in_period(F64(day), F64(night), habit, door_use, tick, now => {
-    [0s, 200s, 100s][..door_use].any(later => habit.is_door_open(now - later))
-  })
+  food = food_in_period(
+    F64(day),
+    F64(night),
+    habit,
+    door_use,
+    tick,
+    now => habit.is_door_open(now, door_use),
+  )
 
   is_mild = (day - night).abs() <= 6
   (coldest, warmest) = match habit {
