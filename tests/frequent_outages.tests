@@ -3,32 +3,14 @@
 import ../bench { Bench }
 import ../sabbath { Period, Schedule, lead_time }
 import ./helpers {
-  FoodRange, Kitchen, at_meals, calendar_of, expect_within, first_holiday, first_start,
-  holiday_from, left_open, live_through, live_until, plugged_in, sabbath_from, tick, week,
-}
-
-// Lives until `end`, with an outage after `first`, and then after each of `gaps` in turn.
-fn blink_until(
-  edit bench: Bench,
-  end: Moment,
-  first: Duration,
-  gaps: [Duration],
-  length: Duration = 1m,
-) {
-  var next = bench.now + first, count = 0
-  while next < end {
-    _ = live_until(edit bench, next, at_meals)
-    bench.outage(length)
-    next += gaps[count % gaps.size]
-    count += 1
-  }
-
-  _ = live_until(edit bench, end, at_meals)
+  Cuts, FoodRange, Kitchen, at_meals, calendar_of, expect_within, first_holiday, first_start,
+  holiday_from, left_open, live_through, live_until, live_with_cuts, plugged_in, sabbath_from, tick,
+  week,
 }
 
 test "with an outage every day, it learns to suit a cool kitchen or a hot one" {
   var bench = plugged_in(first_start - week, [first_holiday], kitchen: each(33.0, 12.0))
-  blink_until(edit bench, first_start, 24h, [24h])
+  live_with_cuts(edit bench, first_start, at_meals, Cuts { first: bench.now + 24h, gaps: [24h] })
   period = live_through(edit bench, first_holiday, at_meals)
   expect period.statuses[0].has_learned
   expect_within(period.food, 1.0, 5.5)
@@ -38,7 +20,7 @@ test "and follows a change of season" {
   var bench = plugged_in(first_start - 21 * 24h, [first_holiday], kitchen: 12.0)
   _ = live_until(edit bench, bench.now + week, at_meals)
   bench.refrigerator.kitchen = 33.0
-  blink_until(edit bench, first_start, 24h, [24h])
+  live_with_cuts(edit bench, first_start, at_meals, Cuts { first: bench.now + 24h, gaps: [24h] })
   expect_within(live_through(edit bench, first_holiday, at_meals).food, 0.5, 6.0)
 }
 
@@ -66,14 +48,18 @@ fn expect_to_learn(kitchen: Kitchen, next_kitchen: Kitchen, rhythm: Rhythm, firs
   gaps = rhythm.map(minutes => 12h + minutes * 1m)
   start = first_start + Int(later) * 7m
   var bench = plugged_in(start - 4 * 24h - lead_time, [holiday_from(start)], kitchen: F64(kitchen))
-  blink_until(edit bench, start, Int(first) * 7m, gaps)
+  live_with_cuts(edit bench, start, at_meals, Cuts { first: bench.now + Int(first) * 7m, gaps })
   expect bench.step(tick).has_learned
   expect_within(live_through(edit bench, holiday_from(start), at_meals).food, 0.5, 6.0)
 
   next_start = start + 73h + 14 * 24h
   bench.set_calendar(calendar_of([holiday_from(next_start)]))
   bench.refrigerator.kitchen = F64(next_kitchen)
-  blink_until(edit bench, next_start, Int(first) * 7m, gaps)
+  live_with_cuts(edit bench, next_start, at_meals, Cuts {
+    first: bench.now + Int(first) * 7m,
+    gaps,
+  })
+
   expect_within(live_through(edit bench, holiday_from(next_start), at_meals).food, 0.5, 6.0)
 }
 
@@ -81,7 +67,8 @@ fn expect_to_learn(kitchen: Kitchen, next_kitchen: Kitchen, rhythm: Rhythm, firs
 test "that holds if they keep step with meals and defrosts, at any hour" {
   set_time_limit(120s)
   var bench = plugged_in(first_start - each(4, 7) * 24h - lead_time, [first_holiday], kitchen: 33.0)
-  blink_until(edit bench, first_start, each(0..48) * 30m, [each(12h, 24h)])
+  cuts = Cuts { first: bench.now + each(0..48) * 30m, gaps: [each(12h, 24h)] }
+  live_with_cuts(edit bench, first_start, at_meals, cuts)
   expect_within(live_through(edit bench, first_holiday, at_meals).food, 0.5, 6.0)
 }
 
@@ -89,7 +76,8 @@ test "catching up after a long outage every day isn't learned as a habit" {
   set_time_limit(120s)
   var bench = plugged_in(first_start - 14 * 24h, [first_holiday], kitchen: each(12.0, 22.0, 33.0))
   _ = live_until(edit bench, bench.now + week, at_meals)
-  blink_until(edit bench, first_start - 14h, each(0..8) * 3h, [24h], length: each(1h, 2h, 4h))
+  cuts = Cuts { first: bench.now + each(0..8) * 3h, gaps: [24h], length: each(1h, 2h, 4h) }
+  live_with_cuts(edit bench, first_start - 14h, at_meals, cuts)
   expect_within(live_through(edit bench, first_holiday, at_meals).food, 0.5, 6.0)
 }
 
@@ -175,7 +163,8 @@ fn food_after_outages(gap: Duration, length: Duration) -> FoodRange {
   _ = live_until(edit learned, first_start - week, at_meals)
   for step in 0..12 {
     var bench = copy learned
-    blink_until(edit bench, first_start - 10h - length, gap * step / 12, [gap], length)
+    cuts = Cuts { first: bench.now + gap * step / 12, gaps: [gap], length }
+    live_with_cuts(edit bench, first_start - 10h - length, at_meals, cuts)
     range.include(live_through(edit bench, first_holiday, at_meals).food)
   }
 

@@ -148,6 +148,29 @@ pub fn live_through(
   live_until(edit bench, period.end(), door, step)
 }
 
+// The power is cut for `length` at `first`, and again after each of `gaps` in turn. Those run from
+// the start of one cut to the start of the next, and repeat.
+pub data Cuts { first: Moment, gaps: List<Duration>, length: Duration = 1m }
+
+// A cut that starts before `end` runs its whole length, even if that's past `end`.
+pub fn live_with_cuts(
+  edit bench: Bench,
+  end: Moment,
+  door: fn(Moment) -> Bool,
+  cuts: Cuts,
+  step: Duration = tick,
+) {
+  var next = cuts.first, count = 0
+  while next < end {
+    _ = live_until(edit bench, next, door, step)
+    bench.outage(cuts.length)
+    next += cuts.gaps[count % cuts.gaps.size]
+    count += 1
+  }
+
+  _ = live_until(edit bench, end, door, step)
+}
+
 // Leaves the door as it is, and returns what each tick did.
 pub fn run(edit bench: Bench, length: Duration) -> List<Status> {
   is_open = bench.refrigerator.is_open

@@ -1,21 +1,8 @@
 // The power is cut at the same times each day, which may be when the regular defrosts are due.
 
-import ../bench { Bench }
 import ./helpers {
-  Kitchen, at_meals, expect_within, first_holiday, first_sabbath, first_start, kept_shut,
-  live_through, live_until, plugged_in, tick, utc, week,
-}
-
-// Cuts the power at `first` and every 12 hours from then, and lives until `end`.
-fn live_with_cuts(edit bench: Bench, first: Moment, length: Duration, end: Moment, step: Duration) {
-  var next = first
-  while next + length <= end {
-    _ = live_until(edit bench, next, at_meals, step)
-    bench.outage(length)
-    next += 12h
-  }
-
-  _ = live_until(edit bench, end, at_meals, step)
+  Cuts, Kitchen, at_meals, expect_within, first_holiday, first_sabbath, first_start, kept_shut,
+  live_through, live_until, live_with_cuts, plugged_in, tick, utc, week,
 }
 
 test "weeks of cuts that cover both regular defrosts don't harm the food" {
@@ -23,7 +10,8 @@ test "weeks of cuts that cover both regular defrosts don't harm the food" {
   (first, length) =
     each(("2026-11-27T11:30:00", 20m), ("2026-11-27T10:45:00", 1h), ("2027-01-01T10:45:00", 1h))
   var bench = plugged_in(first_start - 8 * 7 * 24h, [first_sabbath], kitchen: each(22.0, 33.0))
-  live_with_cuts(edit bench, utc(first), length, first_start, 1s)
+  cuts = Cuts { first: utc(first), gaps: [12h], length }
+  live_with_cuts(edit bench, first_start, at_meals, cuts, 1s)
   period = live_through(edit bench, first_sabbath, at_meals, 1s)
   expect_within(period.food, 0.5, 6.0)
   expect period.warmest_freezer < -10.0
@@ -52,7 +40,11 @@ test "cuts of under four hours never let ice build up, whenever they come" (
   set_time_limit(120s)
   var bench = plugged_in(first_start - 21 * 24h, [first_holiday], kitchen: F64(kitchen))
   first = (bench.now + week).round_down(12h) + minutes * 1m
-  live_with_cuts(edit bench, first, cut_minutes * 1m, first_start - 4h, tick)
+  cuts = Cuts { first, gaps: [12h], length: cut_minutes * 1m }
+
+  // The last cut is over by four hours before the period.
+  live_with_cuts(edit bench, first_start - 4h - cuts.length + tick, at_meals, cuts)
+  _ = live_until(edit bench, first_start - 4h, at_meals)
 
   // With no cuts, it gathers up to about 60 grams between defrosts.
   expect bench.refrigerator.frost_grams < 100.0

@@ -1,8 +1,8 @@
 // A busy door needs more cooling by day than by night.
 
 import ./helpers {
-  every_ten_minutes, expect_within, first_holiday, first_start, holiday_from, live_through,
-  live_until, plugged_in, week,
+  Cuts, every_ten_minutes, expect_within, first_holiday, first_start, holiday_from, live_through,
+  live_until, live_with_cuts, plugged_in, week,
 }
 
 test "with a busy door and a week to learn, food stays between 1.5 and 5 °C" {
@@ -23,13 +23,8 @@ test "it stays between 1 and 5.5 °C after three days, whenever the period start
 test "and between 0.5 and 6 °C with an outage every day for two weeks, at any hour" {
   set_time_limit(120s)
   var bench = plugged_in(first_start - 14 * 24h, [first_holiday], kitchen: each(12.0, 22.0, 33.0))
-  var next = bench.now + each(0..24) * 1h
-  while next < first_start {
-    _ = live_until(edit bench, next, every_ten_minutes)
-    bench.outage(1m)
-    next += 24h
-  }
-
+  cuts = Cuts { first: bench.now + each(0..24) * 1h, gaps: [24h] }
+  live_with_cuts(edit bench, first_start, every_ten_minutes, cuts)
   expect_within(live_through(edit bench, first_holiday, every_ten_minutes).food, 0.5, 6.0)
 }
 
