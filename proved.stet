@@ -1,6 +1,6 @@
 // Laws about whole runs of the driver. This file is only here for its proofs.
 
-part laws/on_time, laws/open_door, laws/outages
+part laws/on_time, laws/buzzer, laws/outages
 
 import crc
 
