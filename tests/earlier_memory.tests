@@ -1,4 +1,4 @@
-// A memory that was written before there were marks, followed by 2 KB that's blank.
+// Memories that earlier versions of the driver wrote.
 
 import crc
 
@@ -6,29 +6,52 @@ import ../bench { Bench }
 import ../sabbath { Calendar, NotSaved, Period, Schedule, Settings }
 import ../simulator { Refrigerator }
 import ./helpers {
-  calendar_of, every_ten_minutes, expect_within, first_sabbath, first_start, holiday_from,
-  kept_shut, live_until, mark, week,
+  at_meals, calendar_of, every_ten_minutes, expect_within, first_sabbath, first_start, kept_shut,
+  live_until, mark, plugged_in, week,
 }
 
-// Written after a week in a 33 °C kitchen, with a busy door.
-const earlier_memory: [u8] = embed "golden/memory-without-marks.bin"
+const bytes_without_marks: [u8] = embed "golden/memory-without-marks.bin"
+const bytes_without_history: [u8] = embed "golden/memory-without-history.bin"
 
-const earlier_schedule = Schedule {
-  compressor_seconds: 1246,
-  damper_seconds: 1160,
-  defrost_seconds: 1049,
+// Those drivers had only 2 KB. Each of these holds 120 weekly periods from `first_start`.
+data EarlierMemory { bytes: [u8], schedule: Schedule, period_length: Duration }
+
+// Written by a driver that had no marks, after a week in a 33 °C kitchen with a busy door.
+const without_marks = EarlierMemory {
+  bytes: bytes_without_marks,
+  schedule: Schedule { compressor_seconds: 1246, damper_seconds: 1160, defrost_seconds: 1049 },
+  period_length: 73h,
 }
 
-fn earlier_dates() -> Calendar {
+// Written by a still earlier one that saved no history, after three days in a 30 °C kitchen.
+const without_history = EarlierMemory {
+  bytes: bytes_without_history,
+  schedule: Schedule { compressor_seconds: 893, damper_seconds: 696, defrost_seconds: 531 },
+  period_length: 25h,
+}
+
+fn EarlierMemory.dates(self) -> Calendar {
   starts = List.filled_by(120, index => first_start + index * week)
-  calendar_of(starts.map(holiday_from))
+  calendar_of(starts.map(start => Period(start, start + @period_length)))
 }
 
-fn started_at(now: Moment, minimum_rest: Duration = 5m) -> Bench {
+// The driver doesn't read it until the next outage.
+fn EarlierMemory.put_in(self, edit bench: Bench) {
+  bench.memory.bytes[..2048].copy_from(@bytes)
+  bench.memory.bytes[2048..].fill(0xff)
+}
+
+fn EarlierMemory.started_at(self, now: Moment, minimum_rest: Duration = 5m) -> Bench {
   var bench = Bench(now, Refrigerator { minimum_rest }, Settings { minimum_rest })
-  bench.memory.bytes[..2048].copy_from(earlier_memory)
+  @put_in(edit bench)
   bench.outage(0s)
   bench
+}
+
+fn EarlierMemory.expect_after_outage(self, edit bench: Bench) {
+  bench.outage(1m)
+  expect bench.driver.calendar == @dates()
+  expect bench.driver.schedule == @schedule and bench.step().has_learned
 }
 
 fn checksum_of_writes_in_period(edit bench: Bench) -> u32 {
@@ -50,7 +73,8 @@ test "it gives the same dates and writes, and no marks, and marking the period c
     (119 * week + 40h, 12m, 0x75da_5650),
   )
 
-  var bench = started_at(first_start + after, minimum_rest), calendar = earlier_dates()
+  var bench = without_marks.started_at(first_start + after, minimum_rest)
+  var calendar = without_marks.dates()
   expect bench.driver.calendar == calendar and calendar.marks().is_empty()
   if each(false, true) {
     calendar.mark(calendar.current_or_next(bench.now) else panic("it's in a period"), 3)
@@ -61,9 +85,9 @@ test "it gives the same dates and writes, and no marks, and marking the period c
 }
 
 test "its first save of dates and marks can be cut short at any byte, even with one good copy" {
-  var first = started_at(first_start)
+  var first = without_marks.started_at(first_start)
   first.memory.bytes[each(70, 1060)] ^= 1
-  before = earlier_dates()
+  before = without_marks.dates()
   var after = calendar_of([first_sabbath])
   after.mark(Period(first_start, first_start + 25h), 3)
   for cut in 0..2 * 1255 {
@@ -72,12 +96,12 @@ test "its first save of dates and marks can be cut short at any byte, even with 
     expect bench.set_calendar(after) fails NotSaved {}
     bench.outage(0s)
     expect bench.driver.calendar == if cut < 1255 { before } else { after }
-    expect bench.driver.schedule == earlier_schedule
+    expect bench.driver.schedule == without_marks.schedule
   }
 }
 
 test "once that's finished, the earlier dates can't come back" {
-  var bench = started_at(first_start)
+  var bench = without_marks.started_at(first_start)
   bench.set_calendar(Calendar())
   for address in [2820, 70] { bench.memory.bytes[address] ^= 1 }
   bench.outage(0s)
@@ -85,12 +109,38 @@ test "once that's finished, the earlier dates can't come back" {
 }
 
 test "its history still counts, so the first stretch that's learned gives a schedule that heeds marks" {
-  var bench = started_at(first_start + week - 5h)
+  var bench = without_marks.started_at(first_start + week - 5h)
   bench.refrigerator.kitchen = 33.0
   (start, end) = (first_start + week, first_start + week + 73h)
   mark(edit bench, start, end, 0)
   _ = live_until(edit bench, bench.now + 3h, every_ten_minutes)
-  expect bench.driver.schedule == earlier_schedule
+  expect bench.driver.schedule == without_marks.schedule
   _ = live_until(edit bench, start, every_ten_minutes)
   expect_within(live_until(edit bench, end, kept_shut).food, 1.0, 5.0)
+}
+
+test "a memory with no history in it gives the same schedule and dates" {
+  var bench = Bench(first_start - 72h)
+  without_history.put_in(edit bench)
+  without_history.expect_after_outage(edit bench)
+}
+
+test "and keeps them if its first save is cut short, even with only one good copy" {
+  var bench = Bench(first_start - 72h)
+  without_history.put_in(edit bench)
+  bench.memory.bytes[each(1, 33)] ^= 1
+  bench.outage(1m)
+  bench.memory.fails_at = each(0..=2 * 41)
+  _ = live_until(edit bench, bench.now + 3h + 1m, at_meals)
+  expect bench.memory.bytes_written > 0
+  without_history.expect_after_outage(edit bench)
+}
+
+test "a schedule that couldn't be read at one start isn't wiped by saving the history" {
+  var bench = plugged_in(first_start - 72h, [])
+  without_history.put_in(edit bench)
+  statuses = live_until(edit bench, bench.now + 4h, at_meals).statuses
+  expect not statuses.any(status => status.has_learned)
+  expect bench.memory.bytes[2048..].any(byte => byte != 0xff)
+  without_history.expect_after_outage(edit bench)
 }

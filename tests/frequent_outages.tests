@@ -1,11 +1,9 @@
 // The power blinks too often for two days of learning to fit between outages.
 
-import ../bench { Bench }
-import ../sabbath { Period, Schedule, lead_time }
+import ../sabbath { Period, lead_time }
 import ./helpers {
   Cuts, FoodRange, Kitchen, at_meals, calendar_of, expect_within, first_holiday, first_start,
-  holiday_from, left_open, live_through, live_until, live_with_cuts, plugged_in, sabbath_from, tick,
-  week,
+  holiday_from, left_open, live_through, live_until, live_with_cuts, plugged_in, tick, week,
 }
 
 test "with an outage every day, it learns to suit a cool kitchen or a hot one" {
@@ -105,53 +103,6 @@ test "learning saves at most once in three hours, and only in ordinary mode" (ev
       saved_at = now
     }
   }
-}
-
-// Written by a driver that saved no history, after three days in a 30 °C kitchen.
-const earlier_memory: [u8] = embed "golden/memory-without-history.bin"
-
-const earlier_schedule = Schedule {
-  compressor_seconds: 893,
-  damper_seconds: 696,
-  defrost_seconds: 531,
-}
-
-fn put_in_earlier_memory(edit bench: Bench) {
-  bench.memory.bytes[..2048].copy_from(earlier_memory)
-  bench.memory.bytes[2048..].fill(0xff)
-}
-
-fn expect_earlier_schedule_and_dates(edit bench: Bench) {
-  bench.outage(1m)
-  starts = List.filled_by(120, index => first_start + index * week)
-  expect bench.driver.calendar == calendar_of(starts.map(sabbath_from))
-  expect bench.driver.schedule == earlier_schedule and bench.step().has_learned
-}
-
-test "a memory with no history in it gives the same schedule and dates" {
-  var bench = Bench(first_start - 72h)
-  put_in_earlier_memory(edit bench)
-  expect_earlier_schedule_and_dates(edit bench)
-}
-
-test "and keeps them if its first save is cut short, even with only one good copy" {
-  var bench = Bench(first_start - 72h)
-  put_in_earlier_memory(edit bench)
-  bench.memory.bytes[each(1, 33)] ^= 1
-  bench.outage(1m)
-  bench.memory.fails_at = each(0..=2 * 41)
-  _ = live_until(edit bench, bench.now + 3h + 1m, at_meals)
-  expect bench.memory.bytes_written > 0
-  expect_earlier_schedule_and_dates(edit bench)
-}
-
-test "a schedule that couldn't be read at one start isn't wiped by saving the history" {
-  var bench = plugged_in(first_start - 72h, [])
-  put_in_earlier_memory(edit bench)
-  statuses = live_until(edit bench, bench.now + 4h, at_meals).statuses
-  expect not statuses.any(status => status.has_learned)
-  expect bench.memory.bytes[2048..].any(byte => byte != 0xff)
-  expect_earlier_schedule_and_dates(edit bench)
 }
 
 // The tests below record where rule 6 in NOTES.md isn't met, so that it can't get worse unnoticed.
