@@ -3,8 +3,8 @@
 
 import ../sabbath { Settings }
 import ./helpers {
-  FoodRange, Habit, Kitchen, at_meals, first_holiday, first_start, holiday_from, left_open,
-  live_through, live_until, plugged_in,
+  FoodRange, Habit, at_meals, first_holiday, first_start, holiday_from, live_through, live_until,
+  plugged_in,
 }
 
 // Tries cold, usual and hot kitchens, periods that start round the clock, and three or seven days
@@ -42,57 +42,6 @@ test "a compressor that needs a long rest lets it get a degree warmer" {
   expect food_range(:at_meals, :at_meals, minimum_rest: 15m) == (1.5, 5.5)
 }
 
-// A family that opens the door at meals has it learn for `history`, and leaves it ajar just once,
-// `after` it's plugged in.
-fn food_after_ajar(
-  kitchen: F64,
-  hour: Int,
-  history: Duration,
-  after: Duration,
-  length: Duration,
-) -> FoodRange {
-  start = first_start + hour * 61m
-  var bench = plugged_in(start - history, [holiday_from(start)], kitchen)
-  opens = bench.now + after
-  _ = live_until(edit bench, opens, at_meals)
-  _ = live_until(edit bench, opens + length, left_open)
-  live_through(edit bench, holiday_from(start), at_meals).food
-}
-
-test "a door that was once left ajar doesn't freeze the milk in the next period" {
-  expect food_after_ajar(33.0, hour: 5, history: 59h, after: 886m, length: 59m).coldest >= 1.0
-  expect food_after_ajar(32.0, hour: 6, history: 59h, after: 932m, length: 30m).coldest >= 1.0
-}
-
-type Hour = Int where 0 <= it < 24
-type AjarMinutes = Int where 1 <= it <= 60
-
-// From just enough to learn from, with the door ajar, to the whole week that's remembered.
-type HistoryHours = Int where 58 <= it <= 168
-
-test "nor does any one opening of up to an hour, whenever it was" (
-  kitchen: Kitchen,
-  hour: Hour,
-  hours: HistoryHours,
-  when: u8,
-  minutes: AjarMinutes,
-) {
-  set_time_limit(120s)
-  length = minutes * 1m
-  for history in [58h, hours * 1h] {
-    after = (history - 10m - length) * Int(when) / 255
-    expect food_after_ajar(F64(kitchen), hour, history, after, length).coldest >= 0.5
-  }
-}
-
-test "nor do two or four hours, once the extra defrosts have cleared the ice" {
-  (hour, history, after, length, coldest) =
-    each((0, 58h, 604m, 2h, 2.0), (19, 60h, 715m, 4h, 2.0), (0, 168h, 144h, 4h, 2.5))
-
-  food = food_after_ajar(33.0, hour, history, after, length)
-  expect food.to_half_degrees() == (coldest, 4.0)
-}
-
 // The tests below record where rule 6 in NOTES.md isn't met, so that it can't get worse unnoticed.
 
 test "a door that's kept shut in a period that isn't marked leaves food too cold" {
@@ -104,18 +53,6 @@ test "a door that's kept shut in a period that isn't marked leaves food too cold
 test "a door that's busier in a period that isn't marked leaves food too warm" {
   set_time_limit(120s)
   expect food_range(:at_meals, :every_ten_minutes) == (2.5, 10.5)
-}
-
-test "a door that was open for hours does harm if there's no time to clear the ice, or to learn" {
-  (kitchen, hour, history, after, length, coldest, warmest) = each(
-    (22.0, 0, 168h, 150h, 8h, 3.5, 12.0),
-    (33.0, 0, 168h, 150h, 8h, 3.0, 21.0),
-    (33.0, 0, 168h, 102h, 18h, 3.5, 11.0),
-    (33.0, 8, 63h, 12h, 12h, -2.5, 4.0),
-  )
-
-  food = food_after_ajar(kitchen, hour, history, after, length)
-  expect food.to_half_degrees() == (coldest, warmest)
 }
 
 test "until a schedule is learned, the default one suits only a usual kitchen" {

@@ -1,20 +1,21 @@
-// A door that stands open for hours ices the coil, and extra defrosts clear it.
+// When extra defrosts are owed and taken: after a long opening, a period that ends too warm, or an
+// outage. open_door_and_food.tests and missed_defrosts.tests have what they do for the food.
 
 import ../bench { Bench }
 import ../board { Memory, Sensors, Temperatures }
-import ../sabbath { DoorUse, Period, Status }
+import ../sabbath { Period, Status }
 import ../storage
 import ./helpers {
-  Kitchen, at_meals, calendar_of, expect_within, first_holiday, first_start, heater_starts,
-  holiday_from, left_open, live_through, live_until, mark, plugged_in, run, tick, utc,
+  Habit, at_meals, calendar_of, first_holiday, first_sabbath, first_start, heater_starts, kept_shut,
+  left_open, live_until, next_two_sabbaths, plugged_in, run, tick, utc, week,
 }
 
 // A time in January 2027, such as "05T22:00".
 fn january(day_and_time: Str) -> Moment { utc("2027-01-{day_and_time}:00") }
 
 // Plugs it in 14 days before the period, and returns it as the door is about to shut.
-fn after_opening(opens: Moment, shuts: Moment, start: Moment, end: Moment) -> Bench {
-  var bench = plugged_in(start - 14 * 24h, [Period(start, end)])
+fn after_opening(opens: Moment, shuts: Moment, period: Period) -> Bench {
+  var bench = plugged_in(period.start() - 14 * 24h, [period])
   _ = live_until(edit bench, opens, at_meals)
   _ = live_until(edit bench, shuts, left_open)
   bench
@@ -31,13 +32,10 @@ fn extra_starts_until(edit bench: Bench, end: Moment) -> List<Moment> {
   extra_starts(from, live_until(edit bench, end, at_meals).statuses)
 }
 
-test "a door that's open all night is owed eight defrosts, and the period's food stays fresh" {
+test "a door that's open all night is owed eight defrosts" {
   earlier = each(0h, 48h)
   shuts = january("06T06:10") - earlier
-  var bench = after_opening(january("05T22:00") - earlier, shuts, first_start, first_start + 73h)
-  var twin = copy bench
-  expect_within(live_through(edit twin, first_holiday, at_meals).food, 1.0, 5.5)
-
+  var bench = after_opening(january("05T22:00") - earlier, shuts, first_holiday)
   due = [
     "06T07:30", "06T09:30", "06T13:30", "06T15:30", "06T17:30", "06T19:30", "06T21:30", "07T01:30",
   ]
@@ -48,7 +46,7 @@ test "a door that's open all night is owed eight defrosts, and the period's food
 test "an opening has to be over an hour" {
   (length, count) = each((59m, 0), (1h, 0), (1h + tick, 1), (2h - tick, 1), (2h, 2), (20h, 12))
   shuts = january("06T06:10")
-  var bench = after_opening(shuts - length, shuts, first_start, first_start + 73h)
+  var bench = after_opening(shuts - length, shuts, first_holiday)
   expect extra_starts_until(edit bench, first_holiday.end()).size == count
 
   // Twelve don't clear the ice from 20 hours, so that period ends too warm.
@@ -74,7 +72,7 @@ test "openings add up, less a tenth of the time between them" {
 test "the freeze stops an extra defrost, and the rest wait until the period ends" {
   (start, freeze, end) = (january("08T15:50"), january("08T15:40"), january("09T17:00"))
   shuts = january("08T15:10")
-  var bench = after_opening(january("08T11:00"), shuts, start, end)
+  var bench = after_opening(january("08T11:00"), shuts, Period(start, end))
   expect extra_starts_until(edit bench, freeze) == [january("08T15:30")]
     and bench.refrigerator.outputs.heater
 
@@ -94,7 +92,51 @@ test "the freeze stops an extra defrost, and the rest wait until the period ends
   expect starts.size == count and starts[..3] == due.map(time => january(time))
 }
 
-// The ticket's rule, a minute at a time.
+test "12 defrosts are owed if a period leaves the fridge over 5 °C too warm, or the freezer over 11" {
+  (fridge, freezer, count) = each((8.0, -7.0, 0), (8.1, -18.0, 12), (3.0, -6.9, 12))
+  var bench = plugged_in(first_start, [Period(first_start, first_start + 1h)])
+  _ = run(edit bench, 1h)
+
+  // It goes by the first reading that it gets.
+  bench.refrigerator.has_thermometers = false
+  _ = run(edit bench, each(0m, 30m))
+  bench.refrigerator.has_thermometers = true
+  bench.refrigerator.air = Temperatures { fridge, freezer }
+  days = live_until(edit bench, first_start + 72h, kept_shut)
+  expect days.extra_heating.seconds().ceil_div(20 * 60) == count
+}
+
+test "if the door is never left open, the heater runs only in the regular defrosts" {
+  set_time_limit(120s)
+  periods = [each(first_sabbath, first_holiday)] + next_two_sabbaths
+  var bench = plugged_in(first_start - week, periods, kitchen: each(22.0, 33.0))
+  habit = each(Habit.at_meals, :every_ten_minutes)
+  weeks = live_until(edit bench, first_start + 3 * week, now => habit.is_door_open(now), 1s)
+  expect weeks.extra_heating == 0s
+}
+
+test "nor whenever the period ends, even just after a defrost or a meal" {
+  set_time_limit(120s)
+  end = first_start + 25h + each(0..24 * 12) * 5m
+  var bench = plugged_in(first_start - 72h, [Period(first_start, end)], kitchen: 33.0)
+  habit = each(Habit.at_meals, :every_ten_minutes)
+  expect live_until(edit bench, end + 4h, now => habit.is_door_open(now)).extra_heating == 0s
+}
+
+test "one defrost is owed if the power comes back within four hours of a regular one's start" {
+  (back_at, count) =
+    each(("11:29:50", 0), ("11:30:00", 1), ("15:29:50", 1), ("15:30:00", 0), ("23:50:00", 1))
+  back = utc("2027-01-08T{back_at}")
+  var used = plugged_in(back - 24h, []), new = plugged_in(back, [])
+  _ = live_until(edit used, back - 1m, kept_shut)
+  used.outage(1m)
+  heating = live_until(edit used, back + 48h, kept_shut).extra_heating
+  expect heating.seconds().ceil_div(20 * 60) == count
+  expect live_until(edit new, back + 48h, kept_shut).extra_heating == 0s
+}
+
+// NOTES.md's rules for the extra defrosts, a minute at a time. This is a plain model to check
+// frost.stet against, so it shares nothing with that code.
 data Ledger {
   a_regular_defrost: Moment = january("01T11:30"),
   open_seconds: Int = 0,
@@ -196,32 +238,4 @@ fn expect_heater_for_a_minute(edit bench: Bench, ledger: Ledger) {
       expect not outputs.heater
     }
   }
-}
-
-type OpenMinutes = Int where 61 <= it <= 12 * 60
-type HoursBefore = Int where 36 <= it <= 7 * 24
-
-test "a door that was open for up to 12 hours, and shut 36 hours before, doesn't harm the food" (
-  kitchen: Kitchen,
-  minutes: OpenMinutes,
-  hours_before: HoursBefore,
-  later: u8,
-  outage_after: u8?,
-  door_use: DoorUse,
-) {
-  set_time_limit(120s)
-  start = first_start + Int(later) * 7m
-  opens = start - hours_before * 1h - minutes * 1m
-  var bench = plugged_in(opens - 48h, [holiday_from(start)], kitchen: F64(kitchen))
-
-  // After an outage, the schedule comes from the saved history.
-  if outage_after is some(steps) {
-    _ = live_until(edit bench, bench.now + Int(steps) * 11m, at_meals)
-    bench.outage(1m)
-  }
-
-  _ = live_until(edit bench, opens, at_meals)
-  mark(edit bench, bench.now, bench.now + minutes * 1m, door_use)
-  _ = live_until(edit bench, bench.now + minutes * 1m, left_open)
-  expect_within(live_through(edit bench, holiday_from(start), at_meals).food, 1.0, 5.5)
 }

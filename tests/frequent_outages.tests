@@ -3,7 +3,7 @@
 import ../sabbath { Period, lead_time }
 import ./helpers {
   Cuts, FoodRange, Kitchen, at_meals, calendar_of, expect_within, first_holiday, first_start,
-  holiday_from, left_open, live_through, live_until, live_with_cuts, plugged_in, tick, week,
+  holiday_from, live_through, live_until, live_with_cuts, plugged_in, tick, week,
 }
 
 test "with an outage every day, it learns to suit a cool kitchen or a hot one" {
@@ -126,14 +126,4 @@ test "outages that are long and twice a day skew what's learned, though closer b
   set_time_limit(120s)
   expect food_after_outages(gap: 6h, length: 1m).to_half_degrees() == (2.0, 4.5)
   expect food_after_outages(gap: 12h, length: 1h).to_half_degrees() == (1.5, 4.5)
-}
-
-test "an outage forgets the defrosts that are owed, so the ice stays and is learned as a habit" {
-  (shut_for, coldest, warmest) = each((60h, 5.5, 14.0), (108h, -12.0, 3.5))
-  var bench = plugged_in(first_start - 14 * 24h, [first_holiday], kitchen: 33.0)
-  _ = live_until(edit bench, first_start - shut_for - 8h, at_meals)
-  _ = live_until(edit bench, first_start - shut_for, left_open)
-  bench.outage(1m)
-  food = live_through(edit bench, first_holiday, at_meals).food
-  expect food.to_half_degrees() == (coldest, warmest)
 }

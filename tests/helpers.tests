@@ -19,6 +19,11 @@ pub const first_start = utc("2027-01-08T16:27:00")
 pub const first_sabbath = sabbath_from(first_start)
 pub const first_holiday = holiday_from(first_start)
 
+pub const next_two_sabbaths: List<Period> = [
+  sabbath_from(first_start + week),
+  sabbath_from(first_start + 2 * week),
+]
+
 pub fn sabbath_from(start: Moment) -> Period { Period(start, start + 25h) }
 
 pub fn holiday_from(start: Moment) -> Period { Period(start, start + 73h) }

@@ -1,8 +1,8 @@
 // The power is cut at the same times each day, which may be when the regular defrosts are due.
 
 import ./helpers {
-  Cuts, Kitchen, at_meals, expect_within, first_holiday, first_sabbath, first_start, kept_shut,
-  live_through, live_until, live_with_cuts, plugged_in, tick, utc, week,
+  Cuts, Kitchen, at_meals, expect_within, first_holiday, first_sabbath, first_start, live_through,
+  live_until, live_with_cuts, plugged_in, tick, utc, week,
 }
 
 test "weeks of cuts that cover both regular defrosts don't harm the food" {
@@ -15,18 +15,6 @@ test "weeks of cuts that cover both regular defrosts don't harm the food" {
   period = live_through(edit bench, first_sabbath, at_meals, 1s)
   expect_within(period.food, 0.5, 6.0)
   expect period.warmest_freezer < -10.0
-}
-
-test "one defrost is owed if the power comes back within four hours of a regular one's start" {
-  (back_at, count) =
-    each(("11:29:50", 0), ("11:30:00", 1), ("15:29:50", 1), ("15:30:00", 0), ("23:50:00", 1))
-  back = utc("2027-01-08T{back_at}")
-  var used = plugged_in(back - 24h, []), new = plugged_in(back, [])
-  _ = live_until(edit used, back - 1m, kept_shut)
-  used.outage(1m)
-  heating = live_until(edit used, back + 48h, kept_shut).extra_heating
-  expect heating.seconds().ceil_div(20 * 60) == count
-  expect live_until(edit new, back + 48h, kept_shut).extra_heating == 0s
 }
 
 type MinutesIntoRound = Int where 0 <= it < 12 * 60
