@@ -21,7 +21,7 @@ test "the mark added last holds, 1 clears, and marks that touch with the same us
   expect calendar.marks() == [Mark { stretch: hours(10, 20), door_use: 3 }]
 }
 
-test "any other use is refused" {
+test "a use other than 0 to 3 is refused" {
   var calendar = Calendar()
   expect calendar.mark(hours(10, 20), each(4, -1, 256)) fails :no_such_use
   expect calendar == Calendar()

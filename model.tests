@@ -24,7 +24,7 @@ test "a plan supplies the cooling that was used, and makes up for the defrost cy
   expect model.plan()?.compressor_seconds == 12 * 60
 }
 
-test "a stretch is left out if ticks were over a minute apart, or a reading was missed" {
+test "a window is left out if ticks were over a minute apart, or a reading was missed" {
   var model = started()
   model.watch(48h - 1m)
   expect model.plan() is none
@@ -34,7 +34,7 @@ test "a stretch is left out if ticks were over a minute apart, or a reading was 
   expect model.observe(idle, elapsed) == is_kept and (model.plan() is not none) == is_kept
 }
 
-test "a stretch is left out if the door was open for over 30 minutes" {
+test "a window is left out if the door was open for over 30 minutes" {
   var model = started()
   door_minutes = each(10, 11)
   model.watch(45h)
@@ -50,7 +50,7 @@ test "an opening of over five minutes leaves out a day, unless they're all like 
   expect model.plan() is some(plan) and (plan.compressor_seconds == 12 * 60) == is_left_out
 }
 
-test "learning goes on after that day" {
+test "learning goes on after the day that a long opening leaves out" {
   var model = started()
   model.watch(3h, door_minutes: 6)
   model.watch(21h, cooling_minutes: 46)
@@ -75,7 +75,7 @@ fn Model.after_outage(self) -> Model {
   model
 }
 
-test "the time on both sides of an outage counts, and the first three stretches after it are longer" {
+test "the time on both sides of an outage counts, and the first three windows after it are longer" {
   var model = started()
   model.watch(36h, cooling_minutes: 23)
   model = model.after_outage()
@@ -142,7 +142,7 @@ test "a cost that's far from the rule of thumb is measured, but isn't planned fo
   expect (Int(plan.door.damper_seconds) - Int(plan.damper_seconds) / 6).abs() <= 2
 }
 
-test "it keeps that through an outage, and gets there with one every day" {
+test "the door's cost is kept through an outage, and is learned even with one every day" {
   var model = started()
   for _ in 0..28 {
     model.watch_days(1, door_seconds: 60)
@@ -159,7 +159,7 @@ test "with too little of the door to tell, it keeps to the rule of thumb" {
   expect (model.history.habit.cost == DoorCost { compressor: 150, damper: 400 }) == not is_enough
 }
 
-test "nor is a cost measured until it has watched for 21 hours with no break" {
+test "the door's cost isn't measured until it has watched for 21 hours with no break" {
   var model = started()
   for _ in 0..7 {
     model.watch(10h)

@@ -57,7 +57,7 @@ test "two homes are compared from the freeze until the period ends, with or with
   expect ticks.map(tick => tick.is_frozen) == [false, false, true, true, false]
 }
 
-test "and they still are once their saved histories differ" {
+test "two homes are still compared once their saved histories differ" {
   var first = chip_with(calendar_on_day(1))
   first.writes_left = 2
   var second = copy first

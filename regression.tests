@@ -17,7 +17,7 @@ fn Regression.add_samples<n>(edit self, truth: [F64; n], weight: F64, seed: Int)
   }
 }
 
-test "it recovers a linear function" (a: i8, b: i8, c: i8, seed: Int) {
+test "a regression recovers a linear function" (a: i8, b: i8, c: i8, seed: Int) {
   truth = [F64(a), F64(b), F64(c)]
   var fit = Regression<3>()
   fit.add_samples(truth, 1.0, seed)

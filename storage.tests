@@ -193,7 +193,7 @@ test "nonsense with a good checksum is refused" {
   }
 }
 
-test "so are too many marks, an empty one, and a use of 4" {
+test "a record with too many marks, an empty one or a use of 4 is refused" {
   var record = encode_calendar(weekly(0, max_marks))
   match each("too many", "empty", "use") {
     "too many" => record[marks_at] += 1
@@ -204,14 +204,14 @@ test "so are too many marks, an empty one, and a use of 4" {
   expect decode_calendar(record) is none
 }
 
-test "so is a defrost that's too long, or a door's part that's more than the whole" {
+test "a record is refused if its defrost is too long, or its door's part is more than the whole" {
   var record = encode_schedule(schedule_number(0))
   (at, seconds) = each((5, 20 * 60 + 1), (7, 701), (9, 201), (11, 901))
   record.store_le16(at, u16(seconds))
   expect decode_schedule(record) is none
 }
 
-test "and a history with more windows than its days hold" {
+test "a history with more windows than its days hold is refused" {
   var record = encode_history(History {})
   record[1] = 48
   expect decode_history(record) is none

@@ -33,7 +33,7 @@ fn switches_before(edit bench: Bench, clock: Str) -> List<Text> {
 
 type Day = usual | failed_thermometer | marked_away
 
-test "it sounds from two minutes after the door is found open until it's found shut" {
+test "the buzzer sounds from two minutes after the door is found open until it's found shut" {
   var bench = opened_at_noon()
   match each(Day.all) {
     :usual => {}
@@ -50,7 +50,7 @@ test "it sounds from two minutes after the door is found open until it's found s
   }
 }
 
-test "each opening counts from nothing" {
+test "the buzzer's delay starts again with each opening" {
   var bench = opened_at_noon()
   expect switches_before(edit bench, "12:01:50") == []
   bench.refrigerator.is_open = false
@@ -59,7 +59,7 @@ test "each opening counts from nothing" {
   expect switches_before(edit bench, "12:10:00") == ["on at 12:03:51"]
 }
 
-test "the delay may be from 30 seconds to 30 minutes, or none" {
+test "the buzzer's delay may be from 30 seconds to 30 minutes, or none" {
   var shortest = opened_at_noon(Settings { buzzer_delay: 30s })
   var longest = opened_at_noon(Settings { buzzer_delay: 30m })
   var silent = opened_at_noon(Settings { buzzer_delay: none })
@@ -68,11 +68,11 @@ test "the delay may be from 30 seconds to 30 minutes, or none" {
   expect switches_before(edit silent, "15:00:01") == []
 }
 
-test "any other delay is refused" {
+test "a buzzer delay under 30 seconds or over 30 minutes is refused" {
   expect BuzzerDelay.of(each(-2m, 0s, 29s, 30s - 1us, 30m + 1us, 30m + 1s)) is none
 }
 
-test "an outage forgets the opening" {
+test "the buzzer's delay starts again after an outage" {
   var bench = opened_at_noon()
   expect switches_before(edit bench, "12:03:00") == ["on at 12:02:00"]
   bench.outage(1m)
@@ -80,7 +80,7 @@ test "an outage forgets the opening" {
   expect switches_before(edit bench, "12:10:00") == ["on at 12:06:00"]
 }
 
-test "setting the clock doesn't move the delay" {
+test "setting the clock doesn't move the buzzer's delay" {
   (change, expected) = each((1h, "on at 13:02:00"), (-1h, "on at 11:02:00"))
   var bench = opened_at_noon()
   expect switches_before(edit bench, "12:01:00") == []
@@ -88,21 +88,21 @@ test "setting the clock doesn't move the delay" {
   expect switches_before(edit bench, "13:10:00") == [expected]
 }
 
-test "an uptime counter that wraps costs the delay only that tick" {
+test "an uptime counter that wraps costs the buzzer's delay only that tick" {
   var bench = opened_at_noon()
   expect switches_before(edit bench, "12:01:00") == []
   bench.uptime = 0s
   expect switches_before(edit bench, "12:10:00") == ["on at 12:02:01"]
 }
 
-test "it stops at the freeze, and waits the whole delay after the period" {
+test "the buzzer stops at the freeze, and waits the whole delay after the period" {
   var bench = opened_at_noon()
   bench.set_calendar(calendar_of([Period(at("12:15:00"), at("13:00:00"))]))
   expect switches_before(edit bench, "13:10:00")
     == ["on at 12:02:00", "off at 12:05:00", "on at 13:02:00"]
 }
 
-test "it's silent while the time is lost, and then the delay starts again" {
+test "the buzzer is silent while the time is lost, and then its delay starts again" {
   var bench = opened_at_noon()
   expect switches_before(edit bench, "12:03:00") == ["on at 12:02:00"]
   bench.is_clock_set = false
@@ -111,7 +111,7 @@ test "it's silent while the time is lost, and then the delay starts again" {
   expect switches_before(edit bench, "12:10:00") == ["on at 12:05:01"]
 }
 
-test "it's silent until there's a calendar" {
+test "the buzzer is silent until there's a calendar" {
   var bench = Bench(at("12:00:00"), Refrigerator { is_open: true })
   expect switches_before(edit bench, "12:10:00") == []
   bench.set_calendar(Calendar())
@@ -151,7 +151,7 @@ test "shutting the door ends a hush" {
   expect switches_before(edit bench, "12:30:00") == ["on at 12:07:00"]
 }
 
-test "and so does shutting it for just the hush's first tick" {
+test "shutting the door for just a hush's first tick ends the hush" {
   var bench = hushed_at_three_past()
   bench.refrigerator.is_open = false
   expect switches_before(edit bench, "12:03:02") == ["off at 12:03:01"]

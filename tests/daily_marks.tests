@@ -39,7 +39,7 @@ test "marking the nights as away doesn't harm the next period's food" {
 type HalfHours = Int where 0 <= it < 48
 type HalfHoursAway = Int where 1 <= it <= 32
 
-test "marking any other hours, for up to 16 a day, costs at most half a degree more" (
+test "marking any hours as away, for up to 16 a day, leaves food between 0.5 and 6 °C" (
   kitchen: Kitchen,
   habit: Habit,
   leaves: HalfHours,
@@ -50,7 +50,7 @@ test "marking any other hours, for up to 16 a day, costs at most half a degree m
 }
 
 // A busy door in a warm kitchen is the hardest, and drawn hours seldom hit the worst.
-test "with a busy door, it doesn't matter when the nights begin and end" {
+test "with a busy door, food stays fresh whenever the marked nights begin and end" {
   set_time_limit(120s)
   (leaves, length) = (21h + each(0..8) * 30m, 5h + each(0..8) * 30m)
   food = food_after_marks(each(28.0, 33.0), :every_ten_minutes, leaves, length, tick)

@@ -32,12 +32,12 @@ test "with ten minutes of door a day or less, used as usual, food stays between 
   expect food_range(:every_half_hour, :every_half_hour) == (2.0, 4.5)
 }
 
-test "with a busy door, it stays between 2 and 5 °C" {
+test "with a busy door, used as usual, food stays between 2 and 5 °C" {
   set_time_limit(120s)
   expect food_range(:every_ten_minutes, :every_ten_minutes) == (2.0, 5.0)
 }
 
-test "a compressor that needs a long rest lets it get a degree warmer" {
+test "with a compressor that needs a long rest, food stays between 1.5 and 5.5 °C" {
   set_time_limit(120s)
   expect food_range(:at_meals, :at_meals, minimum_rest: 15m) == (1.5, 5.5)
 }

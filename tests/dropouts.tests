@@ -36,18 +36,18 @@ test "food stays cold if the clock or a thermometer comes and goes" {
   expect warmest_food(after_learning(22.0, minimum_rest), each(Input.all), good, bad) < 5.0
 }
 
-// From one tick to over six hours, with short stretches as likely as long ones.
-data Stretch { count: Count, doublings: Doublings }
+// From one tick to over six hours, with short spells as likely as long ones.
+data Spell { count: Count, doublings: Doublings }
 type Count = Int where 1 <= it <= 40
 type Doublings = Int where 0 <= it <= 6
 
-fn Stretch.ticks(self) -> Int { @count << @doublings }
+fn Spell.ticks(self) -> Int { @count << @doublings }
 
 // The margin is the thermostat's band, since that may stop the cooling at either end of it.
-test "in any rhythm, that's at most 2 °C worse than an input that always works or never does" (
+test "an input that comes and goes is at most 2 °C worse than one that always or never works" (
   input: Input,
-  good: Stretch,
-  bad: Stretch,
+  good: Spell,
+  bad: Spell,
   kitchen: Kitchen,
   rest_minutes: RestMinutes,
 ) {

@@ -65,7 +65,7 @@ fn checksum_of_writes_in_period(edit bench: Bench) -> u32 {
 }
 
 // The checksums are from that driver. With the longer rests, it saved up its pauses.
-test "it gives the same dates and writes, and no marks, and marking the period changes no write" {
+test "a memory from before marks gives the same dates and writes, even if the period is marked" {
   (after, minimum_rest, checksum) = each(
     (0h, 5m, 0xaa41_04cd),
     (29h + 11m, 5m, 0x2154_9914),
@@ -84,7 +84,7 @@ test "it gives the same dates and writes, and no marks, and marking the period c
   expect Int(checksum_of_writes_in_period(edit bench)) == checksum
 }
 
-test "its first save of dates and marks can be cut short at any byte, even with one good copy" {
+test "the first dates saved over an earlier memory can be cut at any byte, with one good copy" {
   var first = without_marks.started_at(first_start)
   first.memory.bytes[each(70, 1060)] ^= 1
   before = without_marks.dates()
@@ -100,7 +100,7 @@ test "its first save of dates and marks can be cut short at any byte, even with 
   }
 }
 
-test "once that's finished, the earlier dates can't come back" {
+test "once new dates are saved, an earlier memory's can't come back" {
   var bench = without_marks.started_at(first_start)
   bench.set_calendar(Calendar())
   for address in [2820, 70] { bench.memory.bytes[address] ^= 1 }
@@ -108,7 +108,7 @@ test "once that's finished, the earlier dates can't come back" {
   expect bench.driver.calendar is none
 }
 
-test "its history still counts, so the first stretch that's learned gives a schedule that heeds marks" {
+test "an earlier memory's history counts, so one more window gives a schedule that heeds marks" {
   var bench = without_marks.started_at(first_start + week - 5h)
   bench.refrigerator.kitchen = 33.0
   (start, end) = (first_start + week, first_start + week + 73h)
@@ -125,7 +125,7 @@ test "a memory with no history in it gives the same schedule and dates" {
   without_history.expect_after_outage(edit bench)
 }
 
-test "and keeps them if its first save is cut short, even with only one good copy" {
+test "a memory with no history survives a cut in its first save, even with one good copy" {
   var bench = Bench(first_start - 72h)
   without_history.put_in(edit bench)
   bench.memory.bytes[each(1, 33)] ^= 1

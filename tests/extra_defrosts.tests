@@ -43,7 +43,7 @@ test "a door that's open all night is owed eight defrosts" {
     == due.map(time => january(time) - earlier)
 }
 
-test "an opening has to be over an hour" {
+test "an opening has to be over an hour to be owed a defrost" {
   (length, count) = each((59m, 0), (1h, 0), (1h + tick, 1), (2h - tick, 1), (2h, 2), (20h, 12))
   shuts = january("06T06:10")
   var bench = after_opening(shuts - length, shuts, first_holiday)
@@ -54,7 +54,7 @@ test "an opening has to be over an hour" {
     == if length == 20h { 12 } else { 0 }
 }
 
-test "openings add up, less a tenth of the time between them" {
+test "openings add up toward a defrost, less a tenth of the time between them" {
   (open, shut, times, count) =
     each((35m, 100m, 2, 0), (35m, 99m, 2, 1), (55m, 5m, 8, 7), (90m, 10s, 2, 2), (1m, 10m, 200, 0))
   var bench = plugged_in(first_start, []), statuses = List<Status>()
@@ -115,7 +115,7 @@ test "if the door is never left open, the heater runs only in the regular defros
   expect weeks.extra_heating == 0s
 }
 
-test "nor whenever the period ends, even just after a defrost or a meal" {
+test "usual use is owed no extra defrost, even if the period ends just after a defrost or a meal" {
   set_time_limit(120s)
   end = first_start + 25h + each(0..24 * 12) * 5m
   var bench = plugged_in(first_start - 72h, [Period(first_start, end)], kitchen: 33.0)
@@ -176,17 +176,17 @@ fn Ledger.begin_minute(edit self, now: Moment, is_open: Bool?) {
 }
 
 type Change = nothing | period(u8) | clock_dropout(u8) | break_or_mend_thermometers | outage
-data Stretch { change: Change, is_open: Bool, minutes: u8, hours: Hours }
+data Spell { change: Change, is_open: Bool, minutes: u8, hours: Hours }
 type Hours = Int where 0 <= it <= 13
-type Stretches = List<Stretch> where it.size <= 10
+type Spells = List<Spell> where it.size <= 10
 
 test "whatever happens, each defrost that's owed comes when it's due, and no other does" (
-  stretches: Stretches,
+  spells: Spells,
 ) {
   set_time_limit(120s)
   var bench = plugged_in(first_start, []), ledger = Ledger {}, clock_back_at = first_start
-  for stretch in stretches + [Stretch { change: :nothing, is_open: false, minutes: 0, hours: 13 }] {
-    match stretch.change {
+  for spell in spells + [Spell { change: :nothing, is_open: false, minutes: 0, hours: 13 }] {
+    match spell.change {
       :nothing => {}
       :period(minutes) => {
         start = bench.now + Int(minutes) * 1m
@@ -201,8 +201,8 @@ test "whatever happens, each defrost that's owed comes when it's due, and no oth
       }
     }
 
-    bench.refrigerator.is_open = stretch.is_open
-    for _ in 0..stretch.hours * 60 + Int(stretch.minutes) {
+    bench.refrigerator.is_open = spell.is_open
+    for _ in 0..spell.hours * 60 + Int(spell.minutes) {
       bench.is_clock_set = bench.now >= clock_back_at
       if bench.uptime == 0s and not bench.is_clock_set {
         ledger.a_regular_defrost = bench.now + 3h + 30m
@@ -221,7 +221,7 @@ test "whatever happens, each defrost that's owed comes when it's due, and no oth
       reading = with Sensors = bench.refrigerator { Sensors.temperatures() }
       if is_ordinary and reading is some(air) { ledger.read_thermometers(air) }
 
-      ledger.begin_minute(bench.now, if is_ordinary { some(stretch.is_open) } else { none })
+      ledger.begin_minute(bench.now, if is_ordinary { some(spell.is_open) } else { none })
       expect_heater_for_a_minute(edit bench, ledger)
     }
   }

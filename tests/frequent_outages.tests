@@ -14,7 +14,7 @@ test "with an outage every day, it learns to suit a cool kitchen or a hot one" {
   expect_within(period.food, 1.0, 5.5)
 }
 
-test "and follows a change of season" {
+test "with an outage every day, it follows a change of season" {
   var bench = plugged_in(first_start - 21 * 24h, [first_holiday], kitchen: 12.0)
   _ = live_until(edit bench, bench.now + week, at_meals)
   bench.refrigerator.kitchen = 33.0
@@ -37,8 +37,8 @@ test "with any outages at least 12 hours apart, it learns in four days, and a se
   expect_to_learn(kitchen, next_kitchen, rhythm, first, later)
 }
 
-// It once took this change of season for the door's cost, and then had no stretch to correct it in.
-test "that holds if the season changes a day before the outages begin" {
+// It once took this change of season for the door's cost, and then had no window to correct it in.
+test "it follows a change of season that comes a day before frequent outages begin" {
   expect_to_learn(kitchen: 7, next_kitchen: 25, rhythm: [40], first: 173, later: 128)
 }
 
@@ -62,7 +62,7 @@ fn expect_to_learn(kitchen: Kitchen, next_kitchen: Kitchen, rhythm: Rhythm, firs
 }
 
 // These are the worst, since what an outage loses is always at the same time of day.
-test "that holds if they keep step with meals and defrosts, at any hour" {
+test "it learns through outages that keep step with meals and defrosts, at any hour" {
   set_time_limit(120s)
   var bench = plugged_in(first_start - each(4, 7) * 24h - lead_time, [first_holiday], kitchen: 33.0)
   cuts = Cuts { first: bench.now + each(0..48) * 30m, gaps: [each(12h, 24h)] }

@@ -83,7 +83,7 @@ test "marked time changes nothing that's been learned, however long it lasts" {
   _ = live_until(edit bench, bench.now + 40 * 24h, every_ten_minutes)
   expect bench.driver.schedule == before.driver.schedule and bench.memory == before.memory
 
-  // The next stretch adds to those from before the mark.
+  // The next window adds to those from before the mark.
   bench.refrigerator.kitchen = 22.0
   _ = live_until(edit bench, bench.now + 3h + tick, at_meals)
   (was, now) = (before.driver.schedule, bench.driver.schedule)
@@ -124,7 +124,7 @@ test "a trip of ten days isn't learned as a habit" {
   expect_within(live_through(edit bench, first_holiday, every_ten_minutes).food, 1.0, 5.5)
 }
 
-test "nor are days that are marked only while the family is awake" {
+test "days that are marked only while the family is awake aren't learned as a habit" {
   var bench =
     plugged_in(first_start - 27 * 24h - 16h - 27m, [first_holiday], kitchen: each(12.0, 22.0, 33.0))
   (door_use, habit) = each((0, Habit.kept_shut), (2, Habit.every_ten_minutes))
@@ -172,7 +172,7 @@ test "with the right mark, food stays fresh or nearly" {
   expect food_range(:every_half_hour, marked: 3, actual: 3) == (2.0, 4.5)
 }
 
-test "a wrong mark spoils or freezes it" {
+test "a wrong mark spoils or freezes the food" {
   set_time_limit(120s)
   expect food_range(:at_meals, marked: 0, actual: 1) == (2.5, 7.0)
   expect food_range(:every_ten_minutes, marked: 0, actual: 1) == (2.5, 12.0)

@@ -44,7 +44,7 @@ test "a learned schedule keeps food fresh for three days, in any kitchen" {
   expect_fresh_food_through_holiday(edit bench)
 }
 
-test "a compressor that needs a long rest keeps food fresh too" {
+test "a learned schedule keeps food fresh with a compressor that needs a long rest" {
   settings = Settings { minimum_rest: 15m }
   var bench = plugged_in(first_start - 3 * 24h, [first_holiday], kitchen: 33.0, settings: settings)
   expect_fresh_food_through_holiday(edit bench)
@@ -57,14 +57,14 @@ test "a warm start isn't learned as a habit" {
   expect_fresh_food_through_holiday(edit bench)
 }
 
-test "nor is Friday's hot soup" {
+test "Friday's hot soup isn't learned as a habit" {
   var bench = plugged_in(first_start - 49h, [first_holiday])
   open_at_random(edit bench, 41h)
   bench.refrigerator.food.fridge += 10.0
   expect_fresh_food_through_holiday(edit bench)
 }
 
-test "nor is a door left ajar, though its frost gets a longer defrost" {
+test "a door left ajar isn't learned as a habit, though its frost gets a longer defrost" {
   var bench = plugged_in(first_start - 4 * 24h, [first_holiday])
   open_at_random(edit bench, 72h)
   before = bench.driver.schedule

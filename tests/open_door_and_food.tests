@@ -42,7 +42,7 @@ type AjarMinutes = Int where 1 <= it <= 60
 // From just enough to learn from, with the door ajar, to the whole week that's remembered.
 type HistoryHours = Int where 58 <= it <= 168
 
-test "nor does any one opening of up to an hour, whenever it was" (
+test "no one opening of up to an hour freezes the milk, whenever it was" (
   kitchen: Kitchen,
   hour: Hour,
   hours: HistoryHours,
@@ -57,7 +57,7 @@ test "nor does any one opening of up to an hour, whenever it was" (
   }
 }
 
-test "nor do two or four hours, once the extra defrosts have cleared the ice" {
+test "an opening of two or four hours doesn't freeze the milk, once its ice is cleared" {
   (hour, history, after, length, coldest) =
     each((0, 58h, 604m, 2h, 2.0), (19, 60h, 715m, 4h, 2.0), (0, 168h, 144h, 4h, 2.5))
 
@@ -124,7 +124,7 @@ fn Bout.break_length(self) -> Duration {
   if @open_minutes > 5 { @shut_ticks * tick } else { min(@shut_ticks * tick, @open_minutes * 30s) }
 }
 
-test "however it's opened and shut for up to 12 hours, food is fresh 36 hours later or more" (
+test "however the door is used for up to 12 hours, food is fresh 36 hours later or more" (
   kitchen: Kitchen,
   rhythm: Rhythm,
   minutes: OpenMinutes,
@@ -138,7 +138,7 @@ test "however it's opened and shut for up to 12 hours, food is fresh 36 hours la
 }
 
 // These count toward the hours when the door is used, so the schedule's cooling moves toward them.
-test "six minutes an hour all day leave it a little colder" {
+test "a door that's open six minutes an hour all day leaves the food a little colder" {
   rhythm: Rhythm = [Bout { open_minutes: 6, shut_ticks: 320 }]
   food = food_after_cleaning(33, rhythm, minutes: 720, hours_before: 36, later: 74)
   expect food.to_half_degrees() == (0.5, 4.5)
@@ -184,7 +184,7 @@ test "a door that's open all Friday night doesn't harm the food in the next two 
   }
 }
 
-test "and changes no write until its own period ends" {
+test "a door that's open all Friday night changes no write until its period ends" {
   set_time_limit(120s)
   (first, open_for) = (each(first_sabbath, first_holiday), each(8h, 12h))
   var careful =

@@ -25,16 +25,16 @@ test "the lamp stays off between periods that adjoin, or nearly do" {
   expect bench.step().outputs.lamp
 }
 
-// Something that happens to both refrigerators, and then a stretch in which their doors may differ.
+// Something that happens to both refrigerators, and then a spell in which their doors may differ.
 type Event = nothing | outage(u16) | clock_lost | clock_set | new_dates(u8)
-data Stretch { event: Event, ticks: u8, is_open: [Bool; 2] }
-type Stretches = List<Stretch> where it.size <= 24
+data Spell { event: Event, ticks: u8, is_open: [Bool; 2] }
+type Spells = List<Spell> where it.size <= 24
 
 // Returns each write that the relays got.
-fn writes_through(edit bench: Bench, stretches: [Stretch], door: Size) -> List<Outputs> {
+fn writes_through(edit bench: Bench, spells: [Spell], door: Size) -> List<Outputs> {
   var writes = List<Outputs>()
-  for stretch in stretches {
-    match stretch.event {
+  for spell in spells {
+    match spell.event {
       :nothing => {}
       :outage(seconds) => bench.outage(Int(seconds) * 1s)
       :clock_lost => bench.is_clock_set = false
@@ -44,8 +44,8 @@ fn writes_through(edit bench: Bench, stretches: [Stretch], door: Size) -> List<O
       ]))
     }
 
-    bench.refrigerator.is_open = stretch.is_open[door]
-    for _ in 0..stretch.ticks {
+    bench.refrigerator.is_open = spell.is_open[door]
+    for _ in 0..spell.ticks {
       _ = bench.step(tick)
       writes.push(bench.refrigerator.outputs)
     }
@@ -54,12 +54,12 @@ fn writes_through(edit bench: Bench, stretches: [Stretch], door: Size) -> List<O
   writes
 }
 
-test "runs that differ only in the door make the same writes" (stretches: Stretches) {
+test "runs that differ only in the door make the same writes" (spells: Spells) {
   start = a_defrost - 2h - 3m  // So that most runs have a defrost in them.
   var first = plugged_in(start - 1h, [Period(start, start + 30 * 24h)])
   _ = run(edit first, 1h - lead_time)
   var second = copy first
-  expect writes_through(edit first, stretches, 0) == writes_through(edit second, stretches, 1)
+  expect writes_through(edit first, spells, 0) == writes_through(edit second, spells, 1)
   expect first.memory == second.memory
 }
 
@@ -91,7 +91,7 @@ test "a door that was open just before the freeze changes no later write, howeve
   expect_same_writes_each_second(edit homes, 1h)
 }
 
-test "nor does it when a period starts with no warning" {
+test "an open door changes no write in a period that starts with no warning" {
   now = first_start + each(0..30) * 1m
   var homes = warm_and_cold_homes(now, now + 24h, 15m)
   cause = each("new dates", "clock set", "clock lost and set")
@@ -112,7 +112,7 @@ test "nor does it when a period starts with no warning" {
   expect_same_writes_each_second(edit homes, 1h)
 }
 
-test "nor when the clock is lost just before the freeze" {
+test "an open door changes no write in a period if the clock is lost just before the freeze" {
   start = first_start + each(0..30) * 1m
   var homes = warm_and_cold_homes(start - lead_time - each(0s, 3m), start, 15m)
   for edit home in homes {

@@ -10,7 +10,7 @@ test "with a busy door and a week to learn, food stays between 1.5 and 5 °C" {
   expect_within(live_through(edit bench, first_holiday, every_ten_minutes).food, 1.5, 5.0)
 }
 
-test "it stays between 1 and 5.5 °C after three days, whenever the period starts or the family wakes" {
+test "with a busy door and three days to learn, food stays between 1 and 5.5 °C at any hours" {
   set_time_limit(120s)
   start = first_start + each(0..24) * 1h
   var bench =
@@ -20,7 +20,7 @@ test "it stays between 1 and 5.5 °C after three days, whenever the period start
   expect_within(period.food, 1.0, 5.5)
 }
 
-test "and between 0.5 and 6 °C with an outage every day for two weeks, at any hour" {
+test "with a busy door and an outage every day, at any hour, food stays between 0.5 and 6 °C" {
   set_time_limit(120s)
   var bench = plugged_in(first_start - 14 * 24h, [first_holiday], kitchen: each(12.0, 22.0, 33.0))
   cuts = Cuts { first: bench.now + each(0..24) * 1h, gaps: [24h] }
@@ -28,7 +28,7 @@ test "and between 0.5 and 6 °C with an outage every day for two weeks, at any h
   expect_within(live_through(edit bench, first_holiday, every_ten_minutes).food, 0.5, 6.0)
 }
 
-test "it follows a change of hours within a week" {
+test "the schedule follows a change in the family's hours within a week" {
   var bench = plugged_in(first_start - 14 * 24h, [first_holiday], kitchen: 33.0)
   _ = live_until(edit bench, bench.now + week, every_ten_minutes)
   later = each(1h, 8h, 12h)
