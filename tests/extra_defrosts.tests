@@ -22,8 +22,8 @@ fn after_opening(opens: Moment, shuts: Moment, period: Period) -> Bench {
 }
 
 // The minutes at which the heater came on, other than for a regular defrost.
-fn extra_starts(from: Moment, statuses: [Status]) -> List<Moment> {
-  starts = heater_starts(statuses).map(after => (from + after).round_down(1m))
+fn extra_starts(from: Moment, statuses: [Status], step: Duration = tick) -> List<Moment> {
+  starts = heater_starts(statuses, step).map(after => (from + after).round_down(1m))
   starts.filter(start => start != start.round_down(12h) + 11h + 30m)
 }
 
@@ -133,6 +133,25 @@ test "one defrost is owed if the power comes back within four hours of a regular
   heating = live_until(edit used, back + 48h, kept_shut).extra_heating
   expect heating.seconds().ceil_div(20 * 60) == count
   expect live_until(edit new, back + 48h, kept_shut).extra_heating == 0s
+}
+
+test "the defrost for an outage in a period waits until the period is over" {
+  (from, end) = (first_start - week, first_sabbath.end() + 72h)
+  var bench = plugged_in(from, [first_sabbath])
+  before = live_until(edit bench, january("09T12:00"), at_meals, 1s).statuses
+  bench.outage(1m)
+  after = live_until(edit bench, end, at_meals, 1s).statuses
+  expect extra_starts(from, before, 1s) == []
+  expect extra_starts(january("09T12:01"), after, 1s) == [january("09T17:30")]
+}
+
+test "of an opening that runs into the freeze, only the time before it is owed a defrost" {
+  opens = each(january("08T15:07"), january("08T15:27"))
+  due: List<Moment> = if opens == january("08T15:07") { [january("09T17:30")] } else { [] }
+  (from, end) = (first_start - week, first_sabbath.end() + 72h)
+  var bench = plugged_in(from, [first_sabbath])
+  days = live_until(edit bench, end, now => opens <= now < opens + 73m or at_meals(now), 1s)
+  expect extra_starts(from, days.statuses, 1s) == due
 }
 
 // NOTES.md's rules for the extra defrosts, a minute at a time. This is a plain model to check

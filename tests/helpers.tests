@@ -103,6 +103,11 @@ pub fn FoodRange.to_half_degrees(self) -> (F64, F64) {
   ((@coldest * 2.0).floor() / 2.0, (@warmest * 2.0).ceil() / 2.0)
 }
 
+// Rounds to the nearest.
+pub fn FoodRange.to_tenths(self) -> (F64, F64) {
+  ((@coldest * 10.0).round() / 10.0, (@warmest * 10.0).round() / 10.0)
+}
+
 pub fn expect_within(food: FoodRange, coldest: F64, warmest: F64) {
   expect coldest <= food.coldest <= food.warmest <= warmest
 }
@@ -183,10 +188,10 @@ pub fn run(edit bench: Bench, length: Duration) -> List<Status> {
 }
 
 // How long after the first of these ticks the heater came on, each time that it did.
-pub fn heater_starts(statuses: [Status]) -> List<Duration> {
+pub fn heater_starts(statuses: [Status], step: Duration = tick) -> List<Duration> {
   var starts = List<Duration>(), was_on = false
   for index, status in statuses {
-    if status.outputs.heater and not was_on { starts.push(index * tick) }
+    if status.outputs.heater and not was_on { starts.push(index * step) }
     was_on = status.outputs.heater
   }
 
