@@ -2,7 +2,7 @@
 // ordinary debris doesn't fool a load, and that two homes really are compared in a period.
 
 import ./board { Relays, Sensors }
-import ./history { History }
+import ./learning/history { History }
 import ./sabbath { Period }
 import ./simulator { Refrigerator }
 

@@ -10,7 +10,7 @@ import ./calendar
 import ./frost { Frost }
 import ./interlock { Interlock }
 import ./marks
-import ./model { Model, Observation }
+import ./learning/model { Model, Observation }
 import ./round { Round }
 import ./schedule
 import ./storage

@@ -2,7 +2,7 @@
 
 import ../bench { Bench }
 import ../board { Memory, Outputs }
-import ../habit { DoorCost }
+import ../learning/habit { DoorCost }
 import ../sabbath { Period }
 import ../storage
 import ./helpers {

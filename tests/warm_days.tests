@@ -3,7 +3,7 @@
 import time
 
 import ../board { Memory }
-import ../habit { DoorCost }
+import ../learning/habit { DoorCost }
 import ../sabbath { DoorUse }
 import ../storage
 import ./helpers {

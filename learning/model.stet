@@ -20,11 +20,11 @@
 
 must only panic explicitly
 
-import ./board { Outputs, Temperatures }
+import ../board { Outputs, Temperatures }
 import ./habit { rescaled, revised, weights_of }
 import ./history { History, windows_per_day }
 import ./regression { Regression }
-import ./schedule { DoorPart, Schedule, cycle_seconds, cycles_per_round, max_defrost_seconds }
+import ../schedule { DoorPart, Schedule, cycle_seconds, cycles_per_round, max_defrost_seconds }
 
 const window_length = 3h
 const windows_kept = 7 * windows_per_day

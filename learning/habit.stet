@@ -2,7 +2,7 @@
 
 must only panic explicitly
 
-import ./schedule { weight_per_day }
+import ../schedule { weight_per_day }
 
 // An hour's average takes in each new day as one of this many.
 const days_averaged = 4
