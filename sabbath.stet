@@ -10,7 +10,8 @@ import ./calendar
 import ./frost { Frost }
 import ./interlock { Interlock }
 import ./marks
-import ./learning/model { Model, Observation }
+import ./learning/model { Model }
+import ./learning/window { Observation }
 import ./round { Round }
 import ./schedule
 import ./storage

@@ -30,7 +30,8 @@ import crc
 import ./board { Memory, memory_size }
 import ./calendar { Calendar, Period, max_periods }
 import ./learning/habit { DoorCost, Hour }
-import ./learning/history { Day, History, days_kept, windows_per_day }
+import ./learning/history { Day, History, days_kept }
+import ./learning/window { windows_per_day }
 import ./marks { Mark, max_marks }
 import ./schedule { DoorPart, Schedule }
 

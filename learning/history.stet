@@ -5,8 +5,8 @@
 must only panic explicitly
 
 import ./habit { Habit }
+import ./window { windows_per_day }
 
-pub const windows_per_day = 8
 pub const days_kept = 5
 
 // A share of the time is kept in 255ths, and the door's minutes per hour in hundredths.

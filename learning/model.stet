@@ -11,22 +11,19 @@
 // share that leaves no warming when the door gets its usual use, with the door's part of that
 // spread over the hours at which it's used.
 //
-// The windows are long because a thermometer reads the air, which swings by the minute while the
-// food barely moves. A fit to short ones mistakes the food for a leak, and plans to freeze the
-// milk.
-//
 // An outage loses the samples. Until there are enough again, a plan comes from the saved history's
 // daily averages, over which the warming is too small to matter.
 
 must only panic explicitly
 
-import ../board { Outputs, Temperatures }
+import ../board { Temperatures }
 import ./habit { rescaled, revised, weights_of }
-import ./history { History, windows_per_day }
+import ./history { History }
+import ./opening { Opening }
 import ./regression { Regression }
+import ./window { Need, Observation, Sample, Window, steady, window_length, windows_per_day }
 import ../schedule { DoorPart, Schedule, cycle_seconds, cycles_per_round, max_defrost_seconds }
 
-const window_length = 3h
 const windows_kept = 7 * windows_per_day
 
 // An outage loses the window that's under way. One that came every 12 or 24 hours would always lose
@@ -44,23 +41,10 @@ const windows_needed = 2 * windows_per_day
 // Nothing is known about what happened between observations that are further apart than this.
 const longest_gap = 1m
 
-// A door that's open for more minutes an hour than this was left ajar, which isn't a habit to
-// learn.
-const most_door_minutes = 10.0
-
-// So was one that's open for longer than this at a time. The food's warmth and the coil's frost
-// then keep the compressor busy for about a day, which isn't a habit either.
-const longest_opening = 5m
-
 // A window whose share is further than this from the fit gets less weight. Otherwise Friday's pot
 // of hot soup would be planned for again on Saturday.
 const usual_error = 0.02
 const fitting_passes = 10
-
-// The food follows the air about this far behind, and holds most of the heat. Going by the air
-// alone would put the door's cost out by a third, depending on where the windows end.
-const food_lag = 1h
-const food_part = 0.8
 
 // Telling what the door costs takes as many windows as fit between two outages a day apart.
 const windows_for_cost = 7
@@ -74,28 +58,6 @@ const watch_for_cost = windows_for_cost * window_length
 const most_cost_error = 0.05
 const least_error = 0.005
 
-type HourOfDay = Int where 0 <= it < 24
-
-// `excess` is how much warmer than its target each compartment is. The hour is in UTC.
-pub data Observation {
-  excess: Temperatures,
-  is_door_open: Bool,
-  outputs: Outputs,
-  hour: HourOfDay,
-  is_defrost_owed: Bool = false,
-}
-
-// What one window showed. The door's minutes and the degrees of warming are per hour.
-type Sample {
-  compressor_share: F64,
-  damper_share: F64,
-  door_minutes: F64,
-  heater_share: F64,
-  warming: Temperatures,
-  door_shortfall: F64 = 0.0,    // How much quieter than a whole day its hours usually are.
-  is_recovering: Bool = false,  // The door was left ajar, and that isn't yet worked off.
-}
-
 const term_count = 5
 
 type Terms = [F64; term_count]
@@ -104,61 +66,8 @@ fn terms(door_minutes: F64, heater_share: F64, warming: Temperatures) -> Terms {
   [1.0, door_minutes, heater_share, warming.fridge, warming.freezer]
 }
 
-fn Sample.terms(self) -> Terms { terms(@door_minutes, @heater_share, @warming) }
-
-const steady = Temperatures { fridge: 0.0, freezer: 0.0 }
-
-fn moved(from: Temperatures, toward: Temperatures, part: F64) -> Temperatures {
-  Temperatures {
-    fridge: from.fridge + (toward.fridge - from.fridge) * part,
-    freezer: from.freezer + (toward.freezer - from.freezer) * part,
-  }
-}
-
-// A window that's under way, and how long each thing has been on or open in it. The food's excess
-// is an estimate.
-type Window {
-  first: Observation,
-  latest: Observation,
-  first_food: Temperatures,
-  food: Temperatures,
-  length: Duration = 0s,
-  compressor: Duration = 0s,
-  damper: Duration = 0s,
-  heater: Duration = 0s,
-  door: Duration = 0s,
-  seen_by_hour: [Duration; 24] = [0s; 24],
-  door_by_hour: [Duration; 24] = [0s; 24],  // This leaves out the time that it stood ajar.
-}
-
-fn Window.extend(edit self, observation: Observation, elapsed: Duration, is_ajar: Bool) {
-  outputs = @latest.outputs
-  if outputs.compressor { @compressor += elapsed }
-  if outputs.compressor and outputs.damper { @damper += elapsed }
-  if outputs.heater { @heater += elapsed }
-  if @latest.is_door_open { @door += elapsed }
-  if @latest.is_door_open and not is_ajar { @door_by_hour[@latest.hour] += elapsed }
-  @seen_by_hour[@latest.hour] += elapsed
-  @length += elapsed
-  @latest = observation
-  @food = moved(@food, observation.excess, elapsed.float_seconds() / food_lag.float_seconds())
-}
-
-fn Window.sample(self) -> Sample {
-  seconds = @length.float_seconds()
-  hours = seconds / 3600.0
-  before = moved(@first.excess, @first_food, food_part)
-  after = moved(@latest.excess, @food, food_part)
-  Sample {
-    compressor_share: @compressor.float_seconds() / seconds,
-    damper_share: @damper.float_seconds() / seconds,
-    door_minutes: @door.float_seconds() / 60.0 / hours,
-    heater_share: @heater.float_seconds() / seconds,
-    warming: Temperatures {
-      fridge: (after.fridge - before.fridge) / hours,
-      freezer: (after.freezer - before.freezer) / hours,
-    },
-  }
+fn terms_of(sample: Sample) -> Terms {
+  terms(sample.need.door_minutes, sample.heater_share, sample.warming)
 }
 
 // The first `count` samples are in use, and the newest comes first.
@@ -166,7 +75,7 @@ pub type Model {
   samples: [Sample; windows_kept],
   count: Size,
   window: Window?,
-  opening: Duration = 0s,  // How long the door has stood open, less any short breaks.
+  opening: Opening = Opening(),
   watched: Duration = 0s,  // How long it has observed with no break.
   pub readonly history: History,
   pub readonly is_after_outage: Bool,
@@ -175,9 +84,7 @@ pub type Model {
 // `saved` is the history from before an outage.
 pub fn Model.new(saved: History? = none) -> Model {
   blank = Sample {
-    compressor_share: 0.0,
-    damper_share: 0.0,
-    door_minutes: 0.0,
+    need: Need { compressor_share: 0.0, damper_share: 0.0, door_minutes: 0.0 },
     heater_share: 0.0,
     warming: steady,
   }
@@ -193,8 +100,8 @@ pub fn Model.new(saved: History? = none) -> Model {
 
 // `elapsed` is the time since the previous observation. Returns true if this one finished a window.
 pub fn Model.observe(edit self, observation: Observation, elapsed: Duration) -> Bool {
-  is_ajar = @opening > longest_opening
-  @time_opening(observation.is_door_open, elapsed)
+  is_ajar = @opening.is_ajar()
+  if @opening.advance(observation.is_door_open, elapsed) { @start_recovery() }
   length = if @is_after_outage and @count < long_windows {
     long_window_length
   } else {
@@ -214,26 +121,15 @@ pub fn Model.observe(edit self, observation: Observation, elapsed: Duration) -> 
     @watched = 0s
   }
 
-  @window = Window { first: observation, latest: observation, first_food: food, food }
+  @window = Window(observation, food)
   is_finished
 }
 
 // Call this in place of `observe` in marked time, which isn't a habit. A door that's left ajar then
 // still has to be worked off afterward.
 pub fn Model.pass_over(edit self, is_door_open: Bool, elapsed: Duration) {
-  @time_opening(is_door_open, elapsed)
+  if @opening.advance(is_door_open, elapsed) { @start_recovery() }
   @skip()
-}
-
-fn Model.time_opening(edit self, is_door_open: Bool, elapsed: Duration) {
-  opening = if is_door_open {
-    @opening + elapsed
-  } else {
-    max(min(@opening, longest_opening) - elapsed, 0s)
-  }
-
-  if @opening <= longest_opening < opening { @start_recovery() }
-  @opening = opening
 }
 
 // Leaves the next day out of what's learned, from the window that's under way.
@@ -250,17 +146,10 @@ fn Model.add(edit self, window: Window) {
   @samples[0] = Sample { ..sample, door_shortfall, is_recovering: @history.windows_to_recover > 0 }
   if @count < windows_kept { @count += 1 }
 
-  @history.add_door(sample.door_minutes)
-  if sample.door_minutes <= most_door_minutes {
+  @history.add_door(sample.need.door_minutes)
+  if sample.has_usual_door() {
     if not is_catching_up {
-      need = @for_whole_day(
-        Need {
-          compressor_share: sample.compressor_share,
-          damper_share: sample.damper_share,
-          door_minutes: sample.door_minutes,
-        },
-        door_shortfall,
-      )
+      need = @for_whole_day(sample.need, door_shortfall)
       @history.add(need.compressor_share, need.damper_share)
     }
 
@@ -271,9 +160,6 @@ fn Model.add(edit self, window: Window) {
 
   if @history.windows_to_recover > 0 { @history.windows_to_recover -= 1 }
 }
-
-// The shares of the time that go with so many minutes of door an hour.
-type Need { compressor_share: F64, damper_share: F64, door_minutes: F64 }
 
 fn Model.with_door(self, need: Need, door_minutes: F64) -> Need {
   cost = @history.habit.cost.believed()
@@ -318,9 +204,7 @@ fn Model.plan_from_history(self) -> Schedule? {
 }
 
 fn Model.plan_from_samples(self) -> Schedule? {
-  if @samples[..@count].count(sample => sample.door_minutes <= most_door_minutes) < windows_needed {
-    return none
-  }
+  if @samples[..@count].count(sample => sample.has_usual_door()) < windows_needed { return none }
 
   var usual = copy @samples
   usual_count = keep_usual(edit usual[..@count])
@@ -328,8 +212,8 @@ fn Model.plan_from_samples(self) -> Schedule? {
   door_minutes = mean_door_minutes(samples)
   goal = steady_terms(samples, door_minutes)
   need = Need {
-    compressor_share: predict(fit(samples, sample => sample.compressor_share), goal),
-    damper_share: predict(fit(samples, sample => sample.damper_share), goal),
+    compressor_share: predict(fit(samples, sample => sample.need.compressor_share), goal),
+    damper_share: predict(fit(samples, sample => sample.need.damper_share), goal),
     door_minutes,
   }
 
@@ -347,11 +231,11 @@ fn Model.revise_cost(edit self) {
   samples = usual[..usual_count]
   weight = F64(samples.size) / F64(windows_kept)
   edit cost = @history.habit.cost
-  if door_cost(samples, sample => sample.compressor_share) is some(measured) {
+  if door_cost(samples, sample => sample.need.compressor_share) is some(measured) {
     cost.compressor = revised(cost.compressor, measured, weight)
   }
 
-  if door_cost(samples, sample => sample.damper_share) is some(measured) {
+  if door_cost(samples, sample => sample.need.damper_share) is some(measured) {
     cost.damper = revised(cost.damper, measured, weight)
   }
 }
@@ -362,9 +246,9 @@ fn door_cost(samples: [Sample], share_of: fn(Sample) -> F64) -> F64? {
   coefficients = fit(samples, share_of)
   shut = predict(coefficients, steady_terms(samples, 0.0))
   mean = mean_door_minutes(samples)
-  door_squares = samples.sum(sample => (sample.door_minutes - mean).powi(2))
+  door_squares = samples.sum(sample => (sample.need.door_minutes - mean).powi(2))
   error_squares =
-    samples.sum(sample => (share_of(sample) - predict(coefficients, sample.terms())).powi(2))
+    samples.sum(sample => (share_of(sample) - predict(coefficients, terms_of(sample))).powi(2))
   error = max((error_squares / F64(samples.size - term_count)).sqrt(), least_error)
   if not (error <= most_cost_error * shut * door_squares.sqrt()) { return none }
   predict(coefficients, steady_terms(samples, 1.0)) / shut - 1.0
@@ -416,7 +300,7 @@ fn even_schedule_for(need: Need, ajar_minutes: F64) -> Schedule {
 fn keep_usual(edit samples: [Sample]) -> Size {
   claim result <= samples.size
 
-  count = keep(edit samples, sample => sample.door_minutes <= most_door_minutes)
+  count = keep(edit samples, sample => sample.has_usual_door())
 
   // If that would leave less than a day, long openings are this family's habit.
   if samples[..count].count(sample => not sample.is_recovering) < windows_per_day { return count }
@@ -438,7 +322,7 @@ fn keep(edit samples: [Sample], is_wanted: fn(Sample) -> Bool) -> Size {
 }
 
 fn mean_door_minutes(samples: [Sample]) -> F64 {
-  samples.sum(sample => sample.door_minutes) / F64(samples.size)
+  samples.sum(sample => sample.need.door_minutes) / F64(samples.size)
 }
 
 // No sensor sees the frost. This is a rule of thumb: it gathers while the coil is cold, and its
@@ -460,7 +344,7 @@ fn fit(samples: [Sample], share_of: fn(Sample) -> F64) -> Terms {
   for pass in 0..fitting_passes {
     var regression = Regression<term_count>()
     for sample in samples {
-      row = sample.terms()
+      row = terms_of(sample)
       share = share_of(sample)
       error = (share - predict(coefficients, row)).abs()
       weight = if pass == 0 or error <= usual_error { 1.0 } else { usual_error / error }

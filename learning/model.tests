@@ -1,3 +1,4 @@
+import ../board { Outputs }
 import ./habit { DoorCost }
 
 // Observes `length` more of a steady refrigerator, once a minute. Each hour begins with the given
