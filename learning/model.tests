@@ -1,5 +1,6 @@
 import ../board { Outputs }
 import ./habit { DoorCost }
+import ./window { steady }
 
 // Observes `length` more of a steady refrigerator, once a minute. Each hour begins with the given
 // minutes of cooling, and of an open door.
