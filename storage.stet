@@ -29,7 +29,8 @@ import crc
 
 import ./board { Memory, memory_size }
 import ./calendar { Calendar, Period, max_periods }
-import ./learning/habit { DoorCost, Hour }
+import ./learning/door_cost { DoorCost }
+import ./learning/habit { Hour }
 import ./learning/history { Day, History, days_kept }
 import ./learning/window { windows_per_day }
 import ./marks { Mark, max_marks }
@@ -139,8 +140,8 @@ fn encode_history(history: History) -> [u8; history_size] {
   }
 
   record[cost_at] = 1
-  record.store_le16(cost_at + 1, history.habit.cost.compressor)
-  record.store_le16(cost_at + 3, history.habit.cost.damper)
+  record.store_le16(cost_at + 1, history.cost.compressor)
+  record.store_le16(cost_at + 3, history.cost.damper)
   seal(:history, edit record)
   record
 }
@@ -165,7 +166,7 @@ fn decode_history(record: [u8]) -> History? {
 
   // An earlier driver's record has no costs.
   if record[cost_at] == 1 {
-    history.habit.cost = DoorCost {
+    history.cost = DoorCost {
       compressor: record.load_le16(cost_at + 1),
       damper: record.load_le16(cost_at + 3),
     }

@@ -1,4 +1,4 @@
-// At what hours the family uses the door, and what that costs.
+// At what hours the family uses the door.
 
 must only panic explicitly
 
@@ -13,35 +13,8 @@ const door_steps = 1000.0
 // How long the door is open in one hour of the day, and how many minutes that's the average of.
 pub data Hour { door: u16 = 0, minutes_seen: u8 = 0 }
 
-// How much a minute of door an hour adds to the time that each output is on, in thousandths of what
-// it needs with the door shut. Unlike those times, that changes little with the seasons.
-//
-// It starts as a rule of thumb, which stands until enough of the door has been seen.
-pub data DoorCost { compressor: u16 = 150, damper: u16 = 400 }
-
-const cost_steps = 1000.0
-
-// A kitchen that's warmer or cooler at the door's hours is measured along with the door, and
-// nothing tells them apart. So a cost that's far from the rule of thumb is put down to the kitchen.
-// The compressor cools the freezer too, so the door can't add more to its time than to the
-// damper's.
-pub fn DoorCost.believed(self) -> DoorCost {
-  if 250 <= @damper <= 500 and @compressor <= @damper { self } else { DoorCost {} }
-}
-
 // The hours are in UTC.
-pub data Habit { hours: [Hour; 24] = [Hour {}; 24], cost: DoorCost = DoorCost {} }
-
-// What a share of the time becomes if the door's minutes an hour change.
-pub fn rescaled(share: F64, cost: u16, from_minutes: F64, to_minutes: F64) -> F64 {
-  per_minute = F64(cost) / cost_steps
-  share * (1.0 + per_minute * to_minutes) / (1.0 + per_minute * from_minutes)
-}
-
-// Moves a cost toward one that was measured. A `weight` of 1 takes it all the way.
-pub fn revised(cost: u16, measured: F64, weight: F64) -> u16 {
-  u16((F64(cost) + (measured * cost_steps - F64(cost)) * weight).round().to_int_clamped(0, 0xffff))
-}
+pub data Habit { hours: [Hour; 24] = [Hour {}; 24] }
 
 // Takes in a time `seen`, within one hour of the day, during which the door was `open` this long.
 pub fn Hour.add(edit self, seen: Duration, open: Duration) {

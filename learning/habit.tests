@@ -21,18 +21,6 @@ test "an hour that hasn't been seen is taken to be as given" {
   expect habit.door_minutes(unseen: 0.5)[2..5] == [0.5, 0.0, 0.5]
 }
 
-test "a cost is believed if the damper's is from 25% to 50%, and the compressor's is no more" {
-  (compressor, damper, is_believed) = each(
-    (100, 249, false),
-    (100, 250, true),
-    (500, 500, true),
-    (100, 501, false),
-    (301, 300, false),
-  )
-  cost = DoorCost { compressor: u16(compressor), damper: u16(damper) }
-  expect cost.believed() == if is_believed { cost } else { DoorCost {} }
-}
-
 test "the weights add up, and each is within one of its share" (minutes: [u16; 24]) {
   total = minutes.sum(each => Int(each))
   var door_minutes = [0.0; 24]

@@ -1,10 +1,12 @@
-// What learning keeps through an outage. That's each day's averages, and the door's habit.
+// What learning keeps through an outage. That's each day's averages, and the door's hours and cost.
 //
 // A day is eight of the model's windows, whenever they were.
 
 must only panic explicitly
 
+import ./door_cost { DoorCost }
 import ./habit { Habit }
+import ./samples { Samples }
 import ./window { windows_per_day }
 
 pub const days_kept = 5
@@ -28,6 +30,7 @@ pub data History {
   // How many more windows it takes to work off a door that was left ajar.
   windows_to_recover: u8 = 0,
   habit: Habit = Habit {},
+  cost: DoorCost = DoorCost {},
 } where windows < (days_kept + 1) * windows_per_day
 
 pub fn History.add(edit self, compressor_share: F64, damper_share: F64) {
@@ -51,6 +54,11 @@ pub fn History.add(edit self, compressor_share: F64, damper_share: F64) {
 
 pub fn History.add_door(edit self, minutes: F64) {
   @door = averaged(@door, minutes * door_steps, windows_per_day)
+}
+
+// `watched` is how long learning has had no break.
+pub fn History.revise_cost(edit self, samples: Samples, watched: Duration) {
+  @cost.revise(samples, watched)
 }
 
 pub fn History.door_minutes(self) -> F64 { F64(@door) / door_steps }

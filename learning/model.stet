@@ -11,10 +11,10 @@ must only panic explicitly
 
 import ../board { Temperatures }
 import ./fit { Fit }
-import ./habit { rescaled, revised, weights_of }
+import ./habit { weights_of }
 import ./history { History }
 import ./opening { Opening }
-import ./samples { Samples, mean_door_minutes, windows_kept }
+import ./samples { Samples, mean_door_minutes }
 import ./window { Need, Observation, Sample, Window, window_length, windows_per_day }
 import ../schedule { DoorPart, Schedule, cycle_seconds, cycles_per_round, max_defrost_seconds }
 
@@ -32,18 +32,6 @@ const windows_needed = 2 * windows_per_day
 
 // Nothing is known about what happened between observations that are further apart than this.
 const longest_gap = 1m
-
-// Telling what the door costs takes as many windows as fit between two outages a day apart.
-const windows_for_cost = 7
-
-// It also takes that long with no break. If marks leave only the same few hours of each day, the
-// fit matches those closely with almost any cost, and so seems sure of a wrong one.
-const watch_for_cost = windows_for_cost * window_length
-
-// A cost is only believed if its standard error is at most this. A window's share is never taken
-// to be surer than `least_error`, however well it fits.
-const most_cost_error = 0.05
-const least_error = 0.005
 
 pub type Model {
   samples: Samples = Samples(),
@@ -76,7 +64,7 @@ pub fn Model.observe(edit self, observation: Observation, elapsed: Duration) -> 
     if window.length < length { return false }
     food = window.food
     @add(copy window)
-    @revise_cost()
+    @history.revise_cost(@samples, @watched)
     is_finished = true
   } else {
     @watched = 0s
@@ -108,7 +96,7 @@ fn Model.add(edit self, window: Window) {
   @history.add_door(sample.need.door_minutes)
   if sample.has_usual_door() {
     if not is_catching_up {
-      need = @for_whole_day(sample.need, door_shortfall)
+      need = @history.cost.need_for_whole_day(sample.need, door_shortfall)
       @history.add(need.compressor_share, need.damper_share)
     }
 
@@ -118,23 +106,6 @@ fn Model.add(edit self, window: Window) {
   }
 
   if @history.windows_to_recover > 0 { @history.windows_to_recover -= 1 }
-}
-
-fn Model.with_door(self, need: Need, door_minutes: F64) -> Need {
-  cost = @history.habit.cost.believed()
-  Need {
-    compressor_share: rescaled(
-      need.compressor_share, cost.compressor, need.door_minutes, door_minutes,
-    ),
-    damper_share: rescaled(need.damper_share, cost.damper, need.door_minutes, door_minutes),
-    door_minutes,
-  }
-}
-
-// Marks can leave out the same hours day after day. If only the nights were left, they'd be taken
-// for a family that never opens the door.
-fn Model.for_whole_day(self, need: Need, door_shortfall: F64) -> Need {
-  @with_door(need, max(need.door_minutes + door_shortfall, 0.0))
 }
 
 // The first window after an outage may make up for lost cooling or a missed defrost, which the
@@ -177,39 +148,9 @@ fn Model.plan_from_samples(self) -> Schedule? {
 
   shortfall = samples.sum(sample => sample.door_shortfall) / F64(samples.size)
   @schedule_for(
-    @for_whole_day(need, shortfall),
+    @history.cost.need_for_whole_day(need, shortfall),
     mean_door_minutes(@samples.list().first_items(windows_per_day)),
   )
-}
-
-// The costs are saved, so an outage doesn't lose them. The fewer samples there have been since, the
-// less they move.
-fn Model.revise_cost(edit self) {
-  usual = @samples.usual()
-  if usual.size < windows_for_cost or @watched < watch_for_cost { return }
-
-  samples = usual.list()
-  weight = F64(samples.size) / F64(windows_kept)
-  edit cost = @history.habit.cost
-  if door_cost(samples, sample => sample.need.compressor_share) is some(measured) {
-    cost.compressor = revised(cost.compressor, measured, weight)
-  }
-
-  if door_cost(samples, sample => sample.need.damper_share) is some(measured) {
-    cost.damper = revised(cost.damper, measured, weight)
-  }
-}
-
-// Returns none if it can't tell. The door may be used too little or too evenly, or something else
-// may have changed, such as the season.
-fn door_cost(samples: [Sample], share_of: fn(Sample) -> F64) -> F64? {
-  fit = Fit(samples, share_of)
-  shut = fit.steady_share(0.0)
-  mean = mean_door_minutes(samples)
-  door_squares = samples.sum(sample => (sample.need.door_minutes - mean).powi(2))
-  error = max(fit.share_error(samples, share_of), least_error)
-  if not (error <= most_cost_error * shut * door_squares.sqrt()) { return none }
-  fit.steady_share(1.0) / shut - 1.0
 }
 
 fn Model.door_minutes_by_hour(self) -> [F64; 24] {
@@ -224,7 +165,7 @@ fn Model.schedule_for(self, usual: Need, lately: F64) -> Schedule {
   hours = weights_of(@door_minutes_by_hour()) else return even
 
   // The door's part is what wouldn't be needed if it stayed shut.
-  shut = even_schedule_for(@with_door(usual, 0.0), ajar_minutes)
+  shut = even_schedule_for(@history.cost.need_with(usual, 0.0), ajar_minutes)
   door = DoorPart {
     compressor_seconds: even.compressor_seconds.saturating_sub(shut.compressor_seconds),
     damper_seconds: even.damper_seconds.saturating_sub(shut.damper_seconds),

@@ -1,5 +1,5 @@
 import ../board { Outputs }
-import ./habit { DoorCost }
+import ./door_cost { DoorCost }
 import ./window { steady }
 
 // Observes `length` more of a steady refrigerator, once a minute. Each hour begins with the given
@@ -120,7 +120,7 @@ test "it learns what the door costs, and plans it for the door's hours" {
   var model = started()
   per_second = each(3, 4)
   model.watch_days(3, door_seconds: 60, per_second: per_second)
-  expect is_near(model.history.habit.cost, 50 * per_second, 100 * per_second, 10)
+  expect is_near(model.history.cost, 50 * per_second, 100 * per_second, 10)
   door = model.plan()?.door else panic("it has had two days")
 
   // That's 45 or 60 s a cycle on average, and a 23rd more for the defrosts.
@@ -136,7 +136,7 @@ test "it learns what the door costs, and plans it for the door's hours" {
 test "a cost that's far from the rule of thumb is measured, but isn't planned for" {
   var model = started()
   model.watch_days(3, door_seconds: 60)
-  expect is_near(model.history.habit.cost, 500, 1000, 10)
+  expect is_near(model.history.cost, 500, 1000, 10)
   plan = model.plan() else panic("it has had two days")
 
   // With half a minute an hour, the rule of thumb gives the door 3/43 and 1/6 of the time.
@@ -151,14 +151,14 @@ test "the door's cost is kept through an outage, and is learned even with one ev
     model = model.after_outage()
   }
 
-  expect is_near(model.history.habit.cost, 500, 1000, 30)
+  expect is_near(model.history.cost, 500, 1000, 30)
 }
 
 test "with too little of the door to tell, it keeps to the rule of thumb" {
   var model = started()
   (days, door_seconds, is_enough) = each((7, 0, false), (3, 5, false), (3, 15, true))
   model.watch_days(days, door_seconds)
-  expect (model.history.habit.cost == DoorCost { compressor: 150, damper: 400 }) == not is_enough
+  expect (model.history.cost == DoorCost { compressor: 150, damper: 400 }) == not is_enough
 }
 
 test "the door's cost isn't measured until it has watched for 21 hours with no break" {
@@ -171,14 +171,14 @@ test "the door's cost isn't measured until it has watched for 21 hours with no b
 
   (length, is_measured) = each((21h, false), (21h + 1m, true))
   model.watch(length, cooling_minutes: 30, door_minutes: 1)
-  expect (model.history.habit.cost != DoorCost {}) == is_measured
+  expect (model.history.cost != DoorCost {}) == is_measured
 }
 
 test "a change of season isn't taken for the door's cost" {
   var model = started()
   model.watch_days(3, door_seconds: 60)
   model.watch(each(3h, 12h, 24h), cooling_minutes: 50, door_minutes: each(0, 1))
-  expect is_near(model.history.habit.cost, 500, 1000, 20)
+  expect is_near(model.history.cost, 500, 1000, 20)
 }
 
 test "the rule of thumb stands if the door is used the same at every hour" {

@@ -2,7 +2,7 @@
 
 import ../bench { Bench }
 import ../board { Memory, Outputs }
-import ../learning/habit { DoorCost }
+import ../learning/door_cost { DoorCost }
 import ../sabbath { Period }
 import ../storage
 import ./helpers {
@@ -195,7 +195,7 @@ fn cost_after_a_week(openings: Int) -> DoorCost? {
     second % 600 < 20 and second / 600 < openings
   })
 
-  with Memory = edit bench.memory { storage.load_history()?.habit.cost }
+  with Memory = edit bench.memory { storage.load_history()?.cost }
 }
 
 test "one opening a day for a week is too little to tell the damper's cost, and two are enough" {

@@ -3,7 +3,7 @@
 import time
 
 import ../board { Memory }
-import ../learning/habit { DoorCost }
+import ../learning/door_cost { DoorCost }
 import ../sabbath { DoorUse }
 import ../storage
 import ./helpers {
@@ -55,7 +55,7 @@ test "a cost that was saved with the kitchen's warmth in it isn't used" {
   _ = live_until(edit bench, first_start - 5h, every_half_hour)
   with Memory = edit bench.memory {
     var history = storage.load_history() else panic("it has learned")
-    history.habit.cost = DoorCost { compressor: 597, damper: 1152 }
+    history.cost = DoorCost { compressor: 597, damper: 1152 }
     storage.save_history(history)
   }
 
