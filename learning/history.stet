@@ -63,6 +63,11 @@ pub fn History.revise_cost(edit self, samples: Samples, watched: Duration) {
 
 pub fn History.door_minutes(self) -> F64 { F64(@door) / door_steps }
 
+// An hour that has never been seen counts as an average one.
+pub fn History.door_minutes_by_hour(self) -> [F64; 24] {
+  @habit.door_minutes(unseen: @door_minutes())
+}
+
 // Moves a mean to take in a value as one of `count`. It stops at what a byte holds.
 fn averaged(mean: u8, value: F64, count: Int) -> u8 {
   u8((F64(mean) + (value - F64(mean)) / F64(count)).round().to_int_clamped(0, 255))

@@ -1,22 +1,18 @@
-// Learns how much cooling the refrigerator needs, and plans a schedule that supplies it.
+// Learns how much cooling the refrigerator needs. This is the driver's way in to this folder.
 //
-// It fits a heat balance to the past week. A plan is the share of the time that leaves no warming
-// when the door gets its usual use, with the door's part of that spread over the hours at which
-// it's used.
-//
-// An outage loses the samples. Until there are enough again, a plan comes from the saved history's
-// daily averages, over which the warming is too small to matter.
+// It cuts what it observes into windows (window.stet), and each one gives a sample. The past week's
+// are kept until an outage (samples.stet), and a summary is saved (history.stet). A schedule is
+// planned from those (planner.stet).
 
 must only panic explicitly
 
 import ../board { Temperatures }
-import ./fit { Fit }
-import ./habit { weights_of }
+import ../schedule { Schedule }
 import ./history { History }
 import ./opening { Opening }
-import ./samples { Samples, mean_door_minutes }
-import ./window { Need, Observation, Sample, Window, window_length, windows_per_day }
-import ../schedule { DoorPart, Schedule, cycle_seconds, cycles_per_round, max_defrost_seconds }
+import ./planner { windows_needed }
+import ./samples { Samples }
+import ./window { Observation, Sample, Window, window_length, windows_per_day }
 
 // An outage loses the window that's under way. One that came every 12 or 24 hours would always lose
 // the same three hours, which might have dinner in them. So the first windows after an outage are
@@ -26,9 +22,6 @@ const long_window_length = 4h - 2m
 
 // About as much too warm as a defrost or a meal leaves each compartment.
 const usual_excess = Temperatures { fridge: 3.0, freezer: 9.0 }
-
-// One day isn't enough to tell a habit from a warm start or a big shop.
-const windows_needed = 2 * windows_per_day
 
 // Nothing is known about what happened between observations that are further apart than this.
 const longest_gap = 1m
@@ -117,88 +110,4 @@ fn Model.is_catching_up(self, first: Observation) -> Bool {
 }
 
 // Returns none until it has seen enough.
-pub fn Model.plan(self) -> Schedule? {
-  // The history only reaches further back than the samples after an outage.
-  if @history.windows > @samples.size { @plan_from_history() } else { @plan_from_samples() }
-}
-
-fn Model.plan_from_history(self) -> Schedule? {
-  if @history.windows < windows_needed { return none }
-  need = Need {
-    compressor_share: @history.usual_share(day => day.compressor),
-    damper_share: @history.usual_share(day => day.damper),
-    door_minutes: @door_minutes_by_hour().sum() / 24.0,
-  }
-
-  @schedule_for(need, @history.door_minutes())
-}
-
-fn Model.plan_from_samples(self) -> Schedule? {
-  if @samples.list().count(sample => sample.has_usual_door()) < windows_needed { return none }
-
-  usual = @samples.usual()
-  samples = usual.list()
-  door_minutes = mean_door_minutes(samples)
-  need = Need {
-    compressor_share: Fit(samples, sample => sample.need.compressor_share)
-      .steady_share(door_minutes),
-    damper_share: Fit(samples, sample => sample.need.damper_share).steady_share(door_minutes),
-    door_minutes,
-  }
-
-  shortfall = samples.sum(sample => sample.door_shortfall) / F64(samples.size)
-  @schedule_for(
-    @history.cost.need_for_whole_day(need, shortfall),
-    mean_door_minutes(@samples.list().first_items(windows_per_day)),
-  )
-}
-
-fn Model.door_minutes_by_hour(self) -> [F64; 24] {
-  @history.habit.door_minutes(unseen: @history.door_minutes())
-}
-
-// `lately` is the door's minutes an hour over the last day.
-fn Model.schedule_for(self, usual: Need, lately: F64) -> Schedule {
-  // A door that was left ajar isn't a habit, but its frost is there to be melted.
-  ajar_minutes = max(lately - usual.door_minutes, 0.0)
-  even = even_schedule_for(usual, ajar_minutes)
-  hours = weights_of(@door_minutes_by_hour()) else return even
-
-  // The door's part is what wouldn't be needed if it stayed shut.
-  shut = even_schedule_for(@history.cost.need_with(usual, 0.0), ajar_minutes)
-  door = DoorPart {
-    compressor_seconds: even.compressor_seconds.saturating_sub(shut.compressor_seconds),
-    damper_seconds: even.damper_seconds.saturating_sub(shut.damper_seconds),
-    defrost_seconds: even.defrost_seconds.saturating_sub(shut.defrost_seconds),
-    hours,
-  }
-
-  Schedule { ..even, door }
-}
-
-fn even_schedule_for(need: Need, ajar_minutes: F64) -> Schedule {
-  // The defrost cycle does no cooling, so the others make up for it.
-  stretched_cycle = F64(cycle_seconds * cycles_per_round) / F64(cycles_per_round - 1)
-  compressor_seconds = to_seconds(need.compressor_share * stretched_cycle, cycle_seconds)
-  Schedule {
-    compressor_seconds,
-    damper_seconds: to_seconds(need.damper_share * stretched_cycle, compressor_seconds),
-    defrost_seconds: to_seconds(
-      60.0 * defrost_minutes(need.compressor_share, need.door_minutes + ajar_minutes),
-      max_defrost_seconds,
-    ),
-  }
-}
-
-// No sensor sees the frost. This is a rule of thumb: it gathers while the coil is cold, and its
-// water comes in by the door.
-fn defrost_minutes(compressor_share: F64, door_minutes: F64) -> F64 {
-  6.0 + 6.0 * compressor_share + 6.0 * door_minutes
-}
-
-// A refrigerator that needs more than the limit gets all that there is.
-fn to_seconds(seconds: F64, limit: u16) -> u16 {
-  claim result <= limit
-
-  u16(seconds.round().to_int_clamped(0, limit))
-}
+pub fn Model.plan(self) -> Schedule? { planner.plan(@samples, @history) }

@@ -1,4 +1,5 @@
 import ../board { Outputs }
+import ../schedule { DoorPart }
 import ./door_cost { DoorCost }
 import ./window { steady }
 
