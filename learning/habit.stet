@@ -16,8 +16,13 @@ pub data Hour { door: u16 = 0, minutes_seen: u8 = 0 }
 // The hours are in UTC.
 pub data Habit { hours: [Hour; 24] = [Hour {}; 24] }
 
+// Takes in how long each hour of the day was `seen`, and how long the door was `open` in it.
+pub fn Habit.add(edit self, seen: [Duration; 24], open: [Duration; 24]) {
+  for hour in 0..24 { @hours[hour].add(seen[hour], open[hour]) }
+}
+
 // Takes in a time `seen`, within one hour of the day, during which the door was `open` this long.
-pub fn Hour.add(edit self, seen: Duration, open: Duration) {
+fn Hour.add(edit self, seen: Duration, open: Duration) {
   if seen <= 0s { return }
   minutes = seen.float_seconds() / 60.0
   total = min(F64(@minutes_seen) + minutes, max(F64(60 * days_averaged), minutes))

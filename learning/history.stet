@@ -1,13 +1,13 @@
 // What learning keeps through an outage. That's each day's averages, and the door's hours and cost.
 //
-// A day is eight of the model's windows, whenever they were.
+// A day is eight windows, whenever they were.
 
 must only panic explicitly
 
 import ./door_cost { DoorCost }
 import ./habit { Habit }
 import ./samples { Samples }
-import ./window { windows_per_day }
+import ./window { Sample, Window, windows_per_day }
 
 pub const days_kept = 5
 
@@ -33,13 +33,39 @@ pub data History {
   cost: DoorCost = DoorCost {},
 } where windows < (days_kept + 1) * windows_per_day
 
-pub fn History.add(edit self, compressor_share: F64, damper_share: F64) {
+// Leaves out the window that's under way, and the rest of a day's worth.
+pub fn History.start_recovery(edit self) { @windows_to_recover = windows_per_day }
+
+fn History.is_recovering(self) -> Bool { @windows_to_recover > 0 }
+
+// What a window showed, in the light of those before it. Call this before adding it.
+pub fn History.sample_of(self, window: Window) -> Sample {
+  door_shortfall = @habit.shortfall(window.seen_by_hour)
+  Sample { ..window.sample(), door_shortfall, is_recovering: @is_recovering() }
+}
+
+// A window that `is_catching_up` after an outage shows the door's use, but not the usual cooling.
+pub fn History.add_window(edit self, window: Window, sample: Sample, is_catching_up: Bool) {
+  @add_door(sample.need.door_minutes)
+  if sample.has_usual_door() {
+    if not is_catching_up {
+      need = @cost.need_for_whole_day(sample.need, sample.door_shortfall)
+      @add(need.compressor_share, need.damper_share)
+    }
+
+    @habit.add(window.seen_by_hour, window.door_by_hour)
+  }
+
+  if @is_recovering() { @windows_to_recover -= 1 }
+}
+
+fn History.add(edit self, compressor_share: F64, damper_share: F64) {
   count = Int(@windows) % windows_per_day + 1
   day = @days[0]
   @days[0] = Day {
     compressor: averaged(day.compressor, compressor_share * share_steps, count),
     damper: averaged(day.damper, damper_share * share_steps, count),
-    is_recovering: day.is_recovering or @windows_to_recover > 0,
+    is_recovering: day.is_recovering or @is_recovering(),
   }
 
   if count < windows_per_day {
@@ -52,7 +78,7 @@ pub fn History.add(edit self, compressor_share: F64, damper_share: F64) {
   @windows = min(@windows + 1, days_kept * windows_per_day)
 }
 
-pub fn History.add_door(edit self, minutes: F64) {
+fn History.add_door(edit self, minutes: F64) {
   @door = averaged(@door, minutes * door_steps, windows_per_day)
 }
 

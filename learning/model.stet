@@ -12,7 +12,7 @@ import ./history { History }
 import ./opening { Opening }
 import ./planner { windows_needed }
 import ./samples { Samples }
-import ./window { Observation, Sample, Window, window_length, windows_per_day }
+import ./window { Observation, Window, window_length }
 
 // An outage loses the window that's under way. One that came every 12 or 24 hours would always lose
 // the same three hours, which might have dinner in them. So the first windows after an outage are
@@ -57,7 +57,6 @@ pub fn Model.observe(edit self, observation: Observation, elapsed: Duration) -> 
     if window.length < length { return false }
     food = window.food
     @add(copy window)
-    @history.revise_cost(@samples, @watched)
     is_finished = true
   } else {
     @watched = 0s
@@ -75,30 +74,16 @@ pub fn Model.pass_over(edit self, is_door_open: Bool, elapsed: Duration) {
 }
 
 // Leaves the next day out of what's learned, from the window that's under way.
-pub fn Model.start_recovery(edit self) { @history.windows_to_recover = windows_per_day }
+pub fn Model.start_recovery(edit self) { @history.start_recovery() }
 
 // Call this in place of `observe` when there's no reading. It drops the unfinished window.
 pub fn Model.skip(edit self) { @window = none }
 
 fn Model.add(edit self, window: Window) {
-  sample = window.sample()
-  is_catching_up = @is_catching_up(window.first)
-  door_shortfall = @history.habit.shortfall(window.seen_by_hour)
-  @samples.add(Sample { ..sample, door_shortfall, is_recovering: @history.windows_to_recover > 0 })
-
-  @history.add_door(sample.need.door_minutes)
-  if sample.has_usual_door() {
-    if not is_catching_up {
-      need = @history.cost.need_for_whole_day(sample.need, door_shortfall)
-      @history.add(need.compressor_share, need.damper_share)
-    }
-
-    for hour in 0..24 {
-      @history.habit.hours[hour].add(window.seen_by_hour[hour], window.door_by_hour[hour])
-    }
-  }
-
-  if @history.windows_to_recover > 0 { @history.windows_to_recover -= 1 }
+  sample = @history.sample_of(window)
+  @history.add_window(window, sample, @is_catching_up(window.first))
+  @samples.add(sample)
+  @history.revise_cost(@samples, @watched)
 }
 
 // The first window after an outage may make up for lost cooling or a missed defrost, which the
