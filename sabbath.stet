@@ -97,9 +97,11 @@ pub fn Driver.start(settings: Settings = Settings {}) -> Driver uses Memory {
 
   saved = storage.load_schedule()
   first = saved else settings.first_schedule.evened()
+  dates = storage.load_calendar()
+  history = storage.load_history()
   Driver {
     settings,
-    calendar: storage.load_calendar(),
+    calendar: dates,
     schedule: first,
     has_learned: saved is not none,
     has_memory_fault: false,
@@ -108,10 +110,10 @@ pub fn Driver.start(settings: Settings = Settings {}) -> Driver uses Memory {
     interlock: Interlock(settings.minimum_rest),
     is_handover_due: false,
     since_dropout: dropout_memory,
-    frost: Frost(),
+    frost: Frost(has_run_before: history is not none),
     buzzer: Buzzer(),
     thermostat: Thermostat(),
-    model: Model(storage.load_history()),
+    model: Model(history),
   }
 }
 
@@ -296,9 +298,7 @@ pub fn Driver.tick(edit self, uptime: Duration, now: Moment?) -> Status
   reading = if mode is :ordinary { some(@read_sensors()) } else { none }
   is_dropout = mode is :needs_time or reading is some(Reading { excess: none, .. })
   @since_dropout = if is_dropout { 0s } else { @since_dropout + elapsed }
-  if @last_tick is none and @model.is_after_outage { @frost.check_after_outage(position) }
-  @frost.check_after_period(mode is :period, reading?.excess)
-  @frost.advance(reading?.is_door_open, position, elapsed)
+  @frost.advance(mode is :period, reading?.is_door_open, reading?.excess, position, elapsed)
   @buzzer.advance(reading?.is_door_open, elapsed, @settings.buzzer_delay)
   allowed = @interlock.allow(@wanted_outputs(position, reading), uptime)
 
@@ -382,6 +382,8 @@ fn Driver.learn(
   claim if reading is none or (old self).is_marked(time) { not result }
   claim @round.occasions == old @round.occasions and @round.cycle == old @round.cycle
 
+  // Only the door's ice keeps the compressor busy for a day. If a missed defrost counted too, a
+  // home with an outage every day would always be recovering.
   if @frost.is_iced { @model.start_recovery() }
 
   (some(Reading { is_door_open, excess: some(excess) }), some(now)) = (reading, time) else {
@@ -395,6 +397,8 @@ fn Driver.learn(
   }
 
   hour = now.seconds().floor_div(3600).floor_mod(24)
+
+  // Here a missed defrost does count, since making it up skews the first window after an outage.
   is_defrost_owed = @frost.owed > 0
   observation = Observation { excess, is_door_open, outputs, hour, is_defrost_owed }
   if not @model.observe(observation, elapsed) { return false }

@@ -32,19 +32,19 @@ pub type Model {
   opening: Opening = Opening(),
   watched: Duration = 0s,  // How long it has observed with no break.
   pub readonly history: History,
-  pub readonly is_after_outage: Bool,
+  has_run_before: Bool,  // It started from a saved history, so its first windows follow an outage.
 }
 
 // `saved` is the history from before an outage.
 pub fn Model.new(saved: History? = none) -> Model {
-  Model { history: saved else History {}, is_after_outage: saved is not none }
+  Model { history: saved else History {}, has_run_before: saved is not none }
 }
 
 // `elapsed` is the time since the previous observation. Returns true if this one finished a window.
 pub fn Model.observe(edit self, observation: Observation, elapsed: Duration) -> Bool {
   is_ajar = @opening.is_ajar()
   if @opening.advance(observation.is_door_open, elapsed) { @start_recovery() }
-  length = if @is_after_outage and @samples.size < long_windows {
+  length = if @has_run_before and @samples.size < long_windows {
     long_window_length
   } else {
     window_length
