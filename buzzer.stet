@@ -10,7 +10,8 @@ const hush_length = 10m
 pub type Sound = off | on | just_hushed | hushed_for(Duration)
 
 pub type Buzzer {
-  // How long every tick has found the door open. It's none if the latest one didn't.
+  // How long every tick has found the door open. It's none if the latest one didn't. It's one of
+  // three timers on the door, which `Driver` compares.
   pub readonly opening: Duration? = none,
   pub readonly sound: Sound = :off,
 }

@@ -8,6 +8,12 @@ import ./schedule { Position, max_defrost_seconds }
 
 const most_owed = 12
 
+// How long after a regular defrost's start an extra one may start.
+const extra_defrost_starts = [2h, 4h, 6h, 8h, 10h]
+
+// If the power comes back less than this after a regular defrost's start, it counts as missed.
+const soon_after_defrost = 4h
+
 // The regular defrosts keep up with a door that's shut for about this many times as long as it's
 // open.
 const shut_per_open = 10
@@ -16,7 +22,8 @@ const shut_per_open = 10
 const iced_excess = Temperatures { fridge: 5.0, freezer: 11.0 }
 
 pub type Frost {
-  // The door's open time that isn't yet owed a defrost, or left to the regular ones.
+  // The door's open time that isn't yet owed a defrost, or left to the regular ones. It's one of
+  // three timers on the door, which `Driver` compares.
   open_time: Duration = 0s,
   // It's none if the last tick didn't read the door.
   was_door_open: Bool? = none,
@@ -64,7 +71,7 @@ fn Frost.check_after_outage(edit self, position: Position) {
   claim @owed == old @owed or (old @is_outage_check_due and @owed == 1)
 
   if not @is_outage_check_due { return }
-  if position.is_soon_after_defrost() { @owed = max(@owed, 1) }
+  if position.since_defrost() < soon_after_defrost { @owed = max(@owed, 1) }
   @is_outage_check_due = false
 }
 
@@ -115,7 +122,8 @@ fn Frost.time_door(edit self, is_door_open: Bool?, elapsed: Duration) {
 fn Frost.start_defrost(edit self, position: Position) {
   claim @owed == old @owed
 
-  if @owed > 0 and position.is_extra_defrost_cycle() { @is_defrosting = true }
+  cycle_start = position.since_defrost() - position.into_cycle()
+  if @owed > 0 and extra_defrost_starts.has(cycle_start) { @is_defrosting = true }
 }
 
 // Returns none unless an extra defrost has this cycle. It's as long as a defrost can be.

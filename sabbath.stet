@@ -70,6 +70,15 @@ internal data Tick { uptime: Duration, time: Moment?, position: schedule.Positio
 // `excess` is none if a thermometer has failed.
 type Reading { is_door_open: Bool, excess: Temperatures? }
 
+// Three parts of the driver time the door, and they're meant to differ, since each asks something
+// else about it:
+//
+//   Part    Its question              A shut door              A door that isn't read
+//   buzzer  Is it standing open now?  starts the time again    starts the time again
+//   frost   How much damp came in?    counts down at a tenth   leaves the time as it is
+//   model   Was it left ajar?         counts down in full      leaves the time as it is
+//
+// The model also leaves its time as it is while a thermometer has failed.
 pub type Driver {
   pub readonly settings: Settings,
   pub readonly calendar: Calendar?,

@@ -67,6 +67,7 @@ pub type MinimumRest = Duration where 0s < it <= 15m
 pub type Cycle = Int where 0 <= it < cycles_per_round
 
 const defrost_cycle = cycles_per_round - 1
+const defrost_start = defrost_cycle * cycle_seconds * 1s
 
 // How far the current round has gone.
 pub type Position { pub readonly offset: Duration } where 0s <= offset < 12h
@@ -76,7 +77,7 @@ pub type Position { pub readonly offset: Duration } where 0s <= offset < 12h
 pub fn Position.at(now: Moment) -> Position { Position { offset: 0s }.after(now - Moment.epoch()) }
 
 // This is 3½ hours before the defrost, so that frequent outages can't put that off for ever.
-pub fn Position.at_unknown_time() -> Position { Position { offset: 8h } }
+pub fn Position.at_unknown_time() -> Position { Position { offset: defrost_start - 3h - 30m } }
 
 pub fn Position.after(self, elapsed: Duration) -> Position {
   micros = (@offset.micros() + elapsed.micros()).floor_mod(round_seconds * 1_000_000)
@@ -87,11 +88,10 @@ pub fn Position.cycle(self) -> Cycle { @offset.seconds() / cycle_seconds }
 
 pub fn Position.is_defrost_cycle(self) -> Bool { @cycle() == defrost_cycle }
 
-// The cycles that start 2, 4, 6, 8 and 10 hours after the defrost cycle does.
-pub fn Position.is_extra_defrost_cycle(self) -> Bool { @cycle() is 3 | 7 | 11 | 15 | 19 }
-
-// The defrost cycle started less than four hours ago.
-pub fn Position.is_soon_after_defrost(self) -> Bool { @cycle() is 23 | 0..=6 }
+// How long ago the latest regular defrost started.
+pub fn Position.since_defrost(self) -> Duration {
+  if @offset >= defrost_start { @offset - defrost_start } else { @offset + 12h - defrost_start }
+}
 
 pub fn Position.into_cycle(self) -> Duration { @offset % (cycle_seconds * 1s) }
 

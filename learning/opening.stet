@@ -6,7 +6,8 @@ must not panic
 // frost then keep the compressor busy for about a day, which isn't a habit to learn.
 const longest_opening = 5m
 
-// How long the door has stood open, less any short breaks.
+// How long the door has stood open, less any short breaks. It's one of three timers on the door,
+// which `Driver` compares.
 pub type Opening { length: Duration }
 
 pub fn Opening.new() -> Opening { Opening { length: 0s } }
