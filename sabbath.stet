@@ -392,7 +392,7 @@ fn Driver.learn(
   claim @round.occasions == old @round.occasions and @round.cycle == old @round.cycle
 
   // Only the door's ice keeps the compressor busy for a day. If a missed defrost counted too, a
-  // home with an outage every day would always be recovering.
+  // home with an outage every day could always be recovering.
   if @frost.is_iced { @model.start_recovery() }
 
   (some(Reading { is_door_open, excess: some(excess) }), some(now)) = (reading, time) else {
