@@ -25,6 +25,8 @@ pub fn Samples.add(edit self, sample: Sample) {
 
 // Leaves out the windows in which the door was left ajar, and the day after them.
 pub fn Samples.usual(self) -> Samples {
+  claim result.size <= @size
+
   var usual = copy self
   usual.retain(sample => sample.has_usual_door())
 
